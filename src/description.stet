@@ -1,0 +1,159 @@
+// Reads the text that describes a controller. Each line is one of these, and # starts a comment:
+//
+//   task NAME priority N period N cost N [deadline N] [max_delay N]
+//   mode NAME [TASK...]
+//   change FROM TO
+import ./controller { Change, Mode, Task, max_ticks }
+
+// A mistake in the description. It has no line if it's about the description as a whole.
+pub data Mistake { line_number: Int?, message: Text }
+
+Mistake is Shown {
+  fn text(self) -> Text {
+    if @line_number is some(number) { "line {number}: {@message}" } else { @message }
+  }
+}
+
+type BadLine { message: Text }
+
+table Field | least: Int {
+  priority  | 0
+  period    | 1
+  cost      | 1
+  deadline  | 1
+  max_delay | 0
+}
+
+// What the lines so far have declared.
+type Declared {
+  tasks: Map<Text, Task> = Map(),
+  modes: Map<Text, Mode> = Map(),
+  changes: Map<(Text, Text), Change> = Map(),
+}
+
+// Returns the changes to plan: those that are listed, or if none is, one from each mode to each
+// of the others.
+pub fn parse(text: Str) -> List<Change> {
+  var declared = Declared {}
+  for index, line in text.lines() {
+    (content, _) = line.cut('#')
+    declared.add_line(content.words().list()) catch bad {
+      fail Mistake { line_number: index + 1, message: bad.message }
+    }
+  }
+
+  // A description with nothing to check is refused, so that it can't pass for a safe one.
+  if declared.modes.size < 2 {
+    fail Mistake { line_number: none, message: "a controller needs at least two modes" }
+  }
+
+  if declared.changes.is_empty() { declared.all_changes() } else { declared.changes.values() }
+}
+
+fn Declared.add_line(edit self, words: [Str]) {
+  match words {
+    [] => {}
+    ["task", name, ..] => @add_task(name, words[2..])
+    ["mode", name, ..] => @add_mode(name, words[2..])
+    ["change", from, to] => @add_change(from, to)
+    else => fail BadLine { message: "expected task NAME ..., mode NAME ... or change FROM TO" }
+  }
+}
+
+fn Declared.add_task(edit self, name: Str, words: [Str]) {
+  check_name(name)
+  if @tasks.has(name) {
+    fail BadLine { message: "there's already a task named {name}" }
+  }
+
+  fields = parse_fields(words)
+  priority = fields.get(:priority) else fail BadLine { message: "{name} needs a priority" }
+  period = fields.get(:period) else fail BadLine { message: "{name} needs a period" }
+  cost = fields.get(:cost) else fail BadLine { message: "{name} needs a cost" }
+  deadline = fields.get(:deadline) else period
+  max_delay = fields.get(:max_delay) else max_ticks
+  if deadline > period {
+    fail BadLine { message: "{name}'s deadline is longer than its period" }
+  }
+
+  if cost > deadline {
+    fail BadLine { message: "{name}'s cost is more than its deadline" }
+  }
+
+  @tasks[name] = Task { name, priority, period, cost, deadline, max_delay }
+}
+
+fn Declared.add_mode(edit self, name: Str, task_names: [Str]) {
+  check_name(name)
+  if @modes.has(name) {
+    fail BadLine { message: "there's already a mode named {name}" }
+  }
+
+  var tasks = List<Task>(), seen = Set<Text>()
+  for task_name in task_names {
+    task = @tasks.get(task_name) else fail undeclared("task", task_name)
+    if not seen.add(task_name) { fail BadLine { message: "{task_name} is listed twice" } }
+    tasks.push(task)
+  }
+
+  @modes[name] = Mode { name, tasks }
+}
+
+fn Declared.add_change(edit self, from_name: Str, to_name: Str) {
+  from = @modes.get(from_name) else fail undeclared("mode", from_name)
+  to = @modes.get(to_name) else fail undeclared("mode", to_name)
+  if from_name == to_name {
+    fail BadLine { message: "a change needs two different modes" }
+  }
+
+  key: (Text, Text) = (from_name, to_name)
+  change = Change { from, to }
+  if @changes.has(key) { fail BadLine { message: "{change} is listed twice" } }
+  @changes[key] = change
+}
+
+fn Declared.all_changes(self) -> List<Change> {
+  var changes = List<Change>()
+  for _, from in @modes {
+    for _, to in @modes {
+      if from.name != to.name { changes.push(Change { from, to }) }
+    }
+  }
+
+  changes
+}
+
+// Reads pairs of words such as "period 100", in any order.
+fn parse_fields(words: [Str]) -> Map<Field, Int> {
+  var fields = Map<Field, Int>()
+  for at in 0..words.size by 2 {
+    field = Field.from_name(words[at]) else fail BadLine {
+      message: "expected priority, period, cost, deadline or max_delay, but found {words[at]}",
+    }
+
+    if fields.has(field) { fail BadLine { message: "{field.name} is given twice" } }
+    digits = words.get(at + 1) else fail bad_value(field)
+    value = digits.to_int() else fail bad_value(field)
+    if not field.least <= value <= max_ticks { fail bad_value(field) }
+    fields[field] = value
+  }
+
+  fields
+}
+
+// Names are printed in the table, so they mustn't hold anything that a terminal would act on.
+fn check_name(name: Str) {
+  if name.chars.any(char => char.is_unsafe_to_print()) {
+    fail BadLine { message: "a name can't hold control characters" }
+  }
+}
+
+fn bad_value(field: Field) -> BadLine {
+  BadLine {
+    message: "{field.name} needs a whole number from {field.least} to {max_ticks.with_commas()}",
+  }
+}
+
+fn undeclared(kind: Str, name: Str) -> BadLine {
+  BadLine { message: "no {kind} named {name} is declared above" }
+}

@@ -1,0 +1,70 @@
+const two_modes = """
+  # A comment, and then a blank line
+
+  task válvula cost 2 period 10 priority 7  # Fields come in any order.
+  task guard priority 9 period 5 cost 1 deadline 3 max_delay 0
+  mode stopped
+  mode running válvula guard
+  """
+
+fn change_names(text: Str) -> List<Text> { parse(text).map(change => "{change}") }
+
+fn mistake_in(text: Str) -> Text {
+  _ = parse(text) catch mistake { return "{mistake}" }
+  "no mistake"
+}
+
+test "a task's deadline is its period, unless it gives one" {
+  expect parse(two_modes)[0].to.tasks == [
+    Task { name: "válvula", priority: 7, period: 10, cost: 2, deadline: 10 },
+    Task { name: "guard", priority: 9, period: 5, cost: 1, deadline: 3, max_delay: 0 },
+  ]
+}
+
+test "every change is planned, unless some are listed" {
+  expect change_names(two_modes) == ["stopped -> running", "running -> stopped"]
+  expect change_names(two_modes + "\nchange running stopped") == ["running -> stopped"]
+}
+
+test "a mistake is reported with its line" {
+  cases = [
+    ("tsak a", "expected task NAME ..., mode NAME ... or change FROM TO"),
+    ("change stopped", "expected task NAME ..., mode NAME ... or change FROM TO"),
+    ("task guard priority 1 period 5 cost 1", "there's already a task named guard"),
+    ("task a period 5 cost 1", "a needs a priority"),
+    ("task a priority 1 cost 1", "a needs a period"),
+    ("task a priority 1 period 5", "a needs a cost"),
+    ("task a priority 1 period 5 cost 6", "a's cost is more than its deadline"),
+    ("task a priority 1 period 5 cost 1 deadline 6", "a's deadline is longer than its period"),
+    ("task a cost 1 cost 1", "cost is given twice"),
+    ("task a wcet 1", "expected priority, period, cost, deadline or max_delay, but found wcet"),
+    ("task a period 0", "period needs a whole number from 1 to 1,000,000,000,000"),
+    ("task a period 1000000000001", "period needs a whole number from 1 to 1,000,000,000,000"),
+    ("task a cost 1.5", "cost needs a whole number from 1 to 1,000,000,000,000"),
+    ("task a max_delay", "max_delay needs a whole number from 0 to 1,000,000,000,000"),
+    ("mode a\u{1b}[2J", "a name can't hold control characters"),
+    ("mode stopped", "there's already a mode named stopped"),
+    ("mode a pump", "no task named pump is declared above"),
+    ("mode a guard guard", "guard is listed twice"),
+    ("change stopped flying", "no mode named flying is declared above"),
+    ("change stopped stopped", "a change needs two different modes"),
+  ]
+
+  for (line, message) in cases {
+    expect mistake_in("{two_modes}\n{line}") == "line 7: {message}"
+  }
+
+  expect mistake_in(two_modes + "\nchange stopped running".repeat(2))
+    == "line 8: stopped -> running is listed twice"
+}
+
+test "a description with no change to plan is refused" {
+  expect mistake_in(each("", "mode alone")) == "a controller needs at least two modes"
+}
+
+test "a damaged description is read or refused, without a panic" (position: u16, new_byte: u8?) {
+  var bytes = copy two_modes.bytes
+  index = Int(position) % bytes.size
+  if new_byte is some(byte) { bytes[index] = byte } else { bytes.truncate(index) }
+  _ = mistake_in(bytes.utf8_lossy())
+}
