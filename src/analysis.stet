@@ -9,6 +9,9 @@ import ./transition { Member }
 
 pub type Side = old_mode | new_mode
 
+// When a busy period has to be over.
+pub type Due = after_start(Int) | after_request(Int)
+
 // A range of times for the request, including both ends.
 data Requests { first: Int, last: Int }
 
@@ -21,6 +24,59 @@ const long_ago = -max_ticks
 pub fn response_time(members: [Member], task: Task, side: Side) -> Int? {
   request = if side is :old_mode { not_yet } else { long_ago }
   busy_period(members, task.priority, Requests { first: request, last: request }, task.deadline)
+}
+
+// Returns when the busy period around the request has to be over, if the member's job in it is to
+// be on time. An old task's job may be as old as the busy period, but an incoming task has no job
+// until its delay has passed.
+pub fn job_due(member: Member) -> Due {
+  if member.role is :incoming {
+    :after_request(member.delay + member.task.deadline)
+  } else {
+    :after_start(member.task.deadline)
+  }
+}
+
+fn Due.limit(self, request: Int) -> Int {
+  match self {
+    :after_start(ticks) => ticks
+    :after_request(ticks) => request + ticks
+  }
+}
+
+// Returns the earliest request that makes a busy period at this level overrun, or none if no
+// request does. The old mode has to fit the processor, or the search may not end.
+//
+// There can be millions of times to try, so it clears a whole range of them at once. The range
+// grows while that works, and shrinks when it doesn't.
+pub fn overrunning_request(members: [Member], level: Int, due: Due) -> Int? {
+  var first = 0, stride = 0
+  loop {
+    // Until the next outgoing job, a later request is no worse, so those times cost nothing to add.
+    last = next_outgoing_release(members, level, first + stride) - 1
+    if busy_period(members, level, Requests { first, last }, due.limit(first)) is some(length) {
+      if length <= last + 1 { return none }  // Any later request comes after the busy period.
+      first = last + 1
+      stride = 2 * stride + 1
+    } else if stride > 0 {
+      stride /= 2
+    } else {
+      return first
+    }
+  }
+}
+
+// Returns the first time after `time` at which an outgoing task at this level releases a job, if
+// they all start together. If there's no such task, it returns a time that's far off.
+fn next_outgoing_release(members: [Member], level: Int, time: Int) -> Int {
+  var next = time + max_ticks
+  for member in members {
+    if member.role is :outgoing and member.task.priority >= level {
+      next = min(next, (time / member.task.period + 1) * member.task.period)
+    }
+  }
+
+  next
 }
 
 // Returns a length that no busy period at this level exceeds, for any of the requests, or none if

@@ -1,8 +1,5 @@
-import ./transition { Role }
-
-fn member(role: Role, priority: Int, period: Int, cost: Int, delay: Int = 0) -> Member {
-  Member { task: Task { name: "task", priority, period, cost, deadline: period }, role, delay }
-}
+import random
+import ./model { member }
 
 fn response_times(members: [Member], side: Side) -> List<Int?> {
   members.map(each_member => response_time(members, each_member.task, side))
@@ -32,4 +29,35 @@ test "each mode counts only its own tasks, however long the delay" {
 
   expect response_time(members, members[2].task, :old_mode) == 3
   expect response_time(members, members[2].task, :new_mode) == 6
+}
+
+fn overrun_for(members: [Member], index: Int) -> Int? {
+  overrunning_request(members, members[index].task.priority, job_due(members[index]))
+}
+
+test "two modes that fit alone can overload the change, until the new task is delayed" {
+  // The shared job has 4 ticks to spare, and both of the others want 4.
+  delay = each(0..=10)
+  members = [
+    member(:outgoing, 3, 10, 4),
+    member(:incoming, 2, 10, 4, delay),
+    member(:shared, 1, 10, 6),
+  ]
+  expect overrun_for(members, 2) == if delay < 10 { 0 } else { none }
+}
+
+test "the worst request needn't be the first" {
+  // By the outgoing task's third job, it has taken 6 ticks, and there's no room for 4 more.
+  members = [member(:outgoing, 3, 4, 2), member(:incoming, 2, 20, 4), member(:shared, 1, 14, 6)]
+  expect overrun_for(members, 2) == 8
+}
+
+// With distinct priorities the analysis is exact, so this tests it in both directions.
+test "it finds the first request that makes a task miss in the model" (seed: u64) {
+  var rng = random.new(seed)
+  members = model.with_random_delays(edit rng, model.random_members(edit rng, has_ties: false))
+  schedules = model.schedules_from_common_start(members)
+  for index in 0..members.size {
+    expect overrun_for(members, index) == schedules.find_where(schedule => schedule.misses(index))
+  }
 }

@@ -1,0 +1,143 @@
+// A slow and obvious model of the controller, for tests to compare with. It lists every job, and
+// then runs the processor one tick at a time. It calls none of the program's functions.
+import random
+import ./controller { Task }
+import ./transition { Member, Role }
+
+// The longest period in a random change.
+pub const max_period = 24
+
+pub data Job {
+  owner: Int,  // The index of its task.
+  priority: Int,
+  release: Int,
+  due: Int,
+  work_left: Int,
+  finish: Int? = none,
+}
+
+// The jobs that were released before `end`, and what had become of them by then.
+pub data Schedule { jobs: List<Job>, end: Int }
+
+pub fn member(role: Role, priority: Int, period: Int, cost: Int, delay: Int = 0) -> Member {
+  task = Task { name: "{role}{priority}", priority, period, cost, deadline: period }
+  Member { task, role, delay }
+}
+
+// Returns a task's jobs at the given times, each taking its whole cost.
+pub fn jobs_at(owner: Int, task: Task, releases: [Int]) -> List<Job> {
+  releases.map(release => Job {
+    owner,
+    priority: task.priority,
+    release,
+    due: release + task.deadline,
+    work_left: task.cost,
+  })
+}
+
+pub fn every_period(task: Task, from: Int, before: Int) -> List<Int> {
+  var times = List<Int>(), time = from
+  while time < before {
+    times.push(time)
+    time += task.period
+  }
+
+  times
+}
+
+// Lists the jobs of a change. Each old task releases its first job at its phase.
+pub fn jobs_of_change(members: [Member], phases: [Int], request: Int, end: Int) -> List<Job> {
+  var jobs = List<Job>()
+  for owner, Member { task, role, delay } in members {
+    releases = match role {
+      :outgoing => every_period(task, phases[owner], request + 1)
+      :shared => every_period(task, phases[owner], end)
+      :incoming => every_period(task, request + delay, end)
+    }
+
+    jobs.append(jobs_at(owner, task, releases))
+  }
+
+  jobs
+}
+
+// Gives each tick to the most urgent job, and among equals to the one that has waited longest.
+pub fn run(take jobs: List<Job>, end: Int) -> Schedule {
+  jobs.sort_by(job => (-job.priority, job.release, job.owner))
+  for now in 0..end {
+    running = jobs.find_where(job => job.release <= now and job.work_left > 0) else continue
+    jobs[running].work_left -= 1
+    if jobs[running].work_left == 0 { jobs[running].finish = now + 1 }
+  }
+
+  Schedule { jobs, end }
+}
+
+pub fn Schedule.misses(self, owner: Int) -> Bool {
+  @jobs.any(job => job.owner == owner and (job.finish else @end + 1) > job.due)
+}
+
+// Starts the old tasks together, and returns a schedule for a request at each tick from then on,
+// until they must all have finished their first jobs.
+pub fn schedules_from_common_start(members: [Member]) -> List<Schedule> {
+  phases = List.filled(members.size, 0)
+  longest_delay = members.map(each_member => each_member.delay).max() else 0
+  List.filled_by(max_period, request => {
+    end = request + longest_delay + 2 * max_period
+    run(jobs_of_change(members, phases, request, end), end)
+  })
+}
+
+pub fn random_task(edit rng: random.Rng, name: Str, priority: Int) -> Task {
+  period = rng.between(2, max_period)
+  cost = rng.between(1, period / 2)
+  deadline = if rng.chance(0.7) { period } else { rng.between(cost, period) }
+  Task { name, priority, period, cost, deadline }
+}
+
+// Whether the tasks meet their deadlines when they start together, which is their worst case. Any
+// that tie have to fit in either order.
+pub fn fit_alone(tasks: [Task]) -> Bool {
+  for late, task in tasks {
+    var jobs = jobs_at(late, Task { ..task, priority: 0 }, [0])
+    for owner, other in tasks {
+      if owner != late and other.priority >= task.priority {
+        jobs.append(
+          jobs_at(owner, Task { ..other, priority: 1 }, every_period(other, 0, max_period))
+        )
+      }
+    }
+
+    if run(jobs, max_period).misses(late) { return false }
+  }
+
+  true
+}
+
+// Returns a change between two modes that each fit alone, though often only just.
+pub fn random_members(edit rng: random.Rng, has_ties: Bool) -> List<Member> {
+  var members = List<Member>(), priority = 100
+  for index in 0..rng.between(2, 14) {
+    if not has_ties or rng.chance(0.6) { priority -= 1 }
+    role = Role.all[rng.below(3)]
+    members.push(Member { task: random_task(edit rng, "task{index}", priority), role })
+    if not (fit_alone(tasks_without(members, :incoming))
+        and fit_alone(tasks_without(members, :outgoing))) {
+      _ = members.pop()
+    }
+  }
+
+  members
+}
+
+pub fn with_random_delays(edit rng: random.Rng, take members: List<Member>) -> List<Member> {
+  for edit each_member in members {
+    if each_member.role is :incoming { each_member.delay = rng.below(rng.between(1, max_period)) }
+  }
+
+  members
+}
+
+fn tasks_without(members: [Member], role: Role) -> List<Task> {
+  members.filter(each_member => each_member.role != role).map(each_member => each_member.task)
+}
