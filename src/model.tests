@@ -73,19 +73,40 @@ pub fn run(take jobs: List<Job>, end: Int) -> Schedule {
   Schedule { jobs, end }
 }
 
+fn Schedule.is_late(self, job: Job) -> Bool { (job.finish else @end + 1) > job.due }
+
 pub fn Schedule.misses(self, owner: Int) -> Bool {
-  @jobs.any(job => job.owner == owner and (job.finish else @end + 1) > job.due)
+  @jobs.any(job => job.owner == owner and @is_late(job))
 }
+
+pub fn Schedule.has_miss(self) -> Bool { @jobs.any(job => @is_late(job)) }
 
 // Starts the old tasks together, and returns a schedule for a request at each tick from then on,
 // until they must all have finished their first jobs.
 pub fn schedules_from_common_start(members: [Member]) -> List<Schedule> {
   phases = List.filled(members.size, 0)
-  longest_delay = members.map(each_member => each_member.delay).max() else 0
   List.filled_by(max_period, request => {
-    end = request + longest_delay + 2 * max_period
+    end = end_after(members, request)
     run(jobs_of_change(members, phases, request, end), end)
   })
+}
+
+// Returns a schedule with random phases in which some jobs finish early, and its request.
+pub fn random_schedule(edit rng: random.Rng, members: [Member]) -> (Schedule, Int) {
+  phases = members.map(each_member => rng.below(each_member.task.period))
+  request = rng.below(3 * max_period)
+  end = end_after(members, request)
+  var jobs = jobs_of_change(members, phases, request, end)
+  for edit job in jobs {
+    if rng.chance(0.1) { job.work_left = rng.between(1, job.work_left) }
+  }
+
+  (run(jobs, end), request)
+}
+
+// Returns a time by which every incoming task has been running for a while.
+fn end_after(members: [Member], request: Int) -> Int {
+  request + (members.map(each_member => each_member.delay).max() else 0) + 2 * max_period
 }
 
 pub fn random_task(edit rng: random.Rng, name: Str, priority: Int) -> Task {

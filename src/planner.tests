@@ -1,0 +1,96 @@
+import random
+import ./controller { max_ticks }
+import ./model { member }
+
+fn safe_plan(members: List<Member>, max_delay: Ticks = max_ticks) -> Plan {
+  :safe(found) = plan(members, max_delay) else panic("the change should be safe")
+  found
+}
+
+fn delays(found: Plan) -> List<Int> { found.members.map(each_member => each_member.delay) }
+
+// The shared job has 4 ticks to spare, and both of the others want 4.
+fn crowded_change() -> List<Member> {
+  [member(:outgoing, 3, 10, 4), member(:incoming, 2, 10, 4), member(:shared, 1, 10, 6)]
+}
+
+fn model_has_miss(members: [Member]) -> Bool {
+  model.schedules_from_common_start(members).any(schedule => schedule.has_miss())
+}
+
+test "an incoming task waits until the shared job is out of its way" {
+  expect delays(safe_plan(crowded_change())) == [0, 10, 0]
+}
+
+test "nothing waits if there's room" {
+  members = [member(:outgoing, 3, 10, 2), member(:incoming, 2, 10, 2), member(:shared, 1, 10, 6)]
+  expect delays(safe_plan(members)) == [0, 0, 0]
+}
+
+test "the more urgent of two incoming tasks gets the spare time" {
+  members = [member(:incoming, 3, 10, 3), member(:incoming, 2, 10, 3), member(:outgoing, 1, 10, 6)]
+  expect delays(safe_plan(members)) == [0, 9, 0]
+}
+
+test "a less urgent task gets the spare time if it can't wait" {
+  var members: List<Member> = [
+    member(:incoming, 3, 10, 3),
+    member(:incoming, 2, 10, 3),
+    member(:outgoing, 1, 10, 6),
+  ]
+  members[1].task.max_delay = 0
+  expect delays(safe_plan(members)) == [9, 0, 0]
+}
+
+test "a limit on the delay that's one tick too short names the task that would suffer" {
+  expect delays(safe_plan(crowded_change(), max_delay: 10)) == [0, 10, 0]
+  expect plan(crowded_change(), 9) is :unsafe(Hazard { offender: 2, cause: :request_at(0), .. })
+
+  var members = crowded_change()
+  members[1].task.max_delay = 9
+  expect plan(members, max_ticks) is :unsafe(Hazard { offender: 2, cause: :request_at(0), .. })
+}
+
+test "a mode that doesn't fit alone is blamed" {
+  expect plan([member(:outgoing, 2, 10, 5), member(:shared, 1, 10, 6)], max_ticks)
+    is :unsafe(Hazard { offender: 1, cause: :overloaded(:old_mode), .. })
+  expect plan([member(:shared, 2, 10, 5), member(:incoming, 1, 10, 6)], max_ticks)
+    is :unsafe(Hazard { offender: 1, cause: :overloaded(:new_mode), .. })
+}
+
+test "a safe plan misses no deadline in the model, whatever the phases and costs" (seed: u64) {
+  var rng = random.new(seed)
+  found = safe_plan(model.random_members(edit rng, has_ties: rng.chance(0.5)))
+  expect not model_has_miss(found.members)
+  for _ in 0..20 {
+    expect not model.random_schedule(edit rng, found.members).0.has_miss()
+  }
+}
+
+test "one tick off any delay makes the model miss a deadline" (seed: u64) {
+  var rng = random.new(seed)
+  found = safe_plan(model.random_members(edit rng, has_ties: false))
+  for index, each_member in found.members {
+    if each_member.delay == 0 { continue }
+    var hurried = copy found.members
+    hurried[index].delay -= 1
+    expect model_has_miss(hurried)
+  }
+}
+
+test "limits on delays are kept, and a change is refused only if they force a miss" (seed: u64) {
+  var rng = random.new(seed)
+  var members = model.random_members(edit rng, has_ties: false)
+  for edit each_member in members { each_member.task.max_delay = rng.below(12) }
+
+  match plan(members, 8) {
+    :safe(found) => {
+      expect found.members.all(planned => planned.delay <= min(planned.task.max_delay, 8))
+      expect not model_has_miss(found.members)
+    }
+    :unsafe(hazard) => {
+      :request_at(request) = hazard.cause else panic("both modes fit")
+      expect model.schedules_from_common_start(hazard.members)[request].misses(hazard.offender)
+    }
+  }
+}
