@@ -12,6 +12,9 @@ pub type Side = old_mode | new_mode
 // When a busy period has to be over.
 pub type Due = after_start(Int) | after_request(Int)
 
+// A busy period at this level lasts until the processor has nothing left to do.
+pub const whole_processor = Int.min_value()
+
 // A range of times for the request, including both ends.
 data Requests { first: Int, last: Int }
 

@@ -81,6 +81,30 @@ pub fn Schedule.misses(self, owner: Int) -> Bool {
 
 pub fn Schedule.has_miss(self) -> Bool { @jobs.any(job => @is_late(job)) }
 
+// Returns how long the change took, or none if it wasn't over when the schedule ended.
+pub fn Schedule.duration(self, members: [Member], request: Int) -> Int? {
+  var over = request
+  while @jobs.any(job => is_backlog(job, members[job.owner].role, request, over)) {
+    over += 1
+    if over > @end { return none }
+  }
+
+  for owner, each_member in members {
+    if each_member.role is not :incoming { continue }
+    first_job = try @jobs.filter(job => job.owner == owner).min_by(job => job.release)
+    over = max(over, try first_job.finish)
+  }
+
+  over - request
+}
+
+// Whether the job keeps the processor from having caught up at `now`. The old tasks' jobs that are
+// released in the very tick of the request count as coming before it.
+fn is_backlog(job: Job, role: Role, request: Int, now: Int) -> Bool {
+  is_released = job.release < now or (job.release == request and role is not :incoming)
+  is_released and (job.finish is none or (job.finish is some(finish) and finish > now))
+}
+
 // Starts the old tasks together, and returns a schedule for a request at each tick from then on,
 // until they must all have finished their first jobs.
 pub fn schedules_from_common_start(members: [Member]) -> List<Schedule> {
@@ -157,6 +181,17 @@ pub fn with_random_delays(edit rng: random.Rng, take members: List<Member>) -> L
   }
 
   members
+}
+
+pub fn reverse_change(members: [Member]) -> List<Member> {
+  members.map(each_member => Member {
+    task: each_member.task,
+    role: match each_member.role {
+      :outgoing => :incoming
+      :shared => :shared
+      :incoming => :outgoing
+    },
+  })
 }
 
 fn tasks_without(members: [Member], role: Role) -> List<Task> {

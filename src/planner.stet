@@ -1,12 +1,19 @@
 // Chooses the release delays for one change, or finds the task that stands in its way.
-import ./analysis { Side }
-import ./controller { Ticks }
+import ./analysis { Side, whole_processor }
+import ./controller { Ticks, max_ticks }
 import ./transition { Member }
 
 pub type Verdict = safe(Plan) | unsafe(Hazard)
 
 pub data Plan {
   members: List<Member>,  // with their delays
+
+  // The change is over this long after the request, at the latest. By then the processor has caught
+  // up with all of its work at least once, and each incoming task has finished its first job.
+  bound: Int,
+
+  // Of the requests after the old tasks start together, the one that takes longest to catch up.
+  slowest_request: Int,
 }
 
 pub data Hazard {
@@ -39,7 +46,10 @@ pub fn plan(take members: List<Member>, max_delay: Ticks) -> Verdict {
 
   // The search only proposes delays. This check is what makes the verdict safe.
   if find_offender(members) is not none { panic("the delays that were found aren't safe") }
-  :safe(Plan { members })
+
+  (catch_up, slowest_request) = longest_catch_up(members)
+  bound = max(catch_up, first_jobs_done(members))
+  :safe(Plan { members, bound, slowest_request })
 }
 
 // Returns the first member that can miss a deadline, and why. The modes come first, since the
@@ -85,6 +95,33 @@ fn shorten_delay(edit members: [Member], index: Size) {
 
     members[index].delay = shortest
   }
+}
+
+// Returns how long the processor can stay busy after the request, and a request that takes so long.
+fn longest_catch_up(members: [Member]) -> (Int, Int) {
+  // In a safe change, the least urgent task's delay and deadline already set a limit.
+  ticks = least_that_passes(1, 2 * max_ticks, ticks => slow_request(members, ticks) is none)
+  if slow_request(members, ticks) is not none { panic("the processor never catches up") }
+  (ticks, slow_request(members, ticks - 1) else panic("a shorter bound holds too"))
+}
+
+// Returns a request after which the processor can stay busy for more than `ticks`.
+fn slow_request(members: [Member], ticks: Int) -> Int? {
+  analysis.overrunning_request(members, whole_processor, :after_request(ticks))
+}
+
+// Returns how long after the request the incoming tasks' first jobs are done, apart from any that
+// are released before the processor has caught up. Those are done by the time that it has.
+fn first_jobs_done(members: [Member]) -> Int {
+  var latest = 0
+  for member in members {
+    if member.role is not :incoming { continue }
+    response =
+      analysis.response_time(members, member.task, :new_mode) else panic("the new mode doesn't fit")
+    latest = max(latest, member.delay + response)
+  }
+
+  latest
 }
 
 // Returns the least number from `low` to `high` that passes. `high` has to pass, and so does every

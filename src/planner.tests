@@ -94,3 +94,61 @@ test "limits on delays are kept, and a change is refused only if they force a mi
     }
   }
 }
+
+test "the bound, worked by hand" {
+  // The incoming job is released at 10, and takes 4.
+  expect safe_plan(crowded_change()).bound == 14
+
+  // With nothing coming in, it's the time that the leftover jobs take.
+  expect safe_plan([member(:outgoing, 2, 10, 4), member(:outgoing, 1, 10, 5)]).bound == 9
+}
+
+test "no change in the model takes longer than its bound" (seed: u64) {
+  var rng = random.new(seed)
+  found = safe_plan(model.random_members(edit rng, has_ties: rng.chance(0.5)))
+  for request, schedule in model.schedules_from_common_start(found.members) {
+    expect schedule.duration(found.members, request) is some(ticks) and ticks <= found.bound
+  }
+
+  for _ in 0..20 {
+    (schedule, request) = model.random_schedule(edit rng, found.members)
+    expect schedule.duration(found.members, request) is some(ticks) and ticks <= found.bound
+  }
+}
+
+test "the slowest request reaches the bound, unless a first job's response time sets it" (
+  seed: u64,
+) {
+  var rng = random.new(seed)
+  found = safe_plan(model.random_members(edit rng, has_ties: false))
+  schedule = model.schedules_from_common_start(found.members)[found.slowest_request]
+  expect schedule.duration(found.members, found.slowest_request) == found.bound
+    or found.bound == first_jobs_done(found.members)
+}
+
+// This is why the bound waits for the processor to catch up, and not just for the outgoing jobs.
+test "changing back and forth, each time as soon as the bound allows, misses nothing" (seed: u64) {
+  var rng = random.new(seed)
+  members = model.random_members(edit rng, has_ties: rng.chance(0.5))
+  plans = [safe_plan(members), safe_plan(model.reverse_change(members))]
+  var requests: List<Int> = [rng.below(model.max_period)]
+  for turn in 0..6 { requests.push(requests[turn] + plans[turn % 2].bound) }
+
+  end = requests[6]
+  var jobs = List<model.Job>()
+  for owner, Member { task, role, .. } in members {
+    if role is not :incoming {
+      stop = if role is :shared { end } else { requests[0] + 1 }
+      jobs.append(model.jobs_at(owner, task, model.every_period(task, 0, stop)))
+    }
+
+    for turn in 0..6 {
+      planned = plans[turn % 2].members[owner]
+      if planned.role is not :incoming { continue }
+      releases = model.every_period(task, requests[turn] + planned.delay, requests[turn + 1] + 1)
+      jobs.append(model.jobs_at(owner, task, releases))
+    }
+  }
+
+  expect not model.run(jobs, end).has_miss()
+}
