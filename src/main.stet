@@ -1,19 +1,31 @@
 // modeplan FILE
 //
-// Reads a controller's tasks and modes, and lists its mode changes.
+// Reads a controller's tasks and modes, and prints a plan for each mode change.
 import cli
 import io
 import system
+import ./controller { Change, Ticks, max_ticks }
 import ./description
+import ./planner
+import ./report { Row }
+import ./transition
 
-// Lists a controller's mode changes.
+// Finds the release delays that make a controller's mode changes safe. Exits with 0 if every change
+// is safe, 1 if any isn't, and 2 if the input can't be used.
 data Options {
-  file: cli.File,  // the controller's tasks and modes
+  file: cli.File,                // the controller's tasks and modes
+  max_delay: Ticks = max_ticks,  // delay no task by more than this
 }
 
-Options is cli.Cli { file as "FILE" }
+Options is cli.Cli { file as "FILE", max_delay as "--max-delay TICKS" }
 
+const exit_all_safe: u8 = 0
+const exit_unsafe: u8 = 1
 const exit_bad_input: u8 = 2
+
+fn examine(change: Change, max_delay: Ticks) -> Row {
+  Row { change, verdict: planner.plan(transition.members(change), max_delay) }
+}
 
 fn report_bad_input(message: Str) -> u8 {
   io.report(exit_bad_input, "modeplan: {system.unquoted_line(message)}")
@@ -24,6 +36,7 @@ fn main() -> u8 {
   text = io.read_text(options.file.path()) catch e { return report_bad_input("{e}") }
   changes = description.parse(text) catch mistake { return report_bad_input("{mistake}") }
 
-  for change in changes { Console.print("{change}") }
-  0
+  rows = changes.map(change => examine(change, options.max_delay))
+  for line in report.render(rows).lines() { Console.print(line) }
+  if rows.all(row => row.verdict is :safe(_)) { exit_all_safe } else { exit_unsafe }
 }

@@ -6,9 +6,68 @@ fn with_description(text: Str, scene: fn()) {
   scenarios.run(main, autostart: false, files: [("in", text)], scene)
 }
 
-test "each change is listed" with scenarios {
-  with_description("mode a\nmode b", () => {
-    expect run_command("in") == CommandResult { stdout: "a -> b\nb -> a\n" }
+// A job of `guard` has 4 ticks to spare, and `pump` and `brake` each want 4.
+const crowded = """
+  task pump  priority 3 period 10 cost 4
+  task brake priority 2 period 10 cost 4
+  task guard priority 1 period 10 cost 6
+  mode run  pump guard
+  mode stop brake guard
+  mode off
+  change run stop
+  change stop off
+  """
+
+test "safe changes are printed with their bounds and delays" with scenarios {
+  with_description(crowded, () => {
+    expect run_command("in") == CommandResult {
+      stdout: """
+        change       verdict  bound  release delays
+        run -> stop  safe        14  brake +10
+        stop -> off  safe        10  none
+
+        """,
+    }
+  })
+}
+
+test "an unsafe change names its task, exits with 1, and leaves the others planned" with scenarios {
+  with_description(crowded, () => {
+    expect run_command("in --max-delay 9") == CommandResult {
+      exit_code: 1,
+      stdout: """
+        change       verdict  bound  release delays
+        run -> stop  UNSAFE       -  -
+        stop -> off  safe        10  none
+
+        run -> stop: guard may miss its deadline of 10 with the longest delays allowed (brake +9)
+
+        """,
+    }
+  })
+}
+
+test "a mode that doesn't fit alone is named, on the way in and on the way out" with scenarios {
+  text = """
+    task pump  priority 2 period 10 cost 5
+    task guard priority 1 period 10 cost 6
+    mode idle guard
+    mode run  guard pump
+    """
+
+  with_description(text, () => {
+    expect run_command("in") == CommandResult {
+      exit_code: 1,
+      stdout: """
+        change       verdict  bound  release delays
+        idle -> run  UNSAFE       -  -
+        run -> idle  UNSAFE       -  -
+
+        idle -> run: guard may miss its deadline of 10 in run, even with no change
+        run -> idle: guard may miss its deadline of 10 in run, even with no change
+
+        """,
+    }
   })
 }
 
@@ -22,5 +81,6 @@ test "input that can't be used exits with 2" with scenarios {
     expect run_command("x")
       == CommandResult { exit_code: 2, stderr: "modeplan: \"x\": no such file or folder\n" }
     expect run_command("").exit_code == 2
+    expect run_command("in --max-delay -1").stderr.contains("--max-delay")
   })
 }
