@@ -1,0 +1,167 @@
+// A simulated kernel: one processor, fixed priorities and preemption. It jumps from one event to
+// the next, so its speed depends on the number of jobs and not on the number of ticks.
+//
+// It shares no arithmetic with the analysis, so that each can catch the other's mistakes.
+import ./controller { PositiveTicks, Task }
+import ./transition { Member, Role }
+
+// One task's control block. Its jobs run in order, so two counts describe its whole queue.
+data Slot {
+  role: Role,
+  priority: Int,
+  period: Int,
+  deadline: Int,
+  delay: Int,
+  first_release: Int,  // An incoming task's is set by the request.
+  released: Int = 0,
+  finished: Int = 0,
+  work_left: Int = 0,  // of the oldest unfinished job
+  first_finish: Int? = none,
+  has_finished_late: Bool = false,
+}
+
+fn Slot.release_time(self, job: Int) -> Int { @first_release + job * @period }
+
+// A task's next release.
+data Timer { time: Int, owner: Size }
+
+fn fires_before(a: Timer, b: Timer) -> Bool { a.time < b.time }
+
+// A task's oldest unfinished job.
+data ReadyJob { priority: Int, release: Int, owner: Size }
+
+// Among equal priorities, the job that has waited longest runs.
+fn runs_before(a: ReadyJob, b: ReadyJob) -> Bool {
+  (b.priority, a.release, a.owner) < (a.priority, b.release, b.owner)
+}
+
+pub type Kernel {
+  slots: List<Slot>,
+  timers: Heap<Timer> = Heap(),
+  ready: Heap<ReadyJob> = Heap(),
+  now: Int = 0,
+  requested_at: Int? = none,
+  caught_up_at: Int? = none,  // The first time, from the request on, that no job was ready.
+}
+
+// Starts the old mode. Each of its tasks releases its first job at its phase.
+pub fn Kernel.new(members: [Member], phases: [Int]) -> Kernel {
+  require phases.size == members.size, phases.all(phase => phase >= 0)
+
+  var kernel = Kernel { slots: [] }
+  for owner, Member { task, role, delay } in members {
+    Task { priority, period, deadline, .. } = task
+    kernel.slots.push(Slot {
+      role,
+      priority,
+      period,
+      deadline,
+      delay,
+      first_release: phases[owner],
+    })
+
+    if role is not :incoming {
+      kernel.timers.push(Timer { time: phases[owner], owner }, fires_before)
+    }
+  }
+
+  kernel
+}
+
+// Runs up to `end`, and releases the jobs that are due just then. `cost_of` is given a task's index
+// and a job's release time, and says how long that job runs.
+pub fn Kernel.run_until(edit self, end: Int, cost_of: fn(Size, Int) -> PositiveTicks) {
+  require end >= @now
+
+  loop {
+    while @timers.peek() is some(timer) and timer.time == @now { @fire(timer.owner, cost_of) }
+    if @now == end { return }
+    @run_jobs(min(@timers.peek()?.time else end, end), cost_of)
+  }
+}
+
+// Requests the change. The outgoing tasks' timers are left to lapse when they next fire.
+pub fn Kernel.request_change(edit self) {
+  require @requested_at is none
+
+  @requested_at = @now
+  if @ready.is_empty() { @caught_up_at = @now }
+  for owner, edit slot in @slots {
+    if slot.role is :incoming {
+      slot.first_release = @now + slot.delay
+      @timers.push(Timer { time: slot.first_release, owner }, fires_before)
+    }
+  }
+}
+
+// Whether any job of this task has passed its deadline unfinished.
+pub fn Kernel.has_missed(self, owner: Size) -> Bool {
+  slot = @slots[owner]
+  is_overdue =
+    slot.finished < slot.released and slot.release_time(slot.finished) + slot.deadline <= @now
+  slot.has_finished_late or is_overdue
+}
+
+// Returns how long the change took, or none if it isn't over.
+pub fn Kernel.change_duration(self) -> Int? {
+  var over_at = try @caught_up_at
+  for slot in @slots {
+    if slot.role is :incoming { over_at = max(over_at, try slot.first_finish) }
+  }
+
+  over_at - try @requested_at
+}
+
+// Handles the first timer, which is this task's.
+fn Kernel.fire(edit self, owner: Size, cost_of: fn(Size, Int) -> PositiveTicks) {
+  edit slot = @slots[owner]
+  if slot.role is :outgoing and @requested_at is not none {
+    @timers.pop(fires_before)
+    return
+  }
+
+  if slot.finished == slot.released {
+    slot.work_left = cost_of(owner, @now)
+    @ready.push(ReadyJob { priority: slot.priority, release: @now, owner }, runs_before)
+  }
+
+  slot.released += 1
+  @timers.replace_first(Timer { time: slot.release_time(slot.released), owner }, fires_before)
+}
+
+// Gives the processor to the ready jobs up to `end`. No timer may be due before then.
+fn Kernel.run_jobs(edit self, end: Int, cost_of: fn(Size, Int) -> PositiveTicks) {
+  while @ready.peek() is some(job) {
+    edit slot = @slots[job.owner]
+    if slot.work_left > end - @now {
+      slot.work_left -= end - @now
+      break
+    }
+
+    @now += slot.work_left
+    @finish(job, cost_of)
+  }
+
+  @now = end
+}
+
+// Retires the running job. A late job isn't dropped, so its task may have another one waiting.
+fn Kernel.finish(edit self, job: ReadyJob, cost_of: fn(Size, Int) -> PositiveTicks) {
+  edit slot = @slots[job.owner]
+  if @now > job.release + slot.deadline { slot.has_finished_late = true }
+  if slot.finished == 0 { slot.first_finish = @now }
+  slot.finished += 1
+
+  if slot.finished < slot.released {
+    release = slot.release_time(slot.finished)
+    slot.work_left = cost_of(job.owner, release)
+    @ready.replace_first(ReadyJob { ..job, release }, runs_before)
+  } else {
+    slot.work_left = 0
+    @ready.pop(runs_before)
+  }
+
+  if @ready.is_empty() and @requested_at is not none and @caught_up_at is none {
+    @caught_up_at = @now
+  }
+}
