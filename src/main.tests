@@ -22,9 +22,9 @@ test "safe changes are printed with their bounds and delays" with scenarios {
   with_description(crowded, () => {
     expect run_command("in") == CommandResult {
       stdout: """
-        change       verdict  bound  release delays
-        run -> stop  safe        14  brake +10
-        stop -> off  safe        10  none
+        change       verdict  bound  simulated  release delays
+        run -> stop  safe        14         14  brake +10
+        stop -> off  safe        10         10  none
 
         """,
     }
@@ -36,9 +36,9 @@ test "an unsafe change names its task, exits with 1, and leaves the others plann
     expect run_command("in --max-delay 9") == CommandResult {
       exit_code: 1,
       stdout: """
-        change       verdict  bound  release delays
-        run -> stop  UNSAFE       -  -
-        stop -> off  safe        10  none
+        change       verdict  bound  simulated  release delays
+        run -> stop  UNSAFE       -     missed  -
+        stop -> off  safe        10         10  none
 
         run -> stop: guard may miss its deadline of 10 with the longest delays allowed (brake +9)
 
@@ -59,15 +59,31 @@ test "a mode that doesn't fit alone is named, on the way in and on the way out" 
     expect run_command("in") == CommandResult {
       exit_code: 1,
       stdout: """
-        change       verdict  bound  release delays
-        idle -> run  UNSAFE       -  -
-        run -> idle  UNSAFE       -  -
+        change       verdict  bound  simulated  release delays
+        idle -> run  UNSAFE       -     missed  -
+        run -> idle  UNSAFE       -     missed  -
 
         idle -> run: guard may miss its deadline of 10 in run, even with no change
         run -> idle: guard may miss its deadline of 10 in run, even with no change
 
         """,
     }
+  })
+}
+
+test "a miss that the kernel doesn't show is still unsafe" with scenarios {
+  text = """
+    task guard priority 1 period 4 cost 2
+    task log   priority 1 period 20 cost 3
+    mode off
+    mode run guard log
+    change off run
+    """
+
+  with_description(text, () => {
+    result = run_command("in")
+    expect result.exit_code == 1
+    expect result.stdout.lines()[1] == "off -> run  UNSAFE       -    no miss  -"
   })
 }
 
@@ -82,5 +98,6 @@ test "input that can't be used exits with 2" with scenarios {
       == CommandResult { exit_code: 2, stderr: "modeplan: \"x\": no such file or folder\n" }
     expect run_command("").exit_code == 2
     expect run_command("in --max-delay -1").stderr.contains("--max-delay")
+    expect run_command("in --runs 0").stderr.contains("--runs")
   })
 }

@@ -1,17 +1,20 @@
 // Lays out the transition table, and says what's wrong with each change that isn't safe.
 import unicode
 import ./controller { Change }
-import ./planner { Hazard, Plan, Verdict }
+import ./planner { Hazard, Plan }
 import ./transition { Member }
 
-pub data Row { change: Change, verdict: Verdict }
+pub data Row { change: Change, outcome: Outcome }
+
+// The planner's verdict, with what the simulated kernel made of it.
+pub type Outcome = safe(plan: Plan, longest_run: Int) | unsafe(hazard: Hazard, shows_miss: Bool)
 
 pub fn render(rows: [Row]) -> Text {
-  header: List<Text> = ["change", "verdict", "bound", "release delays"]
-  var text = unicode.format_table([header] + rows.map(cells), [:left, :left, :right])
+  header: List<Text> = ["change", "verdict", "bound", "simulated", "release delays"]
+  var text = unicode.format_table([header] + rows.map(cells), [:left, :left, :right, :right])
 
   explanations = rows.filter_map(row => {
-    :unsafe(hazard) = row.verdict else return none
+    :unsafe(hazard, _) = row.outcome else return none
     "{row.change}: {explain(row.change, hazard)}\n"
   })
 
@@ -20,9 +23,21 @@ pub fn render(rows: [Row]) -> Text {
 }
 
 fn cells(row: Row) -> List<Text> {
-  match row.verdict {
-    :safe(plan) => ["{row.change}", "safe", "{plan.bound}", delays(plan)]
-    :unsafe(_) => ["{row.change}", "UNSAFE", "-", "-"]
+  match row.outcome {
+    :safe(plan, longest_run) => [
+      "{row.change}",
+      "safe",
+      "{plan.bound}",
+      "{longest_run}",
+      delays(plan),
+    ]
+    :unsafe(_, shows_miss) => [
+      "{row.change}",
+      "UNSAFE",
+      "-",
+      if shows_miss { "missed" } else { "no miss" },
+      "-",
+    ]
   }
 }
 

@@ -1,0 +1,120 @@
+// Puts the planner's verdicts to the test in the simulated kernel.
+import random
+import ./analysis
+import ./kernel { Kernel }
+import ./planner { Hazard, Plan }
+import ./transition { Member, Role }
+
+// A way in which a run contradicts a plan. Either one means a bug in this program.
+pub type Contradiction = missed_deadline(Text) | bound_exceeded
+
+data Scenario {
+  phases: List<Int>,
+  request: Int,
+  has_short_jobs: Bool = false,  // Whether some jobs take less than their declared cost.
+}
+
+// Carries out the change `runs` times, and returns the longest that it took. The first run is the
+// one that the analysis found slowest. The others are random, but the same every time.
+pub fn longest_duration(plan: Plan, runs: Int) -> Int {
+  require runs >= 1
+
+  span = old_busy_period(plan.members)
+  var longest = 0
+  for run in 0..runs {
+    var rng = random.stream(0, run)
+    scenario = if run == 0 {
+      common_start(plan.members, plan.slowest_request)
+    } else if run % 2 == 1 {
+      common_start(plan.members, outgoing_release(edit rng, plan.members, span))
+    } else {
+      scattered_start(edit rng, plan.members, span)
+    }
+
+    longest = max(longest, duration(edit rng, plan, scenario))
+  }
+
+  longest
+}
+
+// Replays the case that the analysis objects to, and returns whether the offender really misses
+// its deadline. It may not if it shares its priority, since the analysis assumes that it loses
+// ties.
+pub fn shows_miss(hazard: Hazard) -> Bool {
+  members = if hazard.cause is :overloaded(:new_mode) {
+    new_mode_alone(hazard.members)
+  } else {
+    hazard.members
+  }
+
+  var kernel = Kernel(members, List.filled(members.size, 0))
+  offender = members[hazard.offender]
+  var release = 0
+  if hazard.cause is :request_at(request) {
+    kernel.run_until(request, (owner, _) => members[owner].task.cost)
+    kernel.request_change()
+    if offender.role is :incoming { release = request + offender.delay }
+  }
+
+  kernel.run_until(release + offender.task.deadline, (owner, _) => members[owner].task.cost)
+  kernel.has_missed(hazard.offender)
+}
+
+// Runs one scenario for twice the bound, so that the new mode is tried for a while too.
+fn duration(edit rng: random.Rng, plan: Plan, scenario: Scenario) -> Int {
+  var kernel = Kernel(plan.members, scenario.phases)
+  run_until(edit kernel, edit rng, plan, scenario, scenario.request)
+  kernel.request_change()
+  run_until(edit kernel, edit rng, plan, scenario, scenario.request + 2 * plan.bound)
+
+  for index, member in plan.members {
+    if kernel.has_missed(index) { fail Contradiction.missed_deadline(member.task.name) }
+  }
+
+  ticks = kernel.change_duration() else fail Contradiction.bound_exceeded
+  if ticks > plan.bound { fail Contradiction.bound_exceeded }
+  ticks
+}
+
+fn run_until(edit kernel: Kernel, edit rng: random.Rng, plan: Plan, scenario: Scenario, end: Int) {
+  kernel.run_until(end, (owner, _) => {
+    cost = plan.members[owner].task.cost
+    if scenario.has_short_jobs and rng.below(4) == 0 { rng.between(1, cost) } else { cost }
+  })
+}
+
+fn common_start(members: [Member], request: Int) -> Scenario {
+  Scenario { phases: List.filled(members.size, 0), request }
+}
+
+fn scattered_start(edit rng: random.Rng, members: [Member], span: Int) -> Scenario {
+  phases = members.map(member => rng.below(min(member.task.period, span)))
+  Scenario { phases, request: rng.below(2 * span), has_short_jobs: true }
+}
+
+// Picks a time at which an outgoing task has just released a job, since those leave the most work.
+fn outgoing_release(edit rng: random.Rng, members: [Member], span: Int) -> Int {
+  time = rng.below(span)
+  periods = members.filter(member => member.role is :outgoing).map(member => member.task.period)
+  period = rng.choice(periods) else return time
+  time - time % period
+}
+
+// Returns the longest that the old mode keeps the processor busy, and at least one tick. Scenarios
+// are drawn on this scale, so that a task that runs once an hour doesn't make each last an hour.
+fn old_busy_period(members: [Member]) -> Int {
+  least_urgent = members
+      .filter(member => member.role is not :incoming)
+      .min_by(member => member.task.priority)
+    else return 1
+  analysis.response_time(members, least_urgent.task, :old_mode)
+    else panic("the old mode of a safe change fits")
+}
+
+// Recasts the members so that the new mode is the one that runs before any request.
+fn new_mode_alone(members: [Member]) -> List<Member> {
+  members.map(member => Member {
+    task: member.task,
+    role: if member.role is :outgoing { Role.incoming } else { Role.shared },
+  })
+}

@@ -1,0 +1,53 @@
+import ./controller { max_ticks }
+import ./model { member }
+import ./planner
+
+fn crowded_plan() -> Plan {
+  members = [member(:outgoing, 3, 10, 4), member(:incoming, 2, 10, 4), member(:shared, 1, 10, 6)]
+  :safe(plan) = planner.plan(members, max_ticks) else panic("the change should be safe")
+  plan
+}
+
+test "a delay that's one tick too short is caught" {
+  var plan = crowded_plan()
+  expect longest_duration(plan, 20) == 14
+  plan.members[1].delay -= 1
+  expect longest_duration(plan, 20) fails :missed_deadline("shared1")
+}
+
+test "a bound that's too short is caught" {
+  plan = Plan { ..crowded_plan(), bound: each(1, 13) }
+  expect longest_duration(plan, 20) fails :bound_exceeded
+}
+
+test "the random runs find a bad request that the analysis didn't point to" {
+  // Only a request at the outgoing task's third job makes the shared one late.
+  members = [member(:outgoing, 3, 4, 2), member(:incoming, 2, 20, 4), member(:shared, 1, 14, 6)]
+  plan = Plan { members, bound: 20, slowest_request: 0 }
+  expect longest_duration(plan, 1) == 12
+  expect longest_duration(plan, 100) fails :missed_deadline("shared1")
+}
+
+test "the kernel agrees with every verdict" (seed: u64, has_ties: Bool) {
+  var rng = random.new(seed)
+  var members = model.random_members(edit rng, has_ties)
+
+  // One more task may overload either mode.
+  if rng.chance(0.3) {
+    members.push(Member {
+      task: model.random_task(edit rng, "extra", 0),
+      role: Role.all[rng.below(3)],
+    })
+  }
+
+  match planner.plan(members, if rng.chance(0.5) { max_ticks } else { rng.below(4) }) {
+    :safe(plan) => expect longest_duration(plan, 50) <= plan.bound
+    :unsafe(hazard) => expect has_ties or shows_miss(hazard)
+  }
+}
+
+test "a task that wins its ties in the kernel isn't seen to miss" {
+  members = [member(:shared, 1, 4, 2), member(:shared, 1, 20, 3)]
+  :unsafe(hazard) = planner.plan(members, max_ticks) else panic("the first task may lose a tie")
+  expect hazard.offender == 0 and not shows_miss(hazard)
+}
