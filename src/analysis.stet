@@ -48,12 +48,15 @@ fn Due.limit(self, request: Int) -> Int {
 }
 
 // Returns the earliest request that makes a busy period at this level overrun, or none if no
-// request does. The old mode has to fit the processor, or the search may not end.
+// request does. The old mode has to fit the processor.
 //
 // There can be millions of times to try, so it clears a whole range of them at once. The range
-// grows while that works, and shrinks when it doesn't.
+// starts as the old mode's longest busy period, shrinks while it can't be cleared, and grows again
+// when it can.
 pub fn overrunning_request(members: [Member], level: Int, due: Due) -> Int? {
-  var first = 0, stride = 0
+  var first = 0
+  var stride = busy_period(members, level, Requests { first: not_yet, last: not_yet }, max_ticks)
+    else panic("the old mode fits")
   loop {
     // Until the next outgoing job, a later request is no worse, so those times cost nothing to add.
     last = next_outgoing_release(members, level, first + stride) - 1

@@ -3,6 +3,7 @@
 // Reads a controller's tasks and modes, plans and simulates each mode change, and prints a table.
 import cli
 import io
+import parallel
 import system
 import ./controller { Change, Ticks, max_ticks }
 import ./description
@@ -51,8 +52,11 @@ fn main() -> u8 {
   text = io.read_text(options.file.path()) catch e { return report_bad_input("{e}") }
   changes = description.parse(text) catch mistake { return report_bad_input("{mistake}") }
 
-  rows =
-    changes.map(change => Row { change, outcome: examine(change, options.max_delay, options.runs) })
+  rows = parallel.map(changes, change => Row {
+    change,
+    outcome: examine(change, options.max_delay, options.runs),
+  })
+
   for line in report.render(rows).lines() { Console.print(line) }
   if rows.all(row => row.outcome is :safe(_, _)) { exit_all_safe } else { exit_unsafe }
 }

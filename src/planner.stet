@@ -40,9 +40,7 @@ pub fn plan(take members: List<Member>, max_delay: Ticks) -> Verdict {
     return :unsafe(Hazard { members, offender, cause })
   }
 
-  for index in 0..members.size {
-    if members[index].role is :incoming { shorten_delay(edit members, index) }
-  }
+  shorten_delays(edit members, 0, members.size)
 
   // The search only proposes delays. This check is what makes the verdict safe.
   if find_offender(members) is not none { panic("the delays that were found aren't safe") }
@@ -78,6 +76,22 @@ fn fits(members: [Member], member: Member, side: Side) -> Bool {
 
 fn late_request(members: [Member], member: Member) -> Int? {
   analysis.overrunning_request(members, member.task.priority, analysis.job_due(member))
+}
+
+// Shortens the delays of the members in `start..end`, in order. Most tasks need no delay, so it
+// tries that for the whole group before it spends a search on each of them.
+fn shorten_delays(edit members: [Member], start: Size, end: Size) {
+  group = copy members[start..end]
+  if group.all(member => member.delay == 0) { return }
+  if group.size == 1 { return shorten_delay(edit members, start) }
+
+  for edit member in members[start..end] { member.delay = 0 }
+  if members.all(member => late_request(members, member) is none) { return }
+
+  for index, member in group { members[start + index].delay = member.delay }
+  middle = start + group.size / 2
+  shorten_delays(edit members, start, middle)
+  shorten_delays(edit members, middle, end)
 }
 
 // Gives one member the shortest delay that keeps every task on time, as its present delay does.
@@ -126,8 +140,16 @@ fn first_jobs_done(members: [Member]) -> Int {
 
 // Returns the least number from `low` to `high` that passes. `high` has to pass, and so does every
 // number above one that passes.
+//
+// It doubles its way up before it bisects, so it never tries a number far above the answer. With a
+// full processor, trying a time can take as many steps as that time has ticks.
 fn least_that_passes(low: Int, high: Int, passes: fn(Int) -> Bool) -> Int {
-  var first = low, last = high
+  var first = low, last = low
+  while last < high and not passes(last) {
+    first = last + 1
+    last = min(2 * first, high)
+  }
+
   while first < last {
     middle = first + (last - first) / 2
     if passes(middle) { last = middle } else { first = middle + 1 }

@@ -103,6 +103,23 @@ test "the bound, worked by hand" {
   expect safe_plan([member(:outgoing, 2, 10, 4), member(:outgoing, 1, 10, 5)]).bound == 9
 }
 
+// Such a mode never works off a backlog, and a search that began with a huge bound once hung on it.
+test "a new mode that fills the processor exactly is planned" {
+  var members: List<Member> = [
+    member(:outgoing, 4, 13, 6),
+    member(:incoming, 3, 2, 1),
+    member(:outgoing, 2, 17, 7),
+    member(:incoming, 1, 2, 1),
+  ]
+
+  members[0].task.deadline = 8
+  found = safe_plan(members)
+  expect not model_has_miss(found.members)
+
+  // The 7-tick job has room for four incoming jobs, at 9, 11, 13 and 15, and then ends at 17.
+  expect delays(found) == [0, 9, 0, 17] and found.bound == 19
+}
+
 test "no change in the model takes longer than its bound" (seed: u64) {
   var rng = random.new(seed)
   found = safe_plan(model.random_members(edit rng, has_ties: rng.chance(0.5)))
