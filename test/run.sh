@@ -1,0 +1,63 @@
+#!/bin/sh
+# Runs the built program, $PROGRAM, on the README's example and on inputs at the limits.
+set -eu
+project=$(dirname "$0")/..
+
+# Runs the program, saves what it prints in the files out and err, and checks its exit code.
+expect_exit() {
+  expected_code=$1
+  shift
+  code=0
+  "$PROGRAM" "$@" > out 2> err || code=$?
+  if [ "$code" != "$expected_code" ]; then
+    echo "$*: expected exit code $expected_code, but got $code: $(cat err)"
+    exit 1
+  fi
+}
+
+expect_exit 0 "$project/examples/turbine.txt"
+diff - out <<'END'
+change                       verdict  bound  simulated  release delays
+starting -> generating       safe     98800      98800  excitation +0, governor +9400, metering +13750
+starting -> shutting_down    safe     74850      74850  gate_closure +0, brakes +16800
+generating -> shutting_down  safe     99000      99000  gate_closure +0, brakes +0, lift_pump +40000
+shutting_down -> starting    safe     89000      89000  run_up +0, synchronizer +18500
+END
+
+# Without its delays, each of those changes misses a deadline in the kernel.
+expect_exit 1 "$project/examples/turbine.txt" --max-delay 0
+[ "$(grep -c 'UNSAFE .* missed' out)" = 4 ]
+
+expect_exit 2 missing
+grep -q 'no such file or folder' err
+
+# The largest times, in modes that leave the processor no time to spare.
+cat > largest <<'END'
+task old  priority 1000000000000 period 1000000000000 cost 400000000000
+task new  priority 2             period 1000000000000 cost 400000000000
+task both priority 0             period 1000000000000 cost 600000000000
+mode a old both
+mode b new both
+change a b
+END
+expect_exit 0 largest
+grep -q 'safe  *1400000000000  *1400000000000  new +1000000000000$' out
+
+# Three modes of 300 tasks each, with periods from 1 ms to 1 s, in nanoseconds. In the first mode,
+# the tasks that aren't shared are all slow, so they leave a lot of work behind.
+awk 'function group(prefix, count, load, shortest,    i, period, names) {
+  for (i = 0; i < count; i++) {
+    period = int(shortest * exp(log(1e9 / shortest) * (i + 0.5) / count))
+    printf "task %s%d priority %d period %d cost %d\n", prefix, i, 1e9 - period, period, period * load / count
+    names = names " " prefix i
+  }
+  return names
+}
+BEGIN {
+  both = group("s", 100, 0.15, 1e6)
+  a = group("a", 200, 0.6, 1e8); b = group("b", 200, 0.6, 1e6); c = group("c", 200, 0.6, 1e7)
+  print "mode a" both a; print "mode b" both b; print "mode c" both c
+}' > many
+expect_exit 0 many
+[ "$(grep -c ' safe ' out)" = 6 ]
+grep -q '+[1-9]' out
