@@ -4,7 +4,7 @@
 // always waiting or running. A job is done by the end of the busy period that it's released in, so
 // every question here is about how long one can last. Times count from the start of the busy
 // period, and `request` is when the change is requested on that clock.
-import ./controller { Task, max_ticks }
+import ./controller { PositiveTicks, Task, max_ticks }
 import ./transition { Member }
 
 pub type Side = old_mode | new_mode
@@ -20,11 +20,61 @@ data Requests { first: Int, last: Int }
 
 // A request this far ahead leaves only the old mode running, and one this far back only the new.
 const not_yet = max_ticks
-const long_ago = -max_ticks
+pub const long_ago = -max_ticks
+
+// The most work that one member can release at this level in the first `length` ticks.
+pub spec fn member_demand(member: Member, level: Int, request: Int, length: Int) -> Int {
+  if member.task.priority < level { return 0 }
+  active_ticks = match member.role {
+    :outgoing => min(length, max(request + 1, 0))
+    :shared => length
+    :incoming => max(length - max(request + member.delay, 0), 0)
+  }
+
+  jobs_in(active_ticks, member.task.period) * member.task.cost
+}
+
+// How many jobs a task releases in the first `ticks` ticks from its first release.
+pub spec fn jobs_in(ticks: Int, period: PositiveTicks) -> Int { (ticks + period - 1) / period }
+
+pub spec fn demand(members: [Member], level: Int, request: Int, length: Int) -> Int {
+  members.sum(member => member_demand(member, level, request, length))
+}
+
+// The test of response-time analysis: some stretch within the limit has room for all of its work.
+pub spec fn ends_within(members: [Member], level: Int, request: Int, limit: Int) -> Bool {
+  any length in 1..=limit { demand(members, level, request, length) <= length }
+}
+
+pub spec fn limit_of(due: Due, request: Int) -> Int {
+  match due {
+    :after_start(ticks) => ticks
+    :after_request(ticks) => request + ticks
+  }
+}
+
+// The test passes for a request at any time from the start of the busy period on.
+pub spec fn never_overruns(members: [Member], level: Int, due: Due) -> Bool {
+  every request: Int {
+    if request >= 0 { ends_within(members, level, request, limit_of(due, request)) }
+  }
+}
+
+// The member passes the test in the new mode, and around any request. A request that comes late
+// enough leaves the old mode undisturbed, so that's covered too.
+pub spec fn is_on_time(members: [Member], member: Member) -> Bool {
+  Task { priority, deadline, .. } = member.task
+  fits_new_mode = member.role is :outgoing or ends_within(members, priority, long_ago, deadline)
+  fits_new_mode and never_overruns(members, priority, job_due(member))
+}
 
 // Returns the longest that the task's jobs can take while one mode runs undisturbed, or none if
 // that's past its deadline.
 pub fn response_time(members: [Member], task: Task, side: Side) -> Int? {
+  claim if result is some(ticks) and side is :new_mode {
+    ticks <= task.deadline and ends_within(members, task.priority, long_ago, ticks)
+  }
+
   request = if side is :old_mode { not_yet } else { long_ago }
   busy_period(members, task.priority, Requests { first: request, last: request }, task.deadline)
 }
@@ -54,13 +104,28 @@ fn Due.limit(self, request: Int) -> Int {
 // starts as the old mode's longest busy period, shrinks while it can't be cleared, and grows again
 // when it can.
 pub fn overrunning_request(members: [Member], level: Int, due: Due) -> Int? {
+  claim if result is none { never_overruns(members, level, due) }
+
   var first = 0
   var stride = busy_period(members, level, Requests { first: not_yet, last: not_yet }, max_ticks)
     else panic("the old mode fits")
   loop {
+    invariant first >= 0 and stride >= 0
+    invariant every request in 0..first {
+      ends_within(members, level, request, limit_of(due, request))
+    }
+
     // Until the next outgoing job, a later request is no worse, so those times cost nothing to add.
     last = next_outgoing_release(members, level, first + stride) - 1
     if busy_period(members, level, Requests { first, last }, due.limit(first)) is some(length) {
+      prove every request: Int {
+        if request >= first and (request <= last or length <= last + 1) {
+          ends_within(members, level, request, limit_of(due, request))
+        }
+      } by {
+        range_covers(members, level, Requests { first, last }, request, length)
+      }
+
       if length <= last + 1 { return none }  // Any later request comes after the busy period.
       first = last + 1
       stride = 2 * stride + 1
@@ -75,6 +140,9 @@ pub fn overrunning_request(members: [Member], level: Int, due: Due) -> Int? {
 // Returns the first time after `time` at which an outgoing task at this level releases a job, if
 // they all start together. If there's no such task, it returns a time that's far off.
 fn next_outgoing_release(members: [Member], level: Int, time: Int) -> Int {
+  require time >= 0
+  claim result > time
+
   var next = time + max_ticks
   for member in members {
     if member.role is :outgoing and member.task.priority >= level {
@@ -88,6 +156,10 @@ fn next_outgoing_release(members: [Member], level: Int, time: Int) -> Int {
 // Returns a length that no busy period at this level exceeds, for any of the requests, or none if
 // that's over the limit. This is the usual iteration to the least fixed point.
 fn busy_period(members: [Member], level: Int, requests: Requests, limit: Int) -> Int? {
+  claim if result is some(length) {
+    1 <= length <= limit and range_demand(members, level, requests, length) <= length
+  }
+
   var length = 1
   while length <= limit {
     work = most_demand(members, level, requests, length)
@@ -101,14 +173,55 @@ fn busy_period(members: [Member], level: Int, requests: Requests, limit: Int) ->
 // Returns the most work that can be released at this level in the first `length` ticks. The last
 // request leaves the most outgoing jobs, and the first one lets in the most incoming jobs.
 fn most_demand(members: [Member], level: Int, requests: Requests, length: Int) -> Int {
-  members.sum(member => {
-    if member.task.priority < level { return 0 }
+  require length >= 0
+  claim result == range_demand(members, level, requests, length)
+
+  var total = 0
+  for at, member in members {
+    invariant total == range_demand(members[..at], level, requests, length)
+
+    if member.task.priority < level { continue }
     active_ticks = match member.role {
       :outgoing => min(length, max(requests.last + 1, 0))
       :shared => length
       :incoming => max(length - max(requests.first + member.delay, 0), 0)
     }
 
-    active_ticks.ceil_div(member.task.period) * member.task.cost
-  })
+    prove active_ticks.ceil_div(member.task.period) == jobs_in(active_ticks, member.task.period)
+    total += active_ticks.ceil_div(member.task.period) * member.task.cost
+  }
+
+  total
+}
+
+spec fn worst_request(member: Member, requests: Requests) -> Int {
+  if member.role is :outgoing { requests.last } else { requests.first }
+}
+
+spec fn range_demand(members: [Member], level: Int, requests: Requests, length: Int) -> Int {
+  members.sum(member => member_demand(member, level, worst_request(member, requests), length))
+}
+
+// A range's demand covers each request in it, and each later one if the range reaches the end.
+proof fn range_covers(
+  members: [Member],
+  level: Int,
+  requests: Requests,
+  request: Int,
+  length: Int,
+) {
+  require length >= 0, request >= requests.first
+  require request <= requests.last or length <= requests.last + 1
+  claim demand(members, level, request, length) <= range_demand(members, level, requests, length)
+
+  prove every member in members {
+    member_demand(member, level, request, length)
+      <= member_demand(member, level, worst_request(member, requests), length)
+  }
+
+  sum_le(
+    members,
+    member => member_demand(member, level, request, length),
+    member => member_demand(member, level, worst_request(member, requests), length),
+  )
 }

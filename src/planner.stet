@@ -1,5 +1,5 @@
 // Chooses the release delays for one change, or finds the task that stands in its way.
-import ./analysis { Side, whole_processor }
+import ./analysis { Side, ends_within, is_on_time, long_ago, never_overruns, whole_processor }
 import ./controller { Ticks, max_ticks }
 import ./transition { Member }
 
@@ -26,12 +26,41 @@ pub type Cause =
   | overloaded(Side)  // that mode doesn't fit even alone
   | request_at(Int)   // the change is requested this long after the old tasks start together
 
+// The members are the same tasks in the same roles, and only their delays may differ.
+pub spec fn have_same_tasks(a: [Member], b: [Member]) -> Bool {
+  a.size == b.size and every i in 0..a.size { a[i].task == b[i].task and a[i].role == b[i].role }
+}
+
+// The processor catches up within the bound, and the bound leaves room for each first job.
+pub spec fn is_over_within(members: [Member], bound: Int) -> Bool {
+  never_overruns(members, whole_processor, :after_request(bound))
+    and every member in members { has_room_for_first_job(members, member, bound) }
+}
+
+pub spec fn has_room_for_first_job(members: [Member], member: Member, bound: Int) -> Bool {
+  member.role is not :incoming
+    or ends_within(members, member.task.priority, long_ago, bound - member.delay)
+}
+
 // Plans a change in which no task waits longer than `max_delay`, or than its own limit.
 //
 // A longer delay never makes any task later. So if the longest delays aren't safe, none are. If
 // they are, each incoming task in turn gets the shortest delay that keeps them safe, and so the
 // order of the members says who has first call on the spare time.
 pub fn plan(take members: List<Member>, max_delay: Ticks) -> Verdict {
+  // A safe plan is for the tasks that were given, and passes the analysis.
+  claim if result is :safe(found) {
+    have_same_tasks(found.members, old members)
+      and is_over_within(found.members, found.bound)
+      and every member in found.members { is_on_time(found.members, member) }
+  }
+
+  claim if result is :safe(found) {
+    every member in found.members {
+      if member.role is :incoming { member.delay <= min(member.task.max_delay, max_delay) }
+    }
+  }
+
   for edit member in members {
     if member.role is :incoming { member.delay = min(member.task.max_delay, max_delay) }
   }
@@ -53,6 +82,10 @@ pub fn plan(take members: List<Member>, max_delay: Ticks) -> Verdict {
 // Returns the first member that can miss a deadline, and why. The modes come first, since the
 // analysis of the change takes for granted that they fit.
 fn find_offender(members: [Member]) -> (Size, Cause)? {
+  claim if result is none {
+    every member in members { is_on_time(members, member) }
+  }
+
   for index, member in members {
     if member.role is not :incoming and not fits(members, member, :old_mode) {
       return (index, :overloaded(:old_mode))
@@ -78,9 +111,15 @@ fn late_request(members: [Member], member: Member) -> Int? {
   analysis.overrunning_request(members, member.task.priority, analysis.job_due(member))
 }
 
+spec fn is_only_shortened(after: [Member], before: [Member]) -> Bool {
+  have_same_tasks(after, before) and every i in 0..after.size { after[i].delay <= before[i].delay }
+}
+
 // Shortens the delays of the members in `start..end`, in order. Most tasks need no delay, so it
 // tries that for the whole group before it spends a search on each of them.
 fn shorten_delays(edit members: [Member], start: Size, end: Size) {
+  claim is_only_shortened(members, old members)
+
   group = copy members[start..end]
   if group.all(member => member.delay == 0) { return }
   if group.size == 1 { return shorten_delay(edit members, start) }
@@ -96,6 +135,8 @@ fn shorten_delays(edit members: [Member], start: Size, end: Size) {
 
 // Gives one member the shortest delay that keeps every task on time, as its present delay does.
 fn shorten_delay(edit members: [Member], index: Size) {
+  claim is_only_shortened(members, old members)
+
   safe_delay = members[index].delay
   members[index].delay = 0
   for other in 0..members.size {
@@ -113,6 +154,8 @@ fn shorten_delay(edit members: [Member], index: Size) {
 
 // Returns how long the processor can stay busy after the request, and a request that takes so long.
 fn longest_catch_up(members: [Member]) -> (Int, Int) {
+  claim never_overruns(members, whole_processor, :after_request(result.0))
+
   // In a safe change, the least urgent task's delay and deadline already set a limit.
   ticks = least_that_passes(1, 2 * max_ticks, ticks => slow_request(members, ticks) is none)
   if slow_request(members, ticks) is not none { panic("the processor never catches up") }
@@ -127,6 +170,8 @@ fn slow_request(members: [Member], ticks: Int) -> Int? {
 // Returns how long after the request the incoming tasks' first jobs are done, apart from any that
 // are released before the processor has caught up. Those are done by the time that it has.
 fn first_jobs_done(members: [Member]) -> Int {
+  claim every member in members { has_room_for_first_job(members, member, result) }
+
   var latest = 0
   for member in members {
     if member.role is not :incoming { continue }
@@ -144,6 +189,9 @@ fn first_jobs_done(members: [Member]) -> Int {
 // It doubles its way up before it bisects, so it never tries a number far above the answer. With a
 // full processor, trying a time can take as many steps as that time has ticks.
 fn least_that_passes(low: Int, high: Int, passes: fn(Int) -> Bool) -> Int {
+  require 0 <= low <= high
+  claim low <= result <= high
+
   var first = low, last = low
   while last < high and not passes(last) {
     first = last + 1

@@ -10,6 +10,20 @@ pub data Member { task: Task, role: Role, delay: Ticks = 0 }
 
 // Returns the tasks of both modes, the most urgent first, with no delays yet.
 pub fn members(change: Change) -> List<Member> {
+  // No task of either mode is left out, and each has the role that the two modes give it.
+  claim every task in change.from.tasks {
+    any member in result { member.task == task }
+  }
+
+  claim every task in change.to.tasks {
+    any member in result { member.task == task }
+  }
+
+  claim every member in result {
+    (member.role is not :incoming) == change.from.tasks.has(member.task)
+      and (member.role is not :outgoing) == change.to.tasks.has(member.task)
+  }
+
   var all = change.from.tasks.map(task => Member {
     task,
     role: if change.to.tasks.has(task) { :shared } else { :outgoing },
