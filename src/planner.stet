@@ -48,7 +48,8 @@ pub spec fn has_room_for_first_job(members: [Member], member: Member, bound: Int
 // they are, each incoming task in turn gets the shortest delay that keeps them safe, and so the
 // order of the members says who has first call on the spare time.
 pub fn plan(take members: List<Member>, max_delay: Ticks) -> Verdict {
-  // A safe plan is for the tasks that were given, and passes the analysis.
+  // A safe plan is for the tasks that were given, and passes the analysis. guarantees.stet proves
+  // what follows from that.
   claim if result is :safe(found) {
     have_same_tasks(found.members, old members)
       and is_over_within(found.members, found.bound)

@@ -1,0 +1,272 @@
+// Proofs that a plan from the planner does what a user needs. Nothing here is built.
+//
+// They're about a model of a fixed-priority processor, which looks at one priority level at a time.
+// Each tick, some work is released at that level or above, and the processor does one tick of it if
+// there's any, since less urgent work never gets in its way. When none is left, every job that was
+// released at that level has finished.
+import ./analysis {
+  demand, ends_within, is_on_time, jobs_in, long_ago, member_demand, never_overruns,
+  whole_processor,
+}
+import ./planner { is_over_within }
+import ./transition { Member }
+
+// One run of the controller through a change.
+pub spec data Run {
+  phases: Map<Text, Int>,  // When each old task releases its first job. It's 0 if it's not listed.
+  request: Int,
+}
+
+spec fn first_release(member: Member, run: Run) -> Int {
+  if member.role is :incoming {
+    run.request + member.delay
+  } else {
+    run.phases.get(member.task.name) else 0
+  }
+}
+
+pub spec fn releases_at(member: Member, run: Run, tick: Int) -> Bool {
+  since_first = tick - first_release(member, run)
+  has_stopped = member.role is :outgoing and tick > run.request
+  since_first >= 0 and since_first % member.task.period == 0 and not has_stopped
+}
+
+spec fn declared_cost(member: Member, run: Run, level: Int, tick: Int) -> Int {
+  if member.task.priority >= level and releases_at(member, run, tick) {
+    member.task.cost
+  } else {
+    0
+  }
+}
+
+// `work` is what's really released at this level in each tick, and no job overruns its cost.
+pub spec fn is_within_costs(work: [Int], members: [Member], run: Run, level: Int) -> Bool {
+  every tick in 0..work.size {
+    0 <= work[tick] <= members.sum(member => declared_cost(member, run, level, tick))
+  }
+}
+
+// The work that's unfinished at `time`, of what was released before then.
+pub spec fn backlog(work: [Int], time: Int) -> Int {
+  claim result >= 0
+
+  if time <= 0 or time > work.size { return 0 }
+  max(backlog(work, time - 1) + work[time - 1] - 1, 0)
+}
+
+// All the work that's released up to and including `tick` is finished by `due`.
+pub spec fn is_done_by(work: [Int], tick: Int, due: Int) -> Bool {
+  any time in tick + 1..=due { backlog(work, time) == 0 }
+}
+
+// Every job of every task finishes by its deadline, before, during and after the change.
+pub proof fn no_deadline_is_missed(
+  members: [Member],
+  run: Run,
+  member: Member,
+  work: [Int],
+  release: Size,
+) {
+  require is_on_time(members, member), 0 <= run.request <= Int.max_value()
+  require is_within_costs(work, members, run, member.task.priority)
+  require releases_at(member, run, release), release + member.task.deadline <= work.size
+  claim is_done_by(work, release, release + member.task.deadline)
+
+  level = member.task.priority
+  start = busy_start(work, release)
+  if start > run.request {
+    only_new_mode(members, level, run.request - start, member.task.deadline)
+    busy_period_ends(members, run, level, work, release, member.task.deadline)
+  } else {
+    limit = analysis.limit_of(analysis.job_due(member), run.request - start)
+    prove ends_within(members, level, run.request - start, limit)
+    busy_period_ends(members, run, level, work, release, limit)
+  }
+}
+
+// The processor catches up with all of its work within the bound.
+pub proof fn catches_up_within_bound(members: [Member], run: Run, bound: Int, work: [Int]) {
+  require is_over_within(members, bound), 0 <= run.request <= Int.max_value()
+  require is_within_costs(work, members, run, whole_processor), run.request + bound <= work.size
+  claim is_done_by(work, run.request, run.request + bound)
+
+  start = busy_start(work, run.request)
+  prove ends_within(members, whole_processor, run.request - start, run.request - start + bound)
+  busy_period_ends(members, run, whole_processor, work, run.request, run.request - start + bound)
+}
+
+// Each incoming task finishes its first job within the bound.
+pub proof fn first_job_is_within_bound(
+  members: [Member],
+  run: Run,
+  bound: Int,
+  member: Member,
+  work: [Int],
+) {
+  require is_over_within(members, bound), 0 <= run.request <= Int.max_value()
+  require members.has(member), member.role is :incoming
+  require is_within_costs(work, members, run, member.task.priority),
+    run.request + bound <= work.size
+  claim is_done_by(work, run.request + member.delay, run.request + bound)
+
+  level = member.task.priority
+  release = run.request + member.delay
+  start = busy_start(work, release)
+  prove ends_within(members, level, long_ago, bound - member.delay)
+  if start > run.request {
+    only_new_mode(members, level, run.request - start, bound - member.delay)
+    busy_period_ends(members, run, level, work, release, bound - member.delay)
+  } else {
+    prove ends_within(members, whole_processor, run.request - start, run.request - start + bound)
+    level_is_part_of_whole(members, level, run.request - start, run.request - start + bound)
+    busy_period_ends(members, run, level, work, release, run.request - start + bound)
+  }
+}
+
+// The last time, up to `tick`, at which there was no backlog.
+spec fn busy_start(work: [Int], tick: Int) -> Int {
+  claim if tick >= 0 { 0 <= result <= tick and backlog(work, result) == 0 }
+  claim every time in result + 1..=tick { backlog(work, time) > 0 }
+
+  if tick <= 0 or backlog(work, tick) == 0 { tick } else { busy_start(work, tick - 1) }
+}
+
+// The heart of the matter: if the test passes, the busy period around `tick` ends within its limit.
+proof fn busy_period_ends(
+  members: [Member],
+  run: Run,
+  level: Int,
+  work: [Int],
+  tick: Int,
+  limit: Int,
+) {
+  require tick >= 0, busy_start(work, tick) + limit <= work.size
+  require is_within_costs(work, members, run, level)
+  require ends_within(members, level, run.request - busy_start(work, tick), limit)
+  claim is_done_by(work, tick, busy_start(work, tick) + limit)
+
+  start = busy_start(work, tick)
+  prove every length in 1..=limit {
+    if demand(members, level, run.request - start, length) <= length {
+      is_done_by(work, tick, start + limit)
+    }
+  } by {
+    work_is_within_demand(members, run, level, work, start, length)
+    backlog_drains(work, start, length)
+  }
+}
+
+// If a stretch starts with no backlog, the backlog runs out in it, or all of its ticks go to work.
+proof fn backlog_drains(work: [Int], start: Int, length: Int) {
+  require start >= 0, length >= 0, start + length <= work.size, backlog(work, start) == 0
+  claim is_done_by(work, start, start + length)
+    or backlog(work, start + length) == work[start..start + length].sum() - length
+
+  if length > 0 { backlog_drains(work, start, length - 1) }
+}
+
+// Whatever the phases, no stretch of a run holds more work than the analysis allows for.
+proof fn work_is_within_demand(
+  members: [Member],
+  run: Run,
+  level: Int,
+  work: [Int],
+  start: Int,
+  length: Int,
+) {
+  require start >= 0, length >= 0, start + length <= work.size
+  require is_within_costs(work, members, run, level)
+  claim work[start..start + length].sum() <= demand(members, level, run.request - start, length)
+
+  work_is_within_declared(members, run, level, work, start, length)
+  prove every member in members {
+    declared_between(member, run, level, start, start + length)
+      <= member_demand(member, level, run.request - start, length)
+  } by {
+    declared_is_within_demand(member, run, level, start, length)
+  }
+
+  sum_le(
+    members,
+    member => declared_between(member, run, level, start, start + length),
+    member => member_demand(member, level, run.request - start, length),
+  )
+}
+
+spec fn jobs_before(member: Member, run: Run, time: Int) -> Int {
+  end = if member.role is :outgoing { min(time, run.request + 1) } else { time }
+  jobs_in(max(end - first_release(member, run), 0), member.task.period)
+}
+
+spec fn declared_between(member: Member, run: Run, level: Int, start: Int, end: Int) -> Int {
+  if member.task.priority < level { return 0 }
+  (jobs_before(member, run, end) - jobs_before(member, run, start)) * member.task.cost
+}
+
+proof fn work_is_within_declared(
+  members: [Member],
+  run: Run,
+  level: Int,
+  work: [Int],
+  start: Int,
+  length: Int,
+) {
+  require start >= 0, length >= 0, start + length <= work.size
+  require is_within_costs(work, members, run, level)
+  claim work[start..start + length].sum()
+    <= members.sum(member => declared_between(member, run, level, start, start + length))
+
+  if length > 0 {
+    tick = start + length - 1
+    work_is_within_declared(members, run, level, work, start, length - 1)
+    prove every member in members {
+      declared_between(member, run, level, start, start + length)
+        == declared_between(member, run, level, start, tick)
+          + declared_cost(member, run, level, tick)
+    } by {
+      counts_each_release(member, run, tick)
+    }
+  }
+}
+
+proof fn counts_each_release(member: Member, run: Run, tick: Int) {
+  claim jobs_before(member, run, tick + 1)
+    == jobs_before(member, run, tick) + if releases_at(member, run, tick) { 1 } else { 0 }
+}
+
+proof fn declared_is_within_demand(member: Member, run: Run, level: Int, start: Int, length: Int) {
+  require length >= 0
+  claim declared_between(member, run, level, start, start + length)
+    <= member_demand(member, level, run.request - start, length)
+}
+
+// A busy period that starts after the request is no worse than one in the new mode alone.
+proof fn only_new_mode(members: [Member], level: Int, request: Int, limit: Int) {
+  require request < 0, ends_within(members, level, long_ago, limit)
+  claim ends_within(members, level, request, limit)
+
+  prove every length in 1..=limit {
+    demand(members, level, request, length) <= demand(members, level, long_ago, length)
+  } by {
+    sum_le(
+      members,
+      member => member_demand(member, level, request, length),
+      member => member_demand(member, level, long_ago, length),
+    )
+  }
+}
+
+proof fn level_is_part_of_whole(members: [Member], level: Int, request: Int, limit: Int) {
+  require ends_within(members, whole_processor, request, limit)
+  claim ends_within(members, level, request, limit)
+
+  prove every length in 1..=limit {
+    demand(members, level, request, length) <= demand(members, whole_processor, request, length)
+  } by {
+    sum_le(
+      members,
+      member => member_demand(member, level, request, length),
+      member => member_demand(member, whole_processor, request, length),
+    )
+  }
+}
