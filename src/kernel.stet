@@ -84,6 +84,15 @@ pub fn Kernel.run_until(edit self, end: Int, cost_of: fn(Size, Int) -> PositiveT
 pub fn Kernel.request_change(edit self) {
   require @requested_at is none
 
+  // A request doesn't touch the old mode's tasks: their release times, their timers or their jobs.
+  claim @slots.size == (old @slots).size
+  claim every owner, slot in old @slots {
+    if slot.role is not :incoming { @slots[owner] == slot }
+  }
+
+  claim every timer in (old @timers).items() { @timers.items().has(timer) }
+  claim identical(@ready, old @ready) and @now == old @now
+
   @requested_at = @now
   if @ready.is_empty() { @caught_up_at = @now }
   for owner, edit slot in @slots {
@@ -119,6 +128,8 @@ fn Kernel.fire(edit self, owner: Size, cost_of: fn(Size, Int) -> PositiveTicks) 
     @timers.pop(fires_before)
     return
   }
+
+  if slot.release_time(slot.released) != @now { panic("a job was released off its period") }
 
   if slot.finished == slot.released {
     slot.work_left = cost_of(owner, @now)
