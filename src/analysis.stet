@@ -4,6 +4,8 @@
 // always waiting or running. A job is done by the end of the busy period that it's released in, so
 // every question here is about how long one can last. Times count from the start of the busy
 // period, and `request` is when the change is requested on that clock.
+part analysis_ranges
+
 import ./controller { PositiveTicks, Task, max_ticks }
 import ./transition { Member }
 
@@ -105,6 +107,9 @@ fn Due.limit(self, request: Int) -> Int {
 // when it can.
 pub fn overrunning_request(members: [Member], level: Int, due: Due) -> Int? {
   claim if result is none { never_overruns(members, level, due) }
+  claim if result is some(request) {
+    request >= 0 and not ends_within(members, level, request, limit_of(due, request))
+  }
 
   var first = 0
   var stride = busy_period(members, level, Requests { first: not_yet, last: not_yet }, max_ticks)
@@ -132,6 +137,12 @@ pub fn overrunning_request(members: [Member], level: Int, due: Due) -> Int? {
     } else if stride > 0 {
       stride /= 2
     } else {
+      prove every length in 1..=limit_of(due, first) {
+        demand(members, level, first, length) > length
+      } by {
+        range_is_exact(members, level, Requests { first, last }, length)
+      }
+
       return first
     }
   }
@@ -142,9 +153,16 @@ pub fn overrunning_request(members: [Member], level: Int, due: Due) -> Int? {
 fn next_outgoing_release(members: [Member], level: Int, time: Int) -> Int {
   require time >= 0
   claim result > time
+  claim has_no_outgoing_release(members, level, Requests { first: time, last: result - 1 })
 
   var next = time + max_ticks
-  for member in members {
+  for at, member in members {
+    invariant next > time
+    invariant has_no_outgoing_release(members[..at], level, Requests {
+      first: time,
+      last: next - 1,
+    })
+
     if member.role is :outgoing and member.task.priority >= level {
       next = min(next, (time / member.task.period + 1) * member.task.period)
     }
@@ -160,10 +178,25 @@ fn busy_period(members: [Member], level: Int, requests: Requests, limit: Int) ->
     1 <= length <= limit and range_demand(members, level, requests, length) <= length
   }
 
+  claim if result is none {
+    every length in 1..=limit { range_demand(members, level, requests, length) > length }
+  }
+
   var length = 1
   while length <= limit {
+    invariant length >= 1
+    invariant every shorter in 1..length {
+      range_demand(members, level, requests, shorter) > shorter
+    }
+
     work = most_demand(members, level, requests, length)
     if work <= length { return length }
+    prove every longer in length..work {
+      range_demand(members, level, requests, longer) >= work
+    } by {
+      demand_grows(members, level, requests, length, longer)
+    }
+
     length = work
   }
 
@@ -192,36 +225,4 @@ fn most_demand(members: [Member], level: Int, requests: Requests, length: Int) -
   }
 
   total
-}
-
-spec fn worst_request(member: Member, requests: Requests) -> Int {
-  if member.role is :outgoing { requests.last } else { requests.first }
-}
-
-spec fn range_demand(members: [Member], level: Int, requests: Requests, length: Int) -> Int {
-  members.sum(member => member_demand(member, level, worst_request(member, requests), length))
-}
-
-// A range's demand covers each request in it, and each later one if the range reaches the end.
-proof fn range_covers(
-  members: [Member],
-  level: Int,
-  requests: Requests,
-  request: Int,
-  length: Int,
-) {
-  require length >= 0, request >= requests.first
-  require request <= requests.last or length <= requests.last + 1
-  claim demand(members, level, request, length) <= range_demand(members, level, requests, length)
-
-  prove every member in members {
-    member_demand(member, level, request, length)
-      <= member_demand(member, level, worst_request(member, requests), length)
-  }
-
-  sum_le(
-    members,
-    member => member_demand(member, level, request, length),
-    member => member_demand(member, level, worst_request(member, requests), length),
-  )
 }
