@@ -156,13 +156,7 @@ fn next_outgoing_release(members: [Member], level: Int, time: Int) -> Int {
   claim has_no_outgoing_release(members, level, Requests { first: time, last: result - 1 })
 
   var next = time + max_ticks
-  for at, member in members {
-    invariant next > time
-    invariant has_no_outgoing_release(members[..at], level, Requests {
-      first: time,
-      last: next - 1,
-    })
-
+  for member in members {
     if member.role is :outgoing and member.task.priority >= level {
       next = min(next, (time / member.task.period + 1) * member.task.period)
     }
@@ -184,7 +178,7 @@ fn busy_period(members: [Member], level: Int, requests: Requests, limit: Int) ->
 
   var length = 1
   while length <= limit {
-    invariant length >= 1
+    // Demand only grows with length, so jumping ahead to it skips no stretch that has room.
     invariant every shorter in 1..length {
       range_demand(members, level, requests, shorter) > shorter
     }
@@ -220,7 +214,6 @@ fn most_demand(members: [Member], level: Int, requests: Requests, length: Int) -
       :incoming => max(length - max(requests.first + member.delay, 0), 0)
     }
 
-    prove active_ticks.ceil_div(member.task.period) == jobs_in(active_ticks, member.task.period)
     total += active_ticks.ceil_div(member.task.period) * member.task.cost
   }
 

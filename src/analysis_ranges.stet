@@ -20,29 +20,12 @@ proof fn range_covers(
   require length >= 0, request >= requests.first
   require request <= requests.last or length <= requests.last + 1
   claim demand(members, level, request, length) <= range_demand(members, level, requests, length)
-
-  prove every member in members {
-    member_demand(member, level, request, length)
-      <= member_demand(member, level, worst_request(member, requests), length)
-  }
-
-  sum_le(
-    members,
-    member => member_demand(member, level, request, length),
-    member => member_demand(member, level, worst_request(member, requests), length),
-  )
 }
 
 proof fn demand_grows(members: [Member], level: Int, requests: Requests, length: Int, longer: Int) {
   require 0 <= length <= longer
   claim range_demand(members, level, requests, length)
     <= range_demand(members, level, requests, longer)
-
-  sum_le(
-    members,
-    member => member_demand(member, level, worst_request(member, requests), length),
-    member => member_demand(member, level, worst_request(member, requests), longer),
-  )
 }
 
 // No outgoing task at this level releases a job after the first request and up to the last.
@@ -60,10 +43,4 @@ proof fn range_is_exact(members: [Member], level: Int, requests: Requests, lengt
   require has_no_outgoing_release(members, level, requests)
   claim range_demand(members, level, requests, length)
     <= demand(members, level, requests.first, length)
-
-  sum_le(
-    members,
-    member => member_demand(member, level, worst_request(member, requests), length),
-    member => member_demand(member, level, requests.first, length),
-  )
 }

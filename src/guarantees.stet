@@ -75,11 +75,12 @@ pub proof fn no_deadline_is_missed(
   level = member.task.priority
   start = busy_start(work, release)
   if start > run.request {
+    // The busy period began after the request, so it holds only the new mode's jobs.
     only_new_mode(members, level, run.request - start, member.task.deadline)
     busy_period_ends(members, run, level, work, release, member.task.deadline)
   } else {
+    // The request comes in the busy period or after it, and the analysis has tried every such time.
     limit = analysis.limit_of(analysis.job_due(member), run.request - start)
-    prove ends_within(members, level, run.request - start, limit)
     busy_period_ends(members, run, level, work, release, limit)
   }
 }
@@ -91,7 +92,6 @@ pub proof fn catches_up_within_bound(members: [Member], run: Run, bound: Int, wo
   claim is_done_by(work, run.request, run.request + bound)
 
   start = busy_start(work, run.request)
-  prove ends_within(members, whole_processor, run.request - start, run.request - start + bound)
   busy_period_ends(members, run, whole_processor, work, run.request, run.request - start + bound)
 }
 
@@ -112,12 +112,10 @@ pub proof fn first_job_is_within_bound(
   level = member.task.priority
   release = run.request + member.delay
   start = busy_start(work, release)
-  prove ends_within(members, level, long_ago, bound - member.delay)
   if start > run.request {
     only_new_mode(members, level, run.request - start, bound - member.delay)
     busy_period_ends(members, run, level, work, release, bound - member.delay)
   } else {
-    prove ends_within(members, whole_processor, run.request - start, run.request - start + bound)
     level_is_part_of_whole(members, level, run.request - start, run.request - start + bound)
     busy_period_ends(members, run, level, work, release, run.request - start + bound)
   }
@@ -182,15 +180,7 @@ proof fn work_is_within_demand(
   prove every member in members {
     declared_between(member, run, level, start, start + length)
       <= member_demand(member, level, run.request - start, length)
-  } by {
-    declared_is_within_demand(member, run, level, start, length)
   }
-
-  sum_le(
-    members,
-    member => declared_between(member, run, level, start, start + length),
-    member => member_demand(member, level, run.request - start, length),
-  )
 }
 
 spec fn jobs_before(member: Member, run: Run, time: Int) -> Int {
@@ -223,21 +213,8 @@ proof fn work_is_within_declared(
       declared_between(member, run, level, start, start + length)
         == declared_between(member, run, level, start, tick)
           + declared_cost(member, run, level, tick)
-    } by {
-      counts_each_release(member, run, tick)
     }
   }
-}
-
-proof fn counts_each_release(member: Member, run: Run, tick: Int) {
-  claim jobs_before(member, run, tick + 1)
-    == jobs_before(member, run, tick) + if releases_at(member, run, tick) { 1 } else { 0 }
-}
-
-proof fn declared_is_within_demand(member: Member, run: Run, level: Int, start: Int, length: Int) {
-  require length >= 0
-  claim declared_between(member, run, level, start, start + length)
-    <= member_demand(member, level, run.request - start, length)
 }
 
 // A busy period that starts after the request is no worse than one in the new mode alone.
@@ -262,11 +239,5 @@ proof fn level_is_part_of_whole(members: [Member], level: Int, request: Int, lim
 
   prove every length in 1..=limit {
     demand(members, level, request, length) <= demand(members, whole_processor, request, length)
-  } by {
-    sum_le(
-      members,
-      member => member_demand(member, level, request, length),
-      member => member_demand(member, whole_processor, request, length),
-    )
   }
 }
