@@ -17,3 +17,17 @@
 4. No change takes longer than the bound that's printed for it.
 5. A change that can't be shown safe is never marked safe, and is reported with the offending task.
 6. No incoming task waits longer than its `max_delay`, or longer than the analysis needs it to.
+
+## Other rules
+- An outgoing job that's due in the very tick of the request is still released.
+- A job that finishes exactly on its deadline is on time.
+- The old tasks may be in any phase, so a mode has to fit even if all of its tasks start together.
+- A task that has another period or cost in another mode is declared as two tasks. The outgoing
+  one's last job may then still be unfinished when the incoming one's first is released.
+- The analysis assumes that a task loses every tie in priority, while the kernel runs the job that
+  has waited longest. So an unsafe change with ties may show `no miss` in the simulated column.
+- Incoming tasks of equal priority get their delays in the order that their mode lists them.
+- If several tasks could miss, the most urgent is named, but a mode that doesn't fit comes first.
+- A mode may have no tasks. A description with fewer than two modes is refused.
+- A bound is at least one tick.
+- The same input always gives the same table, since the simulation's random runs have a fixed seed.
