@@ -87,6 +87,49 @@ test "a miss that the kernel doesn't show is still unsafe" with scenarios {
   })
 }
 
+test "of two incoming tasks that tie, the one that its mode lists first waits less" with scenarios {
+  text = """
+    task left  priority 2 period 10 cost 3
+    task right priority 2 period 10 cost 3
+    task pump  priority 1 period 10 cost 6
+    mode run pump
+    mode a   left right
+    mode b   right left
+    change run a
+    change run b
+    """
+
+  with_description(text, () => {
+    expect run_command("in") == CommandResult {
+      stdout: """
+        change    verdict  bound  simulated  release delays
+        run -> a  safe        15         12  left +0, right +9
+        run -> b  safe        15         12  right +0, left +9
+
+        """,
+    }
+  })
+}
+
+test "of two tasks that tie and could miss, the one that's listed first is named" with scenarios {
+  text = """
+    task left  priority 1 period 10 cost 6
+    task right priority 1 period 10 cost 6
+    mode off
+    mode a left right
+    mode b right left
+    change off a
+    change off b
+    """
+
+  with_description(text, () => {
+    expect run_command("in").stdout.lines()[4..] == [
+      "off -> a: left may miss its deadline of 10 in a, even with no change",
+      "off -> b: right may miss its deadline of 10 in b, even with no change",
+    ]
+  })
+}
+
 test "input that can't be used exits with 2" with scenarios {
   with_description("mode a pump", () => {
     expect run_command("in") == CommandResult {

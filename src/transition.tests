@@ -13,3 +13,18 @@ test "each task gets its role, and the most urgent comes first" {
   expect members(changes[0]).map(member => "{member.task.name} {member.role}")
     == ["brake incoming", "guard shared", "pump outgoing"]
 }
+
+test "tasks of equal priority are in their modes' order, and not in order of name or declaration" {
+  changes = description.parse("""
+    task a priority 1 period 9 cost 1
+    task b priority 1 period 9 cost 1
+    task c priority 1 period 9 cost 1
+    task d priority 1 period 9 cost 1
+    task e priority 1 period 9 cost 1
+    mode first  d e
+    mode second b e c a
+    """)
+
+  expect members(changes[0]).map(member => member.task.name) == ["d", "e", "b", "c", "a"]
+  expect members(changes[1]).map(member => member.task.name) == ["b", "e", "c", "a", "d"]
+}
