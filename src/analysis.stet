@@ -21,7 +21,7 @@ pub const whole_processor = Int.min_value()
 data Requests { first: Int, last: Int }
 
 // A request this far ahead leaves only the old mode running, and one this far back only the new.
-const not_yet = max_ticks
+pub const not_yet = max_ticks
 pub const long_ago = -max_ticks
 
 // The most work that one member can release at this level in the first `length` ticks.
@@ -70,15 +70,28 @@ pub spec fn is_on_time(members: [Member], member: Member) -> Bool {
   fits_new_mode and never_overruns(members, priority, job_due(member))
 }
 
+// The task passes the test while one mode runs undisturbed.
+pub spec fn fits_mode(members: [Member], task: Task, side: Side) -> Bool {
+  request = if side is :old_mode { not_yet } else { long_ago }
+  ends_within(members, task.priority, request, task.deadline)
+}
+
 // Returns the longest that the task's jobs can take while one mode runs undisturbed, or none if
 // that's past its deadline.
 pub fn response_time(members: [Member], task: Task, side: Side) -> Int? {
+  claim (result is not none) == fits_mode(members, task, side)
   claim if result is some(ticks) and side is :new_mode {
     ticks <= task.deadline and ends_within(members, task.priority, long_ago, ticks)
   }
 
   request = if side is :old_mode { not_yet } else { long_ago }
-  busy_period(members, task.priority, Requests { first: request, last: request }, task.deadline)
+  requests = Requests { first: request, last: request }
+  prove every length in 1..=task.deadline {
+    range_demand(members, task.priority, requests, length)
+      == demand(members, task.priority, request, length)
+  }
+
+  busy_period(members, task.priority, requests, task.deadline)
 }
 
 // Returns when the busy period around the request has to be over, if the member's job in it is to

@@ -1,5 +1,10 @@
 // Chooses the release delays for one change, or finds the task that stands in its way.
-import ./analysis { Side, ends_within, is_on_time, long_ago, never_overruns, whole_processor }
+part planner_delays
+
+import ./analysis {
+  Side, demand, ends_within, fits_mode, is_on_time, job_due, limit_of, long_ago, member_demand,
+  never_overruns, whole_processor,
+}
 import ./controller { Ticks, max_ticks }
 import ./transition { Member }
 
@@ -29,6 +34,53 @@ pub type Cause =
 // The members are the same tasks in the same roles, and only their delays may differ.
 pub spec fn have_same_tasks(a: [Member], b: [Member]) -> Bool {
   a.size == b.size and every i in 0..a.size { a[i].task == b[i].task and a[i].role == b[i].role }
+}
+
+// `other` is the same change as `given`, with any delays that the limits allow.
+pub spec fn is_allowed(other: [Member], given: [Member], max_delay: Int) -> Bool {
+  have_same_tasks(other, given)
+    and every i in 0..given.size { other[i].delay <= longest_delay(given[i], max_delay) }
+}
+
+pub spec fn longest_delay(member: Member, max_delay: Int) -> Int {
+  if member.role is :incoming { min(member.task.max_delay, max_delay) } else { member.delay }
+}
+
+pub spec fn overloads(members: [Member], member: Member, side: Side) -> Bool {
+  is_in_mode = if side is :old_mode {
+    member.role is not :incoming
+  } else {
+    member.role is not :outgoing
+  }
+
+  is_in_mode and not fits_mode(members, member.task, side)
+}
+
+pub spec fn fits_its_modes(members: [Member], member: Member) -> Bool {
+  not overloads(members, member, :old_mode) and not overloads(members, member, :new_mode)
+}
+
+// The cause is true of the offender, and no earlier member could have been named. A mode that
+// doesn't fit comes before any trouble with the change.
+pub spec fn is_first_offender(members: [Member], offender: Size, cause: Cause) -> Bool {
+  member = members.get(offender) else return false
+  match cause {
+    :overloaded(side) => {
+      overloads(members, member, side)
+        and every i in 0..offender { fits_its_modes(members, members[i]) }
+    }
+    :request_at(request) => {
+      request >= 0
+        and not ends_within(
+          members,
+          member.task.priority,
+          request,
+          limit_of(job_due(member), request),
+        )
+        and (every other in members { fits_its_modes(members, other) })
+        and every i in 0..offender { is_on_time(members, members[i]) }
+    }
+  }
 }
 
 // The processor catches up within the bound, and the bound leaves room for each first job.
@@ -62,11 +114,34 @@ pub fn plan(take members: List<Member>, max_delay: Ticks) -> Verdict {
     }
   }
 
+  // An unsafe verdict is for the tasks that were given, with the longest delays that are allowed,
+  // and it names the first task that fails the analysis.
+  claim if result is :unsafe(hazard) {
+    have_same_tasks(hazard.members, old members)
+      and is_first_offender(hazard.members, hazard.offender, hazard.cause)
+      and every i in 0..hazard.members.size {
+        hazard.members[i].delay == longest_delay((old members)[i], max_delay)
+      }
+  }
+
+  // No change is refused needlessly: that task fails with any other delays that are allowed, too.
+  claim if result is :unsafe(hazard) {
+    every other: List<Member> {
+      if is_allowed(other, old members, max_delay) { not is_on_time(other, other[hazard.offender]) }
+    }
+  }
+
   for edit member in members {
     if member.role is :incoming { member.delay = min(member.task.max_delay, max_delay) }
   }
 
   if find_offender(members) is some((offender, cause)) {
+    prove every other: List<Member> {
+      if is_only_shortened(other, members) { not is_on_time(other, other[offender]) }
+    } by {
+      longer_delays_never_hurt(other, members, offender)
+    }
+
     return :unsafe(Hazard { members, offender, cause })
   }
 
@@ -85,6 +160,10 @@ pub fn plan(take members: List<Member>, max_delay: Ticks) -> Verdict {
 fn find_offender(members: [Member]) -> (Size, Cause)? {
   claim if result is none {
     every member in members { is_on_time(members, member) }
+  }
+
+  claim if result is some((offender, cause)) {
+    is_first_offender(members, offender, cause) and not is_on_time(members, members[offender])
   }
 
   for index, member in members {
@@ -109,7 +188,7 @@ fn fits(members: [Member], member: Member, side: Side) -> Bool {
 }
 
 fn late_request(members: [Member], member: Member) -> Int? {
-  analysis.overrunning_request(members, member.task.priority, analysis.job_due(member))
+  analysis.overrunning_request(members, member.task.priority, job_due(member))
 }
 
 spec fn is_only_shortened(after: [Member], before: [Member]) -> Bool {

@@ -58,6 +58,20 @@ test "a mode that doesn't fit alone is blamed" {
     is :unsafe(Hazard { offender: 1, cause: :overloaded(:new_mode), .. })
 }
 
+test "the most urgent task that could miss is named, unless a mode doesn't fit" {
+  var members: List<Member> = [
+    member(:outgoing, 4, 10, 4),
+    member(:incoming, 3, 10, 4),
+    member(:shared, 2, 10, 3),
+    member(:shared, 1, 10, 3),
+  ]
+
+  expect plan(members, 0) is :unsafe(Hazard { offender: 2, cause: :request_at(0), .. })
+
+  members.push(member(:incoming, 0, 10, 1))
+  expect plan(members, 0) is :unsafe(Hazard { offender: 4, cause: :overloaded(:new_mode), .. })
+}
+
 test "a safe plan misses no deadline in the model, whatever the phases and costs" (seed: u64) {
   var rng = random.new(seed)
   found = safe_plan(model.random_members(edit rng, has_ties: rng.chance(0.5)))
