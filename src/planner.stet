@@ -46,6 +46,17 @@ pub spec fn longest_delay(member: Member, max_delay: Int) -> Int {
   if member.role is :incoming { min(member.task.max_delay, max_delay) } else { member.delay }
 }
 
+pub spec fn are_all_on_time(members: [Member]) -> Bool {
+  every member in members { is_on_time(members, member) }
+}
+
+// `other` gives the member at `index` a shorter delay, and no member before it a longer one.
+pub spec fn improves_on(other: [Member], members: [Member], index: Int) -> Bool {
+  0 <= index < min(other.size, members.size)
+    and other[index].delay < members[index].delay
+    and every i in 0..index { other[i].delay <= members[i].delay }
+}
+
 pub spec fn overloads(members: [Member], member: Member, side: Side) -> Bool {
   is_in_mode = if side is :old_mode {
     member.role is not :incoming
@@ -105,12 +116,23 @@ pub fn plan(take members: List<Member>, max_delay: Ticks) -> Verdict {
   claim if result is :safe(found) {
     have_same_tasks(found.members, old members)
       and is_over_within(found.members, found.bound)
-      and every member in found.members { is_on_time(found.members, member) }
+      and are_all_on_time(found.members)
   }
 
   claim if result is :safe(found) {
     every member in found.members {
       if member.role is :incoming { member.delay <= min(member.task.max_delay, max_delay) }
+    }
+  }
+
+  // No task waits needlessly: it could only wait less if one that comes before it waited longer.
+  claim if result is :safe(found) {
+    every other: List<Member> {
+      every index in 0..found.members.size {
+        if is_allowed(other, old members, max_delay) and improves_on(other, found.members, index) {
+          not are_all_on_time(other)
+        }
+      }
     }
   }
 
@@ -158,10 +180,7 @@ pub fn plan(take members: List<Member>, max_delay: Ticks) -> Verdict {
 // Returns the first member that can miss a deadline, and why. The modes come first, since the
 // analysis of the change takes for granted that they fit.
 fn find_offender(members: [Member]) -> (Size, Cause)? {
-  claim if result is none {
-    every member in members { is_on_time(members, member) }
-  }
-
+  claim if result is none { are_all_on_time(members) }
   claim if result is some((offender, cause)) {
     is_first_offender(members, offender, cause) and not is_on_time(members, members[offender])
   }
@@ -199,6 +218,14 @@ spec fn is_only_shortened(after: [Member], before: [Member]) -> Bool {
 // tries that for the whole group before it spends a search on each of them.
 fn shorten_delays(edit members: [Member], start: Size, end: Size) {
   claim is_only_shortened(members, old members)
+  claim every i in 0..members.size { start <= i < end or members[i] == (old members)[i] }
+  claim every other: List<Member> {
+    every index in start..end {
+      if is_only_shortened(other, old members) and improves_on(other, members, index) {
+        not are_all_on_time(other)
+      }
+    }
+  }
 
   group = copy members[start..end]
   if group.all(member => member.delay == 0) { return }
@@ -216,15 +243,27 @@ fn shorten_delays(edit members: [Member], start: Size, end: Size) {
 // Gives one member the shortest delay that keeps every task on time, as its present delay does.
 fn shorten_delay(edit members: [Member], index: Size) {
   claim is_only_shortened(members, old members)
+  claim every i in 0..members.size { i == index or members[i] == (old members)[i] }
+  claim is_needed(old members, index, members[index].delay)
 
   safe_delay = members[index].delay
   members[index].delay = 0
   for other in 0..members.size {
+    invariant differs_only_in_delay(members, old members, index)
+    invariant members[index].delay <= safe_delay
+    invariant is_needed(old members, index, members[index].delay)
+
     if members[other].task.priority > members[index].task.priority { continue }
     if late_request(members, members[other]) is none { continue }
 
-    shortest = least_that_passes(members[index].delay + 1, safe_delay, delay => {
+    proof late_task_needs_longer_delay(members, old members, index, other)
+    var shortest = members[index].delay + 1
+    raise_until_it_passes(edit shortest, safe_delay, delay => {
+      invariant differs_only_in_delay(members, old members, index)
+      invariant is_needed(old members, index, shortest)
+
       members[index].delay = delay
+      proof late_task_needs_longer_delay(members, old members, index, other)
       late_request(members, members[other]) is none
     })
 
@@ -237,7 +276,8 @@ fn longest_catch_up(members: [Member]) -> (Int, Int) {
   claim never_overruns(members, whole_processor, :after_request(result.0))
 
   // In a safe change, the least urgent task's delay and deadline already set a limit.
-  ticks = least_that_passes(1, 2 * max_ticks, ticks => slow_request(members, ticks) is none)
+  var ticks = 1
+  raise_until_it_passes(edit ticks, 2 * max_ticks, limit => slow_request(members, limit) is none)
   if slow_request(members, ticks) is not none { panic("the processor never catches up") }
   (ticks, slow_request(members, ticks - 1) else panic("a shorter bound holds too"))
 }
@@ -263,25 +303,27 @@ fn first_jobs_done(members: [Member]) -> Int {
   latest
 }
 
-// Returns the least number from `low` to `high` that passes. `high` has to pass, and so does every
-// number above one that passes.
+// Raises `first` to the least number up to `high` that passes. `high` has to pass, and so does
+// every number above one that passes. `first` only moves past numbers that have been ruled out.
 //
 // It doubles its way up before it bisects, so it never tries a number far above the answer. With a
 // full processor, trying a time can take as many steps as that time has ticks.
-fn least_that_passes(low: Int, high: Int, passes: fn(Int) -> Bool) -> Int {
-  require 0 <= low <= high
-  claim low <= result <= high
+fn raise_until_it_passes(edit first: Int, high: Int, passes: fn(Int) -> Bool) {
+  require 0 <= first <= high
+  claim old first <= first <= high
 
-  var first = low, last = low
+  var last = first
   while last < high and not passes(last) {
+    invariant old first <= first <= last <= high
+
     first = last + 1
     last = min(2 * first, high)
   }
 
   while first < last {
+    invariant old first <= first <= last <= high
+
     middle = first + (last - first) / 2
     if passes(middle) { last = middle } else { first = middle + 1 }
   }
-
-  last
 }

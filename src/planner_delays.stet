@@ -1,5 +1,5 @@
-// Why the planner only has to try the longest delays to know whether any are safe. Nothing here is
-// built.
+// Why delays that fail the analysis rule out all shorter ones, so that the planner needn't try
+// them. Nothing here is built.
 part of planner
 
 proof fn longer_delays_never_hurt(shorter: [Member], longer: [Member], index: Int) {
@@ -33,5 +33,36 @@ proof fn longer_delays_add_no_demand(
     longer_delays_add_no_demand(shorter[..last], longer[..last], level, request, length)
     prove member_demand(longer[last], level, request, length)
       <= member_demand(shorter[last], level, request, length)
+  }
+}
+
+// However the other delays are shortened, some task fails the analysis if this one is below
+// `delay`.
+spec fn is_needed(members: [Member], index: Size, delay: Int) -> Bool {
+  opaque
+  every other: List<Member> {
+    if have_same_tasks(other, members)
+        and (every i in 0..other.size { i == index or other[i].delay <= members[i].delay })
+        and index < other.size
+        and other[index].delay < delay {
+      not are_all_on_time(other)
+    }
+  }
+}
+
+spec fn differs_only_in_delay(after: [Member], before: [Member], index: Int) -> Bool {
+  have_same_tasks(after, before)
+    and every i in 0..after.size { i == index or after[i] == before[i] }
+}
+
+// One delay that's tried and fails rules out all that are no longer.
+proof fn late_task_needs_longer_delay(tried: [Member], members: [Member], index: Size, late: Size) {
+  require differs_only_in_delay(tried, members, index), index < tried.size, late < tried.size
+  claim is_on_time(tried, tried[late]) or is_needed(members, index, tried[index].delay + 1)
+
+  prove every other: List<Member> {
+    if is_only_shortened(other, tried) and are_all_on_time(other) { is_on_time(tried, tried[late]) }
+  } by {
+    longer_delays_never_hurt(other, tried, late)
   }
 }
