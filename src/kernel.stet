@@ -2,16 +2,18 @@
 // the next, so its speed depends on the number of jobs and not on the number of ticks.
 //
 // It shares no arithmetic with the analysis, so that each can catch the other's mistakes.
-import ./controller { PositiveTicks, Task }
+part kernel_rules
+
+import ./controller { PositiveTicks, Task, Ticks }
 import ./transition { Member, Role }
 
 // One task's control block. Its jobs run in order, so two counts describe its whole queue.
 data Slot {
   role: Role,
   priority: Int,
-  period: Int,
+  period: PositiveTicks,
   deadline: Int,
-  delay: Int,
+  delay: Ticks,
   first_release: Int,  // An incoming task's is set by the request.
   released: Int = 0,
   finished: Int = 0,
@@ -43,38 +45,62 @@ pub type Kernel {
   requested_at: Int? = none,
   caught_up_at: Int? = none,  // The first time, from the request on, that no job was ready.
 }
+  // No release is skipped or made early, whether before, at or after the request.
+  claim every slot in @slots { keeps_its_period(slot, @now, @requested_at) }
+  claim every slot in @slots { slot.work_left >= 0 }
+
+  // Each task that's releasing jobs has one timer, which is set for its next release.
+  claim is_heap(@timers.items(), fires_before)
+  claim every timer in @timers.items() { is_set_right(timer, @slots, @now, @requested_at) }
+  claim every owner, slot in @slots { has_its_timer(@timers.items(), owner, slot, @requested_at) }
 
 // Starts the old mode. Each of its tasks releases its first job at its phase.
 pub fn Kernel.new(members: [Member], phases: [Int]) -> Kernel {
   require phases.size == members.size, phases.all(phase => phase >= 0)
+  claim result.now == 0 and result.requested_at is none and result.slots.size == members.size
+  claim every owner, member in members { is_slot_for(result.slots[owner], member, phases[owner]) }
 
-  var kernel = Kernel { slots: [] }
+  var slots = List<Slot>(), timers = Heap<Timer>()
   for owner, Member { task, role, delay } in members {
+    invariant slots.size == owner
+    invariant every i in 0..owner { is_slot_for(slots[i], members[i], phases[i]) }
+    invariant is_heap(timers.items(), fires_before)
+    invariant every timer in timers.items() { is_set_right(timer, slots, 0, none) }
+    invariant every i, slot in slots { has_its_timer(timers.items(), i, slot, none) }
+
     Task { priority, period, deadline, .. } = task
-    kernel.slots.push(Slot {
-      role,
-      priority,
-      period,
-      deadline,
-      delay,
-      first_release: phases[owner],
-    })
+    slots.push(Slot { role, priority, period, deadline, delay, first_release: phases[owner] })
 
     if role is not :incoming {
-      kernel.timers.push(Timer { time: phases[owner], owner }, fires_before)
+      timers.push(Timer { time: phases[owner], owner }, fires_before)
     }
   }
 
-  kernel
+  Kernel { slots, timers }
 }
 
 // Runs up to `end`, and releases the jobs that are due just then. `cost_of` is given a task's index
 // and a job's release time, and says how long that job runs.
 pub fn Kernel.run_until(edit self, end: Int, cost_of: fn(Size, Int) -> PositiveTicks) {
   require end >= @now
+  claim @now == end and @requested_at == old @requested_at
+
+  // Every task has made all of its releases up to `end`, on the timetable that it had before.
+  claim have_same_timetables(@slots, old @slots)
+  claim @has_no_release_due()
 
   loop {
-    while @timers.peek() is some(timer) and timer.time == @now { @fire(timer.owner, cost_of) }
+    invariant @now <= end and @requested_at == old @requested_at
+    invariant have_same_timetables(@slots, old @slots)
+
+    while @timers.peek() is some(timer) and timer.time == @now {
+      invariant @now <= end and @requested_at == old @requested_at
+      invariant have_same_timetables(@slots, old @slots)
+
+      @fire(timer.owner, cost_of)
+    }
+
+    proof first_timer_is_earliest(@timers.items())
     if @now == end { return }
     @run_jobs(min(@timers.peek()?.time else end, end), cost_of)
   }
@@ -83,6 +109,7 @@ pub fn Kernel.run_until(edit self, end: Int, cost_of: fn(Size, Int) -> PositiveT
 // Requests the change. The outgoing tasks' timers are left to lapse when they next fire.
 pub fn Kernel.request_change(edit self) {
   require @requested_at is none
+  proved require @has_no_release_due()  // Or an outgoing job that's due just now would be lost.
 
   // A request doesn't touch the old mode's tasks: their release times, their timers or their jobs.
   claim @slots.size == (old @slots).size
@@ -93,9 +120,29 @@ pub fn Kernel.request_change(edit self) {
   claim every timer in (old @timers).items() { @timers.items().has(timer) }
   claim identical(@ready, old @ready) and @now == old @now
 
+  // Each incoming task's first release is its delay after the request.
+  claim @requested_at == @now
+  claim every owner, slot in old @slots {
+    if slot.role is :incoming {
+      @slots[owner] == Slot { ..slot, first_release: @now + slot.delay }
+    }
+  }
+
   @requested_at = @now
   if @ready.is_empty() { @caught_up_at = @now }
   for owner, edit slot in @slots {
+    invariant is_heap(@timers.items(), fires_before)
+    invariant every timer in @timers.items() { is_set_right(timer, @slots, @now, @requested_at) }
+    invariant every timer in @timers.items() {
+      timer.owner < owner or (old @slots)[timer.owner].role is not :incoming
+    }
+
+    invariant every i in 0..@slots.size {
+      timer_count(@timers.items(), i)
+        == timer_count((old @timers).items(), i)
+          + Int(i < owner and (old @slots)[i].role is :incoming)
+    }
+
     if slot.role is :incoming {
       slot.first_release = @now + slot.delay
       @timers.push(Timer { time: slot.first_release, owner }, fires_before)
@@ -123,6 +170,10 @@ pub fn Kernel.change_duration(self) -> Int? {
 
 // Handles the first timer, which is this task's.
 fn Kernel.fire(edit self, owner: Size, cost_of: fn(Size, Int) -> PositiveTicks) {
+  proved require @timers.size > 0 and @timers.items()[0] == Timer { time: @now, owner }
+  claim @now == old @now and @requested_at == old @requested_at
+  claim have_same_timetables(@slots, old @slots)
+
   edit slot = @slots[owner]
   if slot.role is :outgoing and @requested_at is not none {
     @timers.pop(fires_before)
@@ -142,6 +193,10 @@ fn Kernel.fire(edit self, owner: Size, cost_of: fn(Size, Int) -> PositiveTicks) 
 
 // Gives the processor to the ready jobs up to `end`. No timer may be due before then.
 fn Kernel.run_jobs(edit self, end: Int, cost_of: fn(Size, Int) -> PositiveTicks) {
+  proved require end >= @now, every timer in @timers.items() { end <= timer.time }
+  claim @now == end and @requested_at == old @requested_at
+  claim have_same_timetables(@slots, old @slots)
+
   while @ready.peek() is some(job) {
     edit slot = @slots[job.owner]
     if slot.work_left > end - @now {

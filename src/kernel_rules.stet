@@ -1,0 +1,83 @@
+// The terms that the kernel's claims use. Nothing here is built.
+part of kernel
+
+// When the task releases a job, counting from job 0.
+spec fn due_time(slot: Slot, job: Int) -> Int { slot.first_release + job * slot.period }
+
+spec fn is_slot_for(slot: Slot, member: Member, phase: Int) -> Bool {
+  Member { task, role, delay } = member
+  Task { priority, period, deadline, .. } = task
+  slot == Slot { role, priority, period, deadline, delay, first_release: phase }
+}
+
+spec fn have_same_timetables(a: [Slot], b: [Slot]) -> Bool {
+  a.size == b.size and every i in 0..a.size {
+    a[i].role == b[i].role
+      and a[i].first_release == b[i].first_release
+      and a[i].period == b[i].period
+      and a[i].delay == b[i].delay
+      and a[i].priority == b[i].priority
+      and a[i].deadline == b[i].deadline
+  }
+}
+
+// Whether the task belongs to the mode that's now running.
+spec fn is_releasing(slot: Slot, requested_at: Int?) -> Bool {
+  match slot.role {
+    :outgoing => requested_at is none
+    :shared => true
+    :incoming => requested_at is not none
+  }
+}
+
+// The task has released just those jobs that are due up to and including `time`.
+spec fn has_released_through(slot: Slot, time: Int) -> Bool {
+  has_released_none_after(slot, time) and time < due_time(slot, slot.released)
+}
+
+spec fn has_released_none_after(slot: Slot, time: Int) -> Bool {
+  slot.released == 0 or (slot.released > 0 and due_time(slot, slot.released - 1) <= time)
+}
+
+// A job that's due just now may still be waiting for its timer.
+spec fn keeps_its_period(slot: Slot, now: Int, requested_at: Int?) -> Bool {
+  if is_releasing(slot, requested_at) {
+    has_released_none_after(slot, now) and now <= due_time(slot, slot.released)
+  } else if requested_at is some(request) {
+    has_released_through(slot, request)
+  } else {
+    slot.released == 0
+  }
+}
+
+pub spec fn Kernel.has_no_release_due(self) -> Bool {
+  every slot in @slots {
+    if is_releasing(slot, @requested_at) { has_released_through(slot, @now) }
+  }
+}
+
+spec fn is_set_right(timer: Timer, slots: [Slot], now: Int, requested_at: Int?) -> Bool {
+  slot = slots.get(timer.owner) else return false
+  now <= timer.time == due_time(slot, slot.released)
+    and (slot.role is not :incoming or requested_at is not none)
+}
+
+spec fn timer_count(timers: [Timer], owner: Int) -> Int {
+  timers.count(timer => timer.owner == owner)
+}
+
+// An outgoing task's timer may outlast the request.
+spec fn has_its_timer(timers: [Timer], owner: Int, slot: Slot, requested_at: Int?) -> Bool {
+  if is_releasing(slot, requested_at) {
+    timer_count(timers, owner) == 1
+  } else {
+    timer_count(timers, owner) <= Int(slot.role is :outgoing)
+  }
+}
+
+proof fn first_timer_is_earliest(timers: [Timer]) {
+  require is_heap(timers, fires_before)
+  claim every timer in timers { timers[0].time <= timer.time }
+
+  heap_root_is_minimum(timers, fires_before)
+}
