@@ -20,9 +20,23 @@ data Slot {
   work_left: Int = 0,  // of the oldest unfinished job
   first_finish: Int? = none,
   has_finished_late: Bool = false,
+  history: ProofOnly<History> = proof_only(History { costs: [], ticks_run: 0 }),
 }
 
+// The cost of each job that the task has started, and the processor time that it has been given.
+spec data History { costs: List<Int>, ticks_run: Int }
+
 fn Slot.release_time(self, job: Int) -> Int { @first_release + job * @period }
+
+fn Slot.start_job(edit self, cost: PositiveTicks) {
+  @work_left = cost
+  @history = proof_only(History { ..@history, costs: @history.costs + [cost] })
+}
+
+fn Slot.run_for(edit self, ticks: Int) {
+  @work_left -= ticks
+  @history = proof_only(History { ..@history, ticks_run: @history.ticks_run + ticks })
+}
 
 // A task's next release.
 data Timer { time: Int, owner: Size }
@@ -47,7 +61,12 @@ pub type Kernel {
 }
   // No release is skipped or made early, whether before, at or after the request.
   claim every slot in @slots { keeps_its_period(slot, @now, @requested_at) }
-  claim every slot in @slots { slot.work_left >= 0 }
+
+  // No job is dropped or cut short. It's in the ready queue until it has run for its whole cost.
+  claim every slot in @slots { loses_no_work(slot) }
+  claim every owner, slot in @slots { ready_count(@ready.items(), owner) == Int(has_job(slot)) }
+  claim every job in @ready.items() { is_oldest_job(job, @slots) }
+  claim is_heap(@ready.items(), runs_before)
 
   // Each task that's releasing jobs has one timer, which is set for its next release.
   claim is_heap(@timers.items(), fires_before)
@@ -183,7 +202,7 @@ fn Kernel.fire(edit self, owner: Size, cost_of: fn(Size, Int) -> PositiveTicks) 
   if slot.release_time(slot.released) != @now { panic("a job was released off its period") }
 
   if slot.finished == slot.released {
-    slot.work_left = cost_of(owner, @now)
+    slot.start_job(cost_of(owner, @now))
     @ready.push(ReadyJob { priority: slot.priority, release: @now, owner }, runs_before)
   }
 
@@ -191,40 +210,80 @@ fn Kernel.fire(edit self, owner: Size, cost_of: fn(Size, Int) -> PositiveTicks) 
   @timers.replace_first(Timer { time: slot.release_time(slot.released), owner }, fires_before)
 }
 
-// Gives the processor to the ready jobs up to `end`. No timer may be due before then.
+// Gives the processor to the ready jobs up to `end`.
 fn Kernel.run_jobs(edit self, end: Int, cost_of: fn(Size, Int) -> PositiveTicks) {
   proved require end >= @now, every timer in @timers.items() { end <= timer.time }
   claim @now == end and @requested_at == old @requested_at
   claim have_same_timetables(@slots, old @slots)
 
+  // The processor is never idle while a job waits, and never runs a less urgent one in its place.
+  claim ticks_run(@slots) - ticks_run(old @slots) <= end - old @now
+  claim every waiting in @slots {
+    if has_job(waiting) {
+      ticks_run(@slots) - ticks_run(old @slots) == end - old @now
+        and are_untouched_below(waiting.priority, @slots, old @slots)
+    }
+  }
+
   while @ready.peek() is some(job) {
+    invariant old @now <= @now <= end and @requested_at == old @requested_at
+    invariant identical(@timers, old @timers) and have_same_timetables(@slots, old @slots)
+    invariant ticks_run(@slots) - ticks_run(old @slots) == @now - old @now
+    invariant every waiting in @slots {
+      if has_job(waiting) { are_untouched_below(waiting.priority, @slots, old @slots) }
+    }
+
+    proof first_job_is_most_urgent(@ready.items())
+    prove every i in 0..@slots.size {
+      if has_job(@slots[i]) { @slots[i].priority <= job.priority }
+    }
+
     edit slot = @slots[job.owner]
     if slot.work_left > end - @now {
-      slot.work_left -= end - @now
+      slot.run_for(end - @now)
       break
     }
 
-    @now += slot.work_left
     @finish(job, cost_of)
   }
 
   @now = end
 }
 
-// Retires the running job. A late job isn't dropped, so its task may have another one waiting.
+// Runs the first ready job to its end. A late job isn't dropped, so its task may have another one
+// waiting.
 fn Kernel.finish(edit self, job: ReadyJob, cost_of: fn(Size, Int) -> PositiveTicks) {
+  proved require @ready.size > 0 and @ready.items()[0] == job
+  proved require every timer in @timers.items() { @now + @slots[job.owner].work_left <= timer.time }
+  claim @now == old @now + (old @slots)[job.owner].work_left
+  claim @requested_at == old @requested_at and identical(@timers, old @timers)
+  claim have_same_timetables(@slots, old @slots)
+  claim ticks_run(@slots) - ticks_run(old @slots) == @now - old @now
+  claim every i in 0..@slots.size { i == job.owner or identical(@slots[i], (old @slots)[i]) }
+
+  prove every other in @ready.items()[1..] { other.owner != job.owner }
   edit slot = @slots[job.owner]
+  prove has_job(slot) and loses_no_work(slot)
+  @now += slot.work_left
+  slot.run_for(slot.work_left)
   if @now > job.release + slot.deadline { slot.has_finished_late = true }
   if slot.finished == 0 { slot.first_finish = @now }
   slot.finished += 1
 
   if slot.finished < slot.released {
     release = slot.release_time(slot.finished)
-    slot.work_left = cost_of(job.owner, release)
+    slot.start_job(cost_of(job.owner, release))
     @ready.replace_first(ReadyJob { ..job, release }, runs_before)
   } else {
-    slot.work_left = 0
     @ready.pop(runs_before)
+  }
+
+  // These steps keep the proof of the type's claims short.
+  prove loses_no_work(@slots[job.owner])
+  prove every each_slot in @slots { loses_no_work(each_slot) }
+  prove every other in @ready.items() { is_oldest_job(other, @slots) }
+  prove every owner, each_slot in @slots {
+    ready_count(@ready.items(), owner) == Int(has_job(each_slot))
   }
 
   if @ready.is_empty() and @requested_at is not none and @caught_up_at is none {

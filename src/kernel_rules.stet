@@ -7,7 +7,7 @@ spec fn due_time(slot: Slot, job: Int) -> Int { slot.first_release + job * slot.
 spec fn is_slot_for(slot: Slot, member: Member, phase: Int) -> Bool {
   Member { task, role, delay } = member
   Task { priority, period, deadline, .. } = task
-  slot == Slot { role, priority, period, deadline, delay, first_release: phase }
+  identical(slot, Slot { role, priority, period, deadline, delay, first_release: phase })
 }
 
 spec fn have_same_timetables(a: [Slot], b: [Slot]) -> Bool {
@@ -80,4 +80,37 @@ proof fn first_timer_is_earliest(timers: [Timer]) {
   claim every timer in timers { timers[0].time <= timer.time }
 
   heap_root_is_minimum(timers, fires_before)
+}
+
+spec fn has_job(slot: Slot) -> Bool { slot.finished < slot.released }
+
+// The task has started each job in its turn, and has run for all of their costs but what's left of
+// an unfinished one.
+spec fn loses_no_work(slot: Slot) -> Bool {
+  0 <= slot.finished <= slot.released
+    and slot.history.costs.size == slot.finished + Int(has_job(slot))
+    and slot.history.ticks_run + slot.work_left == slot.history.costs.sum()
+    and if has_job(slot) { slot.work_left > 0 } else { slot.work_left == 0 }
+}
+
+spec fn ready_count(ready: [ReadyJob], owner: Int) -> Int { ready.count(job => job.owner == owner) }
+
+spec fn is_oldest_job(job: ReadyJob, slots: [Slot]) -> Bool {
+  slot = slots.get(job.owner) else return false
+  job.priority == slot.priority and job.release == due_time(slot, slot.finished)
+}
+
+spec fn ticks_run(slots: [Slot]) -> Int { slots.sum(slot => slot.history.ticks_run) }
+
+spec fn are_untouched_below(priority: Int, after: [Slot], before: [Slot]) -> Bool {
+  after.size == before.size and every i in 0..after.size {
+    after[i].priority >= priority or identical(after[i], before[i])
+  }
+}
+
+proof fn first_job_is_most_urgent(ready: [ReadyJob]) {
+  require is_heap(ready, runs_before)
+  claim every job in ready { job.priority <= ready[0].priority }
+
+  heap_root_is_minimum(ready, runs_before)
 }
