@@ -3,6 +3,8 @@
 //   task NAME priority N period N cost N [deadline N] [max_delay N]
 //   mode NAME [TASK...]
 //   change FROM TO
+part description_rules
+
 import ./controller { Change, Mode, Task, max_ticks }
 
 // A mistake in the description. It has no line if it's about the description as a whole.
@@ -34,10 +36,26 @@ type Declared {
 // Returns the changes to plan: those that are listed, or if none is, one from each mode to each
 // of the others.
 pub fn parse(text: Str) -> List<Change> {
+  // Each change has the tasks that its modes' lines list, in that order, and each task has the
+  // numbers that its own line gives.
+  claim if succeeds {
+    every change in result {
+      is_mode_in(split(text), change.from) and is_mode_in(split(text), change.to)
+    }
+  }
+
+  // No change that was asked for is left out.
+  claim if succeeds { has_listed_changes(result, split(text)) }
+  claim if succeeds and lists_no_change(split(text)) { has_every_change(result, split(text)) }
+
+  lines = split(text)
   var declared = Declared {}
-  for index, line in text.lines() {
-    (content, _) = line.cut('#')
-    declared.add_line(content.words().list()) catch bad {
+  for index, words in lines {
+    invariant declared.is_from(lines)
+    invariant declared.covers(lines[..index])
+    invariant declared.changes.is_empty() == lists_no_change(lines[..index])
+
+    declared.add_line(words) catch bad {
       fail Mistake { line_number: index + 1, message: bad.message }
     }
   }
@@ -48,6 +66,14 @@ pub fn parse(text: Str) -> List<Change> {
   }
 
   if declared.changes.is_empty() { declared.all_changes() } else { declared.changes.values() }
+}
+
+// Returns the words of each line, without its comment.
+fn split(text: Str) -> List<List<Str>> {
+  claim result.size == text.lines().size
+  claim every index, line in text.lines() { result[index] == line.cut('#').0.word_list() }
+
+  text.lines().map(line => line.cut('#').0.words().list())
 }
 
 fn Declared.add_line(edit self, words: [Str]) {
@@ -61,6 +87,15 @@ fn Declared.add_line(edit self, words: [Str]) {
 }
 
 fn Declared.add_task(edit self, name: Str, words: [Str]) {
+  claim identical(@modes, old @modes) and identical(@changes, old @changes)
+  claim if succeeds {
+    @tasks.get(name) is some(task) and task.name == name and has_numbers(task, words)
+  }
+
+  claim every other: Text {
+    other == name or @tasks.get(other) == (old @tasks).get(other)
+  }
+
   check_name(name)
   if @tasks.has(name) {
     fail BadLine { message: "there's already a task named {name}" }
@@ -84,13 +119,27 @@ fn Declared.add_task(edit self, name: Str, words: [Str]) {
 }
 
 fn Declared.add_mode(edit self, name: Str, task_names: [Str]) {
+  claim identical(@tasks, old @tasks) and identical(@changes, old @changes)
+  claim if succeeds {
+    @modes.get(name) is some(mode)
+      and mode.name == name
+      and mode.tasks.size == task_names.size
+      and every i, task in mode.tasks { @tasks.get(task_names[i]) == task }
+  }
+
+  claim every other: Text {
+    other == name or @modes.get(other) == (old @modes).get(other)
+  }
+
   check_name(name)
   if @modes.has(name) {
     fail BadLine { message: "there's already a mode named {name}" }
   }
 
   var tasks = List<Task>(), seen = Set<Text>()
-  for task_name in task_names {
+  for at, task_name in task_names {
+    invariant tasks.size == at and every i, listed in tasks { @tasks.get(task_names[i]) == listed }
+
     task = @tasks.get(task_name) else fail undeclared("task", task_name)
     if not seen.add(task_name) { fail BadLine { message: "{task_name} is listed twice" } }
     tasks.push(task)
@@ -113,6 +162,16 @@ fn Declared.add_change(edit self, from_name: Str, to_name: Str) {
 }
 
 fn Declared.all_changes(self) -> List<Change> {
+  claim every change in result {
+    (any _, mode in @modes { mode == change.from }) and any _, mode in @modes { mode == change.to }
+  }
+
+  claim every _, from in @modes {
+    every _, to in @modes {
+      from.name == to.name or has_change(result, from.name, to.name)
+    }
+  }
+
   var changes = List<Change>()
   for _, from in @modes {
     for _, to in @modes {
@@ -125,8 +184,15 @@ fn Declared.all_changes(self) -> List<Change> {
 
 // Reads pairs of words such as "period 100", in any order.
 fn parse_fields(words: [Str]) -> Map<Field, Int> {
+  claim if succeeds {
+    every field: Field { gives(words, field.name, result.get(field)) }
+  }
+
   var fields = Map<Field, Int>()
   for at in 0..words.size by 2 {
+    invariant at % 2 == 0
+      and every each_field: Field { gives(words[..at], each_field.name, fields.get(each_field)) }
+
     field = Field.from_name(words[at]) else fail BadLine {
       message: "expected priority, period, cost, deadline or max_delay, but found {words[at]}",
     }

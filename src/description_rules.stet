@@ -1,0 +1,90 @@
+// What it means for a task, a mode or a change to be as it was written. Nothing here is built.
+part of description
+
+// Among these pairs of words, `key` is followed by this number, or else it isn't there at all.
+spec fn gives(words: [Str], key: Str, value: Int?) -> Bool {
+  if value is none {
+    return every at in 0..words.size by 2 { words[at] != key }
+  }
+
+  any at in 0..words.size - 1 by 2 { words[at] == key and parsed_int(words[at + 1]) == value }
+}
+
+spec fn has_numbers(task: Task, words: [Str]) -> Bool {
+  gives(words, "priority", task.priority)
+    and gives(words, "period", task.period)
+    and gives(words, "cost", task.cost)
+    and (gives(words, "deadline", task.deadline)
+      or (gives(words, "deadline", none) and task.deadline == task.period))
+    and (gives(words, "max_delay", task.max_delay)
+      or (gives(words, "max_delay", none) and task.max_delay == max_ticks))
+}
+
+spec fn declares(words: [Str], kind: Str, name: Str) -> Bool {
+  words.size >= 2 and words[0] == kind and words[1] == name
+}
+
+spec fn is_task_in(lines: [List<Str>], task: Task) -> Bool {
+  any words in lines {
+    declares(words, "task", task.name) and has_numbers(task, words[2..])
+  }
+}
+
+spec fn lists_tasks(words: [Str], mode: Mode) -> Bool {
+  declares(words, "mode", mode.name)
+    and words.size == 2 + mode.tasks.size
+    and every i, task in mode.tasks { words[2 + i] == task.name }
+}
+
+spec fn is_mode_in(lines: [List<Str>], mode: Mode) -> Bool {
+  (any words in lines { lists_tasks(words, mode) })
+    and every task in mode.tasks { is_task_in(lines, task) }
+}
+
+spec fn has_change(changes: [Change], from: Str, to: Str) -> Bool {
+  any change in changes { change.from.name == from and change.to.name == to }
+}
+
+spec fn is_change_line(words: [Str]) -> Bool { words.size == 3 and words[0] == "change" }
+
+spec fn is_mode_line(words: [Str]) -> Bool { words.size >= 2 and words[0] == "mode" }
+
+spec fn lists_no_change(lines: [List<Str>]) -> Bool {
+  every words in lines { not is_change_line(words) }
+}
+
+spec fn has_listed_changes(changes: [Change], lines: [List<Str>]) -> Bool {
+  every words in lines {
+    if is_change_line(words) { has_change(changes, words[1], words[2]) }
+  }
+}
+
+spec fn has_every_change(changes: [Change], lines: [List<Str>]) -> Bool {
+  every from in lines {
+    every to in lines {
+      if is_mode_line(from) and is_mode_line(to) and from[1] != to[1] {
+        has_change(changes, from[1], to[1])
+      }
+    }
+  }
+}
+
+// All that has been declared is written in these lines.
+spec fn Declared.is_from(self, lines: [List<Str>]) -> Bool {
+  (every name, task in @tasks { task.name == name and is_task_in(lines, task) })
+    and (every name, mode in @modes { mode.name == name and is_mode_in(lines, mode) })
+    and every names, change in @changes {
+      names.0 == change.from.name
+        and names.1 == change.to.name
+        and is_mode_in(lines, change.from)
+        and is_mode_in(lines, change.to)
+    }
+}
+
+// Each mode and each change in these lines has been declared.
+spec fn Declared.covers(self, lines: [List<Str>]) -> Bool {
+  every words in lines {
+    (not is_mode_line(words) or @modes.has(words[1]))
+      and (not is_change_line(words) or @changes.has((words[1], words[2])))
+  }
+}
