@@ -30,7 +30,16 @@ const exit_all_safe: u8 = 0
 const exit_unsafe: u8 = 1
 const exit_bad_input: u8 = 2
 
+spec fn has_verdict(outcome: Outcome, verdict: planner.Verdict) -> Bool {
+  match outcome {
+    :safe(plan, _) => verdict == :safe(plan)
+    :unsafe(hazard, _) => verdict == :unsafe(hazard)
+  }
+}
+
 fn examine(change: Change, max_delay: Ticks, runs: Runs) -> Outcome {
+  claim has_verdict(result, planner.plan(transition.members(change), max_delay))
+
   match planner.plan(transition.members(change), max_delay) {
     :safe(plan) => {
       longest_run = exercise.longest_duration(plan, runs) catch contradiction {
@@ -47,7 +56,41 @@ fn report_bad_input(message: Str) -> u8 {
   io.report(exit_bad_input, "modeplan: {system.unquoted_line(message)}")
 }
 
+spec fn joined(lines: [Str]) -> [u8] { lines.flat_map(line => "{line}\n".bytes) }
+
+fn print_lines(lines: [Str]) {
+  claim io.printed() == joined(lines)
+
+  for line in lines { Console.print(line) }
+}
+
 fn main() -> u8 {
+  // The table has the planner's verdict on each change in the file, under the limit that was given.
+  claim before report.render(rows) {
+    any cli.read<Options>(_, _, _, _, _) returned options {
+      any io.read_text(_, _) returned text {
+        any description.parse(parsed) returned changes {
+          parsed == text and rows.size == changes.size and every index, change in changes {
+            rows[index].change == change
+              and has_verdict(
+                rows[index].outcome,
+                planner.plan(transition.members(change), options.max_delay),
+              )
+          }
+        }
+      }
+    }
+  }
+
+  // That table is all that's printed, and the exit code says whether it's all safe.
+  claim every report.render(rows) returned table {
+    io.printed() == joined(table.lines())
+      and result == if rows.all(row => row.outcome is :safe(_, _)) { 0 } else { 1 }
+  }
+
+  // Without a table, input can't pass for safe. The command line's own exit code may be for --help.
+  claim report.render called or cli.report called or result == 2
+
   options = cli.read<Options>("modeplan") catch e { return cli.report(e) }
   text = io.read_text(options.file.path()) catch e { return report_bad_input("{e}") }
   changes = description.parse(text) catch mistake { return report_bad_input("{mistake}") }
@@ -57,6 +100,6 @@ fn main() -> u8 {
     outcome: examine(change, options.max_delay, options.runs),
   })
 
-  for line in report.render(rows).lines() { Console.print(line) }
+  print_lines(report.render(rows).lines())
   if rows.all(row => row.outcome is :safe(_, _)) { exit_all_safe } else { exit_unsafe }
 }
