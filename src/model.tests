@@ -1,7 +1,7 @@
 // A slow and obvious model of the controller, for tests to compare with. It lists every job, and
 // then runs the processor one tick at a time. It calls none of the program's functions.
 import random
-import ./controller { Task }
+import ./controller { Mode, Task }
 import ./transition { Member, Role }
 
 // The longest period in a random change.
@@ -173,6 +173,52 @@ pub fn random_members(edit rng: random.Rng, has_ties: Bool) -> List<Member> {
   }
 
   members
+}
+
+// Returns three or four modes that each fit alone, though often only just. They draw on the same
+// few tasks, so a task may stay for several modes, or leave and come back.
+pub fn random_modes(edit rng: random.Rng, has_ties: Bool) -> List<Mode> {
+  var tasks = List<Task>(), priority = 100
+  for index in 0..rng.between(3, 10) {
+    if not has_ties or rng.chance(0.5) { priority -= 1 }
+    tasks.push(random_task(edit rng, "task{index}", priority))
+  }
+
+  List.filled_by(rng.between(3, 4), index => {
+    var chosen = List<Task>()
+    rng.shuffle(edit tasks)
+    for task in tasks {
+      if rng.chance(0.8) and fit_alone(chosen + [task]) { chosen.push(task) }
+    }
+
+    Mode { name: "mode{index}", tasks: chosen }
+  })
+}
+
+// A request for another mode, and the delay of each task that it brings in.
+pub data Step { request: Int, to: Mode, delays: Map<Text, Int> }
+
+// Lists the jobs of a controller that takes these steps. `phases` has the first release of each
+// task in the mode that it starts in.
+pub fn jobs_of_tour(tasks: [Task], phases: Map<Text, Int>, steps: [Step], end: Int) -> List<Job> {
+  var jobs = List<Job>()
+  for owner, task in tasks {
+    // When the task's present stay began, or none while it's not in the mode that's running.
+    var since: Int? = phases.get(task.name)
+    for step in steps {
+      if step.to.tasks.has(task) {
+        if since is none { since = step.request + step.delays[task.name] }
+      } else if since.take() is some(start) {
+        jobs.append(jobs_at(owner, task, every_period(task, start, step.request + 1)))
+      }
+    }
+
+    if since is some(start) {
+      jobs.append(jobs_at(owner, task, every_period(task, start, end)))
+    }
+  }
+
+  jobs
 }
 
 pub fn with_random_delays(edit rng: random.Rng, take members: List<Member>) -> List<Member> {

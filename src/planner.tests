@@ -1,6 +1,7 @@
 import random
-import ./controller { max_ticks }
+import ./controller { Change, Mode, Task, max_ticks }
 import ./model { member }
+import ./transition
 
 fn safe_plan(members: List<Member>, max_delay: Ticks = max_ticks) -> Plan {
   :safe(found) = plan(members, max_delay) else panic("the change should be safe")
@@ -182,4 +183,62 @@ test "changing back and forth, each time as soon as the bound allows, misses not
   }
 
   expect not model.run(jobs, end).has_miss()
+}
+
+// Goes through the modes in this order, and requests each change `slack` after the bound of the one
+// before it.
+fn tour(modes: [Mode], phases: Map<Text, Int>, first_request: Int, slack: Int) -> model.Schedule {
+  var steps = List<model.Step>(), request = first_request
+  for turn in 1..modes.size {
+    found = safe_plan(transition.members(Change { from: modes[turn - 1], to: modes[turn] }))
+    incoming = found.members.filter(planned => planned.role is :incoming)
+    steps.push(model.Step {
+      request,
+      to: modes[turn],
+      delays: Map.of(incoming, planned => (planned.task.name, Int(planned.delay))),
+    })
+
+    request += found.bound + slack
+  }
+
+  var tasks = List<Task>()
+  for mode in modes {
+    for task in mode.tasks { _ = tasks.push_unique(task) }
+  }
+
+  end = request + 2 * model.max_period
+  model.run(model.jobs_of_tour(tasks, phases, steps, end), end + model.max_period)
+}
+
+test "going on to other modes, each time as soon as the bound allows, misses nothing" (seed: u64) {
+  var rng = random.new(seed)
+  modes = model.random_modes(edit rng, has_ties: rng.chance(0.5))
+  for _ in 0..4 {
+    var at = rng.below(modes.size)
+    route = List.filled_by(6, _ => {
+      at = (at + rng.between(1, modes.size - 1)) % modes.size
+      copy modes[at]
+    })
+
+    slack = if rng.chance(0.7) { 0 } else { rng.below(model.max_period) }
+    phases = Map.of(route[0].tasks, task => {
+      (task.name, if rng.chance(0.7) { 0 } else { rng.below(task.period) })
+    })
+
+    expect not tour(route, phases, rng.below(model.max_period), slack).has_miss()
+  }
+}
+
+test "a third mode that's requested before the bound can meet the first mode's leftover work" {
+  leftover = Task { name: "leftover", priority: 2, period: 20, cost: 8, deadline: 20 }
+  hurried = Task { name: "hurried", priority: 1, period: 20, cost: 2, deadline: 2 }
+  route = [
+    Mode { name: "a", tasks: [leftover] },
+    Mode { name: "b", tasks: [] },
+    Mode { name: "c", tasks: [hurried] },
+  ]
+
+  phases: Map<Text, Int> = Map.of_pairs([("leftover", 0)])
+  expect not tour(route, phases, 0, slack: 0).has_miss()
+  expect tour(route, phases, 0, slack: -1).has_miss()
 }
