@@ -4,11 +4,13 @@
 // Each tick, some work is released at that level or above, and the processor does one tick of it if
 // there's any, since less urgent work never gets in its way. When none is left, every job that was
 // released at that level has finished.
+part guarantees_series
+
 import ./analysis {
   demand, ends_within, is_on_time, jobs_in, long_ago, member_demand, never_overruns,
   whole_processor,
 }
-import ./planner { is_over_within }
+import ./planner { are_all_on_time, is_over_within }
 import ./transition { Member }
 
 // One run of the controller through a change.
@@ -41,7 +43,18 @@ spec fn declared_cost(member: Member, run: Run, level: Int, tick: Int) -> Int {
 
 // `work` is what's really released at this level in each tick, and no job overruns its cost.
 pub spec fn is_within_costs(work: [Int], members: [Member], run: Run, level: Int) -> Bool {
-  every tick in 0..work.size {
+  is_within_costs_between(work, members, run, level, 0, work.size)
+}
+
+pub spec fn is_within_costs_between(
+  work: [Int],
+  members: [Member],
+  run: Run,
+  level: Int,
+  start: Int,
+  end: Int,
+) -> Bool {
+  0 <= start and end <= work.size and every tick in start..end {
     0 <= work[tick] <= members.sum(member => declared_cost(member, run, level, tick))
   }
 }
@@ -72,17 +85,7 @@ pub proof fn no_deadline_is_missed(
   require releases_at(member, run, release), release + member.task.deadline <= work.size
   claim is_done_by(work, release, release + member.task.deadline)
 
-  level = member.task.priority
-  start = busy_start(work, release)
-  if start > run.request {
-    // The busy period began after the request, so it holds only the new mode's jobs.
-    only_new_mode(members, level, run.request - start, member.task.deadline)
-    busy_period_ends(members, run, level, work, release, member.task.deadline)
-  } else {
-    // The request comes in the busy period or after it, and the analysis has tried every such time.
-    limit = analysis.limit_of(analysis.job_due(member), run.request - start)
-    busy_period_ends(members, run, level, work, release, limit)
-  }
+  job_is_on_time(members, run, member, work, release)
 }
 
 // The processor catches up with all of its work within the bound.
@@ -91,8 +94,7 @@ pub proof fn catches_up_within_bound(members: [Member], run: Run, bound: Int, wo
   require is_within_costs(work, members, run, whole_processor), run.request + bound <= work.size
   claim is_done_by(work, run.request, run.request + bound)
 
-  start = busy_start(work, run.request)
-  busy_period_ends(members, run, whole_processor, work, run.request, run.request - start + bound)
+  level_catches_up(members, run, bound, whole_processor, work)
 }
 
 // Each incoming task finishes its first job within the bound.
@@ -107,6 +109,68 @@ pub proof fn first_job_is_within_bound(
   require members.has(member), member.role is :incoming
   require is_within_costs(work, members, run, member.task.priority),
     run.request + bound <= work.size
+  claim is_done_by(work, run.request + member.delay, run.request + bound)
+
+  first_job_is_done(members, run, bound, member, work)
+}
+
+// These three lemmas say the same of any run whose work is as declared from the start of one busy
+// period on, whatever came before.
+proof fn job_is_on_time(members: [Member], run: Run, member: Member, work: [Int], release: Int) {
+  require is_on_time(members, member), 0 <= run.request <= Int.max_value(), release >= 0
+  require member.role is not :incoming or release >= run.request + member.delay
+  require member.role is not :outgoing or release <= run.request
+  require is_within_costs_between(
+    work,
+    members,
+    run,
+    member.task.priority,
+    busy_start(work, release),
+    release + member.task.deadline,
+  )
+  claim is_done_by(work, release, release + member.task.deadline)
+
+  level = member.task.priority
+  start = busy_start(work, release)
+  if start > run.request {
+    // The busy period began after the request, so it holds only the new mode's jobs.
+    only_new_mode(members, level, run.request - start, member.task.deadline)
+    busy_period_ends(members, run, level, work, release, member.task.deadline)
+  } else {
+    // The request comes in the busy period or after it, and the analysis has tried every such time.
+    limit = analysis.limit_of(analysis.job_due(member), run.request - start)
+    busy_period_ends(members, run, level, work, release, limit)
+  }
+}
+
+proof fn level_catches_up(members: [Member], run: Run, bound: Int, level: Int, work: [Int]) {
+  require is_over_within(members, bound), 0 <= run.request <= Int.max_value()
+  require is_within_costs_between(
+    work,
+    members,
+    run,
+    level,
+    busy_start(work, run.request),
+    run.request + bound,
+  )
+  claim is_done_by(work, run.request, run.request + bound)
+
+  request = run.request - busy_start(work, run.request)
+  level_is_part_of_whole(members, level, request, request + bound)
+  busy_period_ends(members, run, level, work, run.request, request + bound)
+}
+
+proof fn first_job_is_done(members: [Member], run: Run, bound: Int, member: Member, work: [Int]) {
+  require is_over_within(members, bound), 0 <= run.request <= Int.max_value()
+  require members.has(member), member.role is :incoming
+  require is_within_costs_between(
+    work,
+    members,
+    run,
+    member.task.priority,
+    busy_start(work, run.request + member.delay),
+    run.request + bound,
+  )
   claim is_done_by(work, run.request + member.delay, run.request + bound)
 
   level = member.task.priority
@@ -138,8 +202,15 @@ proof fn busy_period_ends(
   tick: Int,
   limit: Int,
 ) {
-  require tick >= 0, busy_start(work, tick) + limit <= work.size
-  require is_within_costs(work, members, run, level)
+  require tick >= 0
+  require is_within_costs_between(
+    work,
+    members,
+    run,
+    level,
+    busy_start(work, tick),
+    busy_start(work, tick) + limit,
+  )
   require ends_within(members, level, run.request - busy_start(work, tick), limit)
   claim is_done_by(work, tick, busy_start(work, tick) + limit)
 
@@ -172,8 +243,7 @@ proof fn work_is_within_demand(
   start: Int,
   length: Int,
 ) {
-  require start >= 0, length >= 0, start + length <= work.size
-  require is_within_costs(work, members, run, level)
+  require length >= 0, is_within_costs_between(work, members, run, level, start, start + length)
   claim work[start..start + length].sum() <= demand(members, level, run.request - start, length)
 
   work_is_within_declared(members, run, level, work, start, length)
@@ -201,8 +271,7 @@ proof fn work_is_within_declared(
   start: Int,
   length: Int,
 ) {
-  require start >= 0, length >= 0, start + length <= work.size
-  require is_within_costs(work, members, run, level)
+  require length >= 0, is_within_costs_between(work, members, run, level, start, start + length)
   claim work[start..start + length].sum()
     <= members.sum(member => declared_between(member, run, level, start, start + length))
 
