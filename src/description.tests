@@ -47,6 +47,7 @@ test "a mistake is reported with its line" {
     ("mode a pump", "no task named pump is declared above"),
     ("mode a guard guard", "guard is listed twice"),
     ("change stopped flying", "no mode named flying is declared above"),
+    ("change flying stopped", "no mode named flying is declared above"),
     ("change stopped stopped", "a change needs two different modes"),
   ]
 

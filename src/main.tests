@@ -1,5 +1,8 @@
 // These tests run the real main on a simulated machine.
+import random
 import server/scenarios { CommandResult, run_command }
+import ./controller { Mode, Task }
+import ./model
 
 // Runs a test's commands on a machine where the file "in" holds this description.
 fn with_description(text: Str, scene: fn()) {
@@ -142,5 +145,103 @@ test "input that can't be used exits with 2" with scenarios {
     expect run_command("").exit_code == 2
     expect run_command("in --max-delay -1").stderr.contains("--max-delay")
     expect run_command("in --runs 0").stderr.contains("--runs")
+  })
+}
+
+// Returns modes whose numbers have up to twelve digits, and whose tasks may limit their delays.
+fn scaled_modes(edit rng: random.Rng, scale: Int) -> List<Mode> {
+  var modes = model.random_modes(edit rng, has_ties: rng.chance(0.5)), scaled = Map<Text, Task>()
+  for edit mode in modes {
+    for edit task in mode.tasks {
+      task = copy scaled.get_or_insert(task.name, Task {
+        name: "{task.name}{["", "_válvula", "_水門"][task.period % 3]}",
+        priority: task.priority * scale / 100,
+        period: task.period * scale,
+        cost: task.cost * scale - rng.below(scale),
+        deadline: task.deadline * scale,
+        max_delay: if rng.chance(0.6) { max_ticks } else { rng.below(12 * scale) },
+      })
+    }
+  }
+
+  modes
+}
+
+// Writes the fields in any order, and may leave out those that have their default values.
+fn task_words(edit rng: random.Rng, task: Task) -> Text {
+  var fields: List<Text> = ["priority {task.priority}", "period {task.period}", "cost {task.cost}"]
+  if task.deadline != task.period or rng.chance(0.3) { fields.push("deadline {task.deadline}") }
+  if task.max_delay != max_ticks or rng.chance(0.3) { fields.push("max_delay {task.max_delay}") }
+  rng.shuffle(edit fields)
+  "task {task.name} {fields.join(" ")}"
+}
+
+// Writes a description with uneven spaces, comments that look like content, and either line ending.
+fn describe(edit rng: random.Rng, modes: [Mode], listed: [Change]) -> Text {
+  var tasks = List<Task>()
+  for mode in modes {
+    for task in mode.tasks { _ = tasks.push_unique(task) }
+  }
+
+  rng.shuffle(edit tasks)
+  lines = tasks.map(task => task_words(edit rng, task))
+    + modes.map(mode => "mode {mode.name} {mode.tasks.map(task => task.name).join(" ")}")
+    + listed.map(change => "change {change.from.name} {change.to.name}")
+  lines
+    .map(line => {
+      space = [" ", "\t", "   "][rng.below(3)]
+      ending = ["\n", "\r\n", "\n\n", "# cost 1\n", " #\n# change mode0 mode1\n"][rng.below(5)]
+      "{line.replace(" ", space)}{ending}"
+    })
+    .join("")
+}
+
+fn changes_between(modes: [Mode]) -> List<Change> {
+  modes.flat_map(from => modes.filter(to => to != from).map(to => Change { from, to }))
+}
+
+// Returns the row for this outcome, with single spaces between its words.
+fn expected_row(change: Change, outcome: Outcome) -> Text {
+  rest = match outcome {
+    :safe(plan, longest_run) => {
+      delays = plan.members
+        .filter(member => member.role is :incoming)
+        .map(member => "{member.task.name} +{member.delay}")
+      "safe {plan.bound} {longest_run} {if delays.is_empty() { "none" } else { delays.join(", ") }}"
+    }
+    :unsafe(_, shows_miss) => "UNSAFE - {if shows_miss { "missed" } else { "no miss" }} -"
+  }
+
+  "{change.from.name} -> {change.to.name} {rest}"
+}
+
+// The proofs stop at the table's cells. This follows them to standard output.
+test "what's printed is the plan for the controller that was described" (seed: u64) with scenarios {
+  var rng = random.new(seed)
+  scale = 10.pow(rng.below(11))
+  modes = scaled_modes(edit rng, scale)
+  var listed = List<Change>()
+  if rng.chance(0.5) { listed = changes_between(modes).filter(_ => rng.chance(0.5)) }
+  rng.shuffle(edit listed)
+  changes = if listed.is_empty() { changes_between(modes) } else { copy listed }
+  max_delay = if rng.chance(0.5) { max_ticks } else { rng.below(12 * scale) }
+
+  with_description(describe(edit rng, modes, listed), () => {
+    result = run_command("in --runs 3 --max-delay {max_delay}")
+    lines = result.stdout.lines().map(line => line.words().list().join(" "))
+    var explanations = List<Text>()
+    for index, change in changes {
+      outcome = examine(change, max_delay, 3)
+      expect lines[1 + index] == expected_row(change, outcome)
+      :unsafe(hazard, _) = outcome else continue
+      Task { name, deadline, .. } = hazard.members[hazard.offender].task
+      explanations.push("{change}: {name} may miss its deadline of {deadline} ")
+    }
+
+    below = lines[1 + changes.size..].filter(line => not line.is_empty())
+    expect below.size == explanations.size
+    for index, explanation in explanations { expect below[index].starts_with(explanation) }
+    expect result.exit_code == if explanations.is_empty() { 0 } else { 1 }
+    expect result.stderr == ""
   })
 }
