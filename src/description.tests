@@ -40,9 +40,12 @@ test "a mistake is reported with its line" {
     ("task a wcet 1", "expected priority, period, cost, deadline or max_delay, but found wcet"),
     ("task a period 0", "period needs a whole number from 1 to 1,000,000,000,000"),
     ("task a period 1000000000001", "period needs a whole number from 1 to 1,000,000,000,000"),
+    ("task a deadline 0", "deadline needs a whole number from 1 to 1,000,000,000,000"),
+    ("task a priority -1", "priority needs a whole number from 0 to 1,000,000,000,000"),
     ("task a cost 1.5", "cost needs a whole number from 1 to 1,000,000,000,000"),
     ("task a max_delay", "max_delay needs a whole number from 0 to 1,000,000,000,000"),
     ("mode a\u{1b}[2J", "a name can't hold control characters"),
+    ("task a\u{202e}b", "a name can't hold control characters"),
     ("mode stopped", "there's already a mode named stopped"),
     ("mode a pump", "no task named pump is declared above"),
     ("mode a guard guard", "guard is listed twice"),

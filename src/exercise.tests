@@ -28,6 +28,33 @@ test "the random runs find a bad request that the analysis didn't point to" {
   expect longest_duration(plan, 100) fails :missed_deadline("shared1")
 }
 
+test "a miss that comes after the change is over is caught" {
+  // The change is over at 11, and the shared task's second job is late at 20.
+  members = [member(:incoming, 2, 10, 5, delay: 6), member(:shared, 1, 10, 6)]
+  expect longest_duration(
+    Plan { members, bound: 11, slowest_request: 0 },
+    1,
+  ) fails :missed_deadline("shared1")
+}
+
+test "the longest run is reported, and not the last" {
+  expect longest_duration(crowded_plan(), each(1..=10)) == 14
+
+  :safe(plan) = planner.plan([member(:outgoing, 1, 10, 6)], 0) else panic("the task fits")
+  expect longest_duration(plan, each(1..=10)) == 6
+}
+
+test "the scattered runs vary the phases and the costs" {
+  var rng = random.new(0)
+  members = [member(:incoming, 2, 20, 4), member(:shared, 1, 20, 3)]
+  plan = Plan { members, bound: 20, slowest_request: 0 }
+  scenarios = List.filled_by(100, _ => scattered_start(edit rng, members, 3))
+  expect Set.of(scenarios.map(scenario => scenario.phases[1])) == Set.of([0, 1, 2])
+
+  // At its declared cost, the incoming job alone takes 4.
+  expect scenarios.any(scenario => duration(edit rng, plan, scenario) < 4)
+}
+
 test "the kernel agrees with every verdict" (seed: u64, has_ties: Bool) {
   var rng = random.new(seed)
   var members = model.random_members(edit rng, has_ties)

@@ -50,6 +50,24 @@ test "an unsafe change names its task, exits with 1, and leaves the others plann
   })
 }
 
+test "an unsafe change lists just the limits that can get in its task's way" with scenarios {
+  text = """
+    task pump  priority 3 period 10 cost 4
+    task free  priority 3 period 20 cost 1
+    task brake priority 1 period 10 cost 2 max_delay 1
+    task guard priority 1 period 10 cost 6
+    task log   priority 0 period 40 cost 1 max_delay 30
+    mode run  pump guard
+    mode stop free brake guard log
+    change run stop
+    """
+
+  with_description(text, () => {
+    expect run_command("in").stdout.lines()[3]
+      == "run -> stop: guard may miss its deadline of 10 with the longest delays allowed (brake +1)"
+  })
+}
+
 test "a mode that doesn't fit alone is named, on the way in and on the way out" with scenarios {
   text = """
     task pump  priority 2 period 10 cost 5
