@@ -71,7 +71,6 @@ pub proof fn series_misses_no_deadline(
     // The processor had caught up, so to the next change this is just one of its old mode's jobs.
     next = legs[k + 1]
     series_catches_up(legs, k + 1, level, work)
-    prove follows(next, leg)
     if release + member.task.deadline <= leg_end(legs, k + 1, work)
         and next.members.first_where(
           kept => kept.task == member.task and kept.role is not :incoming
@@ -87,12 +86,8 @@ pub proof fn series_catches_up(legs: [Leg], k: Size, level: Int, work: [Int]) {
   claim is_done_by(work, legs[k].run.request, legs[k].run.request + legs[k].bound)
   claim busy_start(work, legs[k].run.request) >= leg_start(legs, k)
 
-  if k > 0 {
-    series_catches_up(legs, k - 1, level, work)
-    prove follows(legs[k], legs[k - 1])
-  }
+  if k > 0 { series_catches_up(legs, k - 1, level, work) }
 
-  prove busy_start(work, legs[k].run.request) >= leg_start(legs, k)
   level_catches_up(legs[k].members, legs[k].run, legs[k].bound, level, work)
 }
 

@@ -82,8 +82,6 @@ pub fn Kernel.new(members: [Member], phases: [Int]) -> Kernel {
   var slots = List<Slot>(), timers = Heap<Timer>()
   for owner, Member { task, role, delay } in members {
     invariant slots.size == owner
-    invariant every i in 0..owner { is_slot_for(slots[i], members[i], phases[i]) }
-    invariant is_heap(timers.items(), fires_before)
     invariant every timer in timers.items() { is_set_right(timer, slots, 0, none) }
     invariant every i, slot in slots { has_its_timer(timers.items(), i, slot, none) }
 
@@ -109,15 +107,7 @@ pub fn Kernel.run_until(edit self, end: Int, cost_of: fn(Size, Int) -> PositiveT
   claim @has_no_release_due()
 
   loop {
-    invariant @now <= end and @requested_at == old @requested_at
-    invariant have_same_timetables(@slots, old @slots)
-
-    while @timers.peek() is some(timer) and timer.time == @now {
-      invariant @now <= end and @requested_at == old @requested_at
-      invariant have_same_timetables(@slots, old @slots)
-
-      @fire(timer.owner, cost_of)
-    }
+    while @timers.peek() is some(timer) and timer.time == @now { @fire(timer.owner, cost_of) }
 
     proof first_timer_is_earliest(@timers.items())
     if @now == end { return }

@@ -78,8 +78,6 @@ spec fn has_its_timer(timers: [Timer], owner: Int, slot: Slot, requested_at: Int
 proof fn first_timer_is_earliest(timers: [Timer]) {
   require is_heap(timers, fires_before)
   claim every timer in timers { timers[0].time <= timer.time }
-
-  heap_root_is_minimum(timers, fires_before)
 }
 
 spec fn has_job(slot: Slot) -> Bool { slot.finished < slot.released }
@@ -111,6 +109,4 @@ spec fn are_untouched_below(priority: Int, after: [Slot], before: [Slot]) -> Boo
 proof fn first_job_is_most_urgent(ready: [ReadyJob]) {
   require is_heap(ready, runs_before)
   claim every job in ready { job.priority <= ready[0].priority }
-
-  heap_root_is_minimum(ready, runs_before)
 }

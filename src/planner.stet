@@ -250,7 +250,8 @@ fn shorten_delay(edit members: [Member], index: Size) {
   members[index].delay = 0
   for other in 0..members.size {
     invariant differs_only_in_delay(members, old members, index)
-    invariant members[index].delay <= safe_delay
+
+    // The delay only ever rises as far as some task needs it to.
     invariant is_needed(old members, index, members[index].delay)
 
     if members[other].task.priority > members[index].task.priority { continue }
@@ -259,7 +260,6 @@ fn shorten_delay(edit members: [Member], index: Size) {
     proof late_task_needs_longer_delay(members, old members, index, other)
     var shortest = members[index].delay + 1
     raise_until_it_passes(edit shortest, safe_delay, delay => {
-      invariant differs_only_in_delay(members, old members, index)
       invariant is_needed(old members, index, shortest)
 
       members[index].delay = delay
@@ -321,8 +321,6 @@ fn raise_until_it_passes(edit first: Int, high: Int, passes: fn(Int) -> Bool) {
   }
 
   while first < last {
-    invariant old first <= first <= last <= high
-
     middle = first + (last - first) / 2
     if passes(middle) { last = middle } else { first = middle + 1 }
   }

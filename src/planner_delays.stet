@@ -31,8 +31,6 @@ proof fn longer_delays_add_no_demand(
   if shorter.size > 0 {
     last = shorter.size - 1
     longer_delays_add_no_demand(shorter[..last], longer[..last], level, request, length)
-    prove member_demand(longer[last], level, request, length)
-      <= member_demand(shorter[last], level, request, length)
   }
 }
 

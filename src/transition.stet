@@ -53,13 +53,7 @@ pub fn members(change: Change) -> List<Member> {
     role: if change.to.tasks.has(task) { :shared } else { :outgoing },
   })
 
-  for at, task in change.to.tasks {
-    invariant every member in all {
-      if member.role is :incoming {
-        any i in 0..at { identical(change.to.tasks[i], member.task) }
-      }
-    }
-
+  for task in change.to.tasks {
     invariant every j in 0..all.size {
       every i in 0..j { is_listed_before(change, all[i], all[j]) }
     }
@@ -67,15 +61,6 @@ pub fn members(change: Change) -> List<Member> {
     if not change.from.tasks.has(task) { all.push(Member { task, role: :incoming }) }
   }
 
-  spec listed = all
-  all.sort_with(is_more_urgent)
-  prove every j in 0..all.size {
-    every i in 0..j { goes_before(change, all[i], all[j]) }
-  } by {
-    tied_items_kept_order(all, listed, i, j, is_more_urgent)
-  }
-
+  all.sort_with((a, b) => a.task.priority > b.task.priority)
   all
 }
-
-fn is_more_urgent(a: Member, b: Member) -> Bool { a.task.priority > b.task.priority }
