@@ -10,7 +10,8 @@ import ./analysis {
   demand, ends_within, is_on_time, jobs_in, long_ago, member_demand, never_overruns,
   whole_processor,
 }
-import ./planner { are_all_on_time, is_over_within }
+import ./controller { Change }
+import ./planner { are_all_on_time, have_same_tasks, is_over_within }
 import ./transition { Member }
 
 // One run of the controller through a change.

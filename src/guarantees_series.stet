@@ -8,27 +8,41 @@ pub spec data Leg { members: List<Member>, bound: Int, run: Run }
 // requested no sooner than that one's bound.
 pub spec fn is_safe_series(legs: [Leg]) -> Bool {
   (every leg in legs {
-    are_all_on_time(leg.members)
+    0 <= leg.bound <= Int.max_value()
+      and are_all_on_time(leg.members)
       and is_over_within(leg.members, leg.bound)
       and 0 <= leg.run.request <= Int.max_value()
   }) and every k in 1..legs.size { follows(legs[k], legs[k - 1]) }
 }
 
 pub spec fn follows(next: Leg, leg: Leg) -> Bool {
-  next.run.request >= leg.run.request + leg.bound and every member in leg.members {
+  next.run.request >= leg.run.request + leg.bound and carries_on(next.members, leg.members)
+}
+
+pub spec fn carries_on(next: [Member], members: [Member]) -> Bool {
+  every member in members {
     member.role is :outgoing
-      or any kept in next.members { kept.task == member.task and kept.role is not :incoming }
+      or any kept in next { kept.task == member.task and kept.role is not :incoming }
   }
 }
 
-// A change's two modes are the ones that release jobs from just after the request before it, up to
-// and including the request after it.
+// The plan for a change out of a mode can follow the plan for any change into it.
+pub proof fn plans_carry_on(into: Change, out_of: Change, first: [Member], second: [Member]) {
+  require into.to == out_of.from
+  claim if have_same_tasks(first, transition.members(into))
+      and have_same_tasks(second, transition.members(out_of)) {
+    carries_on(second, first)
+  }
+}
+
+// A change's two modes are the only ones that release jobs between the request before it and the
+// request after it. In the very tick of a request, both of that change's modes may.
 pub spec fn leg_start(legs: [Leg], k: Int) -> Int {
   if 0 < k <= legs.size { legs[k - 1].run.request + 1 } else { 0 }
 }
 
 pub spec fn leg_end(legs: [Leg], k: Int, work: [Int]) -> Int {
-  if 0 < k + 1 < legs.size { legs[k + 1].run.request + 1 } else { work.size }
+  if 0 < k + 1 < legs.size { legs[k + 1].run.request } else { work.size }
 }
 
 // `work` is what's really released at this level, until the last change is over or later.
@@ -46,8 +60,29 @@ pub spec fn is_work_of(work: [Int], legs: [Leg], level: Int) -> Bool {
   }
 }
 
+// Two changes in a row both describe the ticks that they share. This shows that they agree there,
+// so `is_work_of` rules out no real run.
+pub proof fn legs_agree(
+  legs: [Leg],
+  k: Size,
+  member: Member,
+  kept: Member,
+  work: [Int],
+  tick: Int,
+) {
+  require k + 1 < legs.size, leg_start(legs, k + 1) <= tick < leg_end(legs, k, work)
+  claim if member.role is :outgoing { not releases_at(member, legs[k].run, tick) }
+  claim if kept.role is :incoming { not releases_at(kept, legs[k + 1].run, tick) }
+  claim if member.role is not :outgoing
+      and kept.role is not :incoming
+      and kept.task == member.task
+      and first_release(kept, legs[k + 1].run) == first_release(member, legs[k].run) {
+    releases_at(kept, legs[k + 1].run, tick) == releases_at(member, legs[k].run, tick)
+  }
+}
+
 // Every job finishes by its deadline, however many changes are requested while it waits. A job
-// counts as part of the last change that was requested before its release, or else of the first.
+// counts as part of the last change that was requested by its release, or else of the first.
 pub proof fn series_misses_no_deadline(
   legs: [Leg],
   k: Size,
@@ -57,10 +92,11 @@ pub proof fn series_misses_no_deadline(
 ) {
   require is_safe_series(legs), is_work_of(work, legs, member.task.priority)
   require k < legs.size, legs[k].members.has(member), releases_at(member, legs[k].run, release)
-  require k == 0 or release > legs[k].run.request
+  require k == 0 or release >= legs[k].run.request
   require release < leg_end(legs, k, work), release + member.task.deadline <= work.size
   claim is_done_by(work, release, release + member.task.deadline)
 
+  // If a later request comes before the deadline, the job may just be done by a catch-up before it.
   level = member.task.priority
   leg = legs[k]
   series_catches_up(legs, k, level, work)
