@@ -28,6 +28,7 @@
   has waited longest. So an unsafe change with ties may show `no miss` in the simulated column.
 - Incoming tasks of equal priority get their delays in the order that their mode lists them.
 - If several tasks could miss, the most urgent is named, but a mode that doesn't fit comes first.
+  Among equals, the old mode's tasks come before the incoming ones, each in its mode's order.
 - A mode may have no tasks. A description with fewer than two modes is refused.
 - A bound is at least one tick.
 - The same input always gives the same table, since the simulation's random runs have a fixed seed.

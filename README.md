@@ -58,23 +58,55 @@ number of jobs in a busy period, so periods that are many orders of magnitude ap
 
 ## What's proved, and what's tested
 
-**Proved,** for every request time, every phasing of the old tasks, and any costs up to the declared
-ones:
-- With a safe plan's delays, no job misses its deadline, and the change is over within its bound.
-  This is proved of a mathematical model of the scheduler (src/guarantees.stet), for one change from
-  an undisturbed old mode. It rests on the analysis, which is proved to cover every request time.
-- A safe plan has every task of both modes in its right role, and no delay in it is over its limit.
-- In the simulated kernel, a request doesn't touch a shared task's release times, or any job that
-  has been released.
+### Proved
+Each of these is about a run that gets to its end. That it does, without a panic, is only tested.
 
-**Checked on every run.** If one of these fails, the program panics and prints no table.
-- The searches only propose the delays and the bound, which then have to pass the analysis.
+**A safe change,** for every request time, every phasing of the old tasks, and any costs up to the
+declared ones:
+- No job misses its deadline, and the change is over within its bound. The same goes for any series
+  of safe changes, through any modes, if each is requested no sooner than the bound of the one
+  before.
+- This is proved of a mathematical model of the scheduler (src/guarantees.stet). That the simulated
+  kernel bears it out is checked on every run, and nothing here covers a real kernel.
+
+**The plan.** These are about the analysis, which assumes that a task loses every tie in priority.
+- It has each task of both modes in its right role. The most urgent comes first, and incoming tasks
+  that tie are in the order that their mode lists them.
+- No delay is over its limit, and none could be shorter unless an earlier task's were longer.
+- An unsafe verdict names a task that fails the analysis with the longest delays allowed, and with
+  any shorter ones. That's the first task whose mode doesn't fit, or else the first that fails.
+
+**The simulated kernel,** before, at and after the request:
+- A shared task makes every release at its exact time. An outgoing one does up to and including the
+  tick of the request, and then makes none. An incoming one starts exactly its delay after the
+  request.
+- A job that has been released is never dropped, and only counts as finished once it has run for its
+  whole cost. While it waits, the processor is never idle and runs no less urgent job.
+
+**Reading and printing.**
+- If a description is accepted, each mode has the tasks that its line lists, in order, and each task
+  has the numbers that its line gives. Every listed change is planned, or every change if none is.
+- The table has a row for each of those, whose cells hold the planner's verdict under `--max-delay`,
+  and its bound and delays. The proof stops where the cells are lined up in columns, and goes on
+  from there: that text is what's printed, and the exit code is then 0 if every row is safe, or else
+  1.
+
+### Checked on every run
+If one of these fails, the program panics and prints no table.
+- The delays and the bound that the searches find pass the analysis. The proofs about a safe change
+  rest on this check.
 - No simulated run of a safe change misses a deadline or exceeds the bound.
-- The kernel releases each job at its exact time.
 
-**Only tested,** mostly against a plain tick-by-tick scheduler on generated task sets:
-- The kernel makes every release and finishes every job, just as that scheduler does.
-- If priorities are distinct, no delay can be a tick shorter, and a change is called unsafe only if
-  the task that's named can really miss its deadline.
-- Changes that follow each other as soon as their bounds allow miss no deadline.
-- Reading the description, printing the table, and the exit codes.
+### Only tested
+Against a plain tick-by-tick scheduler, on generated task sets:
+- How the kernel breaks ties, notices a missed deadline and times a change.
+- If priorities are distinct, the analysis asks for no more than it has to: a delay that's a tick
+  shorter, or a change that's called unsafe, really can miss a deadline. The bound is really
+  reached, unless a first job's response time sets it.
+- That scheduler also agrees with the proofs, for one change and for quick tours of several modes.
+
+On generated descriptions, from the file to standard output:
+- A valid description is accepted, and just the changes that it asks for are printed, in order.
+- The columns keep the cells' text, and each unsafe change has a line that names its task.
+
+By example: the refusal of bad input, the wording of each reason, and which runs are simulated.
