@@ -66,8 +66,8 @@ declared ones:
 - No job misses its deadline, and the change is over within its bound. The same goes for any series
   of safe changes, through any modes, if each is requested no sooner than the bound of the one
   before.
-- This is proved of a mathematical model of the scheduler (src/guarantees.stet). That the simulated
-  kernel bears it out is checked on every run, and nothing here covers a real kernel.
+- This is proved of a mathematical model of the scheduler (src/guarantees.stet), and not of the
+  simulated kernel or a real one.
 
 **The plan.** These are about the analysis, which assumes that a task loses every tie in priority.
 - It has each task of both modes in its right role. The most urgent comes first, and incoming tasks
@@ -88,8 +88,7 @@ declared ones:
   has the numbers that its line gives. Every listed change is planned, or every change if none is.
 - The table has a row for each of those, whose cells hold the planner's verdict under `--max-delay`,
   and its bound and delays. The proof stops where the cells are lined up in columns, and goes on
-  from there: that text is what's printed, and the exit code is then 0 if every row is safe, or else
-  1.
+  from there: that text is what's printed, and the exit code says whether every row is safe.
 
 ### Checked on every run
 If one of these fails, the program panics and prints no table.
