@@ -62,6 +62,16 @@ test "a mistake is reported with its line" {
     == "line 8: stopped -> running is listed twice"
 }
 
+test "a line that would be read as less than it seems to say is refused" {
+  (line, message) = each(
+    ("mode a\u{a0}guard", "a name can't hold a no-break space, or a space of any other kind"),
+    ("mode unit#1 guard", "a word can't hold #, so put a space before it if it starts a comment"),
+    ("# Trip\rchange running stopped", "a line has to end with LF or CR LF"),
+  )
+
+  expect mistake_in("{two_modes}\n{line}") == "line 7: {message}"
+}
+
 test "a description with no change to plan is refused" {
   expect mistake_in(each("", "mode alone")) == "a controller needs at least two modes"
 }
