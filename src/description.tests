@@ -72,6 +72,49 @@ test "a line that would be read as less than it seems to say is refused" {
   expect mistake_in("{two_modes}\n{line}") == "line 7: {message}"
 }
 
+const commented = """
+  task pump priority 2 period 9 cost 1 deadline 5 # Fast
+  task guard priority 1 period 9 cost 1 max_delay 0
+  mode run pump guard # Both
+  mode stop guard
+  mode off
+  # Trip
+  change run stop
+  """
+
+// Returns the tasks before and after each change, or none if the description is refused.
+fn tasks_of_changes(text: Str) -> List<(List<Task>, List<Task>)>? {
+  changes = parse(text) catch _ { return none }
+  changes.map(change => (change.from.tasks, change.to.tasks))
+}
+
+// Puts `look_alike` in place of each `plain` in turn, with and without the change line.
+fn expect_same_or_refused(plain: Str, look_alike: Str) {
+  for text in [commented, commented.trim_suffix("change run stop")] {
+    expected = tasks_of_changes(text) else panic("the description is valid")
+    for at in 0..text.size {
+      rest = text[at..].strip_prefix(plain) else continue
+      found = tasks_of_changes("{text[..at]}{look_alike}{rest}") else continue
+      expect found == expected
+    }
+  }
+}
+
+test "no kind of space hides a word" {
+  for code in 0..=0xffff {
+    char = Char.of(u32(code)) else continue
+    if char.is_space() { expect_same_or_refused(" ", "{char}") }
+  }
+}
+
+test "no kind of line break hides a line" {
+  expect_same_or_refused("\n", each("\r", "\u{b}", "\u{c}", "\u{85}", "\u{2028}", "\u{2029}"))
+}
+
+test "no character in a name hides the rest of its line" {
+  expect_same_or_refused("run", "run{Char(u8(each(0..128)))}1")
+}
+
 test "a description with no change to plan is refused" {
   expect mistake_in(each("", "mode alone")) == "a controller needs at least two modes"
 }
