@@ -30,5 +30,7 @@
 - If several tasks could miss, the most urgent is named, but a mode that doesn't fit comes first.
   Among equals, the old mode's tasks come before the incoming ones, each in its mode's order.
 - A mode may have no tasks. A description with fewer than two modes is refused.
+- Text that could hide a task or a change is refused: a `#` in the middle of a word, a Unicode space
+  or a control character in a name, and a line break other than LF or CR LF with text on both sides.
 - A bound is at least one tick.
 - The same input always gives the same table, since the simulation's random runs have a fixed seed.

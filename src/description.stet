@@ -5,6 +5,7 @@
 //   change FROM TO
 part description_rules
 
+import unicode
 import ./controller { Change, Mode, Task, max_ticks }
 
 // A mistake in the description. It has no line if it's about the description as a whole.
@@ -17,6 +18,10 @@ Mistake is Shown {
 }
 
 type BadLine { message: Text }
+
+fn BadLine.on_line(self, index: Size) -> Mistake {
+  Mistake { line_number: index + 1, message: @message }
+}
 
 table Field | least: Int {
   priority  | 0
@@ -48,6 +53,10 @@ pub fn parse(text: Str) -> List<Change> {
   claim if succeeds { has_listed_changes(result, split(text)) }
   claim if succeeds and lists_no_change(split(text)) { has_every_change(result, split(text)) }
 
+  for index, line in text.lines() {
+    check_line(line) catch bad { fail bad.on_line(index) }
+  }
+
   lines = split(text)
   var declared = Declared {}
   for index, words in lines {
@@ -55,9 +64,7 @@ pub fn parse(text: Str) -> List<Change> {
     invariant declared.covers(lines[..index])
     invariant declared.changes.is_empty() == lists_no_change(lines[..index])
 
-    declared.add_line(words) catch bad {
-      fail Mistake { line_number: index + 1, message: bad.message }
-    }
+    declared.add_line(words) catch bad { fail bad.on_line(index) }
   }
 
   // A description with nothing to check is refused, so that it can't pass for a safe one.
@@ -67,6 +74,23 @@ pub fn parse(text: Str) -> List<Change> {
 
   if declared.changes.is_empty() { declared.all_changes() } else { declared.changes.values() }
 }
+
+// Refuses a line whose comment could swallow words that were meant to count. A change that has lost
+// some of its tasks would pass for a safe one.
+fn check_line(line: Str) {
+  if unicode.trim(line).chars.any(is_line_break) {
+    fail BadLine { message: "a line has to end with LF or CR LF" }
+  }
+
+  (content, some(comment)) = line.cut('#') else return
+  before = content.bytes.last() else return
+  after = comment.bytes.first() else return
+  if not before.is_space() and not after.is_space() {
+    fail BadLine { message: "a word can't hold #, so put a space before it if it starts a comment" }
+  }
+}
+
+fn is_line_break(char: Char) -> Bool { char is '\n'..='\r' | '\u{85}' | '\u{2028}' | '\u{2029}' }
 
 // Returns the words of each line, without its comment.
 fn split(text: Str) -> List<List<Str>> {
@@ -211,6 +235,11 @@ fn parse_fields(words: [Str]) -> Map<Field, Int> {
 fn check_name(name: Str) {
   if name.chars.any(char => char.is_unsafe_to_print()) {
     fail BadLine { message: "a name can't hold control characters" }
+  }
+
+  // This would look like two words, so a mode would seem to have a task that it doesn't.
+  if name.chars.any(char => char.is_space()) {
+    fail BadLine { message: "a name can't hold a no-break space, or a space of any other kind" }
   }
 }
 
