@@ -92,6 +92,30 @@ test "a mode that doesn't fit alone is named, on the way in and on the way out" 
   })
 }
 
+test "a task that never gets to run is named, however far off its deadline is" with scenarios {
+  text = """
+    task pump  priority 3 period 10 cost 5
+    task guard priority 2 period 10 cost 5
+    task log   priority 1 period 1000000000000 cost 1
+    mode idle guard log
+    mode run  pump guard log
+    change idle run
+    """
+
+  with_description(text, () => {
+    expect run_command("in") == CommandResult {
+      exit_code: 1,
+      stdout: """
+        change       verdict  bound  simulated  release delays
+        idle -> run  UNSAFE       -    cut off  -
+
+        idle -> run: log may miss its deadline of 1000000000000 in run, even with no change
+
+        """,
+    }
+  })
+}
+
 test "a miss that the kernel doesn't show is still unsafe" with scenarios {
   text = """
     task guard priority 1 period 4 cost 2
