@@ -78,3 +78,32 @@ test "a task that wins its ties in the kernel isn't seen to miss" {
   :unsafe(hazard) = planner.plan(members, max_ticks) else panic("the first task may lose a tie")
   expect hazard.offender == 0 and not shows_miss(hazard)
 }
+
+// Returns fast tasks that together take exactly all of the processor's time.
+fn full_load(edit rng: random.Rng, roles: [Role]) -> List<Member> {
+  frame = rng.between(1, 50)
+  var members = List<Member>(), left = frame
+  while left > 0 {
+    share = rng.between(1, left)
+    frames = 2.pow(rng.below(4))
+    members.push(member(roles[rng.below(roles.size)], 9 - frames, frame * frames, share * frames))
+    left -= share
+  }
+
+  members
+}
+
+test "the slightest overload is reported promptly, however far apart the periods are" (seed: u64) {
+  var rng = random.new(seed)
+  roles = [Role.shared, Role.all[rng.below(3)]]
+  var members = full_load(edit rng, roles)
+  for _ in 0..rng.between(1, 3) {
+    period = max_ticks / rng.between(1, 10)
+    members.push(member(roles[rng.below(2)], rng.below(2), period, rng.between(1, 3)))
+  }
+
+  rng.shuffle(edit members)
+  :unsafe(hazard) = planner.plan(members, max_ticks) else panic("a mode is overloaded")
+  expect hazard.cause is :overloaded(_)
+  _ = shows_miss(hazard)
+}
