@@ -135,6 +135,23 @@ test "a new mode that fills the processor exactly is planned" {
   expect delays(found) == [0, 9, 0, 17] and found.bound == 19
 }
 
+test "a leftover job that a full new mode would starve gets to finish first" (seed: u64) {
+  var rng = random.new(seed)
+  period = rng.between(2, 20)
+  cost = rng.between(1, period - 1)
+  periods = rng.between(1, 3)
+  members = [
+    member(:incoming, 3, period, cost),
+    member(:incoming, 2, periods * period, periods * (period - cost)),
+    member(:outgoing, 1, max_ticks, rng.between(1, 9)),
+  ]
+
+  expect plan(members, 0) is :unsafe(Hazard { offender: 2, cause: :request_at(0), .. })
+
+  jobs = model.jobs_of_change(safe_plan(members).members, [0, 0, 0], 0, 300)
+  expect model.run(jobs, 300).jobs.any(job => job.owner == 2 and job.work_left == 0)
+}
+
 test "no change in the model takes longer than its bound" (seed: u64) {
   var rng = random.new(seed)
   found = safe_plan(model.random_members(edit rng, has_ties: rng.chance(0.5)))
