@@ -4,7 +4,7 @@
 // always waiting or running. A job is done by the end of the busy period that it's released in, so
 // every question here is about how long one can last. Times count from the start of the busy
 // period, and `request` is when the change is requested on that clock.
-part analysis_ranges
+part analysis_cycles, analysis_ranges
 
 import ./controller { PositiveTicks, Task, max_ticks }
 import ./transition { Member }
@@ -189,8 +189,10 @@ fn busy_period(members: [Member], level: Int, requests: Requests, limit: Int) ->
     every length in 1..=limit { range_demand(members, level, requests, length) > length }
   }
 
-  var length = 1
+  var length = 1, steps = 0, mark = 1
   while length <= limit {
+    invariant 1 <= mark <= length
+
     // Demand only grows with length, so jumping ahead to it skips no stretch that has room.
     invariant every shorter in 1..length {
       range_demand(members, level, requests, shorter) > shorter
@@ -204,7 +206,22 @@ fn busy_period(members: [Member], level: Int, requests: Requests, limit: Int) ->
       demand_grows(members, level, requests, length, longer)
     }
 
+    // The mark moves up ever more rarely, so that a cycle of any number of steps is found.
+    steps += 1
+    if steps.is_power_of_two() { mark = length }
     length = work
+    if steps > usual_steps {
+      stretch = Stretch { start: mark, ticks: length - mark }
+      if steady_work(members, level, requests, stretch, limit) >= stretch.ticks {
+        prove every longer in mark..=limit {
+          range_demand(members, level, requests, longer) > longer
+        } by {
+          full_stretch_repeats(members, level, requests, stretch, limit, longer)
+        }
+
+        return none
+      }
+    }
   }
 
   none

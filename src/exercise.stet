@@ -8,6 +8,12 @@ import ./transition { Member, Role }
 // A way in which a run contradicts a plan. Either one means a bug in this program.
 pub type Contradiction = missed_deadline(Text) | bound_exceeded
 
+// What the kernel made of an unsafe change. A replay is cut off if it would take too many jobs.
+pub type Replay = missed | no_miss | cut_off
+
+// This many take about a second. The verdict doesn't rest on the replay, so it shouldn't wait long.
+const max_replay_jobs = 10_000_000
+
 data Scenario {
   phases: List<Int>,
   request: Int,
@@ -37,27 +43,51 @@ pub fn longest_duration(plan: Plan, runs: Int) -> Int {
   longest
 }
 
-// Replays the case that the analysis objects to, and returns whether the offender really misses
-// its deadline. It may not if it shares its priority, since the analysis assumes that it loses
-// ties.
-pub fn shows_miss(hazard: Hazard) -> Bool {
-  members = if hazard.cause is :overloaded(:new_mode) {
-    new_mode_alone(hazard.members)
-  } else {
-    hazard.members
+// Replays the case that the analysis objects to, to see whether the offender really misses its
+// deadline. It may not if it shares its priority, since the analysis assumes that it loses ties.
+pub fn replay(hazard: Hazard, max_jobs: Size = max_replay_jobs) -> Replay {
+  (members, request) = match hazard.cause {
+    :overloaded(side) => (mode_alone(hazard.members, side), 0)
+    :request_at(time) => (copy hazard.members, time)
   }
 
+  offender = members.find_where(member => member.task == hazard.members[hazard.offender].task)
+    else panic("the offender is in the mode that it overloads")
+  Member { task, role, delay } = members[offender]
+  due = if role is :incoming { request + delay + task.deadline } else { task.deadline }
+
+  var end = due
+  while jobs_before(members, request, end) > max_jobs { end /= 2 }
+  if run_at_full_cost(members, request, end).has_missed(offender) { return :missed }
+  if end < due { :cut_off } else { :no_miss }
+}
+
+// Starts the old tasks together and runs up to `end`, which may come before the request.
+fn run_at_full_cost(members: [Member], request: Int, end: Int) -> Kernel {
   var kernel = Kernel(members, List.filled(members.size, 0))
-  offender = members[hazard.offender]
-  var release = 0
-  if hazard.cause is :request_at(request) {
+  if request <= end {
     kernel.run_until(request, (owner, _) => members[owner].task.cost)
     kernel.request_change()
-    if offender.role is :incoming { release = request + offender.delay }
   }
 
-  kernel.run_until(release + offender.task.deadline, (owner, _) => members[owner].task.cost)
-  kernel.has_missed(hazard.offender)
+  kernel.run_until(end, (owner, _) => members[owner].task.cost)
+  kernel
+}
+
+// Returns how many jobs such a run releases before `end`.
+fn jobs_before(members: [Member], request: Int, end: Int) -> i128 {
+  var jobs: i128 = 0
+  for Member { task, role, delay } in members {
+    active_ticks = match role {
+      :outgoing => min(end, request + 1)
+      :shared => end
+      :incoming => max(end - request - delay, 0)
+    }
+
+    jobs += active_ticks.ceil_div(task.period)
+  }
+
+  jobs
 }
 
 // Runs one scenario for twice the bound, so that the new mode is tried for a while too.
@@ -111,10 +141,10 @@ fn old_busy_period(members: [Member]) -> Int {
     else panic("the old mode of a safe change fits")
 }
 
-// Recasts the members so that the new mode is the one that runs before any request.
-fn new_mode_alone(members: [Member]) -> List<Member> {
-  members.map(member => Member {
-    task: member.task,
-    role: if member.role is :outgoing { Role.incoming } else { Role.shared },
-  })
+// Returns one mode's tasks, as members that take no notice of a request.
+fn mode_alone(members: [Member], side: analysis.Side) -> List<Member> {
+  absent: Role = if side is :old_mode { :incoming } else { :outgoing }
+  members
+    .filter(member => member.role != absent)
+    .map(member => Member { task: member.task, role: :shared })
 }

@@ -69,14 +69,14 @@ test "the kernel agrees with every verdict" (seed: u64, has_ties: Bool) {
 
   match planner.plan(members, if rng.chance(0.5) { max_ticks } else { rng.below(4) }) {
     :safe(plan) => expect longest_duration(plan, 50) <= plan.bound
-    :unsafe(hazard) => expect has_ties or shows_miss(hazard)
+    :unsafe(hazard) => expect has_ties or replay(hazard) == :missed
   }
 }
 
 test "a task that wins its ties in the kernel isn't seen to miss" {
   members = [member(:shared, 1, 4, 2), member(:shared, 1, 20, 3)]
   :unsafe(hazard) = planner.plan(members, max_ticks) else panic("the first task may lose a tie")
-  expect hazard.offender == 0 and not shows_miss(hazard)
+  expect hazard.offender == 0 and replay(hazard) == :no_miss
 }
 
 // Returns fast tasks that together take exactly all of the processor's time.
@@ -105,5 +105,18 @@ test "the slightest overload is reported promptly, however far apart the periods
   rng.shuffle(edit members)
   :unsafe(hazard) = planner.plan(members, max_ticks) else panic("a mode is overloaded")
   expect hazard.cause is :overloaded(_)
-  _ = shows_miss(hazard)
+  _ = replay(hazard, max_jobs: 1000)
+}
+
+test "a replay is cut off only if it needs more jobs than it's allowed" {
+  // Before the shared job is due, there's that one, one outgoing job and nine incoming ones.
+  members = [
+    member(:outgoing, 3, 5, 1),
+    member(:incoming, 2, 10, 5, delay: 10),
+    member(:shared, 1, 100, 55),
+  ]
+
+  hazard = Hazard { members, offender: 2, cause: :request_at(0) }
+  expect replay(hazard, max_jobs: 11) == :missed
+  expect replay(hazard, max_jobs: 10) == :cut_off
 }

@@ -48,7 +48,7 @@ fn examine(change: Change, max_delay: Ticks, runs: Runs) -> Outcome {
 
       :safe(plan, longest_run)
     }
-    :unsafe(hazard) => :unsafe(hazard, exercise.shows_miss(hazard))
+    :unsafe(hazard) => :unsafe(hazard, exercise.replay(hazard))
   }
 }
 

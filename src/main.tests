@@ -251,7 +251,7 @@ fn expected_row(change: Change, outcome: Outcome) -> Text {
         .map(member => "{member.task.name} +{member.delay}")
       "safe {plan.bound} {longest_run} {if delays.is_empty() { "none" } else { delays.join(", ") }}"
     }
-    :unsafe(_, shows_miss) => "UNSAFE - {if shows_miss { "missed" } else { "no miss" }} -"
+    :unsafe(_, replay) => "UNSAFE - {replay.name.replace("_", " ")} -"
   }
 
   "{change.from.name} -> {change.to.name} {rest}"

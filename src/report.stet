@@ -1,13 +1,14 @@
 // Lays out the transition table, and says what's wrong with each change that isn't safe.
 import unicode
 import ./controller { Change }
+import ./exercise { Replay }
 import ./planner { Hazard, Plan }
 import ./transition { Member }
 
 pub data Row { change: Change, outcome: Outcome }
 
 // The planner's verdict, with what the simulated kernel made of it.
-pub type Outcome = safe(plan: Plan, longest_run: Int) | unsafe(hazard: Hazard, shows_miss: Bool)
+pub type Outcome = safe(plan: Plan, longest_run: Int) | unsafe(hazard: Hazard, replay: Replay)
 
 // The cells show the row's own change and verdict, and a safe plan's bound and delays.
 pub spec fn shows(line: [Text], row: Row) -> Bool {
@@ -61,14 +62,14 @@ fn cells(row: Row) -> List<Text> {
       "{longest_run}",
       delays(plan),
     ]
-    :unsafe(_, shows_miss) => [
-      "{row.change}",
-      "UNSAFE",
-      "-",
-      if shows_miss { "missed" } else { "no miss" },
-      "-",
-    ]
+    :unsafe(_, replay) => ["{row.change}", "UNSAFE", "-", describe(replay), "-"]
   }
+}
+
+table describe(replay: Replay) -> Str {
+  :missed  => "missed"
+  :no_miss => "no miss"
+  :cut_off => "cut off"
 }
 
 fn delays(plan: Plan) -> Text {
