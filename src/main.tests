@@ -132,6 +132,21 @@ test "a miss that the kernel doesn't show is still unsafe" with scenarios {
   })
 }
 
+test "a mode that's overloaded by tasks that tie is seen to miss" with scenarios {
+  // With the first, it's `right` that misses. With the second, it's the second job of `left`.
+  text = """
+    task left  priority 1 period 10 cost 6
+    task right priority 1 {each("period 10 cost 6", "period 50 cost 40")}
+    mode off
+    mode run left right
+    change off run
+    """
+
+  with_description(text, () => {
+    expect run_command("in").stdout.lines()[1] == "off -> run  UNSAFE       -     missed  -"
+  })
+}
+
 test "of two incoming tasks that tie, the one that its mode lists first waits less" with scenarios {
   text = """
     task left  priority 2 period 10 cost 3
