@@ -73,6 +73,32 @@ test "the kernel agrees with every verdict" (seed: u64, has_ties: Bool) {
   }
 }
 
+// Carries out the case in the tick-by-tick model, for several of the longest periods.
+fn model_has_miss(hazard: Hazard) -> Bool {
+  end = 6 * model.max_period
+  jobs = match hazard.cause {
+    :request_at(request) => {
+      model.jobs_of_change(hazard.members, List.filled(hazard.members.size, 0), request, end)
+    }
+    :overloaded(side) => hazard.members
+      .filter(one => if side is :old_mode { one.role != :incoming } else { one.role != :outgoing })
+      .flat_map(one => model.jobs_at(0, one.task, model.every_period(one.task, 0, end)))
+  }
+
+  model.run(jobs, end).has_miss()
+}
+
+test "a replay hides no miss, whichever task and job it falls on" (seed: u64) {
+  var rng = random.new(seed)
+  members = List.filled_by(rng.between(2, 5), index => Member {
+    task: model.random_task(edit rng, "task{index}", priority: rng.below(2)),
+    role: Role.all[rng.below(3)],
+  })
+
+  :unsafe(hazard) = planner.plan(members, rng.below(4)) else return
+  if model_has_miss(hazard) { expect replay(hazard) == :missed }
+}
+
 test "a task that wins its ties in the kernel isn't seen to miss" {
   members = [member(:shared, 1, 4, 2), member(:shared, 1, 20, 3)]
   :unsafe(hazard) = planner.plan(members, max_ticks) else panic("the first task may lose a tie")
