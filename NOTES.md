@@ -26,8 +26,8 @@
   one's last job may then still be unfinished when the incoming one's first is released.
 - The analysis assumes that a task loses every tie in priority, while the kernel runs the job that
   has waited longest. So an unsafe change with ties may show `no miss` in the simulated column.
-- The replay of an unsafe change runs at most ten million jobs. If it needs more, and has seen no
-  miss, the simulated column says `cut off`.
+- The replay of an unsafe change is one run, which goes on past the named task's deadline for 100
+  periods of the slowest task. It's cut off so that it has at most ten million jobs.
 - Incoming tasks of equal priority get their delays in the order that their mode lists them.
 - If several tasks could miss, the most urgent is named, but a mode that doesn't fit comes first.
   Among equals, the old mode's tasks come before the incoming ones, each in its mode's order.

@@ -30,6 +30,9 @@ change that can't be shown safe is reported with the offending task, and replaye
 
     starting -> shutting_down: bearings may miss its deadline of 20000 with the longest delays allowed (gate_closure +0, brakes +15000)
 
+There, **simulated** is `missed` if any task missed a deadline in the replay, `no miss` if none did,
+and `cut off` if the replay was too long to finish. It's one run, so `no miss` doesn't mean safe.
+
 The most urgent incoming task gets the shortest delay that's safe, then the next, and so on. That
 doesn't always give the shortest bound, as the last two rows show.
 

@@ -11,6 +11,10 @@ pub type Contradiction = missed_deadline(Text) | bound_exceeded
 // What the kernel made of an unsafe change. A replay is cut off if it would take too many jobs.
 pub type Replay = missed | no_miss | cut_off
 
+// If the offender's first job is on time, a replay goes on for this many periods of the slowest
+// task.
+const replay_periods = 100
+
 // This many take about a second. The verdict doesn't rest on the replay, so it shouldn't wait long.
 const max_replay_jobs = 10_000_000
 
@@ -43,27 +47,33 @@ pub fn longest_duration(plan: Plan, runs: Int) -> Int {
   longest
 }
 
-// Replays the case that the analysis objects to, to see whether the offender really misses its
-// deadline. It may not if it shares its priority, since the analysis assumes that it loses ties.
+// Replays the case that the analysis objects to, to see whether any job really misses its deadline.
+// Usually the offender's first job does. But the analysis assumes that it loses ties, and if it
+// wins one here, the miss may fall on another task or a later job, or not come at all.
 pub fn replay(hazard: Hazard, max_jobs: Size = max_replay_jobs) -> Replay {
   (members, request) = match hazard.cause {
     :overloaded(side) => (mode_alone(hazard.members, side), 0)
     :request_at(time) => (copy hazard.members, time)
   }
 
-  offender = members.find_where(member => member.task == hazard.members[hazard.offender].task)
+  offender = hazard.members[hazard.offender].task
+  Member { task, role, delay } = members.first_where(member => member.task == offender)
     else panic("the offender is in the mode that it overloads")
-  Member { task, role, delay } = members[offender]
   due = if role is :incoming { request + delay + task.deadline } else { task.deadline }
+  longest_period = members.map(member => member.task.period).max() else panic("the offender runs")
 
-  var end = due
-  while jobs_before(members, request, end) > max_jobs { end /= 2 }
-  if run_at_full_cost(members, request, end).has_missed(offender) { return :missed }
-  if end < due { :cut_off } else { :no_miss }
+  for wanted_end in [due, due + replay_periods * longest_period] {
+    var end = wanted_end
+    while jobs_before(members, request, end) > max_jobs { end /= 2 }
+    if has_miss(members, request, end) { return :missed }
+    if end < wanted_end { return :cut_off }
+  }
+
+  :no_miss
 }
 
 // Starts the old tasks together and runs up to `end`, which may come before the request.
-fn run_at_full_cost(members: [Member], request: Int, end: Int) -> Kernel {
+fn has_miss(members: [Member], request: Int, end: Int) -> Bool {
   var kernel = Kernel(members, List.filled(members.size, 0))
   if request <= end {
     kernel.run_until(request, (owner, _) => members[owner].task.cost)
@@ -71,7 +81,7 @@ fn run_at_full_cost(members: [Member], request: Int, end: Int) -> Kernel {
   }
 
   kernel.run_until(end, (owner, _) => members[owner].task.cost)
-  kernel
+  any owner in 0..members.size { kernel.has_missed(owner) }
 }
 
 // Returns how many jobs such a run releases before `end`.
