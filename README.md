@@ -13,8 +13,8 @@ bounds how long each change takes, and then carries each change out in a simulat
     shutting_down -> starting    safe     89000      89000  run_up +0, synchronizer +18500
 
 - **release delays** say how long after the request each incoming task releases its first job.
-- **bound** is the longest that the change can take. By then the processor has caught up with all of
-  its work, and each incoming task has finished its first job. **The next change mustn't be
+- **bound** is a limit on how long the change can take. By then the processor has caught up with all
+  of its work, and each incoming task has finished its first job. **The next change mustn't be
   requested any sooner.**
 - **simulated** is the longest that it took in the kernel, over 100 runs (`--runs N`).
 
@@ -76,6 +76,7 @@ declared ones:
 - It has each task of both modes in its right role. The most urgent comes first, and incoming tasks
   that tie are in the order that their mode lists them.
 - No delay is over its limit, and none could be shorter unless an earlier task's were longer.
+- The bound is the shortest that the analysis can show for those delays.
 - An unsafe verdict names a task that fails the analysis with the longest delays allowed, and with
   any shorter ones. That's the first task whose mode doesn't fit, or else the first that fails.
 
@@ -97,6 +98,8 @@ declared ones:
 If one of these fails, the program panics and prints no table.
 - The delays and the bound that the searches find pass the analysis. The proofs about a safe change
   rest on this check.
+- The analysis can't show the processor catching up a tick sooner. The proof that the bound is the
+  shortest rests on this one.
 - No simulated run of a safe change misses a deadline or exceeds the bound.
 
 ### Only tested

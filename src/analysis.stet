@@ -81,7 +81,9 @@ pub spec fn fits_mode(members: [Member], task: Task, side: Side) -> Bool {
 pub fn response_time(members: [Member], task: Task, side: Side) -> Int? {
   claim (result is not none) == fits_mode(members, task, side)
   claim if result is some(ticks) and side is :new_mode {
-    ticks <= task.deadline and ends_within(members, task.priority, long_ago, ticks)
+    ticks <= task.deadline
+      and ends_within(members, task.priority, long_ago, ticks)
+      and not ends_within(members, task.priority, long_ago, ticks - 1)
   }
 
   request = if side is :old_mode { not_yet } else { long_ago }
@@ -183,6 +185,10 @@ fn next_outgoing_release(members: [Member], level: Int, time: Int) -> Int {
 fn busy_period(members: [Member], level: Int, requests: Requests, limit: Int) -> Int? {
   claim if result is some(length) {
     1 <= length <= limit and range_demand(members, level, requests, length) <= length
+  }
+
+  claim if result is some(length) {
+    every shorter in 1..length { range_demand(members, level, requests, shorter) > shorter }
   }
 
   claim if result is none {

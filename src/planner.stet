@@ -125,6 +125,9 @@ pub fn plan(take members: List<Member>, max_delay: Ticks) -> Verdict {
     }
   }
 
+  // The next change isn't held up needlessly: the analysis can't show a shorter bound.
+  claim if result is :safe(found) { not is_over_within(found.members, found.bound - 1) }
+
   // No task waits needlessly: it could only wait less if one that comes before it waited longer.
   claim if result is :safe(found) {
     every other: List<Member> {
@@ -274,6 +277,7 @@ fn shorten_delay(edit members: [Member], index: Size) {
 // Returns how long the processor can stay busy after the request, and a request that takes so long.
 fn longest_catch_up(members: [Member]) -> (Int, Int) {
   claim never_overruns(members, whole_processor, :after_request(result.0))
+  claim result.0 >= 1 and not never_overruns(members, whole_processor, :after_request(result.0 - 1))
 
   // In a safe change, the least urgent task's delay and deadline already set a limit.
   var ticks = 1
@@ -291,6 +295,8 @@ fn slow_request(members: [Member], ticks: Int) -> Int? {
 // are released before the processor has caught up. Those are done by the time that it has.
 fn first_jobs_done(members: [Member]) -> Int {
   claim every member in members { has_room_for_first_job(members, member, result) }
+  claim result == 0
+    or any member in members { not has_room_for_first_job(members, member, result - 1) }
 
   var latest = 0
   for member in members {
