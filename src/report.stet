@@ -20,7 +20,13 @@ pub spec fn shows(line: [Text], row: Row) -> Bool {
         and parsed_int(line[3]) == longest_run
         and lists_delays(line[4], plan.members.filter(member => member.role is :incoming))
     }
-    :unsafe(_, _) => line[1] == "UNSAFE" and line[2] == "-" and line[4] == "-"
+    :unsafe(_, replay) => {
+      line[1] == "UNSAFE"
+        and line[2] == "-"
+        and (line[3] == "missed") == (replay is :missed)
+        and (line[3] == "no miss") == (replay is :no_miss)
+        and line[4] == "-"
+    }
   }
 }
 
