@@ -84,8 +84,10 @@ declared ones:
 - A shared task makes every release at its exact time. An outgoing one does up to and including the
   tick of the request, and then makes none. An incoming one starts exactly its delay after the
   request.
-- A job that has been released is never dropped, and only counts as finished once it has run for its
-  whole cost. While it waits, the processor is never idle and runs no less urgent job.
+- A job that has been released is never dropped, and only counts as finished once it has run for the
+  whole cost that it started with. That this is the cost that the run asked for is only tested.
+- If the kernel is run for any length of time, and a job waits throughout, the processor is never
+  idle and runs no less urgent job.
 
 **Reading and printing.**
 - If a description is accepted, each mode has the tasks that its line lists, in order, and each task
@@ -104,7 +106,7 @@ If one of these fails, the program panics and prints no table.
 
 ### Only tested
 Against a plain tick-by-tick scheduler, on generated task sets:
-- How the kernel breaks ties, notices a missed deadline and times a change.
+- How the kernel gives each job its cost, breaks ties, notices a missed deadline and times a change.
 - If priorities are distinct, the analysis asks for no more than it has to: a delay that's a tick
   shorter, or a change that's called unsafe, really can miss a deadline. The bound is really
   reached, unless a first job's response time sets it.

@@ -106,8 +106,17 @@ pub fn Kernel.run_until(edit self, end: Int, cost_of: fn(Size, Int) -> PositiveT
   claim have_same_timetables(@slots, old @slots)
   claim @has_no_release_due()
 
+  // If a job has waited all this time, the processor was never idle and ran no less urgent one.
+  claim @has_served_since(old @now, old @slots)
+
   loop {
-    while @timers.peek() is some(timer) and timer.time == @now { @fire(timer.owner, cost_of) }
+    invariant old @now <= @now and @has_served_since(old @now, old @slots)
+
+    while @timers.peek() is some(timer) and timer.time == @now {
+      invariant old @now <= @now and @has_served_since(old @now, old @slots)
+
+      @fire(timer.owner, cost_of)
+    }
 
     proof first_timer_is_earliest(@timers.items())
     if @now == end { return }
@@ -182,6 +191,10 @@ fn Kernel.fire(edit self, owner: Size, cost_of: fn(Size, Int) -> PositiveTicks) 
   proved require @timers.size > 0 and @timers.items()[0] == Timer { time: @now, owner }
   claim @now == old @now and @requested_at == old @requested_at
   claim have_same_timetables(@slots, old @slots)
+  claim ticks_run(@slots) == ticks_run(old @slots)
+  claim every i, slot in old @slots {
+    @slots[i].finished == slot.finished and @slots[i].history.ticks_run == slot.history.ticks_run
+  }
 
   edit slot = @slots[owner]
   if slot.role is :outgoing and @requested_at is not none {
@@ -205,6 +218,7 @@ fn Kernel.run_jobs(edit self, end: Int, cost_of: fn(Size, Int) -> PositiveTicks)
   proved require end >= @now, every timer in @timers.items() { end <= timer.time }
   claim @now == end and @requested_at == old @requested_at
   claim have_same_timetables(@slots, old @slots)
+  claim every i, slot in old @slots { @slots[i].finished >= slot.finished }
 
   // The processor is never idle while a job waits, and never runs a less urgent one in its place.
   claim ticks_run(@slots) - ticks_run(old @slots) <= end - old @now

@@ -110,3 +110,16 @@ proof fn first_job_is_most_urgent(ready: [ReadyJob]) {
   require is_heap(ready, runs_before)
   claim every job in ready { job.priority <= ready[0].priority }
 }
+
+// For each job that was waiting at `start` and still is, every tick since then has gone to a job
+// that's at least as urgent. `before` has the slots as they were then.
+spec fn Kernel.has_served_since(self, start: Int, before: [Slot]) -> Bool {
+  before.size == @slots.size and every i, slot in before {
+    @slots[i].released >= slot.released
+      and if @slots[i].finished < slot.released {
+        ticks_run(@slots) - ticks_run(before) == @now - start and every j, other in before {
+          other.priority >= slot.priority or @slots[j].history.ticks_run == other.history.ticks_run
+        }
+      }
+  }
+}
