@@ -2,12 +2,21 @@
 
 ## Open questions about the spec
 - **Can a change be interrupted, as by an emergency trip?** The spec doesn't say. Here it can't: a
-  change is safe only if the one before it is over, which it is once its bound has passed.
+  change is safe only if the one before it is over, which it is once its bound has passed. A
+  request that's one tick early can miss a deadline, and in the example a shutdown may have to wait
+  98.8 ms. The alternative is to plan such a pair of changes as one, with longer delays.
 - **Is the controller as simple as the model?** The spec gives only tasks, priorities and costs. So
   there's one processor, any job can be preempted, no deadline is longer than its period, and tasks
   share no locks. The kernel's own overhead has to be counted in the costs.
 - **How long may an incoming task wait?** If each mode fits alone, a long enough wait makes any
-  change safe. The spec sets no limit, so there's none unless a task gives its own `max_delay`.
+  change safe. The spec sets no limit, so without `max_delay` or `--max-delay` it's the largest
+  time, 10^12 ticks. The reason for an unsafe change doesn't list a limit of that size.
+- **Should the delays be short, or the whole change?** Here the most urgent task starts as soon as
+  it can. Holding it back may give a shorter bound: 71,950 and not 89,000 in the example's last row.
+- **Is a task that's in no mode a mistake?** Here it's ignored, so one that's left off a mode's line
+  by accident isn't analysed. The alternative is to refuse the description.
+- **May a very long simulation be cut short?** The spec says to exercise each change. The replay of
+  an unsafe one is cut off, but a safe one's runs never are, however long they take.
 
 ## Rules that must always hold
 1. A change that's marked safe misses no deadline, whenever it's requested, as long as each job

@@ -36,7 +36,8 @@ and `cut off` if the replay was too long to finish. It's one run, so `no miss` d
 The most urgent incoming task gets the shortest delay that's safe, then the next, and so on. That
 doesn't always give the shortest bound, as the last two rows show.
 
-It exits with 0 if every change is safe, 1 if any isn't, and 2 if the input can't be used.
+It exits with 0 if every change is safe, 1 if any isn't, and 2 if the input can't be used. If it
+can't write the table, or panics, it exits with 101.
 
 ## Describing a controller
 
@@ -56,8 +57,9 @@ The controller has one processor with fixed priorities and preemption, and its t
 At a request, outgoing tasks stop releasing jobs, jobs already released run to their end, and shared
 tasks carry on as they were.
 
-The example takes milliseconds, and three modes of 300 tasks take seconds. The time grows with the
-number of jobs in a busy period, so periods that are many orders of magnitude apart are slow.
+The example takes milliseconds, and three modes of 300 tasks take seconds, but modes of 1,000 take
+minutes. The time also grows with the number of jobs in a busy period. An hour-long job among
+millisecond tasks takes over half a minute to simulate, or under a second with `--runs 1`.
 
 ## What's proved, and what's tested
 
@@ -110,10 +112,13 @@ Against a plain tick-by-tick scheduler, on generated task sets:
 - If priorities are distinct, the analysis asks for no more than it has to: a delay that's a tick
   shorter, or a change that's called unsafe, really can miss a deadline. The bound is really
   reached, unless a first job's response time sets it.
+- The replay of an unsafe change shows a miss whenever that scheduler does.
 - That scheduler also agrees with the proofs, for one change and for quick tours of several modes.
 
 On generated descriptions, from the file to standard output:
 - A valid description is accepted, and just the changes that it asks for are printed, in order.
 - The columns keep the cells' text, and each unsafe change has a line that names its task.
+
+On generated modes that fill the processor exactly: a distant deadline doesn't hold up the verdict.
 
 By example: the refusal of bad input, the wording of each reason, and which runs are simulated.
