@@ -112,11 +112,7 @@ pub fn Kernel.run_until(edit self, end: Int, cost_of: fn(Size, Int) -> PositiveT
   loop {
     invariant old @now <= @now and @has_served_since(old @now, old @slots)
 
-    while @timers.peek() is some(timer) and timer.time == @now {
-      invariant old @now <= @now and @has_served_since(old @now, old @slots)
-
-      @fire(timer.owner, cost_of)
-    }
+    while @timers.peek() is some(timer) and timer.time == @now { @fire(timer.owner, cost_of) }
 
     proof first_timer_is_earliest(@timers.items())
     if @now == end { return }

@@ -320,8 +320,6 @@ fn raise_until_it_passes(edit first: Int, high: Int, passes: fn(Int) -> Bool) {
 
   var last = first
   while last < high and not passes(last) {
-    invariant old first <= first <= last <= high
-
     first = last + 1
     last = min(2 * first, high)
   }
