@@ -205,6 +205,42 @@ test "input that can't be used exits with 2" with scenarios {
   })
 }
 
+test "a task that's in no mode is refused, with no table" with scenarios {
+  text = """
+    task pump  priority 3 period 10 cost 6
+    task guard priority 2 period 10 cost 6
+    task lamp  priority 1 period 10 cost 1
+    mode run pump
+    mode off
+    """
+
+  with_description(text, () => {
+    expect run_command("in")
+      == CommandResult { exit_code: 2, stderr: "modeplan: line 2: guard is in no mode\n" }
+  })
+}
+
+test "a task counts as listed even if no change mentions its mode" with scenarios {
+  text = """
+    task pump priority 3 period 10 cost 6
+    task lamp priority 1 period 10 cost 1
+    mode run pump
+    mode off
+    mode test lamp
+    change run off
+    """
+
+  with_description(text, () => {
+    expect run_command("in") == CommandResult {
+      stdout: """
+        change      verdict  bound  simulated  release delays
+        run -> off  safe         6          6  none
+
+        """,
+    }
+  })
+}
+
 // Returns modes whose numbers have up to twelve digits, and whose tasks may limit their delays.
 fn scaled_modes(edit rng: random.Rng, scale: Int) -> List<Mode> {
   var modes = model.random_modes(edit rng, has_ties: rng.chance(0.5)), scaled = Map<Text, Task>()
