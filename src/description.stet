@@ -49,6 +49,9 @@ pub fn parse(text: Str) -> List<Change> {
     }
   }
 
+  // No task is declared and then forgotten.
+  claim if succeeds { has_every_task_in_a_mode(split(text)) }
+
   // No change that was asked for is left out.
   claim if succeeds { has_listed_changes(result, split(text)) }
   claim if succeeds and lists_no_change(split(text)) { has_every_change(result, split(text)) }

@@ -1,3 +1,5 @@
+import random
+
 const two_modes = """
   # A comment, and then a blank line
 
@@ -117,6 +119,37 @@ test "no character in a name hides the rest of its line" {
 
 test "a description with no change to plan is refused" {
   expect mistake_in(each("", "mode alone")) == "a controller needs at least two modes"
+}
+
+test "any other mistake is reported before a task that's in no mode" {
+  forgotten = "task lamp priority 1 period 9 cost 1"
+  expect mistake_in("{forgotten}\n{two_modes}") == "line 1: lamp is in no mode"
+  expect mistake_in("{forgotten}\n{two_modes}\nchange stopped flying")
+    == "line 8: no mode named flying is declared above"
+  expect mistake_in("{forgotten}\nmode alone") == "a controller needs at least two modes"
+}
+
+test "the first task that no mode lists is named, and only then is there a mistake" (seed: u64) {
+  var rng = random.new(seed)
+  var names = ["a", "b", "ab", "mode", "task"].map(name => "{name}")
+  rng.shuffle(edit names)
+
+  // Each mode has the name of a task, and its comment names one too. Neither lists that task.
+  var lines = List<Text>(), unlisted = List<(Text, Int)>()
+  for index, name in names {
+    lines.push("task {name} priority {rng.below(3)} period 9 cost 1")
+    unlisted.push((name, lines.size))
+    listed = names[..index + 1].filter(_ => rng.chance(0.5))
+    lines.push("mode {name} {listed.join(" ")} # {name}")
+    unlisted.retain(((other, _)) => not listed.has(other))
+    if rng.chance(0.3) { lines.push("") }
+  }
+
+  if rng.chance(0.5) { lines.push("change a b") }
+  expect mistake_in(lines.join("\n")) == match unlisted.first() {
+    some((name, line_number)) => "line {line_number}: {name} is in no mode"
+    none => "no mistake"
+  }
 }
 
 test "a damaged description is read or refused, without a panic" (position: u16, new_byte: u8?) {

@@ -49,6 +49,18 @@ spec fn is_change_line(words: [Str]) -> Bool { words.size == 3 and words[0] == "
 
 spec fn is_mode_line(words: [Str]) -> Bool { words.size >= 2 and words[0] == "mode" }
 
+spec fn is_task_line(words: [Str]) -> Bool { words.size >= 2 and words[0] == "task" }
+
+spec fn is_in_a_mode(lines: [List<Str>], task_name: Str) -> Bool {
+  any words in lines { is_mode_line(words) and words[2..].has(task_name) }
+}
+
+spec fn has_every_task_in_a_mode(lines: [List<Str>]) -> Bool {
+  every words in lines {
+    if is_task_line(words) { is_in_a_mode(lines, words[1]) }
+  }
+}
+
 spec fn lists_no_change(lines: [List<Str>]) -> Bool {
   every words in lines { not is_change_line(words) }
 }
