@@ -13,8 +13,6 @@
   time, 10^12 ticks. The reason for an unsafe change doesn't list a limit of that size.
 - **Should the delays be short, or the whole change?** Here the most urgent task starts as soon as
   it can. Holding it back may give a shorter bound: 71,950 and not 89,000 in the example's last row.
-- **Is a task that's in no mode a mistake?** Here it's ignored, so one that's left off a mode's line
-  by accident isn't analysed. The alternative is to refuse the description.
 - **May a very long simulation be cut short?** The spec says to exercise each change. The replay of
   an unsafe one is cut off, but a safe one's runs never are, however long they take.
 
@@ -26,6 +24,7 @@
 4. No change takes longer than the bound that's printed for it.
 5. A change that can't be shown safe is never marked safe, and is reported with the offending task.
 6. No incoming task waits longer than its `max_delay`, or longer than the analysis needs it to.
+7. If there's a table, every task that was declared is in some mode.
 
 ## Other rules
 - An outgoing job that's due in the very tick of the request is still released.
@@ -41,6 +40,8 @@
 - If several tasks could miss, the most urgent is named, but a mode that doesn't fit comes first.
   Among equals, the old mode's tasks come before the incoming ones, each in its mode's order.
 - A mode may have no tasks. A description with fewer than two modes is refused.
+- Of the tasks that are in no mode, the first in the file is named, and only if the description has
+  no other mistake.
 - Text that could hide a task or a change is refused: a `#` in the middle of a word, a Unicode space
   or a control character in a name, and a line break other than LF or CR LF with text on both sides.
 - A bound is at least one tick.

@@ -51,6 +51,7 @@ can't write the table, or panics, it exits with 101.
 - Times are whole ticks of any one unit, up to 10^12. The job with the largest priority runs.
 - `deadline` is the period unless it's given, and cost ≤ deadline ≤ period.
 - `max_delay` is the longest that a change may hold back the task's first release.
+- Every task has to be in some mode, though no `change` line need mention that mode.
 - Declare a name before you use it. With no `change` lines, every change between modes is planned.
 
 The controller has one processor with fixed priorities and preemption, and its tasks share no locks.
@@ -94,6 +95,7 @@ declared ones:
 **Reading and printing.**
 - If a description is accepted, each mode has the tasks that its line lists, in order, and each task
   has the numbers that its line gives. Every listed change is planned, or every change if none is.
+- A description is accepted only if each task that it declares is on some mode's line.
 - The table has a row for each of those, whose cells hold the planner's verdict under `--max-delay`,
   and its bound and delays. The proof stops where the cells are lined up in columns, and goes on
   from there: that text is what's printed, and the exit code says whether every row is safe.
@@ -117,6 +119,7 @@ Against a plain tick-by-tick scheduler, on generated task sets:
 
 On generated descriptions, from the file to standard output:
 - A valid description is accepted, and just the changes that it asks for are printed, in order.
+- Of the tasks that are in no mode, the first is named, with its line.
 - The columns keep the cells' text, and each unsafe change has a line that names its task.
 
 On generated modes that fill the processor exactly: a distant deadline doesn't hold up the verdict.

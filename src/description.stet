@@ -75,7 +75,28 @@ pub fn parse(text: Str) -> List<Change> {
     fail Mistake { line_number: none, message: "a controller needs at least two modes" }
   }
 
+  check_tasks_are_listed(lines)
   if declared.changes.is_empty() { declared.all_changes() } else { declared.changes.values() }
+}
+
+// Refuses the first task that no mode lists, since it would never be analysed.
+fn check_tasks_are_listed(lines: [List<Str>]) {
+  claim succeeds == has_every_task_in_a_mode(lines)
+
+  var listed = Set<Text>()
+  for at, words in lines {
+    invariant every name: Text { listed.has(name) == is_in_a_mode(lines[..at], name) }
+
+    if words is ["mode", _, ..] {
+      for name in words[2..] { _ = listed.add(name) }
+    }
+  }
+
+  for index, words in lines {
+    if words is ["task", name, ..] and not listed.has(name) {
+      fail BadLine { message: "{name} is in no mode" }.on_line(index)
+    }
+  }
 }
 
 // Refuses a line whose comment could swallow words that were meant to count. A change that has lost

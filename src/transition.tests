@@ -8,6 +8,7 @@ test "each task gets its role, and the most urgent comes first" {
     task unused priority 4 period 9 cost 1
     mode a pump guard
     mode b guard brake
+    mode c unused
     """)
 
   expect members(changes[0]).map(member => "{member.task.name} {member.role}")
