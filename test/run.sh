@@ -4,11 +4,12 @@ set -eu
 project=$(dirname "$0")/..
 
 # Runs the program, saves what it prints in the files out and err, and checks its exit code.
+# If it hangs, that's 124.
 expect_exit() {
   expected_code=$1
   shift
   code=0
-  "$PROGRAM" "$@" > out 2> err || code=$?
+  timeout 120 "$PROGRAM" "$@" > out 2> err || code=$?
   if [ "$code" != "$expected_code" ]; then
     echo "$*: expected exit code $expected_code, but got $code: $(cat err)"
     exit 1
@@ -61,3 +62,41 @@ BEGIN {
 expect_exit 0 many
 [ "$(grep -c ' safe ' out)" = 6 ]
 grep -q '+[1-9]' out
+
+# One run of this safe change would have nearly a trillion jobs.
+cat > endless <<'END'
+task fast priority 2 period 2             cost 1
+task log  priority 1 period 1000000000000 cost 400000000000
+mode a fast log
+mode b fast
+change a b
+END
+expect_exit 0 endless
+diff - out <<'END'
+change  verdict         bound  simulated  release delays
+a -> b  safe     800000000000    cut off  none
+
+a -> b: the simulation was cut off; --runs 100 runs it in full
+END
+
+# Each run of this one has millions, so only the first few finish, unless they're asked for.
+cat > long <<'END'
+task alarm priority 3 period 1000        cost 100
+task fast  priority 2 period 1000        cost 300
+task log   priority 1 period 86400000000 cost 360000000
+mode a fast log
+mode b fast log alarm
+change a b
+END
+expect_exit 0 long
+diff - out <<'END'
+change  verdict      bound  simulated  release delays
+a -> b  safe     600000000  600000000  alarm +0
+
+a -> b: the simulation was cut off; --runs 100 runs it in full
+END
+expect_exit 0 long --runs 2
+diff - out <<'END'
+change  verdict      bound  simulated  release delays
+a -> b  safe     600000000  600000000  alarm +0
+END
