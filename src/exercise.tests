@@ -73,6 +73,20 @@ test "the kernel agrees with every verdict" (seed: u64, has_ties: Bool) {
   }
 }
 
+// The slow task may be in either mode or both, so its jobs may come before the request or after it.
+test "a safe change is simulated promptly, however far apart the periods are" (seed: u64) {
+  var rng = random.new(seed)
+  period = max_ticks / rng.between(1, 10)
+  members = [
+    member(Role.all[rng.below(3)], 3, rng.between(8, 50), 1),
+    member(:shared, 2, rng.between(4, 50), 1),
+    member(Role.all[rng.below(3)], 1, period, period / rng.between(2, 10)),
+  ]
+
+  :safe(plan) = planner.plan(members, max_ticks) else panic("there's time to spare")
+  _ = longest_duration(plan, 100)
+}
+
 // Carries out the case in the tick-by-tick model, for several of the longest periods.
 fn model_has_miss(hazard: Hazard) -> Bool {
   end = 6 * model.max_period
