@@ -13,8 +13,6 @@
   time, 10^12 ticks. The reason for an unsafe change doesn't list a limit of that size.
 - **Should the delays be short, or the whole change?** Here the most urgent task starts as soon as
   it can. Holding it back may give a shorter bound: 71,950 and not 89,000 in the example's last row.
-- **May a very long simulation be cut short?** The spec says to exercise each change. The replay of
-  an unsafe one is cut off, but a safe one's runs never are, however long they take.
 
 ## Rules that must always hold
 1. A change that's marked safe misses no deadline, whenever it's requested, as long as each job
@@ -25,6 +23,8 @@
 5. A change that can't be shown safe is never marked safe, and is reported with the offending task.
 6. No incoming task waits longer than its `max_delay`, or longer than the analysis needs it to.
 7. If there's a table, every task that was declared is in some mode.
+8. Cutting a simulation short never changes a verdict, a bound, a delay or the exit code, and the
+   output always says that it happened.
 
 ## Other rules
 - An outgoing job that's due in the very tick of the request is still released.
@@ -36,6 +36,9 @@
   has waited longest. So an unsafe change with ties may show `no miss` in the simulated column.
 - The replay of an unsafe change is one run, which goes on past the named task's deadline for 100
   periods of the slowest task. It's cut off so that it has at most ten million jobs.
+- A run of a safe change goes on for twice the bound after the request, and only then has it
+  finished. The run that reaches the limit of jobs stops at the last tick whose releases all fit. A
+  missed deadline or an exceeded bound up to there stops the program, as it does in a whole run.
 - Incoming tasks of equal priority get their delays in the order that their mode lists them.
 - If several tasks could miss, the most urgent is named, but a mode that doesn't fit comes first.
   Among equals, the old mode's tasks come before the incoming ones, each in its mode's order.

@@ -16,7 +16,15 @@ bounds how long each change takes, and then carries each change out in a simulat
 - **bound** is a limit on how long the change can take. By then the processor has caught up with all
   of its work, and each incoming task has finished its first job. **The next change mustn't be
   requested any sooner.**
-- **simulated** is the longest that it took in the kernel, over 100 runs (`--runs N`).
+- **simulated** is the longest that it took in the kernel, over 100 runs.
+
+A safe change's 100 runs may together release fifty million jobs. If they need more, **simulated** is
+the longest of the runs that finished, or `cut off` if none did, and a line under the table says so:
+
+    a -> b: the simulation was cut off; --runs 100 runs it in full
+
+The verdict, the bound and the delays don't depend on it. `--runs N` carries out N runs in full,
+however long they take.
 
 `--max-delay TICKS` limits every delay, so `--max-delay 0` shows what would happen with none. A
 change that can't be shown safe is reported with the offending task, and replayed in the kernel:
@@ -59,8 +67,8 @@ At a request, outgoing tasks stop releasing jobs, jobs already released run to t
 tasks carry on as they were.
 
 The example takes milliseconds, and three modes of 300 tasks take seconds, but modes of 1,000 take
-minutes. The time also grows with the number of jobs in a busy period. An hour-long job among
-millisecond tasks takes over half a minute to simulate, or under a second with `--runs 1`.
+minutes. The time also grows with the number of jobs in a busy period. Fifty million take a few
+seconds to simulate, for each change that needs them.
 
 ## What's proved, and what's tested
 

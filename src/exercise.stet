@@ -8,8 +8,17 @@ import ./transition { Member, Role }
 // A way in which a run contradicts a plan. Either one means a bug in this program.
 pub type Contradiction = missed_deadline(Text) | bound_exceeded
 
+// The longest that a safe change took in the kernel. If the simulation was cut off, that's of the
+// runs that finished, and there may be none.
+pub type Timing = complete(Int) | cut_off(Int?)
+
 // What the kernel made of an unsafe change. A replay is cut off if it would take too many jobs.
 pub type Replay = missed | no_miss | cut_off
+
+// Unless the user asks for a number of runs, a safe change gets this many, with this many jobs
+// among them. The verdict doesn't rest on them, so the table shouldn't wait long.
+pub const default_runs = 100
+pub const max_default_jobs = 50_000_000
 
 // If the offender's first job is on time, a replay goes on for this many periods of the slowest
 // task.
@@ -24,27 +33,32 @@ data Scenario {
   has_short_jobs: Bool = false,  // Whether some jobs take less than their declared cost.
 }
 
-// Carries out the change `runs` times, and returns the longest that it took. The first run is the
-// one that the analysis found slowest. The others are random, but the same every time.
-pub fn longest_duration(plan: Plan, runs: Int) -> Int {
+// Carries out the change `runs` times, and returns the longest that it took. Together the runs
+// release at most `max_jobs`: one that needs more goes as far as it may, and is the last.
+pub fn longest_duration(plan: Plan, runs: Int, max_jobs: Size? = none) -> Timing {
   require runs >= 1
 
   span = old_busy_period(plan.members)
-  var longest = 0
+  var longest = 0, jobs: i128 = 0
   for run in 0..runs {
     var rng = random.stream(0, run)
-    scenario = if run == 0 {
-      common_start(plan.members, plan.slowest_request)
-    } else if run % 2 == 1 {
-      common_start(plan.members, outgoing_release(edit rng, plan.members, span))
-    } else {
-      scattered_start(edit rng, plan.members, span)
+    scenario = scenario_of_run(edit rng, plan, span, run)
+
+    // A run lasts for twice the bound, so that the new mode is tried for a while too.
+    end = scenario.request + 2 * plan.bound
+    own_jobs = jobs_before(plan.members, scenario, end + 1)
+    if max_jobs is some(limit) and jobs + own_jobs > limit {
+      last = last_tick_within(plan.members, scenario, end, limit - jobs)
+      if last >= 0 { _ = duration(edit rng, plan, scenario, last) }
+      return :cut_off(if run > 0 { longest } else { none })
     }
 
-    longest = max(longest, duration(edit rng, plan, scenario))
+    ticks = duration(edit rng, plan, scenario, end) else panic("the run went past its bound")
+    longest = max(longest, ticks)
+    jobs += own_jobs
   }
 
-  longest
+  :complete(longest)
 }
 
 // Replays the case that the analysis objects to, to see whether any job really misses its deadline.
@@ -64,7 +78,7 @@ pub fn replay(hazard: Hazard, max_jobs: Size = max_replay_jobs) -> Replay {
 
   for wanted_end in [due, due + replay_periods * longest_period] {
     var end = wanted_end
-    while jobs_before(members, request, end) > max_jobs { end /= 2 }
+    while jobs_before(members, common_start(members, request), end) > max_jobs { end /= 2 }
     if has_miss(members, request, end) { return :missed }
     if end < wanted_end { return :cut_off }
   }
@@ -84,33 +98,53 @@ fn has_miss(members: [Member], request: Int, end: Int) -> Bool {
   any owner in 0..members.size { kernel.has_missed(owner) }
 }
 
-// Returns how many jobs such a run releases before `end`.
-fn jobs_before(members: [Member], request: Int, end: Int) -> i128 {
+// Returns how many jobs a scenario releases before `end`.
+fn jobs_before(members: [Member], scenario: Scenario, end: Int) -> i128 {
   var jobs: i128 = 0
-  for Member { task, role, delay } in members {
+  for owner, Member { task, role, delay } in members {
     active_ticks = match role {
-      :outgoing => min(end, request + 1)
-      :shared => end
-      :incoming => max(end - request - delay, 0)
+      :outgoing => min(end, scenario.request + 1) - scenario.phases[owner]
+      :shared => end - scenario.phases[owner]
+      :incoming => end - scenario.request - delay
     }
 
-    jobs += active_ticks.ceil_div(task.period)
+    jobs += max(active_ticks, 0).ceil_div(task.period)
   }
 
   jobs
 }
 
-// Runs one scenario for twice the bound, so that the new mode is tried for a while too.
-fn duration(edit rng: random.Rng, plan: Plan, scenario: Scenario) -> Int {
-  var kernel = Kernel(plan.members, scenario.phases)
-  run_until(edit kernel, edit rng, plan, scenario, scenario.request)
-  kernel.request_change()
-  run_until(edit kernel, edit rng, plan, scenario, scenario.request + 2 * plan.bound)
+// Returns the last tick that a scenario can reach with `max_jobs`, or -1 if it can't even start.
+// They have to be too few to reach `end`.
+fn last_tick_within(members: [Member], scenario: Scenario, end: Int, max_jobs: i128) -> Int {
+  var within = -1, beyond = end
+  while beyond - within > 1 {
+    middle = within + (beyond - within) / 2
+    if jobs_before(members, scenario, middle + 1) <= max_jobs {
+      within = middle
+    } else {
+      beyond = middle
+    }
+  }
 
+  within
+}
+
+// Runs one scenario up to `end`, which may come before the request. Returns how long the change
+// took, or none if the run stops short of the bound.
+fn duration(edit rng: random.Rng, plan: Plan, scenario: Scenario, end: Int) -> Int? {
+  var kernel = Kernel(plan.members, scenario.phases)
+  if scenario.request <= end {
+    run_until(edit kernel, edit rng, plan, scenario, scenario.request)
+    kernel.request_change()
+  }
+
+  run_until(edit kernel, edit rng, plan, scenario, end)
   for index, member in plan.members {
     if kernel.has_missed(index) { fail Contradiction.missed_deadline(member.task.name) }
   }
 
+  if end < scenario.request + plan.bound { return none }
   ticks = kernel.change_duration() else fail Contradiction.bound_exceeded
   if ticks > plan.bound { fail Contradiction.bound_exceeded }
   ticks
@@ -121,6 +155,18 @@ fn run_until(edit kernel: Kernel, edit rng: random.Rng, plan: Plan, scenario: Sc
     cost = plan.members[owner].task.cost
     if scenario.has_short_jobs and rng.below(4) == 0 { rng.between(1, cost) } else { cost }
   })
+}
+
+// The first run is the one that the analysis found slowest. The others are random, but the same
+// every time.
+fn scenario_of_run(edit rng: random.Rng, plan: Plan, span: Int, run: Int) -> Scenario {
+  if run == 0 {
+    common_start(plan.members, plan.slowest_request)
+  } else if run % 2 == 1 {
+    common_start(plan.members, outgoing_release(edit rng, plan.members, span))
+  } else {
+    scattered_start(edit rng, plan.members, span)
+  }
 }
 
 fn common_start(members: [Member], request: Int) -> Scenario {

@@ -10,7 +10,7 @@ fn crowded_plan() -> Plan {
 
 test "a delay that's one tick too short is caught" {
   var plan = crowded_plan()
-  expect longest_duration(plan, 20) == 14
+  expect longest_duration(plan, 20) == :complete(14)
   plan.members[1].delay -= 1
   expect longest_duration(plan, 20) fails :missed_deadline("shared1")
 }
@@ -24,7 +24,7 @@ test "the random runs find a bad request that the analysis didn't point to" {
   // Only a request at the outgoing task's third job makes the shared one late.
   members = [member(:outgoing, 3, 4, 2), member(:incoming, 2, 20, 4), member(:shared, 1, 14, 6)]
   plan = Plan { members, bound: 20, slowest_request: 0 }
-  expect longest_duration(plan, 1) == 12
+  expect longest_duration(plan, 1) == :complete(12)
   expect longest_duration(plan, 100) fails :missed_deadline("shared1")
 }
 
@@ -38,10 +38,10 @@ test "a miss that comes after the change is over is caught" {
 }
 
 test "the longest run is reported, and not the last" {
-  expect longest_duration(crowded_plan(), each(1..=10)) == 14
+  expect longest_duration(crowded_plan(), each(1..=10)) == :complete(14)
 
   :safe(plan) = planner.plan([member(:outgoing, 1, 10, 6)], 0) else panic("the task fits")
-  expect longest_duration(plan, each(1..=10)) == 6
+  expect longest_duration(plan, each(1..=10)) == :complete(6)
 }
 
 test "the scattered runs vary the phases and the costs" {
@@ -52,7 +52,7 @@ test "the scattered runs vary the phases and the costs" {
   expect Set.of(scenarios.map(scenario => scenario.phases[1])) == Set.of([0, 1, 2])
 
   // At its declared cost, the incoming job alone takes 4.
-  expect scenarios.any(scenario => duration(edit rng, plan, scenario) < 4)
+  expect scenarios.any(scenario => duration(edit rng, plan, scenario, 50) is some(0..=3))
 }
 
 test "the kernel agrees with every verdict" (seed: u64, has_ties: Bool) {
@@ -68,7 +68,7 @@ test "the kernel agrees with every verdict" (seed: u64, has_ties: Bool) {
   }
 
   match planner.plan(members, if rng.chance(0.5) { max_ticks } else { rng.below(4) }) {
-    :safe(plan) => expect longest_duration(plan, 50) <= plan.bound
+    :safe(plan) => expect longest_duration(plan, 50) is :complete(ticks) and ticks <= plan.bound
     :unsafe(hazard) => expect has_ties or replay(hazard) == :missed
   }
 }
@@ -84,7 +84,7 @@ test "a safe change is simulated promptly, however far apart the periods are" (s
   ]
 
   :safe(plan) = planner.plan(members, max_ticks) else panic("there's time to spare")
-  _ = longest_duration(plan, 100)
+  _ = longest_duration(plan, 100, max_jobs: 1000)
 }
 
 // Carries out the case in the tick-by-tick model, for several of the longest periods.

@@ -17,7 +17,9 @@ import ./transition
 data Options {
   file: cli.File,                // the controller's tasks and modes
   max_delay: Ticks = max_ticks,  // delay no task by more than this
-  runs: Runs = 100,              // simulate each safe change this many times
+
+  // simulate each safe change N times in full, and not 100 times with a limit on their jobs
+  runs: Runs?,
 }
 
 type Runs = Int where it >= 1
@@ -37,16 +39,18 @@ spec fn has_verdict(outcome: Outcome, verdict: planner.Verdict) -> Bool {
   }
 }
 
-fn examine(change: Change, max_delay: Ticks, runs: Runs) -> Outcome {
+fn examine(change: Change, max_delay: Ticks, asked_runs: Runs?) -> Outcome {
   claim has_verdict(result, planner.plan(transition.members(change), max_delay))
 
   match planner.plan(transition.members(change), max_delay) {
     :safe(plan) => {
-      longest_run = exercise.longest_duration(plan, runs) catch contradiction {
+      runs = asked_runs else exercise.default_runs
+      max_jobs: Size? = if asked_runs is none { exercise.max_default_jobs } else { none }
+      timing = exercise.longest_duration(plan, runs, max_jobs) catch contradiction {
         panic("the simulation of {change} contradicts its plan: {contradiction}")
       }
 
-      :safe(plan, longest_run)
+      :safe(plan, timing)
     }
     :unsafe(hazard) => :unsafe(hazard, exercise.replay(hazard))
   }

@@ -296,7 +296,8 @@ fn changes_between(modes: [Mode]) -> List<Change> {
 // Returns the row for this outcome, with single spaces between its words.
 fn expected_row(change: Change, outcome: Outcome) -> Text {
   rest = match outcome {
-    :safe(plan, longest_run) => {
+    :safe(plan, timing) => {
+      :complete(longest_run) = timing else panic("runs that were asked for aren't cut off")
       delays = plan.members
         .filter(member => member.role is :incoming)
         .map(member => "{member.task.name} +{member.delay}")

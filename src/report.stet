@@ -1,23 +1,24 @@
-// Lays out the transition table, and says what's wrong with each change that isn't safe.
+// Lays out the transition table, and says what's wrong with each change that isn't safe, and which
+// simulations were cut off.
 import unicode
 import ./controller { Change }
-import ./exercise { Replay }
+import ./exercise { Replay, Timing }
 import ./planner { Hazard, Plan }
 import ./transition { Member }
 
 pub data Row { change: Change, outcome: Outcome }
 
 // The planner's verdict, with what the simulated kernel made of it.
-pub type Outcome = safe(plan: Plan, longest_run: Int) | unsafe(hazard: Hazard, replay: Replay)
+pub type Outcome = safe(plan: Plan, timing: Timing) | unsafe(hazard: Hazard, replay: Replay)
 
 // The cells show the row's own change and verdict, and a safe plan's bound and delays.
 pub spec fn shows(line: [Text], row: Row) -> Bool {
   if line.size != 5 or line[0] != "{row.change.from.name} -> {row.change.to.name}" { return false }
   match row.outcome {
-    :safe(plan, longest_run) => {
+    :safe(plan, timing) => {
       line[1] == "safe"
         and parsed_int(line[2]) == plan.bound
-        and parsed_int(line[3]) == longest_run
+        and shows_timing(line[3], timing)
         and lists_delays(line[4], plan.members.filter(member => member.role is :incoming))
     }
     :unsafe(_, replay) => {
@@ -27,6 +28,13 @@ pub spec fn shows(line: [Text], row: Row) -> Bool {
         and (line[3] == "no miss") == (replay is :no_miss)
         and line[4] == "-"
     }
+  }
+}
+
+pub spec fn shows_timing(cell: Str, timing: Timing) -> Bool {
+  match timing {
+    :complete(ticks) | :cut_off(some(ticks)) => parsed_int(cell) == ticks
+    :cut_off(none) => cell == "cut off"
   }
 }
 
@@ -48,27 +56,41 @@ pub fn render(rows: [Row]) -> Text {
   header: List<Text> = ["change", "verdict", "bound", "simulated", "release delays"]
   var text = unicode.format_table([header] + rows.map(cells), [:left, :left, :right, :right])
 
-  explanations = rows.filter_map(row => {
-    :unsafe(hazard, _) = row.outcome else return none
-    "{row.change}: {explain(row.change, hazard)}\n"
-  })
-
-  if not explanations.is_empty() { text.add("\n{explanations.join("")}") }
+  notes = rows.filter_map(note)
+  if not notes.is_empty() { text.add("\n{notes.join("")}") }
   text
+}
+
+// Returns the row's line under the table, if it needs one.
+fn note(row: Row) -> Text? {
+  match row.outcome {
+    :safe(_, :complete(_)) => none
+    :safe(_, :cut_off(_)) => {
+      "{row.change}: the simulation was cut off; --runs {exercise.default_runs} runs it in full\n"
+    }
+    :unsafe(hazard, _) => "{row.change}: {explain(row.change, hazard)}\n"
+  }
 }
 
 fn cells(row: Row) -> List<Text> {
   claim shows(result, row)
 
   match row.outcome {
-    :safe(plan, longest_run) => [
+    :safe(plan, timing) => [
       "{row.change}",
       "safe",
       "{plan.bound}",
-      "{longest_run}",
+      longest_run(timing),
       delays(plan),
     ]
     :unsafe(_, replay) => ["{row.change}", "UNSAFE", "-", describe(replay), "-"]
+  }
+}
+
+fn longest_run(timing: Timing) -> Text {
+  match timing {
+    :complete(ticks) | :cut_off(some(ticks)) => "{ticks}"
+    :cut_off(none) => "cut off"
   }
 }
 
