@@ -87,6 +87,64 @@ test "a safe change is simulated promptly, however far apart the periods are" (s
   _ = longest_duration(plan, 100, max_jobs: 1000)
 }
 
+// Lists the jobs that the model releases up to and including `end`.
+fn model_jobs(plan: Plan, scenario: Scenario, end: Int) -> List<model.Job> {
+  model.jobs_of_change(plan.members, scenario.phases, scenario.request, end + 1)
+    .filter(job => job.release <= end)
+}
+
+test "a run finishes just if its jobs fit in what the runs before it have left" (seed: u64) {
+  var rng = random.new(seed)
+  members = model.random_members(edit rng, has_ties: rng.chance(0.5))
+  :safe(plan) = planner.plan(members, max_ticks) else panic("each mode fits")
+
+  var jobs = 0, longest: Int? = none
+  for run in 0..6 {
+    var stream = random.stream(0, run)
+    scenario = scenario_of_run(edit stream, plan, old_busy_period(plan.members), run)
+    own_jobs = model_jobs(plan, scenario, scenario.request + 2 * plan.bound).size
+    jobs += own_jobs
+    if own_jobs > 0 {
+      expect longest_duration(plan, 6, max_jobs: jobs - 1) == :cut_off(longest)
+    }
+
+    :complete(ticks) = longest_duration(plan, run + 1) else panic("there's no limit")
+    expect longest_duration(plan, run + 1, max_jobs: jobs) == :complete(ticks)
+    longest = ticks
+  }
+}
+
+// These plans are made up, so many of them are wrong.
+test "a run that's cut off finds just what the model finds with those jobs" (seed: u64) {
+  var rng = random.new(seed)
+  members = model.with_random_delays(edit rng, List.filled_by(rng.between(1, 5), index => Member {
+    task: model.random_task(edit rng, "task{index}", priority: rng.below(4)),
+    role: if index == 0 { :shared } else { Role.all[rng.below(3)] },
+  }))
+
+  if not model.fit_alone(members.filter(one => one.role != :incoming).map(one => one.task)) {
+    return
+  }
+
+  request = rng.below(30)
+  plan = Plan { members, bound: rng.between(1, 40), slowest_request: request }
+  scenario = common_start(members, request)
+  jobs = model_jobs(plan, scenario, request + 2 * plan.bound).sorted_by(job => job.release)
+
+  for max_jobs, first_refused in jobs {
+    end = first_refused.release - 1
+    schedule = model.run(model_jobs(plan, scenario, end), end)
+    is_over = schedule.duration(members, request) is some(ticks) and ticks <= plan.bound
+    if schedule.has_miss() {
+      expect longest_duration(plan, 100, max_jobs) fails :missed_deadline(_)
+    } else if end >= request + plan.bound and not is_over {
+      expect longest_duration(plan, 100, max_jobs) fails :bound_exceeded
+    } else {
+      expect longest_duration(plan, 100, max_jobs) == :cut_off(none)
+    }
+  }
+}
+
 // Carries out the case in the tick-by-tick model, for several of the longest periods.
 fn model_has_miss(hazard: Hazard) -> Bool {
   end = 6 * model.max_period

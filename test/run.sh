@@ -100,3 +100,40 @@ diff - out <<'END'
 change  verdict      bound  simulated  release delays
 a -> b  safe     600000000  600000000  alarm +0
 END
+
+# The limit is exact, and each change has its own. The 100 runs of `off -> all` have fifty million
+# jobs among them. So has the first run of `off -> one`, and that of `off -> none` has one more. The
+# lines under the table are in its order, and being cut off doesn't hide an unsafe change.
+cat > limit <<'END'
+task fast  priority 2 period 2             cost 1
+task short priority 1 period 1000000000000 cost 249999
+task once  priority 1 period 1000000000000 cost 24999999
+task twice priority 1 period 75000000      cost 24999999
+task hog   priority 1 period 10            cost 6
+mode off
+mode all  fast short
+mode one  fast once
+mode none fast twice
+mode full fast hog
+change off one
+change off all
+change off full
+change off none
+END
+expect_exit 1 limit
+diff - out <<'END'
+change       verdict     bound  simulated  release delays
+off -> one   safe     49999998   49999998  fast +0, once +0
+off -> all   safe       499998     499998  fast +0, short +0
+off -> full  UNSAFE          -     missed  -
+off -> none  safe     49999998    cut off  fast +0, twice +0
+
+off -> one: the simulation was cut off; --runs 100 runs it in full
+off -> full: hog may miss its deadline of 10 in full, even with no change
+off -> none: the simulation was cut off; --runs 100 runs it in full
+END
+
+# Runs that are asked for have no limit.
+expect_exit 1 limit --runs 1
+grep -q '^off -> none  *safe  *49999998  *49999998 ' out
+[ "$(grep -c 'cut off' out)" = 0 ]
