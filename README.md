@@ -100,6 +100,14 @@ declared ones:
 - If the kernel is run for any length of time, and a job waits throughout, the processor is never
   idle and runs no less urgent job.
 
+**Simulating a safe change.**
+- Its row shows what the kernel made of its plan. If a run is found to contradict the plan, even a
+  run that's cut off, there's no table. Finding the contradiction is only tested.
+- It gets the runs that `--runs` asks for, with no limit, or else 100 with a limit of fifty million
+  jobs. Counting the jobs, and picking the longest run, are only tested.
+- Unless every run went to its end, the line under the table says that it was cut off. The verdict,
+  the bound, the delays and the exit code are the planner's either way.
+
 **Reading and printing.**
 - If a description is accepted, each mode has the tasks that its line lists, in order, and each task
   has the numbers that its line gives. Every listed change is planned, or every change if none is.
@@ -123,6 +131,8 @@ Against a plain tick-by-tick scheduler, on generated task sets:
   shorter, or a change that's called unsafe, really can miss a deadline. The bound is really
   reached, unless a first job's response time sets it.
 - The replay of an unsafe change shows a miss whenever that scheduler does.
+- A simulation is cut off just when its jobs pass the limit, and has by then found any miss or
+  exceeded bound that the scheduler finds with those jobs.
 - That scheduler also agrees with the proofs, for one change and for quick tours of several modes.
 
 On generated descriptions, from the file to standard output:

@@ -38,6 +38,17 @@ data Scenario {
 pub fn longest_duration(plan: Plan, runs: Int, max_jobs: Size? = none) -> Timing {
   require runs >= 1
 
+  // No run's contradiction is passed over, even in a run that's cut off.
+  claim if succeeds { duration never failed }
+
+  // Only a limit cuts a simulation off. One that's called complete had every run, each to its end.
+  claim if succeeds and max_jobs is none { result is :complete(_) }
+  claim if succeeds and result is :complete(_) {
+    duration.calls.size == runs and every duration(_, tried, scenario, end) returned _ {
+      tried == plan and end == scenario.request + 2 * plan.bound
+    }
+  }
+
   span = old_busy_period(plan.members)
   var longest = 0, jobs: i128 = 0
   for run in 0..runs {

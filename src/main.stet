@@ -42,6 +42,20 @@ spec fn has_verdict(outcome: Outcome, verdict: planner.Verdict) -> Bool {
 fn examine(change: Change, max_delay: Ticks, asked_runs: Runs?) -> Outcome {
   claim has_verdict(result, planner.plan(transition.members(change), max_delay))
 
+  // A safe row shows what the kernel really made of its plan, so a contradiction leaves no row.
+  claim if result is :safe(plan, timing) {
+    any exercise.longest_duration(tried, _, _) returned found { tried == plan and found == timing }
+  }
+
+  // The runs that were asked for have no limit.
+  claim before exercise.longest_duration(_, runs, max_jobs) {
+    if asked_runs is some(asked) {
+      runs == asked and max_jobs is none
+    } else {
+      runs == 100 and max_jobs == 50_000_000
+    }
+  }
+
   match planner.plan(transition.members(change), max_delay) {
     :safe(plan) => {
       runs = asked_runs else exercise.default_runs
@@ -69,13 +83,14 @@ fn print_lines(lines: [Str]) {
 }
 
 fn main() -> u8 {
-  // The table has the planner's verdict on each change in the file, under the limit that was given.
+  // The table has the planner's verdict on each change in the file, under the options given.
   claim before report.render(rows) {
     any cli.read<Options>(_, _, _, _, _) returned options {
       any io.read_text(_, _) returned text {
         any description.parse(parsed) returned changes {
           parsed == text and rows.size == changes.size and every index, change in changes {
             rows[index].change == change
+              and rows[index].outcome == examine(change, options.max_delay, options.runs)
               and has_verdict(
                 rows[index].outcome,
                 planner.plan(transition.members(change), options.max_delay),

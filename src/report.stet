@@ -53,6 +53,10 @@ pub fn render(rows: [Row]) -> Text {
       and every index, row in rows { shows(lines[1 + index], row) }
   }
 
+  // It ends with a blank line and then the rows' notes in order, if there are any.
+  claim rows.filter_map(note).is_empty()
+    or result.bytes.ends_with("\n".bytes + rows.filter_map(note).join("").bytes)
+
   header: List<Text> = ["change", "verdict", "bound", "simulated", "release delays"]
   var text = unicode.format_table([header] + rows.map(cells), [:left, :left, :right, :right])
 
@@ -63,6 +67,15 @@ pub fn render(rows: [Row]) -> Text {
 
 // Returns the row's line under the table, if it needs one.
 fn note(row: Row) -> Text? {
+  // A simulation that was cut off is never passed over in silence, and a whole one has no note.
+  claim if row.outcome is :safe(_, timing) {
+    if timing is :cut_off(_) {
+      result == "{row.change}: the simulation was cut off; --runs 100 runs it in full\n"
+    } else {
+      result is none
+    }
+  }
+
   match row.outcome {
     :safe(_, :complete(_)) => none
     :safe(_, :cut_off(_)) => {
