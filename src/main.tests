@@ -116,6 +116,52 @@ test "a task that never gets to run is named, however far off its deadline is" w
   })
 }
 
+test "a safe change is simulated as many times as was asked" with scenarios {
+  text = """
+    task servo priority 10 period 7 cost 2
+    task valve priority 3 period 16 cost 3 deadline 14
+    task probe priority 1 period 19 cost 2 deadline 4
+    mode a probe servo
+    mode b servo valve
+    change a b
+    """
+
+  // The first run isn't the longest.
+  (command, longest_run) = each(("in", 9), ("in --runs 100", 9), ("in --runs 1", 7))
+  with_description(text, () => {
+    expect run_command(command) == CommandResult {
+      stdout: """
+        change  verdict  bound  simulated  release delays
+        a -> b  safe         9          {longest_run}  valve +4
+
+        """,
+    }
+  })
+}
+
+test "a replay goes on for a million jobs to reach its miss" with scenarios {
+  text = """
+    task fast priority 2 period 10 cost 5
+    task log  priority 1 period 10000000 cost 5000001
+    mode a fast log
+    mode b fast
+    change a b
+    """
+
+  with_description(text, () => {
+    expect run_command("in") == CommandResult {
+      exit_code: 1,
+      stdout: """
+        change  verdict  bound  simulated  release delays
+        a -> b  UNSAFE       -     missed  -
+
+        a -> b: log may miss its deadline of 10000000 in a, even with no change
+
+        """,
+    }
+  })
+}
+
 test "a miss that the kernel doesn't show is still unsafe" with scenarios {
   text = """
     task guard priority 1 period 4 cost 2

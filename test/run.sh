@@ -137,3 +137,19 @@ END
 expect_exit 1 limit --runs 1
 grep -q '^off -> none  *safe  *49999998  *49999998 ' out
 [ "$(grep -c 'cut off' out)" = 0 ]
+
+# A replay's limit is exact too. There are ten million jobs before `near` is due, and one more before
+# `far` is.
+cat > replays <<'END'
+task fast priority 2 period 10        cost 5
+task near priority 1 period 99999990  cost 50000001
+task far  priority 1 period 100000000 cost 50000001
+mode off
+mode a fast near
+mode b fast far
+change a off
+change b off
+END
+expect_exit 1 replays
+grep -q '^a -> off  *UNSAFE  *-  *missed ' out
+grep -q '^b -> off  *UNSAFE  *-  *cut off ' out
