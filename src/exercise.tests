@@ -114,6 +114,14 @@ test "a run finishes just if its jobs fit in what the runs before it have left" 
   }
 }
 
+test "a run that's cut off just at its bound is held to it" {
+  // The fast task's jobs are a tick apart from the request on, so each job buys one tick.
+  members = [member(:incoming, 2, 1, 1), member(:outgoing, 1, 100, 1)]
+  plan = Plan { members, bound: 5, slowest_request: 0 }
+  expect longest_duration(plan, 100, max_jobs: 6) == :cut_off(none)
+  expect longest_duration(plan, 100, max_jobs: 7) fails :bound_exceeded
+}
+
 // These plans are made up, so many of them are wrong.
 test "a run that's cut off finds just what the model finds with those jobs" (seed: u64) {
   var rng = random.new(seed)
