@@ -1,22 +1,11 @@
 # Notes
 
 ## Open questions about the spec
-- **Can a change be interrupted, as by an emergency trip?** The spec doesn't say. Here it can't: a
-  change is safe only if the one before it is over, which it is once its bound has passed. A
-  request that's one tick early can miss a deadline, and in the example a shutdown may have to wait
-  98.8 ms. The alternative is to plan such a pair of changes as one, with longer delays.
-- **Is the controller as simple as the model?** The spec gives only tasks, priorities and costs. So
-  there's one processor, any job can be preempted, no deadline is longer than its period, and tasks
-  share no locks. The kernel's own overhead has to be counted in the costs.
-- **How long may an incoming task wait?** If each mode fits alone, a long enough wait makes any
-  change safe. The spec sets no limit, so without `max_delay` or `--max-delay` it's the largest
-  time, 10^12 ticks. The reason for an unsafe change doesn't list a limit of that size.
-- **Should the delays be short, or the whole change?** Here the most urgent task starts as soon as
-  it can. Holding it back may give a shorter bound: 71,950 and not 89,000 in the example's last row.
+None. README.md gives the rules and limits that the owner has settled.
 
 ## Rules that must always hold
 1. A change that's marked safe misses no deadline, whenever it's requested, as long as each job
-   stays within its declared cost.
+   stays within its declared cost and the change before it is over. A change can't be interrupted.
 2. A task that both modes share keeps its release times exactly.
 3. A job that has been released is allowed to finish, even if its task is on the way out.
 4. No change takes longer than the bound that's printed for it.
@@ -42,6 +31,7 @@
 - Incoming tasks of equal priority get their delays in the order that their mode lists them.
 - If several tasks could miss, the most urgent is named, but a mode that doesn't fit comes first.
   Among equals, the old mode's tasks come before the incoming ones, each in its mode's order.
+- The reason for an unsafe change doesn't list a delay limit of 10^12 ticks.
 - A mode may have no tasks. A description with fewer than two modes is refused.
 - Of the tasks that are in no mode, the first in the file is named, and only if the description has
   no other mistake.

@@ -41,8 +41,8 @@ change that can't be shown safe is reported with the offending task, and replaye
 There, **simulated** is `missed` if any task missed a deadline in the replay, `no miss` if none did,
 and `cut off` if the replay was too long to finish. It's one run, so `no miss` doesn't mean safe.
 
-The most urgent incoming task gets the shortest delay that's safe, then the next, and so on. That
-doesn't always give the shortest bound, as the last two rows show.
+The most urgent incoming task gets the shortest delay that's safe, then the next, and so on, even
+where that lengthens the bound, as it does in the first table's last two rows.
 
 It exits with 0 if every change is safe, 1 if any isn't, and 2 if the input can't be used. If it
 can't write the table, or panics, it exits with 101.
@@ -62,13 +62,19 @@ can't write the table, or panics, it exits with 101.
 - Every task has to be in some mode, though no `change` line need mention that mode.
 - Declare a name before you use it. With no `change` lines, every change between modes is planned.
 
-The controller has one processor with fixed priorities and preemption, and its tasks share no locks.
 At a request, outgoing tasks stop releasing jobs, jobs already released run to their end, and shared
 tasks carry on as they were.
 
-The example takes milliseconds, and three modes of 300 tasks take seconds, but modes of 1,000 take
-minutes. The time also grows with the number of jobs in a busy period. Fifty million take a few
-seconds to simulate, for each change that needs them.
+## Limits
+
+- A change can't be interrupted, even by an emergency trip. A request that comes one tick before the
+  bound has passed can miss a deadline.
+- The controller has one processor, with fixed priorities and preemption. Its tasks share no locks,
+  no deadline is beyond its period, and the kernel's overhead has to be counted in the costs.
+- With no `max_delay` or `--max-delay`, a delay may be up to 10^12 ticks.
+- The example takes milliseconds, and three modes of 300 tasks take seconds, but modes of 1,000 take
+  minutes. The time also grows with the number of jobs in a busy period. Fifty million take a few
+  seconds to simulate, for each change that needs them.
 
 ## What's proved, and what's tested
 
@@ -142,4 +148,7 @@ On generated descriptions, from the file to standard output:
 
 On generated modes that fill the processor exactly: a distant deadline doesn't hold up the verdict.
 
-By example: the refusal of bad input, the wording of each reason, and which runs are simulated.
+On generated safe changes whose periods are far apart: a limit on the jobs ends the simulation.
+
+By example: the refusal of bad input, the wording of each reason, which runs are simulated, and the
+replay's limit of ten million jobs.
