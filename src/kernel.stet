@@ -114,6 +114,7 @@ pub fn Kernel.run_until(edit self, end: Int, cost_of: fn(Size, Int) -> PositiveT
 
     while @timers.peek() is some(timer) and timer.time == @now { @fire(timer.owner, cost_of) }
 
+    // No timer is due before the first, so running up to that one skips no release.
     proof first_timer_is_earliest(@timers.items())
     if @now == end { return }
     @run_jobs(min(@timers.peek()?.time else end, end), cost_of)
