@@ -111,8 +111,9 @@ declared ones:
   run that's cut off, there's no table. Finding the contradiction is only tested.
 - It gets the runs that `--runs` asks for, with no limit, or else 100 with a limit of fifty million
   jobs. Counting the jobs, and picking the longest run, are only tested.
-- Unless every run went to its end, the line under the table says that it was cut off. The verdict,
-  the bound, the delays and the exit code are the planner's either way.
+- Unless every run was given its full length, a line under the table says that it was cut off. That
+  a run goes on for the length that it's given is only tested.
+- The verdict, the bound, the delays and the exit code are the planner's, cut off or not.
 
 **Reading and printing.**
 - If a description is accepted, each mode has the tasks that its line lists, in order, and each task
