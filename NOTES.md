@@ -5,7 +5,8 @@ None. README.md gives the rules and limits that the owner has settled.
 
 ## Rules that must always hold
 1. A change that's marked safe misses no deadline, whenever it's requested, as long as each job
-   stays within its declared cost and the change before it is over. A change can't be interrupted.
+   stays within its declared cost and the change before it is over. Only a trip may interrupt a
+   change, and nothing interrupts a trip or a change into the trip's mode.
 2. A task that both modes share keeps its release times exactly.
 3. A job that has been released is allowed to finish, even if its task is on the way out.
 4. No change takes longer than the bound that's printed for it.
@@ -14,6 +15,10 @@ None. README.md gives the rules and limits that the owner has settled.
 7. If there's a table, every task that was declared is in some mode.
 8. Cutting a simulation short never changes a verdict, a bound, a delay or the exit code, and the
    output always says that it happened.
+9. If a trip row is safe, no deadline is missed and the trip is over within its bound, whichever
+   tick it comes in. Rules 5, 6 and 8 hold for a trip row as they do for a change.
+10. A task that a trip keeps has its release times exactly, and a trip drops no released job.
+11. A description with no `trip` line gives the same output as it did before there were trips.
 
 ## Other rules
 - An outgoing job that's due in the very tick of the request is still released.
@@ -37,5 +42,15 @@ None. README.md gives the rules and limits that the owner has settled.
   no other mistake.
 - Text that could hide a task or a change is refused: a `#` in the middle of a word, a Unicode space
   or a control character in a name, and a line break other than LF or CR LF with text on both sides.
+- A task that a trip stops still releases a job that's due in the very tick of the trip, even if
+  that's its first job and the tick of the request too.
+- A mode that's declared below the `trip` line gets its change to the trip's mode too.
+- In an unsafe trip row `a -> b -> stop`, tasks that tie are named in this order: those of a, those
+  that the change starts, and those that the trip starts, each in its mode's order.
+- If only a busy period that starts after the request makes a trip unsafe, the replay starts b's
+  tasks together, as that of `b -> stop` does.
+- If such a busy period is a trip's slowest, the first run still carries out the change. It lines up
+  b's tasks as nearly as the change's delays let it, so it may fall short of the bound.
+- A run of a safe trip goes on for twice the trip row's bound after the trip.
 - A bound is at least one tick.
 - The same input always gives the same table, since the simulation's random runs have a fixed seed.
