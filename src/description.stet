@@ -3,10 +3,14 @@
 //   task NAME priority N period N cost N [deadline N] [max_delay N]
 //   mode NAME [TASK...]
 //   change FROM TO
+//   trip MODE
 part description_rules
 
 import unicode
 import ./controller { Change, Mode, Task, max_ticks }
+
+// The changes to plan, and the mode that an emergency trip goes to, if there is one.
+pub data Description { changes: List<Change>, trip: Mode? }
 
 // A mistake in the description. It has no line if it's about the description as a whole.
 pub data Mistake { line_number: Int?, message: Text }
@@ -36,15 +40,16 @@ type Declared {
   tasks: Map<Text, Task> = Map(),
   modes: Map<Text, Mode> = Map(),
   changes: Map<(Text, Text), Change> = Map(),
+  trip: Mode? = none,
 }
 
-// Returns the changes to plan: those that are listed, or if none is, one from each mode to each
-// of the others.
-pub fn parse(text: Str) -> List<Change> {
+// The changes to plan are those that are listed, or if none is, one from each mode to each of the
+// others. Then come any that are still missing into the trip's mode.
+pub fn parse(text: Str) -> Description {
   // Each change has the tasks that its modes' lines list, in that order, and each task has the
   // numbers that its own line gives.
   claim if succeeds {
-    every change in result {
+    every change in result.changes {
       is_mode_in(split(text), change.from) and is_mode_in(split(text), change.to)
     }
   }
@@ -53,8 +58,16 @@ pub fn parse(text: Str) -> List<Change> {
   claim if succeeds { has_every_task_in_a_mode(split(text)) }
 
   // No change that was asked for is left out.
-  claim if succeeds { has_listed_changes(result, split(text)) }
-  claim if succeeds and lists_no_change(split(text)) { has_every_change(result, split(text)) }
+  claim if succeeds { has_listed_changes(result.changes, split(text)) }
+  claim if succeeds and lists_no_change(split(text)) {
+    has_every_change(result.changes, split(text))
+  }
+
+  // The trip's mode is the one that its line names, and every other mode has a change to it.
+  claim if succeeds { is_trip_of(split(text), result.trip) }
+  claim if succeeds and result.trip is some(stop) {
+    is_mode_in(split(text), stop) and has_every_change_to(result.changes, split(text), stop.name)
+  }
 
   for index, line in text.lines() {
     check_line(line) catch bad { fail bad.on_line(index) }
@@ -66,6 +79,7 @@ pub fn parse(text: Str) -> List<Change> {
     invariant declared.is_from(lines)
     invariant declared.covers(lines[..index])
     invariant declared.changes.is_empty() == lists_no_change(lines[..index])
+    invariant is_trip_of(lines[..index], declared.trip)
 
     declared.add_line(words) catch bad { fail bad.on_line(index) }
   }
@@ -76,7 +90,14 @@ pub fn parse(text: Str) -> List<Change> {
   }
 
   check_tasks_are_listed(lines)
-  if declared.changes.is_empty() { declared.all_changes() } else { declared.changes.values() }
+  Description {
+    changes: if declared.changes.is_empty() {
+      declared.all_changes()
+    } else {
+      declared.changes.values() + declared.unlisted_changes_to_trip()
+    },
+    trip: declared.trip,
+  }
 }
 
 // Refuses the first task that no mode lists, since it would never be analysed.
@@ -130,12 +151,15 @@ fn Declared.add_line(edit self, words: [Str]) {
     ["task", name, ..] => @add_task(name, words[2..])
     ["mode", name, ..] => @add_mode(name, words[2..])
     ["change", from, to] => @add_change(from, to)
-    else => fail BadLine { message: "expected task NAME ..., mode NAME ... or change FROM TO" }
+    ["trip", name] => @add_trip(name)
+    else => fail BadLine {
+      message: "expected task NAME ..., mode NAME ..., change FROM TO or trip MODE",
+    }
   }
 }
 
 fn Declared.add_task(edit self, name: Str, words: [Str]) {
-  claim identical(@modes, old @modes) and identical(@changes, old @changes)
+  claim identical(@modes, old @modes) and identical(@changes, old @changes) and @trip == old @trip
   claim if succeeds {
     @tasks.get(name) is some(task) and task.name == name and has_numbers(task, words)
   }
@@ -167,7 +191,7 @@ fn Declared.add_task(edit self, name: Str, words: [Str]) {
 }
 
 fn Declared.add_mode(edit self, name: Str, task_names: [Str]) {
-  claim identical(@tasks, old @tasks) and identical(@changes, old @changes)
+  claim identical(@tasks, old @tasks) and identical(@changes, old @changes) and @trip == old @trip
   claim if succeeds {
     @modes.get(name) is some(mode)
       and mode.name == name
@@ -207,6 +231,36 @@ fn Declared.add_change(edit self, from_name: Str, to_name: Str) {
   change = Change { from, to }
   if @changes.has(key) { fail BadLine { message: "{change} is listed twice" } }
   @changes[key] = change
+}
+
+fn Declared.add_trip(edit self, name: Str) {
+  if @trip is not none { fail BadLine { message: "there's already a trip line" } }
+  mode = @modes.get(name) else fail undeclared("mode", name)
+  @trip = mode
+}
+
+fn Declared.unlisted_changes_to_trip(self) -> List<Change> {
+  claim every change in result {
+    @trip == change.to and any _, mode in @modes { mode == change.from }
+  }
+
+  claim if @trip is some(stop) {
+    every _, from in @modes {
+      from.name == stop.name
+        or @changes.has((from.name, stop.name))
+        or has_change(result, from.name, stop.name)
+    }
+  }
+
+  var changes = List<Change>()
+  to = @trip else return changes
+  for _, from in @modes {
+    if from.name != to.name and not @changes.has((from.name, to.name)) {
+      changes.push(Change { from, to })
+    }
+  }
+
+  changes
 }
 
 fn Declared.all_changes(self) -> List<Change> {

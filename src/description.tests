@@ -9,7 +9,7 @@ const two_modes = """
   mode running válvula guard
   """
 
-fn change_names(text: Str) -> List<Text> { parse(text).map(change => "{change}") }
+fn change_names(text: Str) -> List<Text> { parse(text).changes.map(change => "{change}") }
 
 fn mistake_in(text: Str) -> Text {
   _ = parse(text) catch mistake { return "{mistake}" }
@@ -17,7 +17,7 @@ fn mistake_in(text: Str) -> Text {
 }
 
 test "a task's deadline is its period, unless it gives one" {
-  expect parse(two_modes)[0].to.tasks == [
+  expect parse(two_modes).changes[0].to.tasks == [
     Task { name: "válvula", priority: 7, period: 10, cost: 2, deadline: 10 },
     Task { name: "guard", priority: 9, period: 5, cost: 1, deadline: 3, max_delay: 0 },
   ]
@@ -28,10 +28,30 @@ test "every change is planned, unless some are listed" {
   expect change_names(two_modes + "\nchange running stopped") == ["running -> stopped"]
 }
 
+test "a trip line names a mode, and isn't a change line" {
+  expect parse(two_modes).trip is none
+  expect parse(two_modes + "\ntrip running").trip == parse(two_modes).changes[0].to
+  expect change_names(two_modes + "\ntrip running") == change_names(two_modes)
+}
+
+test "the changes that a trip still needs follow the listed ones, in the order of their modes" {
+  text = """
+    mode z
+    mode stop
+    mode b
+    trip stop
+    mode a
+    change stop a
+    change b stop
+    """
+
+  expect change_names(text) == ["stop -> a", "b -> stop", "z -> stop", "a -> stop"]
+}
+
 test "a mistake is reported with its line" {
   cases = [
-    ("tsak a", "expected task NAME ..., mode NAME ... or change FROM TO"),
-    ("change stopped", "expected task NAME ..., mode NAME ... or change FROM TO"),
+    ("tsak a", "expected task NAME ..., mode NAME ..., change FROM TO or trip MODE"),
+    ("change stopped", "expected task NAME ..., mode NAME ..., change FROM TO or trip MODE"),
     ("task guard priority 1 period 5 cost 1", "there's already a task named guard"),
     ("task a period 5 cost 1", "a needs a priority"),
     ("task a priority 1 cost 1", "a needs a period"),
@@ -54,6 +74,9 @@ test "a mistake is reported with its line" {
     ("change stopped flying", "no mode named flying is declared above"),
     ("change flying stopped", "no mode named flying is declared above"),
     ("change stopped stopped", "a change needs two different modes"),
+    ("trip", "expected task NAME ..., mode NAME ..., change FROM TO or trip MODE"),
+    ("trip stopped now", "expected task NAME ..., mode NAME ..., change FROM TO or trip MODE"),
+    ("trip later\nmode later", "no mode named later is declared above"),
   ]
 
   for (line, message) in cases {
@@ -62,6 +85,8 @@ test "a mistake is reported with its line" {
 
   expect mistake_in(two_modes + "\nchange stopped running".repeat(2))
     == "line 8: stopped -> running is listed twice"
+  expect mistake_in("{two_modes}\ntrip stopped\ntrip {each("stopped", "running")}")
+    == "line 8: there's already a trip line"
 }
 
 test "a line that would be read as less than it seems to say is refused" {
@@ -86,8 +111,8 @@ const commented = """
 
 // Returns the tasks before and after each change, or none if the description is refused.
 fn tasks_of_changes(text: Str) -> List<(List<Task>, List<Task>)>? {
-  changes = parse(text) catch _ { return none }
-  changes.map(change => (change.from.tasks, change.to.tasks))
+  described = parse(text) catch _ { return none }
+  described.changes.map(change => (change.from.tasks, change.to.tasks))
 }
 
 // Puts `look_alike` in place of each `plain` in turn, with and without the change line.

@@ -47,6 +47,8 @@ spec fn has_change(changes: [Change], from: Str, to: Str) -> Bool {
 
 spec fn is_change_line(words: [Str]) -> Bool { words.size == 3 and words[0] == "change" }
 
+spec fn is_trip_line(words: [Str]) -> Bool { words.size >= 1 and words[0] == "trip" }
+
 spec fn is_mode_line(words: [Str]) -> Bool { words.size >= 2 and words[0] == "mode" }
 
 spec fn is_task_line(words: [Str]) -> Bool { words.size >= 2 and words[0] == "task" }
@@ -81,10 +83,26 @@ spec fn has_every_change(changes: [Change], lines: [List<Str>]) -> Bool {
   }
 }
 
+spec fn has_every_change_to(changes: [Change], lines: [List<Str>], to: Str) -> Bool {
+  every from in lines {
+    if is_mode_line(from) and from[1] != to { has_change(changes, from[1], to) }
+  }
+}
+
+// Either there's no trip and no line for one, or just one line gives it, with no word to spare.
+spec fn is_trip_of(lines: [List<Str>], trip: Mode?) -> Bool {
+  lines.count(words => is_trip_line(words)) == Int(trip is not none) and every words in lines {
+    if is_trip_line(words) {
+      trip is some(mode) and words.size == 2 and words[1] == mode.name
+    }
+  }
+}
+
 // All that has been declared is written in these lines.
 spec fn Declared.is_from(self, lines: [List<Str>]) -> Bool {
   (every name, task in @tasks { task.name == name and is_task_in(lines, task) })
     and (every name, mode in @modes { mode.name == name and is_mode_in(lines, mode) })
+    and (@trip is none or (@trip is some(stop) and is_mode_in(lines, stop)))
     and every names, change in @changes {
       names.0 == change.from.name
         and names.1 == change.to.name

@@ -87,15 +87,17 @@ fn main() -> u8 {
   claim before report.render(rows) {
     any cli.read<Options>(_, _, _, _, _) returned options {
       any io.read_text(_, _) returned text {
-        any description.parse(parsed) returned changes {
-          parsed == text and rows.size == changes.size and every index, change in changes {
-            rows[index].change == change
-              and rows[index].outcome == examine(change, options.max_delay, options.runs)
-              and has_verdict(
-                rows[index].outcome,
-                planner.plan(transition.members(change), options.max_delay),
-              )
-          }
+        any description.parse(parsed) returned described {
+          parsed == text
+            and rows.size == described.changes.size
+            and every index, change in described.changes {
+              rows[index].change == change
+                and rows[index].outcome == examine(change, options.max_delay, options.runs)
+                and has_verdict(
+                  rows[index].outcome,
+                  planner.plan(transition.members(change), options.max_delay),
+                )
+            }
         }
       }
     }
@@ -112,9 +114,9 @@ fn main() -> u8 {
 
   options = cli.read<Options>("modeplan") catch e { return cli.report(e) }
   text = io.read_text(options.file.path()) catch e { return report_bad_input("{e}") }
-  changes = description.parse(text) catch mistake { return report_bad_input("{mistake}") }
+  described = description.parse(text) catch mistake { return report_bad_input("{mistake}") }
 
-  rows = parallel.map(changes, change => Row {
+  rows = parallel.map(described.changes, change => Row {
     change,
     outcome: examine(change, options.max_delay, options.runs),
   })

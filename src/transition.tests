@@ -9,7 +9,7 @@ test "each task gets its role, and the most urgent comes first" {
     mode a pump guard
     mode b guard brake
     mode c unused
-    """)
+    """).changes
 
   expect members(changes[0]).map(member => "{member.task.name} {member.role}")
     == ["brake incoming", "guard shared", "pump outgoing"]
@@ -24,7 +24,7 @@ test "tasks of equal priority are in their modes' order, and not in order of nam
     task e priority 1 period 9 cost 1
     mode first  d e
     mode second b e c a
-    """)
+    """).changes
 
   expect members(changes[0]).map(member => member.task.name) == ["d", "e", "b", "c", "a"]
   expect members(changes[1]).map(member => member.task.name) == ["b", "e", "c", "a", "d"]
