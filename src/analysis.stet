@@ -29,8 +29,9 @@ pub spec fn member_demand(member: Member, level: Int, request: Int, length: Int)
   if member.task.priority < level { return 0 }
   active_ticks = match member.role {
     :outgoing => min(length, max(request + 1, 0))
-    :shared => length
-    :incoming => max(length - max(request + member.delay, 0), 0)
+    :shared | :trip_outgoing => length
+    :incoming | :passing => max(length - max(request + member.delay, 0), 0)
+    :trip_incoming => 0
   }
 
   jobs_in(active_ticks, member.task.period) * member.task.cost
@@ -246,8 +247,9 @@ fn most_demand(members: [Member], level: Int, requests: Requests, length: Int) -
     if member.task.priority < level { continue }
     active_ticks = match member.role {
       :outgoing => min(length, max(requests.last + 1, 0))
-      :shared => length
-      :incoming => max(length - max(requests.first + member.delay, 0), 0)
+      :shared | :trip_outgoing => length
+      :incoming | :passing => max(length - max(requests.first + member.delay, 0), 0)
+      :trip_incoming => 0
     }
 
     total += active_ticks.ceil_div(member.task.period) * member.task.cost

@@ -26,8 +26,9 @@ fn steady_work(
 
     is_steady = match member.role {
       :outgoing => limit <= requests.last + 1
-      :shared => true
-      :incoming => requests.first + member.delay <= stretch.start
+      :shared | :trip_outgoing => true
+      :incoming | :passing => requests.first + member.delay <= stretch.start
+      :trip_incoming => false
     }
 
     if is_steady and member.task.priority >= level {

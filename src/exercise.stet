@@ -102,7 +102,7 @@ fn has_miss(members: [Member], request: Int, end: Int) -> Bool {
   var kernel = Kernel(members, List.filled(members.size, 0))
   if request <= end {
     kernel.run_until(request, (owner, _) => members[owner].task.cost)
-    kernel.request_change()
+    kernel.signal(:request)
   }
 
   kernel.run_until(end, (owner, _) => members[owner].task.cost)
@@ -115,8 +115,9 @@ fn jobs_before(members: [Member], scenario: Scenario, end: Int) -> i128 {
   for owner, Member { task, role, delay } in members {
     active_ticks = match role {
       :outgoing => min(end, scenario.request + 1) - scenario.phases[owner]
-      :shared => end - scenario.phases[owner]
-      :incoming => end - scenario.request - delay
+      :shared | :trip_outgoing => end - scenario.phases[owner]
+      :incoming | :passing => end - scenario.request - delay
+      :trip_incoming => 0
     }
 
     jobs += max(active_ticks, 0).ceil_div(task.period)
@@ -147,7 +148,7 @@ fn duration(edit rng: random.Rng, plan: Plan, scenario: Scenario, end: Int) -> I
   var kernel = Kernel(plan.members, scenario.phases)
   if scenario.request <= end {
     run_until(edit kernel, edit rng, plan, scenario, scenario.request)
-    kernel.request_change()
+    kernel.signal(:request)
   }
 
   run_until(edit kernel, edit rng, plan, scenario, end)

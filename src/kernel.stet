@@ -5,7 +5,7 @@
 part kernel_rules
 
 import ./controller { PositiveTicks, Task, Ticks }
-import ./transition { Member, Role }
+import ./transition { Event, Member, Role }
 
 // One task's control block. Its jobs run in order, so two counts describe its whole queue.
 data Slot {
@@ -14,7 +14,7 @@ data Slot {
   period: PositiveTicks,
   deadline: Int,
   delay: Ticks,
-  first_release: Int,  // An incoming task's is set by the request.
+  first_release: Int,  // If an event starts the task, this is set when it comes.
   released: Int = 0,
   finished: Int = 0,
   work_left: Int = 0,  // of the oldest unfinished job
@@ -51,16 +51,30 @@ fn runs_before(a: ReadyJob, b: ReadyJob) -> Bool {
   (b.priority, a.release, a.owner) < (a.priority, b.release, b.owner)
 }
 
+// When each event came, if it has.
+data Events { request: Int? = none, trip: Int? = none }
+
+// There's no time for an event that hasn't come, or that a role doesn't have.
+fn Events.time_of(self, event: Event?) -> Int? {
+  match event {
+    none => none
+    some(:request) => @request
+    some(:trip) => @trip
+  }
+}
+
 pub type Kernel {
   slots: List<Slot>,
   timers: Heap<Timer> = Heap(),
   ready: Heap<ReadyJob> = Heap(),
   now: Int = 0,
-  requested_at: Int? = none,
-  caught_up_at: Int? = none,  // The first time, from the request on, that no job was ready.
+  events: Events = Events {},
+  caught_up_at: Int? = none,  // The first time, from the last event on, that no job was ready.
 }
-  // No release is skipped or made early, whether before, at or after the request.
-  claim every slot in @slots { keeps_its_period(slot, @now, @requested_at) }
+  claim @events.trip is none or @events.request is not none
+
+  // No release is skipped or made early, whether before, at or after the request or the trip.
+  claim every slot in @slots { keeps_its_period(slot, @now, @events) }
 
   // No job is dropped or cut short. It's in the ready queue until it has run for its whole cost.
   claim every slot in @slots { loses_no_work(slot) }
@@ -70,25 +84,25 @@ pub type Kernel {
 
   // Each task that's releasing jobs has one timer, which is set for its next release.
   claim is_heap(@timers.items(), fires_before)
-  claim every timer in @timers.items() { is_set_right(timer, @slots, @now, @requested_at) }
-  claim every owner, slot in @slots { has_its_timer(@timers.items(), owner, slot, @requested_at) }
+  claim every timer in @timers.items() { is_set_right(timer, @slots, @now, @events) }
+  claim every owner, slot in @slots { has_its_timer(@timers.items(), owner, slot, @events) }
 
 // Starts the old mode. Each of its tasks releases its first job at its phase.
 pub fn Kernel.new(members: [Member], phases: [Int]) -> Kernel {
   require phases.size == members.size, phases.all(phase => phase >= 0)
-  claim result.now == 0 and result.requested_at is none and result.slots.size == members.size
+  claim result.now == 0 and result.events == Events {} and result.slots.size == members.size
   claim every owner, member in members { is_slot_for(result.slots[owner], member, phases[owner]) }
 
   var slots = List<Slot>(), timers = Heap<Timer>()
   for owner, Member { task, role, delay } in members {
     invariant slots.size == owner
-    invariant every timer in timers.items() { is_set_right(timer, slots, 0, none) }
-    invariant every i, slot in slots { has_its_timer(timers.items(), i, slot, none) }
+    invariant every timer in timers.items() { is_set_right(timer, slots, 0, Events {}) }
+    invariant every i, slot in slots { has_its_timer(timers.items(), i, slot, Events {}) }
 
     Task { priority, period, deadline, .. } = task
     slots.push(Slot { role, priority, period, deadline, delay, first_release: phases[owner] })
 
-    if role is not :incoming {
+    if role.starts_at is none {
       timers.push(Timer { time: phases[owner], owner }, fires_before)
     }
   }
@@ -100,7 +114,7 @@ pub fn Kernel.new(members: [Member], phases: [Int]) -> Kernel {
 // and a job's release time, and says how long that job runs.
 pub fn Kernel.run_until(edit self, end: Int, cost_of: fn(Size, Int) -> PositiveTicks) {
   require end >= @now
-  claim @now == end and @requested_at == old @requested_at
+  claim @now == end and @events == old @events
 
   // Every task has made all of its releases up to `end`, on the timetable that it had before.
   claim have_same_timetables(@slots, old @slots)
@@ -121,44 +135,53 @@ pub fn Kernel.run_until(edit self, end: Int, cost_of: fn(Size, Int) -> PositiveT
   }
 }
 
-// Requests the change. The outgoing tasks' timers are left to lapse when they next fire.
-pub fn Kernel.request_change(edit self) {
-  require @requested_at is none
-  proved require @has_no_release_due()  // Or an outgoing job that's due just now would be lost.
+// Requests the change, or trips it. The timers of the tasks that this stops are left to lapse when
+// they next fire.
+pub fn Kernel.signal(edit self, event: Event) {
+  require @events.trip is none, (@events.request is none) == (event is :request)
+  proved require @has_no_release_due()  // Or a last job that's due just now would be lost.
 
-  // A request doesn't touch the old mode's tasks: their release times, their timers or their jobs.
+  // It doesn't touch the tasks that it doesn't start: their release times, timers or jobs.
   claim @slots.size == (old @slots).size
   claim every owner, slot in old @slots {
-    if slot.role is not :incoming { @slots[owner] == slot }
+    if slot.role.starts_at != event { @slots[owner] == slot }
   }
 
   claim every timer in (old @timers).items() { @timers.items().has(timer) }
   claim identical(@ready, old @ready) and @now == old @now
 
-  // Each incoming task's first release is its delay after the request.
-  claim @requested_at == @now
+  // The first release of each task that it starts is that task's delay from now.
+  claim every each_event: Event {
+    @events.time_of(each_event)
+      == if each_event == event { @now } else { (old @events).time_of(each_event) }
+  }
+
   claim every owner, slot in old @slots {
-    if slot.role is :incoming {
+    if slot.role.starts_at == event {
       @slots[owner] == Slot { ..slot, first_release: @now + slot.delay }
     }
   }
 
-  @requested_at = @now
-  if @ready.is_empty() { @caught_up_at = @now }
+  match event {
+    :request => @events.request = @now
+    :trip => @events.trip = @now
+  }
+
+  @caught_up_at = if @ready.is_empty() { @now } else { none }
   for owner, edit slot in @slots {
     invariant is_heap(@timers.items(), fires_before)
-    invariant every timer in @timers.items() { is_set_right(timer, @slots, @now, @requested_at) }
+    invariant every timer in @timers.items() { is_set_right(timer, @slots, @now, @events) }
     invariant every timer in @timers.items() {
-      timer.owner < owner or (old @slots)[timer.owner].role is not :incoming
+      timer.owner < owner or (old @slots)[timer.owner].role.starts_at != event
     }
 
     invariant every i in 0..@slots.size {
       timer_count(@timers.items(), i)
         == timer_count((old @timers).items(), i)
-          + Int(i < owner and (old @slots)[i].role is :incoming)
+          + Int(i < owner and (old @slots)[i].role.starts_at == event)
     }
 
-    if slot.role is :incoming {
+    if slot.role.starts_at == event {
       slot.first_release = @now + slot.delay
       @timers.push(Timer { time: slot.first_release, owner }, fires_before)
     }
@@ -173,20 +196,21 @@ pub fn Kernel.has_missed(self, owner: Size) -> Bool {
   slot.has_finished_late or is_overdue
 }
 
-// Returns how long the change took, or none if it isn't over.
+// Returns how long the change took from its request, or from its trip if it had one, or none if it
+// isn't over.
 pub fn Kernel.change_duration(self) -> Int? {
   var over_at = try @caught_up_at
   for slot in @slots {
-    if slot.role is :incoming { over_at = max(over_at, try slot.first_finish) }
+    if slot.role is :incoming | :trip_incoming { over_at = max(over_at, try slot.first_finish) }
   }
 
-  over_at - try @requested_at
+  over_at - (@events.trip else try @events.request)
 }
 
 // Handles the first timer, which is this task's.
 fn Kernel.fire(edit self, owner: Size, cost_of: fn(Size, Int) -> PositiveTicks) {
   proved require @timers.size > 0 and @timers.items()[0] == Timer { time: @now, owner }
-  claim @now == old @now and @requested_at == old @requested_at
+  claim @now == old @now and @events == old @events
   claim have_same_timetables(@slots, old @slots)
   claim ticks_run(@slots) == ticks_run(old @slots)
   claim every i, slot in old @slots {
@@ -194,7 +218,7 @@ fn Kernel.fire(edit self, owner: Size, cost_of: fn(Size, Int) -> PositiveTicks) 
   }
 
   edit slot = @slots[owner]
-  if slot.role is :outgoing and @requested_at is not none {
+  if @events.time_of(slot.role.stops_at) is not none {
     @timers.pop(fires_before)
     return
   }
@@ -213,7 +237,7 @@ fn Kernel.fire(edit self, owner: Size, cost_of: fn(Size, Int) -> PositiveTicks) 
 // Gives the processor to the ready jobs up to `end`.
 fn Kernel.run_jobs(edit self, end: Int, cost_of: fn(Size, Int) -> PositiveTicks) {
   proved require end >= @now, every timer in @timers.items() { end <= timer.time }
-  claim @now == end and @requested_at == old @requested_at
+  claim @now == end and @events == old @events
   claim have_same_timetables(@slots, old @slots)
   claim every i, slot in old @slots { @slots[i].finished >= slot.finished }
 
@@ -227,7 +251,7 @@ fn Kernel.run_jobs(edit self, end: Int, cost_of: fn(Size, Int) -> PositiveTicks)
   }
 
   while @ready.peek() is some(job) {
-    invariant old @now <= @now <= end and @requested_at == old @requested_at
+    invariant old @now <= @now <= end and @events == old @events
     invariant identical(@timers, old @timers) and have_same_timetables(@slots, old @slots)
     invariant ticks_run(@slots) - ticks_run(old @slots) == @now - old @now
     invariant every waiting in @slots {
@@ -257,7 +281,7 @@ fn Kernel.finish(edit self, job: ReadyJob, cost_of: fn(Size, Int) -> PositiveTic
   proved require @ready.size > 0 and @ready.items()[0] == job
   proved require every timer in @timers.items() { @now + @slots[job.owner].work_left <= timer.time }
   claim @now == old @now + (old @slots)[job.owner].work_left
-  claim @requested_at == old @requested_at and identical(@timers, old @timers)
+  claim @events == old @events and identical(@timers, old @timers)
   claim have_same_timetables(@slots, old @slots)
   claim ticks_run(@slots) - ticks_run(old @slots) == @now - old @now
   claim every i in 0..@slots.size { i == job.owner or identical(@slots[i], (old @slots)[i]) }
@@ -287,7 +311,7 @@ fn Kernel.finish(edit self, job: ReadyJob, cost_of: fn(Size, Int) -> PositiveTic
     ready_count(@ready.items(), owner) == Int(has_job(each_slot))
   }
 
-  if @ready.is_empty() and @requested_at is not none and @caught_up_at is none {
+  if @ready.is_empty() and @events.request is not none and @caught_up_at is none {
     @caught_up_at = @now
   }
 }

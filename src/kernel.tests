@@ -9,7 +9,7 @@ fn Kernel.run_at_full_cost(edit self, members: [Member], end: Int) {
 fn after_change(members: [Member], request: Int, end: Int) -> Kernel {
   var kernel = Kernel(members, List.filled(members.size, 0))
   kernel.run_at_full_cost(members, request)
-  kernel.request_change()
+  kernel.signal(:request)
   kernel.run_at_full_cost(members, end)
   kernel
 }
@@ -27,7 +27,7 @@ test "a shared task keeps its release times, whenever the request comes" {
       members[owner].task.cost
     })
 
-    if end < 30 { kernel.request_change() }
+    if end < 30 { kernel.signal(:request) }
   }
 
   expect releases == [3, 10, 17, 24]
@@ -44,6 +44,16 @@ test "an outgoing job that's due in the tick of the request is still released" {
   members = [member(:outgoing, 1, 10, 4)]
   expect after_change(members, 9, 50).slots[0].released == 1
   expect after_change(members, 10, 50).slots[0].released == 2
+}
+
+test "a trip stops one waiting task for good, and leaves the one that it keeps to start as planned" {
+  members = [member(:passing, 2, 10, 1, delay: 5), member(:incoming, 1, 10, 1, delay: 7)]
+  (trip, passing_jobs) = each((2, 0), (6, 0), (7, 1))
+  var kernel = after_change(members, 2, trip)
+  kernel.signal(:trip)
+  kernel.run_at_full_cost(members, 30)
+  expect kernel.slots[0].released == passing_jobs and kernel.slots[0].finished == passing_jobs
+  expect kernel.slots[1] is Slot { first_release: 9, released: 3, .. }
 }
 
 test "a job that ends on its deadline is on time, and one tick later it's late" {
@@ -68,7 +78,7 @@ test "after any number of ticks, the kernel is where the model is" (seed: u64) {
 
   var kernel = Kernel(members, phases)
   kernel.run_until(request, (owner, release) => varied_cost(members[owner], release))
-  kernel.request_change()
+  kernel.signal(:request)
   kernel.run_until(end, (owner, release) => varied_cost(members[owner], release))
 
   var jobs = model.jobs_of_change(members, phases, request, end + 1)
@@ -76,6 +86,38 @@ test "after any number of ticks, the kernel is where the model is" (seed: u64) {
   schedule = model.run(jobs, end)
 
   expect kernel.change_duration() == schedule.duration(members, request)
+  expect_same_jobs(kernel, schedule)
+}
+
+test "after a trip and any number of ticks, the kernel is where the model is" (seed: u64) {
+  var rng = random.new(seed)
+  members = model.with_random_delays(edit rng, List.filled_by(rng.between(1, 6), index => Member {
+    task: model.random_task(edit rng, "task{index}", priority: rng.below(4)),
+    role: Role.all[rng.below(6)],
+  }))
+
+  phases = members.map(each_member => rng.below(each_member.task.period))
+  request = rng.below(30)
+  trip = request + rng.below(rng.between(1, 30))
+  end = trip + rng.below(60)
+
+  var kernel = Kernel(members, phases)
+  for (time, event) in [(request, Event.request), (trip, Event.trip)] {
+    kernel.run_until(time, (owner, release) => varied_cost(members[owner], release))
+    kernel.signal(event)
+  }
+
+  kernel.run_until(end, (owner, release) => varied_cost(members[owner], release))
+
+  var jobs = model.jobs_of_trip(members, phases, request, trip, end + 1)
+  for edit job in jobs { job.work_left = varied_cost(members[job.owner], job.release) }
+  schedule = model.run(jobs, end)
+
+  expect kernel.change_duration() == schedule.trip_duration(members, trip)
+  expect_same_jobs(kernel, schedule)
+}
+
+fn expect_same_jobs(kernel: Kernel, schedule: model.Schedule) {
   for owner, slot in kernel.slots {
     own_jobs = schedule.jobs.filter(job => job.owner == owner)
     expect List.filled_by(slot.released, job => slot.release_time(job))

@@ -21,13 +21,13 @@ spec fn have_same_timetables(a: [Slot], b: [Slot]) -> Bool {
   }
 }
 
+spec fn has_started(slot: Slot, events: Events) -> Bool {
+  slot.role.starts_at is none or events.time_of(slot.role.starts_at) is not none
+}
+
 // Whether the task belongs to the mode that's now running.
-spec fn is_releasing(slot: Slot, requested_at: Int?) -> Bool {
-  match slot.role {
-    :outgoing => requested_at is none
-    :shared => true
-    :incoming => requested_at is not none
-  }
+spec fn is_releasing(slot: Slot, events: Events) -> Bool {
+  has_started(slot, events) and events.time_of(slot.role.stops_at) is none
 }
 
 // The task has released just those jobs that are due up to and including `time`.
@@ -40,11 +40,11 @@ spec fn has_released_none_after(slot: Slot, time: Int) -> Bool {
 }
 
 // A job that's due just now may still be waiting for its timer.
-spec fn keeps_its_period(slot: Slot, now: Int, requested_at: Int?) -> Bool {
-  if is_releasing(slot, requested_at) {
+spec fn keeps_its_period(slot: Slot, now: Int, events: Events) -> Bool {
+  if is_releasing(slot, events) {
     has_released_none_after(slot, now) and now <= due_time(slot, slot.released)
-  } else if requested_at is some(request) {
-    has_released_through(slot, request)
+  } else if events.time_of(slot.role.stops_at) is some(stop) {
+    has_released_through(slot, stop)
   } else {
     slot.released == 0
   }
@@ -52,26 +52,25 @@ spec fn keeps_its_period(slot: Slot, now: Int, requested_at: Int?) -> Bool {
 
 pub spec fn Kernel.has_no_release_due(self) -> Bool {
   every slot in @slots {
-    if is_releasing(slot, @requested_at) { has_released_through(slot, @now) }
+    if is_releasing(slot, @events) { has_released_through(slot, @now) }
   }
 }
 
-spec fn is_set_right(timer: Timer, slots: [Slot], now: Int, requested_at: Int?) -> Bool {
+spec fn is_set_right(timer: Timer, slots: [Slot], now: Int, events: Events) -> Bool {
   slot = slots.get(timer.owner) else return false
-  now <= timer.time == due_time(slot, slot.released)
-    and (slot.role is not :incoming or requested_at is not none)
+  now <= timer.time == due_time(slot, slot.released) and has_started(slot, events)
 }
 
 spec fn timer_count(timers: [Timer], owner: Int) -> Int {
   timers.count(timer => timer.owner == owner)
 }
 
-// An outgoing task's timer may outlast the request.
-spec fn has_its_timer(timers: [Timer], owner: Int, slot: Slot, requested_at: Int?) -> Bool {
-  if is_releasing(slot, requested_at) {
+// A task's timer may outlast the event that stops it.
+spec fn has_its_timer(timers: [Timer], owner: Int, slot: Slot, events: Events) -> Bool {
+  if is_releasing(slot, events) {
     timer_count(timers, owner) == 1
   } else {
-    timer_count(timers, owner) <= Int(slot.role is :outgoing)
+    timer_count(timers, owner) <= Int(has_started(slot, events))
   }
 }
 

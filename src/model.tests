@@ -47,12 +47,26 @@ pub fn every_period(task: Task, from: Int, before: Int) -> List<Int> {
 
 // Lists the jobs of a change. Each old task releases its first job at its phase.
 pub fn jobs_of_change(members: [Member], phases: [Int], request: Int, end: Int) -> List<Job> {
+  jobs_of_trip(members, phases, request, trip: end, end)
+}
+
+// Lists the jobs of a change that's interrupted by a trip.
+pub fn jobs_of_trip(
+  members: [Member],
+  phases: [Int],
+  request: Int,
+  trip: Int,
+  end: Int,
+) -> List<Job> {
   var jobs = List<Job>()
   for owner, Member { task, role, delay } in members {
     releases = match role {
       :outgoing => every_period(task, phases[owner], request + 1)
       :shared => every_period(task, phases[owner], end)
       :incoming => every_period(task, request + delay, end)
+      :trip_outgoing => every_period(task, phases[owner], trip + 1)
+      :passing => every_period(task, request + delay, trip + 1)
+      :trip_incoming => every_period(task, trip + delay, end)
     }
 
     jobs.append(jobs_at(owner, task, releases))
@@ -103,6 +117,29 @@ pub fn Schedule.duration(self, members: [Member], request: Int) -> Int? {
 fn is_backlog(job: Job, role: Role, request: Int, now: Int) -> Bool {
   is_released = job.release < now or (job.release == request and role is not :incoming)
   is_released and (job.finish is none or (job.finish is some(finish) and finish > now))
+}
+
+// Returns how long after the trip it was over, or none if it wasn't when the schedule ended. Jobs
+// that are released in the very tick of the trip come before it, unless it's the trip that starts
+// their task.
+pub fn Schedule.trip_duration(self, members: [Member], trip: Int) -> Int? {
+  var over = trip
+  while @jobs.any(job => {
+    is_released =
+      job.release < over or (job.release == trip and members[job.owner].role != :trip_incoming)
+    is_released and (job.finish else @end + 1) > over
+  }) {
+    over += 1
+    if over > @end { return none }
+  }
+
+  for owner, each_member in members {
+    if each_member.role is not :incoming | :trip_incoming { continue }
+    first_job = try @jobs.filter(job => job.owner == owner).min_by(job => job.release)
+    over = max(over, try first_job.finish)
+  }
+
+  over - trip
 }
 
 // Starts the old tasks together, and returns a schedule for a request at each tick from then on,
@@ -223,7 +260,9 @@ pub fn jobs_of_tour(tasks: [Task], phases: Map<Text, Int>, steps: [Step], end: I
 
 pub fn with_random_delays(edit rng: random.Rng, take members: List<Member>) -> List<Member> {
   for edit each_member in members {
-    if each_member.role is :incoming { each_member.delay = rng.below(rng.between(1, max_period)) }
+    if each_member.role is :incoming | :passing | :trip_incoming {
+      each_member.delay = rng.below(rng.between(1, max_period))
+    }
   }
 
   members
@@ -234,8 +273,8 @@ pub fn reverse_change(members: [Member]) -> List<Member> {
     task: each_member.task,
     role: match each_member.role {
       :outgoing => :incoming
-      :shared => :shared
       :incoming => :outgoing
+      else => each_member.role
     },
   })
 }

@@ -1,10 +1,21 @@
-// The tasks that take part in one mode change, and the part that each plays.
-import ./controller { Change, Task, Ticks }
+// The tasks that take part in one mode change, or in a change and the trip that interrupts it, and
+// the part that each plays.
+import ./controller { Change, Mode, Task, Ticks }
 
-pub type Role =
-  | outgoing  // only in the old mode: it releases no job after the request
-  | shared    // in both modes: it takes no notice of the request
-  | incoming  // only in the new mode: it releases its first job `delay` after the request
+// A trip comes in the tick of the request, or in any later one.
+pub type Event = request | trip
+
+// A task releases its first job `delay` after the event that starts it, and none after the tick of
+// the one that stops it. With no event to start it, it's already running. A change that has no trip
+// has only the first three roles.
+pub table Role  | starts_at: Event? | stops_at: Event? {
+  outgoing      | none              | :request
+  shared        | none              | none
+  incoming      | :request          | none
+  trip_outgoing | none              | :trip
+  passing       | :request          | :trip
+  trip_incoming | :trip             | none
+}
 
 pub data Member { task: Task, role: Role, delay: Ticks = 0 }
 
@@ -63,4 +74,46 @@ pub fn members(change: Change) -> List<Member> {
 
   all.sort_with((a, b) => a.task.priority > b.task.priority)
   all
+}
+
+// Returns the change's members, and then those that a trip to `stop` starts, the most urgent first.
+// A task that the change stops and the trip starts again is there twice.
+pub fn trip_members(change: Change, stop: Mode) -> List<Member> {
+  // The trip stops just those of the new mode's tasks that `stop` lacks, and leaves the rest alone.
+  claim members(change).size <= result.size and every i, member in members(change) {
+    result[i].task == member.task
+      and result[i].role.starts_at == member.role.starts_at
+      and result[i].role.stops_at
+        == if member.role is :outgoing {
+          :request
+        } else if stop.tasks.has(member.task) {
+          none
+        } else {
+          :trip
+        }
+  }
+
+  // It starts the tasks that a change to `stop` would, in the same order.
+  claim result[members(change).size..]
+    == members(Change { from: change.to, to: stop })
+      .filter(member => member.role is :incoming)
+      .map(member => Member { ..member, role: :trip_incoming })
+
+  of_change = members(change).map(member => Member {
+    ..member,
+    role: role_with_trip(member.role, is_kept: stop.tasks.has(member.task)),
+  })
+
+  of_trip = members(Change { from: change.to, to: stop })
+    .filter(member => member.role is :incoming)
+    .map(member => Member { ..member, role: :trip_incoming })
+  of_change + of_trip
+}
+
+fn role_with_trip(role: Role, is_kept: Bool) -> Role {
+  match role {
+    :shared if not is_kept => :trip_outgoing
+    :incoming if not is_kept => :passing
+    else => role
+  }
 }

@@ -29,3 +29,32 @@ test "tasks of equal priority are in their modes' order, and not in order of nam
   expect members(changes[0]).map(member => member.task.name) == ["d", "e", "b", "c", "a"]
   expect members(changes[1]).map(member => member.task.name) == ["b", "e", "c", "a", "d"]
 }
+
+test "a trip gives each task its role, and has two members for one that it starts again" {
+  described = description.parse("""
+    task a   priority 1 period 9 cost 1
+    task b   priority 2 period 9 cost 1
+    task s   priority 3 period 9 cost 1
+    task ab  priority 4 period 9 cost 1
+    task as  priority 5 period 9 cost 1
+    task bs  priority 6 period 9 cost 1
+    task abs priority 7 period 9 cost 1
+    mode a a ab as abs
+    mode b b ab bs abs
+    mode s s as bs abs
+    trip s
+    """)
+
+  stop = described.trip else panic("there's a trip line")
+  expect trip_members(described.changes[0], stop).map(member => "{member.task.name} {member.role}")
+    == [
+      "abs shared",
+      "bs incoming",
+      "as outgoing",
+      "ab trip_outgoing",
+      "b passing",
+      "a outgoing",
+      "as trip_incoming",
+      "s trip_incoming",
+    ]
+}
