@@ -3,197 +3,363 @@
 // A *busy period* at some level is a stretch of time in which jobs of that priority or higher are
 // always waiting or running. A job is done by the end of the busy period that it's released in, so
 // every question here is about how long one can last. Times count from the start of the busy
-// period, and `request` is when the change is requested on that clock.
+// period, and `request` and `trip` are when those events come on that clock. A change that has no
+// trip is analysed as one whose tasks take no notice of it.
 part analysis_cycles, analysis_ranges
 
-import ./controller { PositiveTicks, Task, max_ticks }
-import ./transition { Member }
+import ./controller { PositiveTicks, Task, Ticks, max_ticks }
+import ./transition { Event, Member, Role }
 
-pub type Side = old_mode | new_mode
+pub type Side = old_mode | new_mode | trip_mode
 
-// When a busy period has to be over.
-pub type Due = after_start(Int) | after_request(Int)
+pub data Times { request: Int, trip: Int }
+
+// A busy period has to be over `ticks` after an event, or if there's none, after its own start. It
+// doesn't matter if the trip comes less than `least_gap` after the request.
+pub data Due { after: Event?, ticks: Int, least_gap: Ticks = 0 }
 
 // A busy period at this level lasts until the processor has nothing left to do.
 pub const whole_processor = Int.min_value()
 
-// A range of times for the request, including both ends.
-data Requests { first: Int, last: Int }
+// A range of times for an event, including both ends.
+data Range { first: Int, last: Int }
 
-// A request this far ahead leaves only the old mode running, and one this far back only the new.
+// Each request in one range, with each trip in another.
+data Cases { requests: Range, trips: Range }
+
+// An event this far ahead leaves only the mode before it running, and one this far back only the
+// mode after it.
 pub const not_yet = max_ticks
 pub const long_ago = -max_ticks
 
-// The most work that one member can release at this level in the first `length` ticks.
-pub spec fn member_demand(member: Member, level: Int, request: Int, length: Int) -> Int {
-  if member.task.priority < level { return 0 }
-  active_ticks = match member.role {
-    :outgoing => min(length, max(request + 1, 0))
-    :shared | :trip_outgoing => length
-    :incoming | :passing => max(length - max(request + member.delay, 0), 0)
-    :trip_incoming => 0
-  }
+// No limit that's tried is this long.
+const far_off = 1000 * max_ticks
 
-  jobs_in(active_ticks, member.task.period) * member.task.cost
+// When the member releases its first job, at the earliest.
+pub spec fn start_of(member: Member, request: Int, trip: Int) -> Int {
+  match member.role.starts_at {
+    none => 0
+    some(:request) => max(request + member.delay, 0)
+    some(:trip) => max(trip + member.delay, 0)
+  }
+}
+
+// When the member has stopped releasing jobs, if that's within the first `length` ticks.
+pub spec fn end_of(member: Member, request: Int, trip: Int, length: Int) -> Int {
+  match member.role.stops_at {
+    none => length
+    some(:request) => min(length, request + 1)
+    some(:trip) => min(length, trip + 1)
+  }
+}
+
+// The most work that one member can release at this level in the first `length` ticks.
+pub spec fn member_demand(member: Member, level: Int, request: Int, trip: Int, length: Int) -> Int {
+  work_in(member, level, end_of(member, request, trip, length) - start_of(member, request, trip))
+}
+
+pub spec fn work_in(member: Member, level: Int, active_ticks: Int) -> Int {
+  if member.task.priority < level { return 0 }
+  jobs_in(max(active_ticks, 0), member.task.period) * member.task.cost
 }
 
 // How many jobs a task releases in the first `ticks` ticks from its first release.
 pub spec fn jobs_in(ticks: Int, period: PositiveTicks) -> Int { (ticks + period - 1) / period }
 
-pub spec fn demand(members: [Member], level: Int, request: Int, length: Int) -> Int {
-  members.sum(member => member_demand(member, level, request, length))
+pub spec fn demand(members: [Member], level: Int, request: Int, trip: Int, length: Int) -> Int {
+  members.sum(member => member_demand(member, level, request, trip, length))
 }
 
 // The test of response-time analysis: some stretch within the limit has room for all of its work.
-pub spec fn ends_within(members: [Member], level: Int, request: Int, limit: Int) -> Bool {
-  any length in 1..=limit { demand(members, level, request, length) <= length }
+pub spec fn ends_within(
+  members: [Member],
+  level: Int,
+  request: Int,
+  trip: Int,
+  limit: Int,
+) -> Bool {
+  any length in 1..=limit { demand(members, level, request, trip, length) <= length }
 }
 
-pub spec fn limit_of(due: Due, request: Int) -> Int {
-  match due {
-    :after_start(ticks) => ticks
-    :after_request(ticks) => request + ticks
+pub spec fn limit_of(due: Due, request: Int, trip: Int) -> Int {
+  match due.after {
+    none => due.ticks
+    some(:request) => request + due.ticks
+    some(:trip) => trip + due.ticks
   }
 }
 
-// The test passes for a request at any time from the start of the busy period on.
+// The test fails for these times, and they're ones that matter.
+pub spec fn overruns(members: [Member], level: Int, due: Due, request: Int, trip: Int) -> Bool {
+  trip >= max(request + due.least_gap, 0)
+    and not ends_within(members, level, request, trip, limit_of(due, request, trip))
+}
+
+// The test passes for a request at any time from the start of the busy period on, and any trip.
 pub spec fn never_overruns(members: [Member], level: Int, due: Due) -> Bool {
   every request: Int {
-    if request >= 0 { ends_within(members, level, request, limit_of(due, request)) }
+    every trip: Int {
+      request < 0 or not overruns(members, level, due, request, trip)
+    }
   }
 }
 
-// The member passes the test in the new mode, and around any request. A request that comes late
-// enough leaves the old mode undisturbed, so that's covered too.
+// A busy period that starts after the request passes the test for a trip at any time from its start
+// on. It's judged as if the request were long ago, with the new mode's tasks in any phase.
+pub spec fn never_overruns_later(members: [Member], level: Int, due: Due) -> Bool {
+  every trip: Int { not overruns(members, level, due, long_ago, trip) }
+}
+
+// The member passes the test in a busy period that starts before the request, between the request
+// and the trip, or after both. An event that comes late enough leaves the mode before it
+// undisturbed, so that's covered too.
 pub spec fn is_on_time(members: [Member], member: Member) -> Bool {
-  Task { priority, deadline, .. } = member.task
-  fits_new_mode = member.role is :outgoing or ends_within(members, priority, long_ago, deadline)
-  fits_new_mode and never_overruns(members, priority, job_due(member))
+  level = member.task.priority
+  never_overruns(members, level, job_due(member))
+    and (member.role is :outgoing or never_overruns_later(members, level, later_job_due(member)))
+    and (member.role.stops_at is not none or fits_mode(members, member.task, :trip_mode))
 }
 
 // The task passes the test while one mode runs undisturbed.
 pub spec fn fits_mode(members: [Member], task: Task, side: Side) -> Bool {
-  request = if side is :old_mode { not_yet } else { long_ago }
-  ends_within(members, task.priority, request, task.deadline)
+  Times { request, trip } = side.times()
+  ends_within(members, task.priority, request, trip, task.deadline)
+}
+
+// Returns the times that leave this mode undisturbed.
+pub table Side.times(self) -> Times {
+  :old_mode  => Times { request: not_yet, trip: not_yet }
+  :new_mode  => Times { request: long_ago, trip: not_yet }
+  :trip_mode => Times { request: long_ago, trip: long_ago }
+}
+
+pub table Side.has(self, role: Role) -> Bool {
+  :old_mode  | :outgoing or :shared or :trip_outgoing => true
+  :new_mode  | :shared or :incoming or :trip_outgoing or :passing => true
+  :trip_mode | :shared or :incoming or :trip_incoming => true
+  _          | _                                      => false
 }
 
 // Returns the longest that the task's jobs can take while one mode runs undisturbed, or none if
 // that's past its deadline.
 pub fn response_time(members: [Member], task: Task, side: Side) -> Int? {
   claim (result is not none) == fits_mode(members, task, side)
-  claim if result is some(ticks) and side is :new_mode {
+  claim if result is some(ticks) and side is :trip_mode {
     ticks <= task.deadline
-      and ends_within(members, task.priority, long_ago, ticks)
-      and not ends_within(members, task.priority, long_ago, ticks - 1)
+      and ends_within(members, task.priority, long_ago, long_ago, ticks)
+      and not ends_within(members, task.priority, long_ago, long_ago, ticks - 1)
   }
 
-  request = if side is :old_mode { not_yet } else { long_ago }
-  requests = Requests { first: request, last: request }
+  Times { request, trip } = side.times()
+  cases = Cases { requests: only(request), trips: only(trip) }
   prove every length in 1..=task.deadline {
-    range_demand(members, task.priority, requests, length)
-      == demand(members, task.priority, request, length)
+    range_demand(members, task.priority, cases, length)
+      == demand(members, task.priority, request, trip, length)
   }
 
-  busy_period(members, task.priority, requests, task.deadline)
+  busy_period(members, task.priority, cases, task.deadline)
 }
+
+fn only(time: Int) -> Range { Range { first: time, last: time } }
 
 // Returns when the busy period around the request has to be over, if the member's job in it is to
-// be on time. An old task's job may be as old as the busy period, but an incoming task has no job
-// until its delay has passed.
+// be on time. An old task's job may be as old as the busy period, but one that an event starts has
+// no job until its delay has passed, and none at all if the trip stops it first.
 pub fn job_due(member: Member) -> Due {
-  if member.role is :incoming {
-    :after_request(member.delay + member.task.deadline)
+  Member { task, role, delay } = member
+  Due {
+    after: role.starts_at,
+    ticks: if role.starts_at is none { task.deadline } else { delay + task.deadline },
+    least_gap: if role is :passing { delay } else { 0 },
+  }
+}
+
+// The same for a busy period that starts after the request.
+pub fn later_job_due(member: Member) -> Due {
+  if member.role is :trip_incoming {
+    job_due(member)
   } else {
-    :after_start(member.task.deadline)
+    Due { after: none, ticks: member.task.deadline }
   }
 }
 
-fn Due.limit(self, request: Int) -> Int {
-  match self {
-    :after_start(ticks) => ticks
-    :after_request(ticks) => request + ticks
+pub fn Due.limit(self, request: Int, trip: Int) -> Int {
+  match @after {
+    none => @ticks
+    some(:request) => request + @ticks
+    some(:trip) => trip + @ticks
   }
 }
 
-// Returns the earliest request that makes a busy period at this level overrun, or none if no
-// request does. The old mode has to fit the processor.
+// Returns the earliest request that makes a busy period at this level overrun, with its earliest
+// trip that does, or none if there's no such pair. The old mode has to fit the processor, and if
+// `due` counts from the trip, the change has to be safe without one.
 //
 // There can be millions of times to try, so it clears a whole range of them at once. The range
 // starts as the old mode's longest busy period, shrinks while it can't be cleared, and grows again
 // when it can.
-pub fn overrunning_request(members: [Member], level: Int, due: Due) -> Int? {
+pub fn overrun(members: [Member], level: Int, due: Due) -> Times? {
   claim if result is none { never_overruns(members, level, due) }
-  claim if result is some(request) {
-    request >= 0 and not ends_within(members, level, request, limit_of(due, request))
+  claim if result is some(Times { request, trip }) {
+    request >= 0 and overruns(members, level, due, request, trip)
   }
 
-  var first = 0
-  var stride = busy_period(members, level, Requests { first: not_yet, last: not_yet }, max_ticks)
-    else panic("the old mode fits")
+  old_mode = Cases { requests: only(not_yet), trips: only(not_yet) }
+  old_length = busy_period(members, level, old_mode, max_ticks) else panic("the old mode fits")
+  var first = 0, stride = old_length
   loop {
     invariant first >= 0 and stride >= 0
     invariant every request in 0..first {
-      ends_within(members, level, request, limit_of(due, request))
+      every trip: Int { not overruns(members, level, due, request, trip) }
     }
 
     // Until the next outgoing job, a later request is no worse, so those times cost nothing to add.
-    last = next_outgoing_release(members, level, first + stride) - 1
-    if busy_period(members, level, Requests { first, last }, due.limit(first)) is some(length) {
-      prove every request: Int {
-        if request >= first and (request <= last or length <= last + 1) {
-          ends_within(members, level, request, limit_of(due, request))
-        }
-      } by {
-        range_covers(members, level, Requests { first, last }, request, length)
-      }
-
-      if length <= last + 1 { return none }  // Any later request comes after the busy period.
-      first = last + 1
-      stride = 2 * stride + 1
-    } else if stride > 0 {
+    last = next_stopped_release(members, level, :request, first, first + stride) - 1
+    requests = Range { first, last }
+    is_exact = stride == 0 or last < next_stopped_release(members, level, :request, first, first)
+    if not is_exact and due.after == :trip and is_far_too_slow(members, level, requests) {
+      stride /= 2
+    } else if overrunning_trip(members, level, due, requests, stride) is some(trip) {
+      if is_exact { return Times { request: first, trip } }
       stride /= 2
     } else {
-      prove every length in 1..=limit_of(due, first) {
-        demand(members, level, first, length) > length
-      } by {
-        range_is_exact(members, level, Requests { first, last }, length)
-      }
+      first = last + 1
+      stride = 2 * stride + 1
 
-      return first
+      // Any later request comes after the busy period.
+      if old_length <= min(first, due.limit(first, first)) { return none }
     }
   }
 }
 
-// Returns the first time after `time` at which an outgoing task at this level releases a job, if
-// they all start together. If there's no such task, it returns a time that's far off.
-fn next_outgoing_release(members: [Member], level: Int, time: Int) -> Int {
+// Returns the earliest trip that makes a busy period overrun if it starts after the request, or
+// none if no trip does. The new mode has to fit the processor.
+pub fn later_overrun(members: [Member], level: Int, due: Due) -> Times? {
+  claim if result is none { never_overruns_later(members, level, due) }
+  claim if result is some(Times { request, trip }) {
+    request == long_ago and overruns(members, level, due, request, trip)
+  }
+
+  Times { request: long_ago, trip: try overrunning_trip(members, level, due, only(long_ago), 0) }
+}
+
+// Returns the earliest trip for which this range of requests can't be cleared, or none if there's
+// no such trip. It clears whole ranges of trips too, and `first_stride` is the width to try first.
+fn overrunning_trip(
+  members: [Member],
+  level: Int,
+  due: Due,
+  requests: Range,
+  first_stride: Int,
+) -> Int? {
+  require first_stride >= 0
+  claim if result is none {
+    every request in requests.first..=requests.last {
+      every trip: Int { not overruns(members, level, due, request, trip) }
+    }
+  }
+
+  claim if result is some(trip)
+      and has_no_stopped_release(members, level, :request, requests.first, requests) {
+    overruns(members, level, due, requests.first, trip)
+  }
+
+  var first = max(requests.first + due.least_gap, 0), stride = first_stride
+  loop {
+    invariant first >= max(requests.first + due.least_gap, 0) and stride >= 0
+    invariant every request in requests.first..=requests.last {
+      every trip in 0..first { not overruns(members, level, due, request, trip) }
+    }
+
+    last = next_stopped_release(members, level, :trip, requests.first, first + stride) - 1
+    cases = Cases { requests, trips: Range { first, last } }
+    if busy_period(members, level, cases, due.limit(requests.first, first)) is some(length) {
+      prove every request in requests.first..=requests.last {
+        every trip: Int {
+          if covers(cases.trips, trip, length) {
+            ends_within(members, level, request, trip, limit_of(due, request, trip))
+          }
+        }
+      } by {
+        range_covers(members, level, cases, request, trip, length)
+      }
+
+      if length <= last + 1 { return none }  // Any later trip comes after the busy period.
+      stride = 2 * (last - first) + 1
+      first = last + 1
+    } else if last < next_stopped_release(members, level, :trip, requests.first, first) {
+      prove every length in 1..=limit_of(due, requests.first, first) {
+        if has_no_stopped_release(members, level, :request, requests.first, requests) {
+          demand(members, level, requests.first, first, length) > length
+        }
+      } by {
+        range_is_exact(members, level, cases, length)
+      }
+
+      return first
+    } else {
+      stride /= 2
+    }
+  }
+}
+
+// Whether a range of requests seems to keep the processor busy for far longer than its first one
+// does, if no trip comes. A range overstates the leftover work, and a new mode that fills the
+// processor never works that off, so there would be no end of trips to try.
+fn is_far_too_slow(members: [Member], level: Int, requests: Range) -> Bool {
+  // In a safe change, the least urgent task's delay and deadline set this limit.
+  no_trip = only(requests.first + 2 * max_ticks)
+  real = busy_period(
+    members,
+    level,
+    Cases { requests: only(requests.first), trips: no_trip },
+    no_trip.first,
+  ) else return true
+  limit = 2 * (real + requests.last - requests.first)
+  busy_period(members, level, Cases { requests, trips: only(limit) }, limit) is none
+}
+
+// Returns the first time after `time` at which a task at this level that the event stops releases a
+// job, if the old tasks start together. If there's no such task, it returns a time that's far off.
+fn next_stopped_release(
+  members: [Member],
+  level: Int,
+  event: Event,
+  request: Int,
+  time: Int,
+) -> Int {
   require time >= 0
   claim result > time
-  claim has_no_outgoing_release(members, level, Requests { first: time, last: result - 1 })
+  claim has_no_stopped_release(members, level, event, request, Range {
+    first: time,
+    last: result - 1,
+  })
 
-  var next = time + max_ticks
+  var next = max(far_off, time + 1)
   for member in members {
-    if member.role is :outgoing and member.task.priority >= level {
-      next = min(next, (time / member.task.period + 1) * member.task.period)
+    if member.role.stops_at == event and member.task.priority >= level {
+      start = if member.role is :passing { max(request + member.delay, 0) } else { 0 }
+      period = member.task.period
+      next = min(next, start + max(time + 1 - start, 0).ceil_div(period) * period)
     }
   }
 
   next
 }
 
-// Returns a length that no busy period at this level exceeds, for any of the requests, or none if
+// Returns a length that no busy period at this level exceeds, for any of the cases, or none if
 // that's over the limit. This is the usual iteration to the least fixed point.
-fn busy_period(members: [Member], level: Int, requests: Requests, limit: Int) -> Int? {
+fn busy_period(members: [Member], level: Int, cases: Cases, limit: Int) -> Int? {
   claim if result is some(length) {
-    1 <= length <= limit and range_demand(members, level, requests, length) <= length
+    1 <= length <= limit and range_demand(members, level, cases, length) <= length
   }
 
   claim if result is some(length) {
-    every shorter in 1..length { range_demand(members, level, requests, shorter) > shorter }
+    every shorter in 1..length { range_demand(members, level, cases, shorter) > shorter }
   }
 
   claim if result is none {
-    every length in 1..=limit { range_demand(members, level, requests, length) > length }
+    every length in 1..=limit { range_demand(members, level, cases, length) > length }
   }
 
   var length = 1, steps = 0, mark = 1
@@ -201,16 +367,12 @@ fn busy_period(members: [Member], level: Int, requests: Requests, limit: Int) ->
     invariant 1 <= mark <= length
 
     // Demand only grows with length, so jumping ahead to it skips no stretch that has room.
-    invariant every shorter in 1..length {
-      range_demand(members, level, requests, shorter) > shorter
-    }
+    invariant every shorter in 1..length { range_demand(members, level, cases, shorter) > shorter }
 
-    work = most_demand(members, level, requests, length)
+    work = most_demand(members, level, cases, length)
     if work <= length { return length }
-    prove every longer in length..work {
-      range_demand(members, level, requests, longer) >= work
-    } by {
-      demand_grows(members, level, requests, length, longer)
+    prove every longer in length..work { range_demand(members, level, cases, longer) >= work } by {
+      demand_grows(members, level, cases, length, longer)
     }
 
     // The mark moves up ever more rarely, so that a cycle of any number of steps is found.
@@ -219,11 +381,11 @@ fn busy_period(members: [Member], level: Int, requests: Requests, limit: Int) ->
     length = work
     if steps > usual_steps {
       stretch = Stretch { start: mark, ticks: length - mark }
-      if steady_work(members, level, requests, stretch, limit) >= stretch.ticks {
+      if steady_work(members, level, cases, stretch, limit) >= stretch.ticks {
         prove every longer in mark..=limit {
-          range_demand(members, level, requests, longer) > longer
+          range_demand(members, level, cases, longer) > longer
         } by {
-          full_stretch_repeats(members, level, requests, stretch, limit, longer)
+          full_stretch_repeats(members, level, cases, stretch, limit, longer)
         }
 
         return none
@@ -234,25 +396,29 @@ fn busy_period(members: [Member], level: Int, requests: Requests, limit: Int) ->
   none
 }
 
-// Returns the most work that can be released at this level in the first `length` ticks. The last
-// request leaves the most outgoing jobs, and the first one lets in the most incoming jobs.
-fn most_demand(members: [Member], level: Int, requests: Requests, length: Int) -> Int {
+// Returns the most work that can be released at this level in the first `length` ticks. An event's
+// last time leaves the most jobs of the tasks that it stops, and its first lets in the most of
+// those that it starts.
+fn most_demand(members: [Member], level: Int, cases: Cases, length: Int) -> Int {
   require length >= 0
-  claim result == range_demand(members, level, requests, length)
+  claim result == range_demand(members, level, cases, length)
 
+  Cases { requests, trips } = cases
   var total = 0
   for at, member in members {
-    invariant total == range_demand(members[..at], level, requests, length)
+    invariant total == range_demand(members[..at], level, cases, length)
 
     if member.task.priority < level { continue }
     active_ticks = match member.role {
-      :outgoing => min(length, max(requests.last + 1, 0))
-      :shared | :trip_outgoing => length
-      :incoming | :passing => max(length - max(requests.first + member.delay, 0), 0)
-      :trip_incoming => 0
+      :outgoing => min(length, requests.last + 1)
+      :shared => length
+      :incoming => length - max(requests.first + member.delay, 0)
+      :trip_outgoing => min(length, trips.last + 1)
+      :passing => min(length, trips.last + 1) - max(requests.first + member.delay, 0)
+      :trip_incoming => length - max(trips.first + member.delay, 0)
     }
 
-    total += active_ticks.ceil_div(member.task.period) * member.task.cost
+    total += max(active_ticks, 0).ceil_div(member.task.period) * member.task.cost
   }
 
   total

@@ -32,7 +32,7 @@ test "each mode counts only its own tasks, however long the delay" {
 }
 
 fn overrun_for(members: [Member], index: Int) -> Int? {
-  overrunning_request(members, members[index].task.priority, job_due(members[index]))
+  overrun(members, members[index].task.priority, job_due(members[index]))?.request
 }
 
 test "two modes that fit alone can overload the change, until the new task is delayed" {
@@ -59,5 +59,44 @@ test "it finds the first request that makes a task miss in the model" (seed: u64
   schedules = model.schedules_from_common_start(members)
   for index in 0..members.size {
     expect overrun_for(members, index) == schedules.find_where(schedule => schedule.misses(index))
+  }
+}
+
+test "a task that a trip stops before it starts has no deadline to miss" {
+  // A trip at 0 keeps the processor busy until 10. One that lets the last task start, at 5, starts
+  // nothing until that task's job is done.
+  members = [
+    member(:trip_incoming, 3, 20, 5, delay: 4),
+    member(:outgoing, 2, 20, 5),
+    member(:passing, 1, 4, 1, delay: 5),
+  ]
+
+  due = job_due(members[2])
+  expect overrun(members, 1, due) is none
+  expect overrun(members, 1, Due { ..due, least_gap: 0 }) == Times { request: 0, trip: 0 }
+}
+
+test "it finds a request and a trip that make a task miss, just if the model does" (seed: u64) {
+  var rng = random.new(seed)
+  members = model.with_random_delays(edit rng, model.random_trip_members(edit rng, has_ties: false))
+  schedules = model.times_from_common_start(members)
+    .map(((request, trip)) => model.trip_from_common_start(members, request, trip))
+  later = List.filled_by(model.max_period, trip => model.trip_from_new_mode(members, trip))
+
+  for index, each_member in members {
+    level = each_member.task.priority
+    if overrun(members, level, job_due(each_member)) is some(Times { request, trip }) {
+      expect model.trip_from_common_start(members, request, trip).misses(index)
+      return  // The search for a less urgent task takes for granted that the change is safe.
+    }
+
+    first_later = if each_member.role is :outgoing {
+      none
+    } else {
+      later_overrun(members, level, later_job_due(each_member))?.trip
+    }
+
+    expect first_later == later.find_where(schedule => schedule.misses(index))
+    if first_later is none { expect not schedules.any(schedule => schedule.misses(index)) }
   }
 }

@@ -10,25 +10,22 @@ data Stretch { start: Int, ticks: Int }
 
 // Returns work that's sure to be released in this stretch, and in any later one that's as long and
 // ends by `limit`.
-fn steady_work(
-  members: [Member],
-  level: Int,
-  requests: Requests,
-  stretch: Stretch,
-  limit: Int,
-) -> Int {
+fn steady_work(members: [Member], level: Int, cases: Cases, stretch: Stretch, limit: Int) -> Int {
   require stretch.start >= 0, stretch.ticks >= 0
-  claim always_adds(members, level, requests, stretch, limit, result)
+  claim always_adds(members, level, cases, stretch, limit, result)
 
+  Cases { requests, trips } = cases
   var total = 0
   for at, member in members {
-    invariant always_adds(members[..at], level, requests, stretch, limit, total)
+    invariant always_adds(members[..at], level, cases, stretch, limit, total)
 
     is_steady = match member.role {
       :outgoing => limit <= requests.last + 1
-      :shared | :trip_outgoing => true
-      :incoming | :passing => requests.first + member.delay <= stretch.start
-      :trip_incoming => false
+      :shared => true
+      :incoming => requests.first + member.delay <= stretch.start
+      :trip_outgoing => limit <= trips.last + 1
+      :passing => requests.first + member.delay <= stretch.start and limit <= trips.last + 1
+      :trip_incoming => trips.first + member.delay <= stretch.start
     }
 
     if is_steady and member.task.priority >= level {
@@ -42,34 +39,34 @@ fn steady_work(
 spec fn always_adds(
   members: [Member],
   level: Int,
-  requests: Requests,
+  cases: Cases,
   stretch: Stretch,
   limit: Int,
   work: Int,
 ) -> Bool {
   every end in stretch.start + stretch.ticks..=limit {
-    range_demand(members, level, requests, end)
-      >= range_demand(members, level, requests, end - stretch.ticks) + work
+    range_demand(members, level, cases, end)
+      >= range_demand(members, level, cases, end - stretch.ticks) + work
   }
 }
 
 proof fn full_stretch_repeats(
   members: [Member],
   level: Int,
-  requests: Requests,
+  cases: Cases,
   stretch: Stretch,
   limit: Int,
   length: Int,
 ) {
   require stretch.ticks > 0, 0 <= stretch.start <= length <= limit
-  require always_adds(members, level, requests, stretch, limit, stretch.ticks)
+  require always_adds(members, level, cases, stretch, limit, stretch.ticks)
   require every inside in stretch.start..stretch.start + stretch.ticks {
-    range_demand(members, level, requests, inside) > inside
+    range_demand(members, level, cases, inside) > inside
   }
 
-  claim range_demand(members, level, requests, length) > length
+  claim range_demand(members, level, cases, length) > length
 
   if length >= stretch.start + stretch.ticks {
-    full_stretch_repeats(members, level, requests, stretch, limit, length - stretch.ticks)
+    full_stretch_repeats(members, level, cases, stretch, limit, length - stretch.ticks)
   }
 }

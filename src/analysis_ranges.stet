@@ -1,46 +1,59 @@
-// Why the analysis may test a whole range of requests at once. Nothing here is built.
+// Why the analysis may test a whole range of times at once. Nothing here is built.
 part of analysis
 
-spec fn worst_request(member: Member, requests: Requests) -> Int {
-  if member.role is :outgoing { requests.last } else { requests.first }
+spec fn member_range_demand(member: Member, level: Int, cases: Cases, length: Int) -> Int {
+  end = end_of(member, cases.requests.last, cases.trips.last, length)
+  work_in(member, level, end - start_of(member, cases.requests.first, cases.trips.first))
 }
 
-spec fn range_demand(members: [Member], level: Int, requests: Requests, length: Int) -> Int {
-  members.sum(member => member_demand(member, level, worst_request(member, requests), length))
+spec fn range_demand(members: [Member], level: Int, cases: Cases, length: Int) -> Int {
+  members.sum(member => member_range_demand(member, level, cases, length))
 }
 
-// A range's demand covers each request in it, and each later one if the range reaches the end.
+// A range covers each time in it, and each later one if the range reaches the end of the stretch.
+spec fn covers(range: Range, time: Int, length: Int) -> Bool {
+  time >= range.first and (time <= range.last or length <= range.last + 1)
+}
+
 proof fn range_covers(
   members: [Member],
   level: Int,
-  requests: Requests,
+  cases: Cases,
   request: Int,
+  trip: Int,
   length: Int,
 ) {
-  require length >= 0, request >= requests.first
-  require request <= requests.last or length <= requests.last + 1
-  claim demand(members, level, request, length) <= range_demand(members, level, requests, length)
+  require length >= 0, covers(cases.requests, request, length), covers(cases.trips, trip, length)
+  claim demand(members, level, request, trip, length) <= range_demand(members, level, cases, length)
 }
 
-proof fn demand_grows(members: [Member], level: Int, requests: Requests, length: Int, longer: Int) {
+proof fn demand_grows(members: [Member], level: Int, cases: Cases, length: Int, longer: Int) {
   require 0 <= length <= longer
-  claim range_demand(members, level, requests, length)
-    <= range_demand(members, level, requests, longer)
+  claim range_demand(members, level, cases, length) <= range_demand(members, level, cases, longer)
 }
 
-// No outgoing task at this level releases a job after the first request and up to the last.
-spec fn has_no_outgoing_release(members: [Member], level: Int, requests: Requests) -> Bool {
+// No task at this level that the event stops releases a job after the range's first time and up to
+// its last.
+spec fn has_no_stopped_release(
+  members: [Member],
+  level: Int,
+  event: Event,
+  request: Int,
+  range: Range,
+) -> Bool {
   every member in members {
-    if member.role is :outgoing and member.task.priority >= level {
-      requests.last < (requests.first / member.task.period + 1) * member.task.period
+    if member.role.stops_at == event and member.task.priority >= level {
+      start = start_of(member, request, 0)
+      range.last
+        < start + jobs_in(max(range.first + 1 - start, 0), member.task.period) * member.task.period
     }
   }
 }
 
-// Such a range has no more demand than its first request, so nothing is lost by testing it whole.
-proof fn range_is_exact(members: [Member], level: Int, requests: Requests, length: Int) {
-  require length >= 0, 0 <= requests.first <= requests.last
-  require has_no_outgoing_release(members, level, requests)
-  claim range_demand(members, level, requests, length)
-    <= demand(members, level, requests.first, length)
+// Such ranges have no more demand than their first times, so nothing is lost by testing them whole.
+proof fn range_is_exact(members: [Member], level: Int, cases: Cases, length: Int) {
+  require has_no_stopped_release(members, level, :request, cases.requests.first, cases.requests)
+  require has_no_stopped_release(members, level, :trip, cases.requests.first, cases.trips)
+  claim range_demand(members, level, cases, length)
+    <= demand(members, level, cases.requests.first, cases.trips.first, length)
 }

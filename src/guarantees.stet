@@ -7,22 +7,30 @@
 part guarantees_series
 
 import ./analysis {
-  demand, ends_within, is_on_time, jobs_in, long_ago, member_demand, never_overruns,
-  whole_processor,
+  demand, ends_within, is_on_time, jobs_in, job_due, later_job_due, limit_of, long_ago,
+  member_demand, never_overruns, whole_processor,
 }
 import ./controller { Change }
 import ./planner { are_all_on_time, have_same_tasks, is_over_within }
-import ./transition { Member }
+import ./transition { Event, Member }
 
-// One run of the controller through a change.
+// One run of the controller through a change and its trip. If the change has no trip, then no task
+// takes notice of one, and it may as well come with the request.
 pub spec data Run {
   phases: Map<Text, Int>,  // When each old task releases its first job. It's 0 if it's not listed.
   request: Int,
+  trip: Int,
+}
+
+pub spec fn is_in_order(run: Run) -> Bool { 0 <= run.request <= run.trip <= Int.max_value() }
+
+spec fn time_of(event: Event, run: Run) -> Int {
+  if event is :request { run.request } else { run.trip }
 }
 
 spec fn first_release(member: Member, run: Run) -> Int {
-  if member.role is :incoming {
-    run.request + member.delay
+  if member.role.starts_at is some(event) {
+    time_of(event, run) + member.delay
   } else {
     run.phases.get(member.task.name) else 0
   }
@@ -30,7 +38,7 @@ spec fn first_release(member: Member, run: Run) -> Int {
 
 pub spec fn releases_at(member: Member, run: Run, tick: Int) -> Bool {
   since_first = tick - first_release(member, run)
-  has_stopped = member.role is :outgoing and tick > run.request
+  has_stopped = member.role.stops_at is some(event) and tick > time_of(event, run)
   since_first >= 0 and since_first % member.task.period == 0 and not has_stopped
 }
 
@@ -81,7 +89,7 @@ pub proof fn no_deadline_is_missed(
   work: [Int],
   release: Size,
 ) {
-  require is_on_time(members, member), 0 <= run.request <= Int.max_value()
+  require is_on_time(members, member), is_in_order(run)
   require is_within_costs(work, members, run, member.task.priority)
   require releases_at(member, run, release), release + member.task.deadline <= work.size
   claim is_done_by(work, release, release + member.task.deadline)
@@ -91,7 +99,7 @@ pub proof fn no_deadline_is_missed(
 
 // The processor catches up with all of its work within the bound.
 pub proof fn catches_up_within_bound(members: [Member], run: Run, bound: Int, work: [Int]) {
-  require is_over_within(members, bound), 0 <= run.request <= Int.max_value()
+  require is_over_within(members, bound), is_in_order(run), run.trip == run.request
   require is_within_costs(work, members, run, whole_processor), run.request + bound <= work.size
   claim is_done_by(work, run.request, run.request + bound)
 
@@ -106,7 +114,7 @@ pub proof fn first_job_is_within_bound(
   member: Member,
   work: [Int],
 ) {
-  require is_over_within(members, bound), 0 <= run.request <= Int.max_value()
+  require is_over_within(members, bound), is_in_order(run)
   require members.has(member), member.role is :incoming
   require is_within_costs(work, members, run, member.task.priority),
     run.request + bound <= work.size
@@ -118,9 +126,9 @@ pub proof fn first_job_is_within_bound(
 // These three lemmas say the same of any run whose work is as declared from the start of one busy
 // period on, whatever came before.
 proof fn job_is_on_time(members: [Member], run: Run, member: Member, work: [Int], release: Int) {
-  require is_on_time(members, member), 0 <= run.request <= Int.max_value(), release >= 0
-  require member.role is not :incoming or release >= run.request + member.delay
-  require member.role is not :outgoing or release <= run.request
+  require is_on_time(members, member), is_in_order(run), release >= 0
+  require if member.role.starts_at is some(event) { release >= time_of(event, run) + member.delay }
+  require if member.role.stops_at is some(event) { release <= time_of(event, run) }
   require is_within_costs_between(
     work,
     members,
@@ -133,19 +141,26 @@ proof fn job_is_on_time(members: [Member], run: Run, member: Member, work: [Int]
 
   level = member.task.priority
   start = busy_start(work, release)
-  if start > run.request {
-    // The busy period began after the request, so it holds only the new mode's jobs.
-    only_new_mode(members, level, run.request - start, member.task.deadline)
+  request = run.request - start
+  trip = run.trip - start
+  if trip < 0 {
+    // The busy period began after both events, so it holds only the last mode's jobs.
+    past_is_like_long_ago(members, level, request, trip, long_ago, member.task.deadline)
     busy_period_ends(members, run, level, work, release, member.task.deadline)
+  } else if request < 0 {
+    // It began between them, and the analysis has tried every time for the trip.
+    limit = limit_of(later_job_due(member), long_ago, trip)
+    past_is_like_long_ago(members, level, request, trip, trip, limit)
+    busy_period_ends(members, run, level, work, release, limit)
   } else {
-    // The request comes in the busy period or after it, and the analysis has tried every such time.
-    limit = analysis.limit_of(analysis.job_due(member), run.request - start)
+    // Both come in the busy period or after it, and the analysis has tried every such pair.
+    limit = limit_of(job_due(member), request, trip)
     busy_period_ends(members, run, level, work, release, limit)
   }
 }
 
 proof fn level_catches_up(members: [Member], run: Run, bound: Int, level: Int, work: [Int]) {
-  require is_over_within(members, bound), 0 <= run.request <= Int.max_value()
+  require is_over_within(members, bound), is_in_order(run)
   require is_within_costs_between(
     work,
     members,
@@ -157,12 +172,12 @@ proof fn level_catches_up(members: [Member], run: Run, bound: Int, level: Int, w
   claim is_done_by(work, run.request, run.request + bound)
 
   request = run.request - busy_start(work, run.request)
-  level_is_part_of_whole(members, level, request, request + bound)
+  level_is_part_of_whole(members, level, request, request, request + bound)
   busy_period_ends(members, run, level, work, run.request, request + bound)
 }
 
 proof fn first_job_is_done(members: [Member], run: Run, bound: Int, member: Member, work: [Int]) {
-  require is_over_within(members, bound), 0 <= run.request <= Int.max_value()
+  require is_over_within(members, bound), is_in_order(run)
   require members.has(member), member.role is :incoming
   require is_within_costs_between(
     work,
@@ -178,10 +193,23 @@ proof fn first_job_is_done(members: [Member], run: Run, bound: Int, member: Memb
   release = run.request + member.delay
   start = busy_start(work, release)
   if start > run.request {
-    only_new_mode(members, level, run.request - start, bound - member.delay)
+    past_is_like_long_ago(
+      members,
+      level,
+      run.request - start,
+      run.trip - start,
+      long_ago,
+      bound - member.delay,
+    )
     busy_period_ends(members, run, level, work, release, bound - member.delay)
   } else {
-    level_is_part_of_whole(members, level, run.request - start, run.request - start + bound)
+    level_is_part_of_whole(
+      members,
+      level,
+      run.request - start,
+      run.trip - start,
+      run.request - start + bound,
+    )
     busy_period_ends(members, run, level, work, release, run.request - start + bound)
   }
 }
@@ -212,12 +240,18 @@ proof fn busy_period_ends(
     busy_start(work, tick),
     busy_start(work, tick) + limit,
   )
-  require ends_within(members, level, run.request - busy_start(work, tick), limit)
+  require ends_within(
+    members,
+    level,
+    run.request - busy_start(work, tick),
+    run.trip - busy_start(work, tick),
+    limit,
+  )
   claim is_done_by(work, tick, busy_start(work, tick) + limit)
 
   start = busy_start(work, tick)
   prove every length in 1..=limit {
-    if demand(members, level, run.request - start, length) <= length {
+    if demand(members, level, run.request - start, run.trip - start, length) <= length {
       is_done_by(work, tick, start + limit)
     }
   } by {
@@ -245,17 +279,18 @@ proof fn work_is_within_demand(
   length: Int,
 ) {
   require length >= 0, is_within_costs_between(work, members, run, level, start, start + length)
-  claim work[start..start + length].sum() <= demand(members, level, run.request - start, length)
+  claim work[start..start + length].sum()
+    <= demand(members, level, run.request - start, run.trip - start, length)
 
   work_is_within_declared(members, run, level, work, start, length)
   prove every member in members {
     declared_between(member, run, level, start, start + length)
-      <= member_demand(member, level, run.request - start, length)
+      <= member_demand(member, level, run.request - start, run.trip - start, length)
   }
 }
 
 spec fn jobs_before(member: Member, run: Run, time: Int) -> Int {
-  end = if member.role is :outgoing { min(time, run.request + 1) } else { time }
+  end = if member.role.stops_at is some(event) { min(time, time_of(event, run) + 1) } else { time }
   jobs_in(max(end - first_release(member, run), 0), member.task.period)
 }
 
@@ -287,27 +322,44 @@ proof fn work_is_within_declared(
   }
 }
 
-// A busy period that starts after the request is no worse than one in the new mode alone.
-proof fn only_new_mode(members: [Member], level: Int, request: Int, limit: Int) {
-  require request < 0, ends_within(members, level, long_ago, limit)
-  claim ends_within(members, level, request, limit)
+// A busy period that starts after an event is no worse than if the event were long ago.
+// `judged_trip` is the time that the analysis has for the trip.
+proof fn past_is_like_long_ago(
+  members: [Member],
+  level: Int,
+  request: Int,
+  trip: Int,
+  judged_trip: Int,
+  limit: Int,
+) {
+  require request < 0, judged_trip == if trip < 0 { long_ago } else { trip }
+  require ends_within(members, level, long_ago, judged_trip, limit)
+  claim ends_within(members, level, request, trip, limit)
 
   prove every length in 1..=limit {
-    demand(members, level, request, length) <= demand(members, level, long_ago, length)
+    demand(members, level, request, trip, length)
+      <= demand(members, level, long_ago, judged_trip, length)
   } by {
     sum_le(
       members,
-      member => member_demand(member, level, request, length),
-      member => member_demand(member, level, long_ago, length),
+      member => member_demand(member, level, request, trip, length),
+      member => member_demand(member, level, long_ago, judged_trip, length),
     )
   }
 }
 
-proof fn level_is_part_of_whole(members: [Member], level: Int, request: Int, limit: Int) {
-  require ends_within(members, whole_processor, request, limit)
-  claim ends_within(members, level, request, limit)
+proof fn level_is_part_of_whole(
+  members: [Member],
+  level: Int,
+  request: Int,
+  trip: Int,
+  limit: Int,
+) {
+  require ends_within(members, whole_processor, request, trip, limit)
+  claim ends_within(members, level, request, trip, limit)
 
   prove every length in 1..=limit {
-    demand(members, level, request, length) <= demand(members, whole_processor, request, length)
+    demand(members, level, request, trip, length)
+      <= demand(members, whole_processor, request, trip, length)
   }
 }

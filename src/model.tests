@@ -165,6 +165,37 @@ pub fn random_schedule(edit rng: random.Rng, members: [Member]) -> (Schedule, In
   (run(jobs, end), request)
 }
 
+// Returns each request and trip that could come while the processor is still busy, if the old tasks
+// start together.
+pub fn times_from_common_start(members: [Member]) -> List<(Int, Int)> {
+  waits = members.filter(each_member => each_member.role is :incoming | :passing)
+  longest_wait = waits.map(each_member => each_member.delay).max() else 0
+  var times = List<(Int, Int)>()
+  for request in 0..max_period {
+    for trip in request..request + longest_wait + max_period { times.push((request, trip)) }
+  }
+
+  times
+}
+
+pub fn trip_from_common_start(members: [Member], request: Int, trip: Int) -> Schedule {
+  end = end_after(members, trip)
+  run(jobs_of_trip(members, List.filled(members.size, 0), request, trip, end), end)
+}
+
+// Starts the new mode's tasks together, as if the change were long over, and then trips.
+pub fn trip_from_new_mode(members: [Member], trip: Int) -> Schedule {
+  at_once = members.map(each_member => Member {
+    ..each_member,
+    delay: if each_member.role is :trip_incoming { each_member.delay } else { 0 },
+  })
+
+  // The outgoing tasks' first jobs would come after the request, so they have none.
+  phases = members.map(each_member => Int(each_member.role is :outgoing))
+  end = end_after(at_once, trip)
+  run(jobs_of_trip(at_once, phases, 0, trip, end), end)
+}
+
 // Returns a time by which every incoming task has been running for a while.
 fn end_after(members: [Member], request: Int) -> Int {
   request + (members.map(each_member => each_member.delay).max() else 0) + 2 * max_period
@@ -207,6 +238,25 @@ pub fn random_members(edit rng: random.Rng, has_ties: Bool) -> List<Member> {
         and fit_alone(tasks_without(members, :outgoing))) {
       _ = members.pop()
     }
+  }
+
+  members
+}
+
+// Returns a change and its trip, whose three modes each fit alone. No task is there twice.
+pub fn random_trip_members(edit rng: random.Rng, has_ties: Bool) -> List<Member> {
+  var members = List<Member>(), priority = 100
+  for index in 0..rng.between(3, 14) {
+    if not has_ties or rng.chance(0.6) { priority -= 1 }
+    role = Role.all[rng.below(6)]
+    members.push(Member { task: random_task(edit rng, "task{index}", priority), role })
+    modes = [
+      members.filter(one => one.role is :outgoing | :shared | :trip_outgoing),
+      members.filter(one => one.role is not :outgoing | :trip_incoming),
+      members.filter(one => one.role is :shared | :incoming | :trip_incoming),
+    ]
+
+    if not modes.all(mode => fit_alone(mode.map(one => one.task))) { _ = members.pop() }
   }
 
   members

@@ -2,8 +2,8 @@
 part planner_delays
 
 import ./analysis {
-  Side, demand, ends_within, fits_mode, is_on_time, job_due, limit_of, long_ago, member_demand,
-  never_overruns, whole_processor,
+  Due, Side, Times, demand, ends_within, fits_mode, is_on_time, job_due, later_job_due, long_ago,
+  never_overruns, never_overruns_later, overruns, whole_processor,
 }
 import ./controller { Ticks, max_ticks }
 import ./transition { Member }
@@ -58,13 +58,7 @@ pub spec fn improves_on(other: [Member], members: [Member], index: Int) -> Bool 
 }
 
 pub spec fn overloads(members: [Member], member: Member, side: Side) -> Bool {
-  is_in_mode = if side is :old_mode {
-    member.role is not :incoming
-  } else {
-    member.role is not :outgoing
-  }
-
-  is_in_mode and not fits_mode(members, member.task, side)
+  side.has(member.role) and not fits_mode(members, member.task, side)
 }
 
 pub spec fn fits_its_modes(members: [Member], member: Member) -> Bool {
@@ -82,12 +76,7 @@ pub spec fn is_first_offender(members: [Member], offender: Size, cause: Cause) -
     }
     :request_at(request) => {
       request >= 0
-        and not ends_within(
-          members,
-          member.task.priority,
-          request,
-          limit_of(job_due(member), request),
-        )
+        and overruns(members, member.task.priority, job_due(member), request, request)
         and (every other in members { fits_its_modes(members, other) })
         and every i in 0..offender { is_on_time(members, members[i]) }
     }
@@ -96,13 +85,13 @@ pub spec fn is_first_offender(members: [Member], offender: Size, cause: Cause) -
 
 // The processor catches up within the bound, and the bound leaves room for each first job.
 pub spec fn is_over_within(members: [Member], bound: Int) -> Bool {
-  never_overruns(members, whole_processor, :after_request(bound))
+  never_overruns(members, whole_processor, Due { after: :request, ticks: bound })
     and every member in members { has_room_for_first_job(members, member, bound) }
 }
 
 pub spec fn has_room_for_first_job(members: [Member], member: Member, bound: Int) -> Bool {
   member.role is not :incoming
-    or ends_within(members, member.task.priority, long_ago, bound - member.delay)
+    or ends_within(members, member.task.priority, long_ago, long_ago, bound - member.delay)
 }
 
 // Plans a change in which no task waits longer than `max_delay`, or than its own limit.
@@ -210,7 +199,7 @@ fn fits(members: [Member], member: Member, side: Side) -> Bool {
 }
 
 fn late_request(members: [Member], member: Member) -> Int? {
-  analysis.overrunning_request(members, member.task.priority, job_due(member))
+  analysis.overrun(members, member.task.priority, job_due(member))?.request
 }
 
 spec fn is_only_shortened(after: [Member], before: [Member]) -> Bool {
@@ -276,8 +265,9 @@ fn shorten_delay(edit members: [Member], index: Size) {
 
 // Returns how long the processor can stay busy after the request, and a request that takes so long.
 fn longest_catch_up(members: [Member]) -> (Int, Int) {
-  claim never_overruns(members, whole_processor, :after_request(result.0))
-  claim result.0 >= 1 and not never_overruns(members, whole_processor, :after_request(result.0 - 1))
+  claim never_overruns(members, whole_processor, Due { after: :request, ticks: result.0 })
+  claim result.0 >= 1
+    and not never_overruns(members, whole_processor, Due { after: :request, ticks: result.0 - 1 })
 
   // In a safe change, the least urgent task's delay and deadline already set a limit.
   var ticks = 1
@@ -288,7 +278,7 @@ fn longest_catch_up(members: [Member]) -> (Int, Int) {
 
 // Returns a request after which the processor can stay busy for more than `ticks`.
 fn slow_request(members: [Member], ticks: Int) -> Int? {
-  analysis.overrunning_request(members, whole_processor, :after_request(ticks))
+  analysis.overrun(members, whole_processor, Due { after: :request, ticks })?.request
 }
 
 // Returns how long after the request the incoming tasks' first jobs are done, apart from any that

@@ -8,13 +8,16 @@ proof fn longer_delays_never_hurt(shorter: [Member], longer: [Member], index: In
 
   level = shorter[index].task.priority
   prove every request: Int {
-    every length: Int {
-      if length >= 0 {
-        demand(longer, level, request, length) <= demand(shorter, level, request, length)
+    every trip: Int {
+      every length: Int {
+        if length >= 0 {
+          demand(longer, level, request, trip, length)
+            <= demand(shorter, level, request, trip, length)
+        }
       }
     }
   } by {
-    longer_delays_add_no_demand(shorter, longer, level, request, length)
+    longer_delays_add_no_demand(shorter, longer, level, request, trip, length)
   }
 }
 
@@ -23,14 +26,16 @@ proof fn longer_delays_add_no_demand(
   longer: [Member],
   level: Int,
   request: Int,
+  trip: Int,
   length: Int,
 ) {
   require is_only_shortened(shorter, longer), length >= 0
-  claim demand(longer, level, request, length) <= demand(shorter, level, request, length)
+  claim demand(longer, level, request, trip, length)
+    <= demand(shorter, level, request, trip, length)
 
   if shorter.size > 0 {
     last = shorter.size - 1
-    longer_delays_add_no_demand(shorter[..last], longer[..last], level, request, length)
+    longer_delays_add_no_demand(shorter[..last], longer[..last], level, request, trip, length)
   }
 }
 

@@ -127,7 +127,7 @@ fn explain(change: Change, hazard: Hazard) -> Text {
   offender = hazard.members[hazard.offender].task
   reason = match hazard.cause {
     :overloaded(:old_mode) => "in {change.from.name}, even with no change"
-    :overloaded(:new_mode) => "in {change.to.name}, even with no change"
+    :overloaded(_) => "in {change.to.name}, even with no change"
     :request_at(_) => "with the longest delays allowed ({delay_limits(hazard, offender.priority)})"
   }
 
