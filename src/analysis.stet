@@ -10,8 +10,10 @@ part analysis_cycles, analysis_ranges
 import ./controller { PositiveTicks, Task, Ticks, max_ticks }
 import ./transition { Event, Member, Role }
 
+// A change that has no trip ends in its new mode, so for it the last two are the same.
 pub type Side = old_mode | new_mode | trip_mode
 
+// A request that's `long_ago` stands for any that came before the busy period started.
 pub data Times { request: Int, trip: Int }
 
 // A busy period has to be over `ticks` after an event, or if there's none, after its own start. It

@@ -78,7 +78,7 @@ pub fn longest_duration(plan: Plan, runs: Int, max_jobs: Size? = none) -> Timing
 pub fn replay(hazard: Hazard, max_jobs: Size = max_replay_jobs) -> Replay {
   (members, request) = match hazard.cause {
     :overloaded(side) => (mode_alone(hazard.members, side), 0)
-    :request_at(time) => (copy hazard.members, time)
+    :overrun(times) => (copy hazard.members, times.request)
   }
 
   offender = hazard.members[hazard.offender].task
@@ -173,7 +173,7 @@ fn run_until(edit kernel: Kernel, edit rng: random.Rng, plan: Plan, scenario: Sc
 // every time.
 fn scenario_of_run(edit rng: random.Rng, plan: Plan, span: Int, run: Int) -> Scenario {
   if run == 0 {
-    common_start(plan.members, plan.slowest_request)
+    common_start(plan.members, plan.slowest.request)
   } else if run % 2 == 1 {
     common_start(plan.members, outgoing_release(edit rng, plan.members, span))
   } else {

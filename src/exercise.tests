@@ -1,6 +1,9 @@
+import ./analysis { Times }
 import ./controller { max_ticks }
 import ./model { member }
 import ./planner
+
+fn request_at(request: Int) -> Times { Times { request, trip: request } }
 
 fn crowded_plan() -> Plan {
   members = [member(:outgoing, 3, 10, 4), member(:incoming, 2, 10, 4), member(:shared, 1, 10, 6)]
@@ -23,7 +26,7 @@ test "a bound that's too short is caught" {
 test "the random runs find a bad request that the analysis didn't point to" {
   // Only a request at the outgoing task's third job makes the shared one late.
   members = [member(:outgoing, 3, 4, 2), member(:incoming, 2, 20, 4), member(:shared, 1, 14, 6)]
-  plan = Plan { members, bound: 20, slowest_request: 0 }
+  plan = Plan { members, bound: 20, slowest: request_at(0) }
   expect longest_duration(plan, 1) == :complete(12)
   expect longest_duration(plan, 100) fails :missed_deadline("shared1")
 }
@@ -32,7 +35,7 @@ test "a miss that comes after the change is over is caught" {
   // The change is over at 11, and the shared task's second job is late at 20.
   members = [member(:incoming, 2, 10, 5, delay: 6), member(:shared, 1, 10, 6)]
   expect longest_duration(
-    Plan { members, bound: 11, slowest_request: 0 },
+    Plan { members, bound: 11, slowest: request_at(0) },
     1,
   ) fails :missed_deadline("shared1")
 }
@@ -47,7 +50,7 @@ test "the longest run is reported, and not the last" {
 test "the scattered runs vary the phases and the costs" {
   var rng = random.new(0)
   members = [member(:incoming, 2, 20, 4), member(:shared, 1, 20, 3)]
-  plan = Plan { members, bound: 20, slowest_request: 0 }
+  plan = Plan { members, bound: 20, slowest: request_at(0) }
   scenarios = List.filled_by(100, _ => scattered_start(edit rng, members, 3))
   expect Set.of(scenarios.map(scenario => scenario.phases[1])) == Set.of([0, 1, 2])
 
@@ -117,7 +120,7 @@ test "a run finishes just if its jobs fit in what the runs before it have left" 
 test "a run that's cut off just at its bound is held to it" {
   // The fast task's jobs are a tick apart from the request on, so each job buys one tick.
   members = [member(:incoming, 2, 1, 1), member(:outgoing, 1, 100, 1)]
-  plan = Plan { members, bound: 5, slowest_request: 0 }
+  plan = Plan { members, bound: 5, slowest: request_at(0) }
   expect longest_duration(plan, 100, max_jobs: 6) == :cut_off(none)
   expect longest_duration(plan, 100, max_jobs: 7) fails :bound_exceeded
 }
@@ -135,7 +138,7 @@ test "a run that's cut off finds just what the model finds with those jobs" (see
   }
 
   request = rng.below(30)
-  plan = Plan { members, bound: rng.between(1, 40), slowest_request: request }
+  plan = Plan { members, bound: rng.between(1, 40), slowest: request_at(request) }
   scenario = common_start(members, request)
   jobs = model_jobs(plan, scenario, request + 2 * plan.bound).sorted_by(job => job.release)
 
@@ -157,7 +160,7 @@ test "a run that's cut off finds just what the model finds with those jobs" (see
 fn model_has_miss(hazard: Hazard) -> Bool {
   end = 6 * model.max_period
   jobs = match hazard.cause {
-    :request_at(request) => {
+    :overrun(Times { request, .. }) => {
       model.jobs_of_change(hazard.members, List.filled(hazard.members.size, 0), request, end)
     }
     :overloaded(side) => hazard.members
@@ -222,7 +225,7 @@ test "a replay is cut off only if it needs more jobs than it's allowed" {
     member(:shared, 1, 100, 55),
   ]
 
-  hazard = Hazard { members, offender: 2, cause: :request_at(0) }
+  hazard = Hazard { members, offender: 2, cause: :overrun(request_at(0)) }
   expect replay(hazard, max_jobs: 11) == :missed
   expect replay(hazard, max_jobs: 10) == :cut_off
 }

@@ -97,30 +97,42 @@ pub proof fn no_deadline_is_missed(
   job_is_on_time(members, run, member, work, release)
 }
 
-// The processor catches up with all of its work within the bound.
-pub proof fn catches_up_within_bound(members: [Member], run: Run, bound: Int, work: [Int]) {
-  require is_over_within(members, bound), is_in_order(run), run.trip == run.request
-  require is_within_costs(work, members, run, whole_processor), run.request + bound <= work.size
-  claim is_done_by(work, run.request, run.request + bound)
-
-  level_catches_up(members, run, bound, whole_processor, work)
+// The run has the plan's events, and the bound counts from the last of them.
+pub spec fn is_run_of(run: Run, last_event: Event) -> Bool {
+  is_in_order(run) and (last_event is :trip or run.trip == run.request)
 }
 
-// Each incoming task finishes its first job within the bound.
+// The processor catches up with all of its work within the bound.
+pub proof fn catches_up_within_bound(
+  members: [Member],
+  last_event: Event,
+  run: Run,
+  bound: Int,
+  work: [Int],
+) {
+  require is_over_within(members, last_event, bound), is_run_of(run, last_event)
+  require is_within_costs(work, members, run, whole_processor), run.trip + bound <= work.size
+  claim is_done_by(work, run.trip, run.trip + bound)
+
+  level_catches_up(members, last_event, run, bound, whole_processor, work)
+}
+
+// Each task that the change or the trip starts, and that stays, finishes its first job within the
+// bound.
 pub proof fn first_job_is_within_bound(
   members: [Member],
+  last_event: Event,
   run: Run,
   bound: Int,
   member: Member,
   work: [Int],
 ) {
-  require is_over_within(members, bound), is_in_order(run)
-  require members.has(member), member.role is :incoming
-  require is_within_costs(work, members, run, member.task.priority),
-    run.request + bound <= work.size
-  claim is_done_by(work, run.request + member.delay, run.request + bound)
+  require is_over_within(members, last_event, bound), is_run_of(run, last_event)
+  require members.has(member), member.role is :incoming | :trip_incoming
+  require is_within_costs(work, members, run, member.task.priority), run.trip + bound <= work.size
+  claim is_done_by(work, first_release(member, run), run.trip + bound)
 
-  first_job_is_done(members, run, bound, member, work)
+  first_job_is_done(members, last_event, run, bound, member, work)
 }
 
 // These three lemmas say the same of any run whose work is as declared from the start of one busy
@@ -159,40 +171,59 @@ proof fn job_is_on_time(members: [Member], run: Run, member: Member, work: [Int]
   }
 }
 
-proof fn level_catches_up(members: [Member], run: Run, bound: Int, level: Int, work: [Int]) {
-  require is_over_within(members, bound), is_in_order(run)
+proof fn level_catches_up(
+  members: [Member],
+  last_event: Event,
+  run: Run,
+  bound: Int,
+  level: Int,
+  work: [Int],
+) {
+  require is_over_within(members, last_event, bound), is_run_of(run, last_event)
   require is_within_costs_between(
     work,
     members,
     run,
     level,
-    busy_start(work, run.request),
-    run.request + bound,
+    busy_start(work, run.trip),
+    run.trip + bound,
   )
-  claim is_done_by(work, run.request, run.request + bound)
+  claim is_done_by(work, run.trip, run.trip + bound)
 
-  request = run.request - busy_start(work, run.request)
-  level_is_part_of_whole(members, level, request, request, request + bound)
-  busy_period_ends(members, run, level, work, run.request, request + bound)
+  request = run.request - busy_start(work, run.trip)
+  trip = run.trip - busy_start(work, run.trip)
+  if request < 0 {
+    past_is_like_long_ago(members, whole_processor, request, trip, trip, trip + bound)
+  }
+
+  level_is_part_of_whole(members, level, request, trip, trip + bound)
+  busy_period_ends(members, run, level, work, run.trip, trip + bound)
 }
 
-proof fn first_job_is_done(members: [Member], run: Run, bound: Int, member: Member, work: [Int]) {
-  require is_over_within(members, bound), is_in_order(run)
-  require members.has(member), member.role is :incoming
+proof fn first_job_is_done(
+  members: [Member],
+  last_event: Event,
+  run: Run,
+  bound: Int,
+  member: Member,
+  work: [Int],
+) {
+  require is_over_within(members, last_event, bound), is_run_of(run, last_event)
+  require members.has(member), member.role is :incoming | :trip_incoming
   require is_within_costs_between(
     work,
     members,
     run,
     member.task.priority,
-    busy_start(work, run.request + member.delay),
-    run.request + bound,
+    busy_start(work, run.trip),
+    run.trip + bound,
   )
-  claim is_done_by(work, run.request + member.delay, run.request + bound)
+  claim is_done_by(work, first_release(member, run), run.trip + bound)
 
   level = member.task.priority
-  release = run.request + member.delay
+  release = first_release(member, run)
   start = busy_start(work, release)
-  if start > run.request {
+  if start > run.trip {
     past_is_like_long_ago(
       members,
       level,
@@ -203,14 +234,7 @@ proof fn first_job_is_done(members: [Member], run: Run, bound: Int, member: Memb
     )
     busy_period_ends(members, run, level, work, release, bound - member.delay)
   } else {
-    level_is_part_of_whole(
-      members,
-      level,
-      run.request - start,
-      run.trip - start,
-      run.request - start + bound,
-    )
-    busy_period_ends(members, run, level, work, release, run.request - start + bound)
+    level_catches_up(members, last_event, run, bound, level, work)
   }
 }
 

@@ -1,4 +1,5 @@
-// Chooses the release delays for one change, or finds the task that stands in its way.
+// Chooses the release delays for one change, with or without a trip, or finds the task that stands
+// in its way.
 part planner_delays
 
 import ./analysis {
@@ -6,19 +7,22 @@ import ./analysis {
   never_overruns, never_overruns_later, overruns, whole_processor,
 }
 import ./controller { Ticks, max_ticks }
-import ./transition { Member }
+import ./transition { Event, Member }
 
 pub type Verdict = safe(Plan) | unsafe(Hazard)
 
 pub data Plan {
   members: List<Member>,  // with their delays
 
-  // The change is over this long after the request, at the latest. By then the processor has caught
-  // up with all of its work at least once, and each incoming task has finished its first job.
+  last_event: Event = :request,  // It's the trip, if the plan has one.
+
+  // The change is over this long after its last event, at the latest. By then the processor has
+  // caught up with all of its work at least once, and each task that starts and stays has finished
+  // its first job.
   bound: Int,
 
-  // Of the requests after the old tasks start together, the one that takes longest to catch up.
-  slowest_request: Int,
+  // Of the times after the old tasks start together, those that take longest to catch up.
+  slowest: Times,
 }
 
 pub data Hazard {
@@ -29,7 +33,7 @@ pub data Hazard {
 
 pub type Cause =
   | overloaded(Side)  // that mode doesn't fit even alone
-  | request_at(Int)   // the change is requested this long after the old tasks start together
+  | overrun(Times)    // the events come this long after the old tasks start together
 
 // The members are the same tasks in the same roles, and only their delays may differ.
 pub spec fn have_same_tasks(a: [Member], b: [Member]) -> Bool {
@@ -43,7 +47,11 @@ pub spec fn is_allowed(other: [Member], given: [Member], max_delay: Int) -> Bool
 }
 
 pub spec fn longest_delay(member: Member, max_delay: Int) -> Int {
-  if member.role is :incoming { min(member.task.max_delay, max_delay) } else { member.delay }
+  if member.role.starts_at is not none {
+    min(member.task.max_delay, max_delay)
+  } else {
+    member.delay
+  }
 }
 
 pub spec fn are_all_on_time(members: [Member]) -> Bool {
@@ -62,7 +70,18 @@ pub spec fn overloads(members: [Member], member: Member, side: Side) -> Bool {
 }
 
 pub spec fn fits_its_modes(members: [Member], member: Member) -> Bool {
-  not overloads(members, member, :old_mode) and not overloads(members, member, :new_mode)
+  every side: Side { not overloads(members, member, side) }
+}
+
+pub spec fn is_late_at(members: [Member], member: Member, times: Times) -> Bool {
+  Times { request, trip } = times
+  if request >= 0 {
+    return overruns(members, member.task.priority, job_due(member), request, trip)
+  }
+
+  request == long_ago
+    and member.role is not :outgoing
+    and overruns(members, member.task.priority, later_job_due(member), request, trip)
 }
 
 // The cause is true of the offender, and no earlier member could have been named. A mode that
@@ -74,9 +93,8 @@ pub spec fn is_first_offender(members: [Member], offender: Size, cause: Cause) -
       overloads(members, member, side)
         and every i in 0..offender { fits_its_modes(members, members[i]) }
     }
-    :request_at(request) => {
-      request >= 0
-        and overruns(members, member.task.priority, job_due(member), request, request)
+    :overrun(times) => {
+      is_late_at(members, member, times)
         and (every other in members { fits_its_modes(members, other) })
         and every i in 0..offender { is_on_time(members, members[i]) }
     }
@@ -84,13 +102,21 @@ pub spec fn is_first_offender(members: [Member], offender: Size, cause: Cause) -
 }
 
 // The processor catches up within the bound, and the bound leaves room for each first job.
-pub spec fn is_over_within(members: [Member], bound: Int) -> Bool {
-  never_overruns(members, whole_processor, Due { after: :request, ticks: bound })
+pub spec fn is_over_within(members: [Member], last_event: Event, bound: Int) -> Bool {
+  catches_up_within(members, last_event, bound)
     and every member in members { has_room_for_first_job(members, member, bound) }
 }
 
+// A trip may come in a busy period that starts after the request.
+pub spec fn catches_up_within(members: [Member], last_event: Event, ticks: Int) -> Bool {
+  due = Due { after: last_event, ticks }
+  never_overruns(members, whole_processor, due)
+    and (last_event is :request or never_overruns_later(members, whole_processor, due))
+}
+
+// A task that a trip keeps has its whole delay still to go, if the trip comes with the request.
 pub spec fn has_room_for_first_job(members: [Member], member: Member, bound: Int) -> Bool {
-  member.role is not :incoming
+  member.role is not :incoming | :trip_incoming
     or ends_within(members, member.task.priority, long_ago, long_ago, bound - member.delay)
 }
 
@@ -99,23 +125,28 @@ pub spec fn has_room_for_first_job(members: [Member], member: Member, bound: Int
 // A longer delay never makes any task later. So if the longest delays aren't safe, none are. If
 // they are, each incoming task in turn gets the shortest delay that keeps them safe, and so the
 // order of the members says who has first call on the spare time.
-pub fn plan(take members: List<Member>, max_delay: Ticks) -> Verdict {
+//
+// If there's a trip, the change has to be safe without it, and the change's members come first.
+pub fn plan(take members: List<Member>, max_delay: Ticks, last_event: Event = :request) -> Verdict {
   // A safe plan is for the tasks that were given, and passes the analysis. guarantees.stet proves
   // what follows from that.
   claim if result is :safe(found) {
     have_same_tasks(found.members, old members)
-      and is_over_within(found.members, found.bound)
+      and found.last_event == last_event
+      and is_over_within(found.members, last_event, found.bound)
       and are_all_on_time(found.members)
   }
 
   claim if result is :safe(found) {
     every member in found.members {
-      if member.role is :incoming { member.delay <= min(member.task.max_delay, max_delay) }
+      if member.role.starts_at is not none { member.delay <= min(member.task.max_delay, max_delay) }
     }
   }
 
   // The next change isn't held up needlessly: the analysis can't show a shorter bound.
-  claim if result is :safe(found) { not is_over_within(found.members, found.bound - 1) }
+  claim if result is :safe(found) {
+    not is_over_within(found.members, last_event, found.bound - 1)
+  }
 
   // No task waits needlessly: it could only wait less if one that comes before it waited longer.
   claim if result is :safe(found) {
@@ -146,7 +177,7 @@ pub fn plan(take members: List<Member>, max_delay: Ticks) -> Verdict {
   }
 
   for edit member in members {
-    if member.role is :incoming { member.delay = min(member.task.max_delay, max_delay) }
+    if member.role.starts_at is not none { member.delay = min(member.task.max_delay, max_delay) }
   }
 
   if find_offender(members) is some((offender, cause)) {
@@ -160,46 +191,77 @@ pub fn plan(take members: List<Member>, max_delay: Ticks) -> Verdict {
   }
 
   shorten_delays(edit members, 0, members.size)
+  :safe(checked_plan(members, last_event))
+}
 
-  // The search only proposes delays. This check is what makes the verdict safe.
+// Returns the plan that has these delays. They have to be safe.
+pub fn checked_plan(take members: List<Member>, last_event: Event) -> Plan {
+  claim result.members == old members and result.last_event == last_event
+  claim are_all_on_time(result.members) and is_over_within(result.members, last_event, result.bound)
+  claim not is_over_within(result.members, last_event, result.bound - 1)
+
+  // A search only proposes delays. This check is what makes the verdict safe.
   if find_offender(members) is not none { panic("the delays that were found aren't safe") }
 
-  (catch_up, slowest_request) = longest_catch_up(members)
+  (catch_up, slowest) = longest_catch_up(members, last_event)
   bound = max(catch_up, first_jobs_done(members))
-  :safe(Plan { members, bound, slowest_request })
+  Plan { members, last_event, bound, slowest }
 }
 
 // Returns the first member that can miss a deadline, and why. The modes come first, since the
 // analysis of the change takes for granted that they fit.
-fn find_offender(members: [Member]) -> (Size, Cause)? {
+pub fn find_offender(members: [Member]) -> (Size, Cause)? {
   claim if result is none { are_all_on_time(members) }
   claim if result is some((offender, cause)) {
     is_first_offender(members, offender, cause) and not is_on_time(members, members[offender])
   }
 
   for index, member in members {
-    if member.role is not :incoming and not fits(members, member, :old_mode) {
-      return (index, :overloaded(:old_mode))
-    }
-
-    if member.role is not :outgoing and not fits(members, member, :new_mode) {
-      return (index, :overloaded(:new_mode))
-    }
+    if overloaded_side(members, member) is some(side) { return (index, :overloaded(side)) }
   }
 
   for index, member in members {
-    if late_request(members, member) is some(request) { return (index, :request_at(request)) }
+    if (late_times(members, member) else later_late_times(members, member)) is some(times) {
+      return (index, :overrun(times))
+    }
   }
 
   none
 }
 
-fn fits(members: [Member], member: Member, side: Side) -> Bool {
-  analysis.response_time(members, member.task, side) is not none
+fn overloaded_side(members: [Member], member: Member) -> Side? {
+  claim if result is some(side) {
+    overloads(members, member, side)
+  } else {
+    fits_its_modes(members, member)
+  }
+
+  for side in Side.all {
+    if side.has(member.role) and analysis.response_time(members, member.task, side) is none {
+      return side
+    }
+  }
+
+  none
 }
 
-fn late_request(members: [Member], member: Member) -> Int? {
-  analysis.overrun(members, member.task.priority, job_due(member))?.request
+fn late_times(members: [Member], member: Member) -> Times? {
+  analysis.overrun(members, member.task.priority, job_due(member))
+}
+
+fn later_late_times(members: [Member], member: Member) -> Times? {
+  if member.role is :outgoing { return none }
+  analysis.later_overrun(members, member.task.priority, later_job_due(member))
+}
+
+// Whether the delays let the member miss a deadline. The modes have to fit, so a busy period that
+// starts after the request only needs a look if a trip starts a task in it.
+fn is_late(members: [Member], member: Member) -> Bool {
+  claim if result { not is_on_time(members, member) }
+
+  has_trip_delays = members.any(other => other.role is :trip_incoming)
+  (has_trip_delays and later_late_times(members, member) is not none)
+    or late_times(members, member) is not none
 }
 
 spec fn is_only_shortened(after: [Member], before: [Member]) -> Bool {
@@ -224,7 +286,7 @@ fn shorten_delays(edit members: [Member], start: Size, end: Size) {
   if group.size == 1 { return shorten_delay(edit members, start) }
 
   for edit member in members[start..end] { member.delay = 0 }
-  if members.all(member => late_request(members, member) is none) { return }
+  if not members.any(member => is_late(members, member)) { return }
 
   for index, member in group { members[start + index].delay = member.delay }
   middle = start + group.size / 2
@@ -247,7 +309,7 @@ fn shorten_delay(edit members: [Member], index: Size) {
     invariant is_needed(old members, index, members[index].delay)
 
     if members[other].task.priority > members[index].task.priority { continue }
-    if late_request(members, members[other]) is none { continue }
+    if not is_late(members, members[other]) { continue }
 
     proof late_task_needs_longer_delay(members, old members, index, other)
     var shortest = members[index].delay + 1
@@ -256,33 +318,41 @@ fn shorten_delay(edit members: [Member], index: Size) {
 
       members[index].delay = delay
       proof late_task_needs_longer_delay(members, old members, index, other)
-      late_request(members, members[other]) is none
+      not is_late(members, members[other])
     })
 
     members[index].delay = shortest
   }
 }
 
-// Returns how long the processor can stay busy after the request, and a request that takes so long.
-fn longest_catch_up(members: [Member]) -> (Int, Int) {
-  claim never_overruns(members, whole_processor, Due { after: :request, ticks: result.0 })
-  claim result.0 >= 1
-    and not never_overruns(members, whole_processor, Due { after: :request, ticks: result.0 - 1 })
+// Returns how long the processor can stay busy after the last event, and times that take so long.
+fn longest_catch_up(members: [Member], last_event: Event) -> (Int, Times) {
+  claim catches_up_within(members, last_event, result.0)
+  claim result.0 >= 1 and not catches_up_within(members, last_event, result.0 - 1)
 
   // In a safe change, the least urgent task's delay and deadline already set a limit.
   var ticks = 1
-  raise_until_it_passes(edit ticks, 2 * max_ticks, limit => slow_request(members, limit) is none)
-  if slow_request(members, ticks) is not none { panic("the processor never catches up") }
-  (ticks, slow_request(members, ticks - 1) else panic("a shorter bound holds too"))
+  raise_until_it_passes(
+    edit ticks,
+    2 * max_ticks,
+    limit => slow_times(members, last_event, limit) is none,
+  )
+  if slow_times(members, last_event, ticks) is not none { panic("the processor never catches up") }
+  (ticks, slow_times(members, last_event, ticks - 1) else panic("a shorter bound holds too"))
 }
 
-// Returns a request after which the processor can stay busy for more than `ticks`.
-fn slow_request(members: [Member], ticks: Int) -> Int? {
-  analysis.overrun(members, whole_processor, Due { after: :request, ticks })?.request
+// Returns times for which the processor can stay busy for more than `ticks` after the last event.
+fn slow_times(members: [Member], last_event: Event, ticks: Int) -> Times? {
+  claim (result is none) == catches_up_within(members, last_event, ticks)
+
+  due = Due { after: last_event, ticks }
+  if analysis.overrun(members, whole_processor, due) is some(times) { return times }
+  if last_event is :trip { analysis.later_overrun(members, whole_processor, due) } else { none }
 }
 
-// Returns how long after the request the incoming tasks' first jobs are done, apart from any that
-// are released before the processor has caught up. Those are done by the time that it has.
+// Returns how long after the last event the first jobs of the tasks that start and stay are done,
+// apart from any that are released before the processor has caught up. Those are done by the time
+// that it has.
 fn first_jobs_done(members: [Member]) -> Int {
   claim every member in members { has_room_for_first_job(members, member, result) }
   claim result == 0
@@ -290,9 +360,9 @@ fn first_jobs_done(members: [Member]) -> Int {
 
   var latest = 0
   for member in members {
-    if member.role is not :incoming { continue }
-    response =
-      analysis.response_time(members, member.task, :new_mode) else panic("the new mode doesn't fit")
+    if member.role is not :incoming | :trip_incoming { continue }
+    response = analysis.response_time(members, member.task, :trip_mode)
+      else panic("the last mode doesn't fit")
     latest = max(latest, member.delay + response)
   }
 

@@ -45,11 +45,13 @@ test "a less urgent task gets the spare time if it can't wait" {
 
 test "a limit on the delay that's one tick too short names the task that would suffer" {
   expect delays(safe_plan(crowded_change(), max_delay: 10)) == [0, 10, 0]
-  expect plan(crowded_change(), 9) is :unsafe(Hazard { offender: 2, cause: :request_at(0), .. })
+  expect plan(crowded_change(), 9)
+    is :unsafe(Hazard { offender: 2, cause: :overrun(Times { request: 0, .. }), .. })
 
   var members = crowded_change()
   members[1].task.max_delay = 9
-  expect plan(members, max_ticks) is :unsafe(Hazard { offender: 2, cause: :request_at(0), .. })
+  expect plan(members, max_ticks)
+    is :unsafe(Hazard { offender: 2, cause: :overrun(Times { request: 0, .. }), .. })
 }
 
 test "a mode that doesn't fit alone is blamed" {
@@ -67,7 +69,8 @@ test "the most urgent task that could miss is named, unless a mode doesn't fit" 
     member(:shared, 1, 10, 3),
   ]
 
-  expect plan(members, 0) is :unsafe(Hazard { offender: 2, cause: :request_at(0), .. })
+  expect plan(members, 0)
+    is :unsafe(Hazard { offender: 2, cause: :overrun(Times { request: 0, .. }), .. })
 
   members.push(member(:incoming, 0, 10, 1))
   expect plan(members, 0) is :unsafe(Hazard { offender: 4, cause: :overloaded(:new_mode), .. })
@@ -104,7 +107,7 @@ test "limits on delays are kept, and a change is refused only if they force a mi
       expect not model_has_miss(found.members)
     }
     :unsafe(hazard) => {
-      :request_at(request) = hazard.cause else panic("both modes fit")
+      :overrun(Times { request, .. }) = hazard.cause else panic("both modes fit")
       expect model.schedules_from_common_start(hazard.members)[request].misses(hazard.offender)
     }
   }
@@ -146,7 +149,8 @@ test "a leftover job that a full new mode would starve gets to finish first" (se
     member(:outgoing, 1, max_ticks, rng.between(1, 9)),
   ]
 
-  expect plan(members, 0) is :unsafe(Hazard { offender: 2, cause: :request_at(0), .. })
+  expect plan(members, 0)
+    is :unsafe(Hazard { offender: 2, cause: :overrun(Times { request: 0, .. }), .. })
 
   jobs = model.jobs_of_change(safe_plan(members).members, [0, 0, 0], 0, 300)
   expect model.run(jobs, 300).jobs.any(job => job.owner == 2 and job.work_left == 0)
@@ -170,8 +174,8 @@ test "the slowest request reaches the bound, unless a first job's response time 
 ) {
   var rng = random.new(seed)
   found = safe_plan(model.random_members(edit rng, has_ties: false))
-  schedule = model.schedules_from_common_start(found.members)[found.slowest_request]
-  expect schedule.duration(found.members, found.slowest_request) == found.bound
+  schedule = model.schedules_from_common_start(found.members)[found.slowest.request]
+  expect schedule.duration(found.members, found.slowest.request) == found.bound
     or found.bound == first_jobs_done(found.members)
 }
 
@@ -258,4 +262,21 @@ test "a third mode that's requested before the bound can meet the first mode's l
   phases: Map<Text, Int> = Map.of_pairs([("leftover", 0)])
   expect not tour(route, phases, 0, slack: 0).has_miss()
   expect tour(route, phases, 0, slack: -1).has_miss()
+}
+
+test "a trip's bound counts from the trip, and waits for a first job that the change planned" {
+  var members: List<Member> = [member(:incoming, 2, 10, 4), member(:outgoing, 1, 10, 6)]
+  members[1].task.deadline = 8
+  :safe(found) = plan(members, max_ticks, :trip) else panic("the trip should be safe")
+  expect delays(found) == [6, 0] and found.bound == 10
+}
+
+test "a trip may come in a busy period that starts after the request" {
+  // Before the request there's nothing to do, and the two new tasks may be in any phase.
+  var members: List<Member> = [member(:passing, 2, 10, 3), member(:passing, 1, 10, 4, delay: 8)]
+  expect checked_plan(members, :trip) is Plan { bound: 7, slowest: Times { trip: 0, .. }, .. }
+  expect checked_plan(members, :trip).slowest.request == long_ago
+
+  members.push(member(:trip_incoming, 3, 10, 4))
+  expect find_offender(members) == (1, :overrun(Times { request: long_ago, trip: 0 }))
 }

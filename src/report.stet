@@ -128,7 +128,7 @@ fn explain(change: Change, hazard: Hazard) -> Text {
   reason = match hazard.cause {
     :overloaded(:old_mode) => "in {change.from.name}, even with no change"
     :overloaded(_) => "in {change.to.name}, even with no change"
-    :request_at(_) => "with the longest delays allowed ({delay_limits(hazard, offender.priority)})"
+    :overrun(_) => "with the longest delays allowed ({delay_limits(hazard, offender.priority)})"
   }
 
   "{offender.name} may miss its deadline of {offender.deadline} {reason}"
