@@ -1,9 +1,12 @@
 // Puts the planner's verdicts to the test in the simulated kernel.
+part exercise_trips
+
 import random
-import ./analysis
+import ./analysis { Times, long_ago }
+import ./controller { PositiveTicks }
 import ./kernel { Kernel }
 import ./planner { Hazard, Plan }
-import ./transition { Member, Role }
+import ./transition { Member }
 
 // A way in which a run contradicts a plan. Either one means a bug in this program.
 pub type Contradiction = missed_deadline(Text) | bound_exceeded
@@ -30,11 +33,15 @@ const max_replay_jobs = 10_000_000
 data Scenario {
   phases: List<Int>,
   request: Int,
+  trip: Int? = none,
   has_short_jobs: Bool = false,  // Whether some jobs take less than their declared cost.
 }
 
-// Carries out the change `runs` times, and returns the longest that it took. Together the runs
-// release at most `max_jobs`: one that needs more goes as far as it may, and is the last.
+// When the last event comes, from which the bound counts.
+fn Scenario.last_time(self) -> Int { @trip else @request }
+
+// Carries out the change and any trip `runs` times, and returns the longest that it took. Together
+// the runs release at most `max_jobs`: one that needs more goes as far as it may, and is the last.
 pub fn longest_duration(plan: Plan, runs: Int, max_jobs: Size? = none) -> Timing {
   require runs >= 1
 
@@ -45,7 +52,7 @@ pub fn longest_duration(plan: Plan, runs: Int, max_jobs: Size? = none) -> Timing
   claim if succeeds and max_jobs is none { result is :complete(_) }
   claim if succeeds and result is :complete(_) {
     duration.calls.size == runs and every duration(_, tried, scenario, end) returned _ {
-      tried == plan and end == scenario.request + 2 * plan.bound
+      tried == plan and end == scenario.last_time() + 2 * plan.bound
     }
   }
 
@@ -56,7 +63,7 @@ pub fn longest_duration(plan: Plan, runs: Int, max_jobs: Size? = none) -> Timing
     scenario = scenario_of_run(edit rng, plan, span, run)
 
     // A run lasts for twice the bound, so that the new mode is tried for a while too.
-    end = scenario.request + 2 * plan.bound
+    end = scenario.last_time() + 2 * plan.bound
     own_jobs = jobs_before(plan.members, scenario, end + 1)
     if max_jobs is some(limit) and jobs + own_jobs > limit {
       last = last_tick_within(plan.members, scenario, end, limit - jobs)
@@ -76,48 +83,68 @@ pub fn longest_duration(plan: Plan, runs: Int, max_jobs: Size? = none) -> Timing
 // Usually the offender's first job does. But the analysis assumes that it loses ties, and if it
 // wins one here, the miss may fall on another task or a later job, or not come at all.
 pub fn replay(hazard: Hazard, max_jobs: Size = max_replay_jobs) -> Replay {
-  (members, request) = match hazard.cause {
-    :overloaded(side) => (mode_alone(hazard.members, side), 0)
-    :overrun(times) => (copy hazard.members, times.request)
+  offender = hazard.members[hazard.offender]
+  (members, times, due) = match hazard.cause {
+    :overloaded(side) =>
+      (mode_alone(hazard.members, side), Times { request: 0, trip: 0 }, offender.task.deadline)
+    :overrun(Times { request, trip }) if request == long_ago => (
+      without_old_mode(hazard.members),
+      Times { request: 0, trip },
+      analysis.later_job_due(offender).limit(0, trip),
+    )
+    :overrun(times) =>
+      (copy hazard.members, times, analysis.job_due(offender).limit(times.request, times.trip))
   }
 
-  offender = hazard.members[hazard.offender].task
-  Member { task, role, delay } = members.first_where(member => member.task == offender)
-    else panic("the offender is in the mode that it overloads")
-  due = if role is :incoming { request + delay + task.deadline } else { task.deadline }
+  // If the change has no trip, none of its tasks takes notice of this one.
+  scenario = Scenario { ..common_start(members, times.request), trip: times.trip }
   longest_period = members.map(member => member.task.period).max() else panic("the offender runs")
 
   for wanted_end in [due, due + replay_periods * longest_period] {
     var end = wanted_end
-    while jobs_before(members, common_start(members, request), end) > max_jobs { end /= 2 }
-    if has_miss(members, request, end) { return :missed }
+    while jobs_before(members, scenario, end) > max_jobs { end /= 2 }
+    kernel = carry_out(members, scenario, end, (owner, _) => members[owner].task.cost)
+    if any owner in 0..members.size { kernel.has_missed(owner) } { return :missed }
     if end < wanted_end { return :cut_off }
   }
 
   :no_miss
 }
 
-// Starts the old tasks together and runs up to `end`, which may come before the request.
-fn has_miss(members: [Member], request: Int, end: Int) -> Bool {
-  var kernel = Kernel(members, List.filled(members.size, 0))
-  if request <= end {
-    kernel.run_until(request, (owner, _) => members[owner].task.cost)
+// Runs a scenario up to `end`, which may come before either event.
+fn carry_out(
+  members: [Member],
+  scenario: Scenario,
+  end: Int,
+  cost_of: fn(Size, Int) -> PositiveTicks,
+) -> Kernel {
+  var kernel = Kernel(members, scenario.phases)
+  if scenario.request <= end {
+    kernel.run_until(scenario.request, cost_of)
     kernel.signal(:request)
   }
 
-  kernel.run_until(end, (owner, _) => members[owner].task.cost)
-  any owner in 0..members.size { kernel.has_missed(owner) }
+  if scenario.trip is some(trip) and trip <= end {
+    kernel.run_until(trip, cost_of)
+    kernel.signal(:trip)
+  }
+
+  kernel.run_until(end, cost_of)
+  kernel
 }
 
 // Returns how many jobs a scenario releases before `end`.
 fn jobs_before(members: [Member], scenario: Scenario, end: Int) -> i128 {
+  trip = scenario.trip else end
   var jobs: i128 = 0
   for owner, Member { task, role, delay } in members {
     active_ticks = match role {
       :outgoing => min(end, scenario.request + 1) - scenario.phases[owner]
-      :shared | :trip_outgoing => end - scenario.phases[owner]
-      :incoming | :passing => end - scenario.request - delay
-      :trip_incoming => 0
+      :shared => end - scenario.phases[owner]
+      :incoming => end - scenario.request - delay
+      :trip_outgoing => min(end, trip + 1) - scenario.phases[owner]
+      :passing => min(end, trip + 1) - scenario.request - delay
+      :trip_incoming => end - trip - delay
     }
 
     jobs += max(active_ticks, 0).ceil_div(task.period)
@@ -142,43 +169,36 @@ fn last_tick_within(members: [Member], scenario: Scenario, end: Int, max_jobs: i
   within
 }
 
-// Runs one scenario up to `end`, which may come before the request. Returns how long the change
+// Runs one scenario up to `end`. Returns how long the change
 // took, or none if the run stops short of the bound.
 fn duration(edit rng: random.Rng, plan: Plan, scenario: Scenario, end: Int) -> Int? {
-  var kernel = Kernel(plan.members, scenario.phases)
-  if scenario.request <= end {
-    run_until(edit kernel, edit rng, plan, scenario, scenario.request)
-    kernel.signal(:request)
-  }
+  kernel = carry_out(plan.members, scenario, end, (owner, _) => {
+    cost = plan.members[owner].task.cost
+    if scenario.has_short_jobs and rng.below(4) == 0 { rng.between(1, cost) } else { cost }
+  })
 
-  run_until(edit kernel, edit rng, plan, scenario, end)
   for index, member in plan.members {
     if kernel.has_missed(index) { fail Contradiction.missed_deadline(member.task.name) }
   }
 
-  if end < scenario.request + plan.bound { return none }
+  if end < scenario.last_time() + plan.bound { return none }
   ticks = kernel.change_duration() else fail Contradiction.bound_exceeded
   if ticks > plan.bound { fail Contradiction.bound_exceeded }
   ticks
 }
 
-fn run_until(edit kernel: Kernel, edit rng: random.Rng, plan: Plan, scenario: Scenario, end: Int) {
-  kernel.run_until(end, (owner, _) => {
-    cost = plan.members[owner].task.cost
-    if scenario.has_short_jobs and rng.below(4) == 0 { rng.between(1, cost) } else { cost }
-  })
-}
-
 // The first run is the one that the analysis found slowest. The others are random, but the same
 // every time.
 fn scenario_of_run(edit rng: random.Rng, plan: Plan, span: Int, run: Int) -> Scenario {
-  if run == 0 {
+  change = if run == 0 {
     common_start(plan.members, plan.slowest.request)
   } else if run % 2 == 1 {
     common_start(plan.members, outgoing_release(edit rng, plan.members, span))
   } else {
     scattered_start(edit rng, plan.members, span)
   }
+
+  if plan.last_event is :request { change } else { with_trip(edit rng, plan, change, span, run) }
 }
 
 fn common_start(members: [Member], request: Int) -> Scenario {
@@ -202,7 +222,7 @@ fn outgoing_release(edit rng: random.Rng, members: [Member], span: Int) -> Int {
 // are drawn on this scale, so that a task that runs once an hour doesn't make each last an hour.
 fn old_busy_period(members: [Member]) -> Int {
   least_urgent = members
-      .filter(member => member.role is not :incoming)
+      .filter(member => member.role.starts_at is none)
       .min_by(member => member.task.priority)
     else return 1
   analysis.response_time(members, least_urgent.task, :old_mode)
@@ -211,8 +231,15 @@ fn old_busy_period(members: [Member]) -> Int {
 
 // Returns one mode's tasks, as members that take no notice of a request.
 fn mode_alone(members: [Member], side: analysis.Side) -> List<Member> {
-  absent: Role = if side is :old_mode { :incoming } else { :outgoing }
   members
-    .filter(member => member.role != absent)
+    .filter(member => side.has(member.role))
     .map(member => Member { task: member.task, role: :shared })
+}
+
+// Returns a trip's members as they are once the change is long over.
+fn without_old_mode(members: [Member]) -> List<Member> {
+  members.filter(member => member.role is not :outgoing).map(member => Member {
+    ..member,
+    delay: if member.role is :trip_incoming { member.delay } else { 0 },
+  })
 }

@@ -2,6 +2,7 @@ import ./analysis { Times }
 import ./controller { max_ticks }
 import ./model { member }
 import ./planner
+import ./transition { Role }
 
 fn request_at(request: Int) -> Times { Times { request, trip: request } }
 
@@ -92,20 +93,36 @@ test "a safe change is simulated promptly, however far apart the periods are" (s
 
 // Lists the jobs that the model releases up to and including `end`.
 fn model_jobs(plan: Plan, scenario: Scenario, end: Int) -> List<model.Job> {
-  model.jobs_of_change(plan.members, scenario.phases, scenario.request, end + 1)
-    .filter(job => job.release <= end)
+  model.jobs_of_trip(
+    plan.members,
+    scenario.phases,
+    scenario.request,
+    scenario.trip else end,
+    end + 1,
+  ).filter(job => job.release <= end)
 }
 
 test "a run finishes just if its jobs fit in what the runs before it have left" (seed: u64) {
   var rng = random.new(seed)
   members = model.random_members(edit rng, has_ties: rng.chance(0.5))
   :safe(plan) = planner.plan(members, max_ticks) else panic("each mode fits")
+  expect_jobs_to_be_counted(plan)
+}
 
+test "the jobs of a trip's runs are counted in the same way" (seed: u64) {
+  var rng = random.new(seed)
+  expect_jobs_to_be_counted(
+    safe_trip(model.random_trip_members(edit rng, has_ties: rng.chance(0.5)))
+  )
+}
+
+fn expect_jobs_to_be_counted(plan: Plan) {
   var jobs = 0, longest: Int? = none
   for run in 0..6 {
     var stream = random.stream(0, run)
     scenario = scenario_of_run(edit stream, plan, old_busy_period(plan.members), run)
-    own_jobs = model_jobs(plan, scenario, scenario.request + 2 * plan.bound).size
+    own_jobs =
+      model_jobs(plan, scenario, (scenario.trip else scenario.request) + 2 * plan.bound).size
     jobs += own_jobs
     if own_jobs > 0 {
       expect longest_duration(plan, 6, max_jobs: jobs - 1) == :cut_off(longest)
@@ -228,4 +245,86 @@ test "a replay is cut off only if it needs more jobs than it's allowed" {
   hazard = Hazard { members, offender: 2, cause: :overrun(request_at(0)) }
   expect replay(hazard, max_jobs: 11) == :missed
   expect replay(hazard, max_jobs: 10) == :cut_off
+}
+
+// The planner wants the change's members first.
+fn plan_trip(members: [Member], max_delay: Int) -> planner.Verdict {
+  planner.plan(members.sorted_by(one => one.role is :trip_incoming), max_delay, :trip)
+}
+
+fn safe_trip(members: [Member]) -> Plan {
+  :safe(plan) = plan_trip(members, max_ticks) else panic("each mode fits")
+  plan
+}
+
+test "the kernel agrees with every verdict on a trip" (seed: u64, has_ties: Bool) {
+  var rng = random.new(seed)
+  var members = model.random_trip_members(edit rng, has_ties)
+  for edit one in members {
+    if one.role is :trip_incoming and rng.chance(0.5) { one.task.max_delay = rng.below(4) }
+  }
+
+  // One more task may overload the trip's mode.
+  if rng.chance(0.3) {
+    members.push(Member { task: model.random_task(edit rng, "extra", 0), role: :trip_incoming })
+  }
+
+  match plan_trip(members, max_ticks) {
+    :safe(plan) => expect longest_duration(plan, 50) is :complete(ticks) and ticks <= plan.bound
+    :unsafe(hazard) => expect has_ties or replay(hazard) == :missed
+  }
+}
+
+test "a trip's first run is the one that the analysis found slowest" (seed: u64) {
+  var rng = random.new(seed)
+  plan = safe_trip(model.random_trip_members(edit rng, has_ties: rng.chance(0.5)))
+  Times { request, trip } = plan.slowest
+  if request == long_ago { return }
+  ticks =
+    model.trip_from_common_start(plan.members, request, trip).trip_duration(plan.members, trip)
+  expect ticks is some(expected) and longest_duration(plan, 1) == :complete(expected)
+}
+
+test "if the slowest busy period starts after the request, the first run waits for it" {
+  // The two tasks first release jobs together at 40.
+  members = [member(:passing, 2, 10, 3), member(:passing, 1, 11, 4, delay: 7)]
+  plan = planner.checked_plan(members, :trip)
+  expect plan.bound == 7 and longest_duration(plan, 1) == :complete(7)
+}
+
+test "a trip's second run holds up the first job that sets its bound" {
+  members = [
+    member(:shared, 3, 97, 2),
+    member(:incoming, 2, 89, 3),
+    member(:trip_incoming, 1, 100, 4, delay: 50),
+  ]
+  plan = planner.checked_plan(members, :trip)
+  expect plan.bound == 59 and longest_duration(plan, 2) == :complete(59)
+}
+
+test "a trip comes with the request, while a task is waiting, and after it has started" {
+  plan = planner.checked_plan(
+    [member(:passing, 2, 10, 3, delay: 20), member(:outgoing, 1, 10, 6)],
+    :trip,
+  )
+  gaps = List.filled_by(100, run => {
+    var rng = random.stream(0, run)
+    scenario = scenario_of_run(edit rng, plan, old_busy_period(plan.members), run)
+    (scenario.trip else panic("each run has a trip")) - scenario.request
+  })
+
+  expect gaps.min() == 0 and gaps.any(gap => 0 < gap < 20) and gaps.any(gap => gap > 20)
+}
+
+test "a trip delay or a trip's bound that's one tick too short is caught" {
+  members = [
+    member(:trip_outgoing, 3, 10, 4),
+    member(:shared, 1, 10, 6),
+    member(:trip_incoming, 2, 10, 4),
+  ]
+  var plan = safe_trip(members)
+  expect longest_duration(plan, 20) == :complete(14)
+  expect longest_duration(Plan { ..plan, bound: 13 }, 20) fails :bound_exceeded
+  plan.members[2].delay -= 1
+  expect longest_duration(plan, 20) fails :missed_deadline("shared1")
 }
