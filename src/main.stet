@@ -1,16 +1,17 @@
 // modeplan FILE
 //
-// Reads a controller's tasks and modes, plans and simulates each mode change, and prints a table.
+// Reads a controller's tasks and modes, plans and simulates each mode change and each trip, and
+// prints a table.
 import cli
 import io
 import parallel
 import system
-import ./controller { Change, Ticks, max_ticks }
+import ./controller { Change, Mode, Ticks, max_ticks }
 import ./description
 import ./exercise
 import ./planner
 import ./report { Outcome, Row }
-import ./transition
+import ./trip
 
 // Finds the release delays that make a controller's mode changes safe. Exits with 0 if every change
 // is safe, 1 if any isn't, and 2 if the input can't be used.
@@ -39,8 +40,29 @@ spec fn has_verdict(outcome: Outcome, verdict: planner.Verdict) -> Bool {
   }
 }
 
-fn examine(change: Change, max_delay: Ticks, asked_runs: Runs?) -> Outcome {
-  claim has_verdict(result, planner.plan(transition.members(change), max_delay))
+// A change's own row, and its trip row if it has one.
+data Examined { own: Row, trip: Row? }
+
+fn examine(change: Change, stop: Mode?, max_delay: Ticks, asked_runs: Runs?) -> Examined {
+  claim result.own.change == change and result.own.trip is none
+  claim has_verdict(result.own.outcome, trip.plan(change, stop, max_delay).change)
+  claim if trip.plan(change, stop, max_delay).trip is some(verdict) {
+    result.trip is some(row)
+      and row.change == change
+      and row.trip == stop
+      and has_verdict(row.outcome, verdict)
+  } else {
+    result.trip is none
+  }
+
+  verdicts = trip.plan(change, stop, max_delay)
+  own = Row { change, outcome: try_out(change, verdicts.change, asked_runs) }
+  verdict = verdicts.trip else return Examined { own, trip: none }
+  Examined { own, trip: Row { change, trip: stop, outcome: try_out(change, verdict, asked_runs) } }
+}
+
+fn try_out(change: Change, verdict: planner.Verdict, asked_runs: Runs?) -> Outcome {
+  claim has_verdict(result, verdict)
 
   // A safe row shows what the kernel really made of its plan, so a contradiction leaves no row.
   claim if result is :safe(plan, timing) {
@@ -56,12 +78,14 @@ fn examine(change: Change, max_delay: Ticks, asked_runs: Runs?) -> Outcome {
     }
   }
 
-  match planner.plan(transition.members(change), max_delay) {
+  match verdict {
     :safe(plan) => {
       runs = asked_runs else exercise.default_runs
       max_jobs: Size? = if asked_runs is none { exercise.max_default_jobs } else { none }
       timing = exercise.longest_duration(plan, runs, max_jobs) catch contradiction {
-        panic("the simulation of {change} contradicts its plan: {contradiction}")
+        panic(
+          "the simulation of {change} contradicts its plan for the {plan.last_event}: {contradiction}"
+        )
       }
 
       :safe(plan, timing)
@@ -83,21 +107,20 @@ fn print_lines(lines: [Str]) {
 }
 
 fn main() -> u8 {
-  // The table has the planner's verdict on each change in the file, under the options given.
+  // The table has a row for each change in the file and then their trip rows, in the same order.
+  // Each has the planner's verdict under the options given.
   claim before report.render(rows) {
     any cli.read<Options>(_, _, _, _, _) returned options {
       any io.read_text(_, _) returned text {
         any description.parse(parsed) returned described {
           parsed == text
-            and rows.size == described.changes.size
-            and every index, change in described.changes {
-              rows[index].change == change
-                and rows[index].outcome == examine(change, options.max_delay, options.runs)
-                and has_verdict(
-                  rows[index].outcome,
-                  planner.plan(transition.members(change), options.max_delay),
-                )
-            }
+            and rows.size >= described.changes.size
+            and (every index, change in described.changes {
+              rows[index] == examine(change, described.trip, options.max_delay, options.runs).own
+            })
+            and rows[described.changes.size..] == described.changes.filter_map(change => {
+              examine(change, described.trip, options.max_delay, options.runs).trip
+            })
         }
       }
     }
@@ -116,11 +139,11 @@ fn main() -> u8 {
   text = io.read_text(options.file.path()) catch e { return report_bad_input("{e}") }
   described = description.parse(text) catch mistake { return report_bad_input("{mistake}") }
 
-  rows = parallel.map(described.changes, change => Row {
-    change,
-    outcome: examine(change, options.max_delay, options.runs),
+  examined = parallel.map(described.changes, change => {
+    examine(change, described.trip, options.max_delay, options.runs)
   })
 
+  rows = examined.map(both => both.own) + examined.filter_map(both => both.trip)
   print_lines(report.render(rows).lines())
   if rows.all(row => row.outcome is :safe(_, _)) { exit_all_safe } else { exit_unsafe }
 }

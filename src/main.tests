@@ -371,7 +371,7 @@ test "what's printed is the plan for the controller that was described" (seed: u
     lines = result.stdout.lines().map(line => line.words().list().join(" "))
     var explanations = List<Text>()
     for index, change in changes {
-      outcome = examine(change, max_delay, 3)
+      outcome = examine(change, none, max_delay, 3).own.outcome
       expect lines[1 + index] == expected_row(change, outcome)
       :unsafe(hazard, _) = outcome else continue
       Task { name, deadline, .. } = hazard.members[hazard.offender].task
@@ -383,5 +383,212 @@ test "what's printed is the plan for the controller that was described" (seed: u
     for index, explanation in explanations { expect below[index].starts_with(explanation) }
     expect result.exit_code == if explanations.is_empty() { 0 } else { 1 }
     expect result.stderr == ""
+  })
+}
+
+const tripped = """
+  task valve priority 4 period 10 cost 4
+  task brake priority 3 period 12 cost 4
+  task guard priority 2 period 24 cost 11
+  task pump priority 1 period 30 cost 5
+  mode start guard pump
+  mode run valve guard
+  mode stop brake guard
+  change start run
+  trip stop
+  """
+
+test "a trip row follows the changes, with delays of its own" with scenarios {
+  with_description(tripped, () => {
+    expect run_command("in") == CommandResult {
+      stdout: """
+        change                verdict  bound  simulated  release delays
+        start -> run          safe        24         24  valve +4
+        start -> stop         safe        24         24  brake +0
+        run -> stop           safe        23         23  brake +1
+        start -> run -> stop  safe        20         20  brake +10
+
+        """,
+    }
+  })
+}
+
+test "an unsafe change has no trip row" with scenarios {
+  with_description(tripped, () => {
+    expect run_command("in --max-delay 3") == CommandResult {
+      exit_code: 1,
+      stdout: """
+        change         verdict  bound  simulated  release delays
+        start -> run   UNSAFE       -     missed  -
+        start -> stop  safe        24         24  brake +0
+        run -> stop    safe        23         23  brake +1
+
+        start -> run: pump may miss its deadline of 30 with the longest delays allowed (valve +3)
+
+        """,
+    }
+  })
+}
+
+test "a change's delays leave room for its trip" with scenarios {
+  text = """
+    task brake priority 4 period 12 cost 4 max_delay 0
+    task pump priority 3 period 15 cost 5
+    task valve priority 2 period 15 cost 4
+    task guard priority 1 period 20 cost 5
+    mode start pump guard
+    mode run valve guard
+    mode stop brake guard
+    trip stop
+    change run stop
+    change start run
+    """
+
+  with_description(text, () => {
+    expect run_command("in") == CommandResult {
+      stdout: """
+        change                verdict  bound  simulated  release delays
+        run -> stop           safe        17         17  brake +0
+        start -> run          safe        14         14  valve +6
+        start -> stop         safe        18         18  brake +0
+        start -> run -> stop  safe        18         18  brake +0
+
+        """,
+    }
+  })
+}
+
+test "a trip's bound waits for a task that the change planned" with scenarios {
+  text = """
+    task valve priority 2 period 10 cost 4
+    task pump priority 1 period 10 cost 6 deadline 8
+    mode start pump
+    mode run valve
+    mode stop valve
+    change start run
+    trip stop
+    """
+
+  with_description(text, () => {
+    expect run_command("in") == CommandResult {
+      stdout: """
+        change                verdict  bound  simulated  release delays
+        start -> run          safe        10         10  valve +6
+        start -> stop         safe        10         10  valve +6
+        run -> stop           safe         4          4  none
+        start -> run -> stop  safe        10         10  none
+
+        """,
+    }
+  })
+}
+
+test "a trip starts a task again that the change has just stopped" with scenarios {
+  text = """
+    task guard priority 3 period 8 cost 3
+    task brake priority 2 period 12 cost 5
+    task pump priority 1 period 20 cost 10
+    mode run guard pump
+    mode stop guard brake
+    trip stop
+    """
+
+  with_description(text, () => {
+    expect run_command("in") == CommandResult {
+      stdout: """
+        change               verdict  bound  simulated  release delays
+        run -> stop          safe        24         24  brake +16
+        stop -> run          safe        24         24  pump +4
+        stop -> run -> stop  safe        28         28  brake +20
+
+        """,
+    }
+  })
+}
+
+test "a change keeps its row if its trip is unsafe, and the reason lists only trip delays"
+    with scenarios {
+  text = """
+    task guard priority 4 period 12 cost 3
+    task pump priority 3 period 12 cost 6
+    task valve priority 2 period 15 cost 5 max_delay 4
+    task brake priority 1 period 20 cost 8 max_delay 0
+    mode start guard pump
+    mode run guard valve
+    mode stop guard brake
+    change start run
+    trip stop
+    """
+
+  with_description(text, () => {
+    expect run_command("in") == CommandResult {
+      exit_code: 1,
+      stdout: """
+        change                verdict  bound  simulated  release delays
+        start -> run          safe        17         17  valve +2
+        start -> stop         safe        20         20  brake +0
+        run -> stop           safe        19         19  brake +0
+        start -> run -> stop  UNSAFE       -     missed  -
+
+        start -> run -> stop: brake may miss its deadline of 20 with the longest delays allowed (brake +0)
+
+        """,
+    }
+  })
+}
+
+test "a second trip line is refused" with scenarios {
+  text = """
+    task valve priority 2 period 10 cost 4
+    task pump priority 1 period 10 cost 6 deadline 8
+    mode start pump
+    mode run valve
+    mode stop valve
+    change start run
+    trip stop
+    trip run
+    """
+
+  with_description(text, () => {
+    expect run_command("in")
+      == CommandResult { exit_code: 2, stderr: "modeplan: line 8: there's already a trip line\n" }
+  })
+}
+
+test "a trip's mode that doesn't fit alone is named in each row that reaches it" with scenarios {
+  text = """
+    task brake priority 2 period 10 cost 5
+    task guard priority 1 period 10 cost 6
+    mode off
+    mode run  guard
+    mode stop guard brake
+    change off run
+    trip stop
+    """
+
+  with_description(text, () => {
+    expect run_command("in") == CommandResult {
+      exit_code: 1,
+      stdout: """
+        change              verdict  bound  simulated  release delays
+        off -> run          safe         6          6  guard +0
+        off -> stop         UNSAFE       -     missed  -
+        run -> stop         UNSAFE       -     missed  -
+        off -> run -> stop  UNSAFE       -     missed  -
+
+        off -> stop: guard may miss its deadline of 10 in stop, even with no change
+        run -> stop: guard may miss its deadline of 10 in stop, even with no change
+        off -> run -> stop: guard may miss its deadline of 10 in stop, even with no change
+
+        """,
+    }
+  })
+}
+
+test "--max-delay limits a trip's delays too" with scenarios {
+  with_description(tripped, () => {
+    expect run_command("in --max-delay 10").exit_code == 0
+    expect run_command("in --max-delay 6").stdout.lines().last()
+      == "start -> run -> stop: pump may miss its deadline of 30 with the longest delays allowed (brake +6)"
   })
 }

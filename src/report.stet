@@ -1,25 +1,37 @@
 // Lays out the transition table, and says what's wrong with each change that isn't safe, and which
 // simulations were cut off.
 import unicode
-import ./controller { Change }
+import ./analysis { Side }
+import ./controller { Change, Mode }
 import ./exercise { Replay, Timing }
 import ./planner { Hazard, Plan }
-import ./transition { Member }
+import ./transition { Event, Member }
 
-pub data Row { change: Change, outcome: Outcome }
+// A trip row has the mode that the trip goes to.
+pub data Row { change: Change, trip: Mode? = none, outcome: Outcome }
+
+fn Row.name(self) -> Text {
+  if @trip is some(stop) { "{@change} -> {stop.name}" } else { "{@change}" }
+}
+
+// A row only lists the delays that count from this event.
+fn Row.last_event(self) -> Event {
+  if @trip is none { :request } else { :trip }
+}
 
 // The planner's verdict, with what the simulated kernel made of it.
 pub type Outcome = safe(plan: Plan, timing: Timing) | unsafe(hazard: Hazard, replay: Replay)
 
 // The cells show the row's own change and verdict, and a safe plan's bound and delays.
 pub spec fn shows(line: [Text], row: Row) -> Bool {
-  if line.size != 5 or line[0] != "{row.change.from.name} -> {row.change.to.name}" { return false }
+  if line.size != 5 or not names(line[0], row) { return false }
+  event: Event = if row.trip is none { :request } else { :trip }
   match row.outcome {
     :safe(plan, timing) => {
       line[1] == "safe"
         and parsed_int(line[2]) == plan.bound
         and shows_timing(line[3], timing)
-        and lists_delays(line[4], plan.members.filter(member => member.role is :incoming))
+        and lists_delays(line[4], plan.members.filter(member => member.role.starts_at == event))
     }
     :unsafe(_, replay) => {
       line[1] == "UNSAFE"
@@ -29,6 +41,11 @@ pub spec fn shows(line: [Text], row: Row) -> Bool {
         and line[4] == "-"
     }
   }
+}
+
+pub spec fn names(cell: [u8], row: Row) -> Bool {
+  change = row.change.from.name.bytes + " -> " + row.change.to.name.bytes
+  cell == if row.trip is some(stop) { change + " -> " + stop.name.bytes } else { change }
 }
 
 pub spec fn shows_timing(cell: Str, timing: Timing) -> Bool {
@@ -70,7 +87,7 @@ fn note(row: Row) -> Text? {
   // A simulation that was cut off is never passed over in silence, and a whole one has no note.
   claim if row.outcome is :safe(_, timing) {
     if timing is :cut_off(_) {
-      result == "{row.change}: the simulation was cut off; --runs 100 runs it in full\n"
+      result == "{row.name()}: the simulation was cut off; --runs 100 runs it in full\n"
     } else {
       result is none
     }
@@ -79,9 +96,9 @@ fn note(row: Row) -> Text? {
   match row.outcome {
     :safe(_, :complete(_)) => none
     :safe(_, :cut_off(_)) => {
-      "{row.change}: the simulation was cut off; --runs {exercise.default_runs} runs it in full\n"
+      "{row.name()}: the simulation was cut off; --runs {exercise.default_runs} runs it in full\n"
     }
-    :unsafe(hazard, _) => "{row.change}: {explain(row.change, hazard)}\n"
+    :unsafe(hazard, _) => "{row.name()}: {explain(row, hazard)}\n"
   }
 }
 
@@ -90,13 +107,13 @@ fn cells(row: Row) -> List<Text> {
 
   match row.outcome {
     :safe(plan, timing) => [
-      "{row.change}",
+      row.name(),
       "safe",
       "{plan.bound}",
       longest_run(timing),
-      delays(plan),
+      delays(plan, row.last_event()),
     ]
-    :unsafe(_, replay) => ["{row.change}", "UNSAFE", "-", describe(replay), "-"]
+    :unsafe(_, replay) => [row.name(), "UNSAFE", "-", describe(replay), "-"]
   }
 }
 
@@ -113,31 +130,43 @@ table describe(replay: Replay) -> Str {
   :cut_off => "cut off"
 }
 
-fn delays(plan: Plan) -> Text {
-  claim lists_delays(result, plan.members.filter(member => member.role is :incoming))
+fn delays(plan: Plan, event: Event) -> Text {
+  claim lists_delays(result, plan.members.filter(member => member.role.starts_at == event))
 
-  incoming = plan.members.filter(member => member.role is :incoming)
+  incoming = plan.members.filter(member => member.role.starts_at == event)
   if incoming.is_empty() { return "none" }
   incoming.map(with_delay).join(", ")
 }
 
-fn explain(change: Change, hazard: Hazard) -> Text {
+fn explain(row: Row, hazard: Hazard) -> Text {
   claim result.starts_with("{hazard.members[hazard.offender].task.name} may miss")
 
   offender = hazard.members[hazard.offender].task
   reason = match hazard.cause {
-    :overloaded(:old_mode) => "in {change.from.name}, even with no change"
-    :overloaded(_) => "in {change.to.name}, even with no change"
-    :overrun(_) => "with the longest delays allowed ({delay_limits(hazard, offender.priority)})"
+    :overloaded(side) => "in {row.mode_name(side)}, even with no change"
+    :overrun(_) => {
+      // What stands in a trip's way may be a delay of the change, which its row doesn't list.
+      limits = delay_limits(hazard, row.last_event(), offender.priority)
+      "with the longest delays allowed{if limits.is_empty() { "" } else { " ({limits})" }}"
+    }
   }
 
   "{offender.name} may miss its deadline of {offender.deadline} {reason}"
 }
 
-// Lists the incoming tasks that can get in the way at this priority, and aren't free to wait.
-fn delay_limits(hazard: Hazard, priority: Int) -> Text {
+fn Row.mode_name(self, side: Side) -> Str {
+  match side {
+    :old_mode => @change.from.name
+    :new_mode => @change.to.name
+    :trip_mode => if @trip is some(stop) { stop.name } else { @change.to.name }
+  }
+}
+
+// Lists the tasks that the event starts, if they can get in the way at this priority and aren't
+// free to wait.
+fn delay_limits(hazard: Hazard, event: Event, priority: Int) -> Text {
   hazard.members
-    .filter(member => member.role is :incoming and member.task.priority >= priority)
+    .filter(member => member.role.starts_at == event and member.task.priority >= priority)
     .filter(member => member.delay < controller.max_ticks)
     .map(with_delay)
     .join(", ")
