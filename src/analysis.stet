@@ -152,14 +152,25 @@ pub fn response_time(members: [Member], task: Task, side: Side) -> Int? {
       and not ends_within(members, task.priority, long_ago, long_ago, ticks - 1)
   }
 
-  Times { request, trip } = side.times()
-  cases = Cases { requests: only(request), trips: only(trip) }
-  prove every length in 1..=task.deadline {
-    range_demand(members, task.priority, cases, length)
-      == demand(members, task.priority, request, trip, length)
+  length_at(members, task.priority, side.times(), task.deadline)
+}
+
+// Returns how long a busy period can last for just these times, or none if that's over the limit.
+fn length_at(members: [Member], level: Int, times: Times, limit: Int) -> Int? {
+  claim (result is not none) == ends_within(members, level, times.request, times.trip, limit)
+  claim if result is some(ticks) {
+    ticks <= limit
+      and ends_within(members, level, times.request, times.trip, ticks)
+      and not ends_within(members, level, times.request, times.trip, ticks - 1)
   }
 
-  busy_period(members, task.priority, cases, task.deadline)
+  cases = Cases { requests: only(times.request), trips: only(times.trip) }
+  prove every length in 1..=limit {
+    range_demand(members, level, cases, length)
+      == demand(members, level, times.request, times.trip, length)
+  }
+
+  busy_period(members, level, cases, limit)
 }
 
 fn only(time: Int) -> Range { Range { first: time, last: time } }
@@ -193,32 +204,33 @@ pub fn Due.limit(self, request: Int, trip: Int) -> Int {
   }
 }
 
-// Returns the earliest request that makes a busy period at this level overrun, with its earliest
-// trip that does, or none if there's no such pair. The old mode has to fit the processor, and if
-// `due` counts from the trip, the change has to be safe without one.
+// Returns the earliest request from `first_request` on that makes a busy period at this level
+// overrun, with its earliest trip that does, or none if there's no such pair. The old mode has to
+// fit the processor, and if `due` counts from the trip, the change has to be safe without one.
 //
 // There can be millions of times to try, so it clears a whole range of them at once. The range
 // starts as the old mode's longest busy period, shrinks while it can't be cleared, and grows again
 // when it can.
-pub fn overrun(members: [Member], level: Int, due: Due) -> Times? {
-  claim if result is none { never_overruns(members, level, due) }
+pub fn overrun(members: [Member], level: Int, due: Due, first_request: Int = 0) -> Times? {
+  require first_request >= 0
+  claim if result is none and first_request == 0 { never_overruns(members, level, due) }
   claim if result is some(Times { request, trip }) {
     request >= 0 and overruns(members, level, due, request, trip)
   }
 
-  old_mode = Cases { requests: only(not_yet), trips: only(not_yet) }
-  old_length = busy_period(members, level, old_mode, max_ticks) else panic("the old mode fits")
-  var first = 0, stride = old_length
+  old_length =
+    length_at(members, level, Side.old_mode.times(), max_ticks) else panic("the old mode fits")
+  var first = first_request, stride = old_length
   loop {
     invariant first >= 0 and stride >= 0
-    invariant every request in 0..first {
+    invariant every request in first_request..first {
       every trip: Int { not overruns(members, level, due, request, trip) }
     }
 
     // Until the next outgoing job, a later request is no worse, so those times cost nothing to add.
     last = next_stopped_release(members, level, :request, first, first + stride) - 1
     requests = Range { first, last }
-    is_exact = stride == 0 or last < next_stopped_release(members, level, :request, first, first)
+    is_exact = last < next_stopped_release(members, level, :request, first, first)
     if not is_exact and due.after == :trip and is_far_too_slow(members, level, requests) {
       stride /= 2
     } else if overrunning_trip(members, level, due, requests, stride) is some(trip) {
@@ -232,6 +244,15 @@ pub fn overrun(members: [Member], level: Int, due: Due) -> Times? {
       if old_length <= min(first, due.limit(first, first)) { return none }
     }
   }
+}
+
+// Whether the test passes for just these times.
+pub fn passes_at(members: [Member], level: Int, due: Due, times: Times) -> Bool {
+  claim result == not overruns(members, level, due, times.request, times.trip)
+
+  Times { request, trip } = times
+  if trip < max(request + due.least_gap, 0) { return true }
+  length_at(members, level, times, due.limit(request, trip)) is not none
 }
 
 // Returns the earliest trip that makes a busy period overrun if it starts after the request, or
@@ -266,7 +287,7 @@ fn overrunning_trip(
     overruns(members, level, due, requests.first, trip)
   }
 
-  var first = max(requests.first + due.least_gap, 0), stride = first_stride
+  var first = max(requests.first + due.least_gap, 0), stride = first_stride, guess = 1
   loop {
     invariant first >= max(requests.first + due.least_gap, 0) and stride >= 0
     invariant every request in requests.first..=requests.last {
@@ -275,7 +296,16 @@ fn overrunning_trip(
 
     last = next_stopped_release(members, level, :trip, requests.first, first + stride) - 1
     cases = Cases { requests, trips: Range { first, last } }
-    if busy_period(members, level, cases, due.limit(requests.first, first)) is some(length) {
+    is_exact = last < next_stopped_release(members, level, :trip, requests.first, first)
+    limit = due.limit(requests.first, first)
+
+    // The length that cleared the last range is usually close to one that clears this. Failing from
+    // there proves nothing, so a range that can't shrink is tried again from the start.
+    found = busy_period(members, level, cases, limit, guess)
+      else if is_exact and guess > 1 { busy_period(members, level, cases, limit) } else { none }
+    if found is some(length) {
+      // If the limit moves with the trip, a guess could run ahead of the trips for good.
+      if due.after != :trip { guess = length }
       prove every request in requests.first..=requests.last {
         every trip: Int {
           if covers(cases.trips, trip, length) {
@@ -289,7 +319,7 @@ fn overrunning_trip(
       if length <= last + 1 { return none }  // Any later trip comes after the busy period.
       stride = 2 * (last - first) + 1
       first = last + 1
-    } else if last < next_stopped_release(members, level, :trip, requests.first, first) {
+    } else if is_exact {
       prove every length in 1..=limit_of(due, requests.first, first) {
         if has_no_stopped_release(members, level, :request, requests.first, requests) {
           demand(members, level, requests.first, first, length) > length
@@ -310,13 +340,9 @@ fn overrunning_trip(
 // processor never works that off, so there would be no end of trips to try.
 fn is_far_too_slow(members: [Member], level: Int, requests: Range) -> Bool {
   // In a safe change, the least urgent task's delay and deadline set this limit.
-  no_trip = only(requests.first + 2 * max_ticks)
-  real = busy_period(
-    members,
-    level,
-    Cases { requests: only(requests.first), trips: no_trip },
-    no_trip.first,
-  ) else return true
+  longest = requests.first + 2 * max_ticks
+  real = length_at(members, level, Times { request: requests.first, trip: longest }, longest)
+    else return true
   limit = 2 * (real + requests.last - requests.first)
   busy_period(members, level, Cases { requests, trips: only(limit) }, limit) is none
 }
@@ -350,26 +376,30 @@ fn next_stopped_release(
 }
 
 // Returns a length that no busy period at this level exceeds, for any of the cases, or none if
-// that's over the limit. This is the usual iteration to the least fixed point.
-fn busy_period(members: [Member], level: Int, cases: Cases, limit: Int) -> Int? {
+// that's over the limit. This is the usual iteration to the least fixed point, if it starts
+// `from` 1.
+fn busy_period(members: [Member], level: Int, cases: Cases, limit: Int, from: Int = 1) -> Int? {
+  require from >= 1
   claim if result is some(length) {
-    1 <= length <= limit and range_demand(members, level, cases, length) <= length
+    from <= length <= limit and range_demand(members, level, cases, length) <= length
   }
 
   claim if result is some(length) {
-    every shorter in 1..length { range_demand(members, level, cases, shorter) > shorter }
+    every shorter in from..length { range_demand(members, level, cases, shorter) > shorter }
   }
 
   claim if result is none {
-    every length in 1..=limit { range_demand(members, level, cases, length) > length }
+    every length in from..=limit { range_demand(members, level, cases, length) > length }
   }
 
-  var length = 1, steps = 0, mark = 1
+  var length = from, steps = 0, mark = from
   while length <= limit {
-    invariant 1 <= mark <= length
+    invariant from <= mark <= length
 
     // Demand only grows with length, so jumping ahead to it skips no stretch that has room.
-    invariant every shorter in 1..length { range_demand(members, level, cases, shorter) > shorter }
+    invariant every shorter in from..length {
+      range_demand(members, level, cases, shorter) > shorter
+    }
 
     work = most_demand(members, level, cases, length)
     if work <= length { return length }

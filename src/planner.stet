@@ -9,6 +9,10 @@ import ./analysis {
 import ./controller { Ticks, max_ticks }
 import ./transition { Event, Member }
 
+// Trying one pair of times is far quicker than trying them all, and the first few pairs that fail
+// usually settle a delay or a bound. A search answers this many one at a time, before it bisects.
+const single_objections = 8
+
 pub type Verdict = safe(Plan) | unsafe(Hazard)
 
 pub data Plan {
@@ -245,8 +249,8 @@ fn overloaded_side(members: [Member], member: Member) -> Side? {
   none
 }
 
-fn late_times(members: [Member], member: Member) -> Times? {
-  analysis.overrun(members, member.task.priority, job_due(member))
+fn late_times(members: [Member], member: Member, first_request: Int = 0) -> Times? {
+  analysis.overrun(members, member.task.priority, job_due(member), first_request)
 }
 
 fn later_late_times(members: [Member], member: Member) -> Times? {
@@ -254,14 +258,23 @@ fn later_late_times(members: [Member], member: Member) -> Times? {
   analysis.later_overrun(members, member.task.priority, later_job_due(member))
 }
 
-// Whether the delays let the member miss a deadline. The modes have to fit, so a busy period that
-// starts after the request only needs a look if a trip starts a task in it.
-fn is_late(members: [Member], member: Member) -> Bool {
-  claim if result { not is_on_time(members, member) }
+// Returns times at which the delays let the member miss a deadline. The modes have to fit, so a
+// busy period that starts after the request only needs a look if a trip starts a task in it.
+fn objection(members: [Member], member: Member, first_request: Int = 0) -> Times? {
+  require first_request >= 0
+  claim if result is some(times) { is_late_at(members, member, times) }
 
-  has_trip_delays = members.any(other => other.role is :trip_incoming)
-  (has_trip_delays and later_late_times(members, member) is not none)
-    or late_times(members, member) is not none
+  if members.any(other => other.role is :trip_incoming)
+      and later_late_times(members, member) is some(times) {
+    return times
+  }
+
+  late_times(members, member, first_request)
+}
+
+fn still_stands(members: [Member], member: Member, times: Times) -> Bool {
+  due = if times.request < 0 { later_job_due(member) } else { job_due(member) }
+  not analysis.passes_at(members, member.task.priority, due, times)
 }
 
 spec fn is_only_shortened(after: [Member], before: [Member]) -> Bool {
@@ -286,7 +299,7 @@ fn shorten_delays(edit members: [Member], start: Size, end: Size) {
   if group.size == 1 { return shorten_delay(edit members, start) }
 
   for edit member in members[start..end] { member.delay = 0 }
-  if not members.any(member => is_late(members, member)) { return }
+  if members.all(member => objection(members, member) is none) { return }
 
   for index, member in group { members[start + index].delay = member.delay }
   middle = start + group.size / 2
@@ -309,19 +322,29 @@ fn shorten_delay(edit members: [Member], index: Size) {
     invariant is_needed(old members, index, members[index].delay)
 
     if members[other].task.priority > members[index].task.priority { continue }
-    if not is_late(members, members[other]) { continue }
 
-    proof late_task_needs_longer_delay(members, old members, index, other)
-    var shortest = members[index].delay + 1
-    raise_until_it_passes(edit shortest, safe_delay, delay => {
-      invariant is_needed(old members, index, shortest)
-
-      members[index].delay = delay
+    // The delay only rises, so the requests before an objection stay cleared.
+    var first_request = 0, answered = 0
+    while objection(members, members[other], first_request) is some(times) {
       proof late_task_needs_longer_delay(members, old members, index, other)
-      not is_late(members, members[other])
-    })
+      first_request = max(first_request, times.request)
+      answered += 1
 
-    members[index].delay = shortest
+      var shortest = members[index].delay + 1
+      raise_until_it_passes(edit shortest, safe_delay, delay => {
+        invariant is_needed(old members, index, shortest)
+
+        members[index].delay = delay
+        proof late_task_needs_longer_delay(members, old members, index, other)
+        if still_stands(members, members[other], times) { return false }
+        if answered <= single_objections { return true }
+        later = objection(members, members[other], first_request) else return true
+        first_request = max(first_request, later.request)
+        false
+      })
+
+      members[index].delay = shortest
+    }
   }
 }
 
@@ -332,6 +355,13 @@ fn longest_catch_up(members: [Member], last_event: Event) -> (Int, Times) {
 
   // In a safe change, the least urgent task's delay and deadline already set a limit.
   var ticks = 1
+  for _ in 0..single_objections {
+    times = slow_times(members, last_event, ticks) else break
+    raise_until_it_passes(edit ticks, 2 * max_ticks, limit => {
+      analysis.passes_at(members, whole_processor, Due { after: last_event, ticks: limit }, times)
+    })
+  }
+
   raise_until_it_passes(
     edit ticks,
     2 * max_ticks,

@@ -153,3 +153,46 @@ END
 expect_exit 1 replays
 grep -q '^a -> off  *UNSAFE  *-  *missed ' out
 grep -q '^b -> off  *UNSAFE  *-  *cut off ' out
+
+# The README's turbine with a trip.
+(cat "$project/examples/turbine.txt"; echo trip shutting_down) > tripped
+expect_exit 0 tripped
+diff - out <<'END'
+change                                      verdict  bound  simulated  release delays
+starting -> generating                      safe     94650      94650  excitation +0, governor +17000, metering +12250
+starting -> shutting_down                   safe     74850      74850  gate_closure +0, brakes +16800
+generating -> shutting_down                 safe     99000      99000  gate_closure +0, brakes +0, lift_pump +40000
+shutting_down -> starting                   safe     89000      89000  run_up +0, synchronizer +18500
+starting -> generating -> shutting_down     safe     96600      96600  gate_closure +0, brakes +17600, lift_pump +37600
+shutting_down -> starting -> shutting_down  safe     93150      93150  gate_closure +0, brakes +19500
+END
+
+# The largest times, with a trip.
+(cat largest; echo task end priority 1 period 1000000000000 cost 400000000000
+  echo mode c end both; echo trip c) > largest_trip
+expect_exit 0 largest_trip
+grep -q '^a -> b -> c  *safe  *1400000000000  *1400000000000  end +1000000000000$' out
+
+# Three modes of 30 tasks with a trip. Their fast tasks load the processor equally, and the slow one
+# has little to spare, so thousands of request and trip times come close to making it late.
+awk 'BEGIN {
+  print "task log priority 0 period 200000000 deadline 81000000 cost 30000000"
+  for (mode = 0; mode < 3; mode++) {
+    names = ""
+    for (i = 0; i < 29; i++) {
+      period = 1000000 + (3 * i + mode) * 103457
+      printf "task m%d_%d priority %d period %d cost %d\n", mode, i, 1e8 - period, period, period * 0.6 / 29
+      names = names " m" mode "_" i
+    }
+    print "mode m" mode " log" names
+  }
+  print "trip m2"
+}' > close
+expect_exit 0 close
+[ "$(grep -c -e '-> m. -> m2  *safe .*+[1-9]' out)" = 4 ]
+
+# A trip's runs are cut off as a change's are.
+(cat endless; echo mode c fast; echo trip c) > endless_trip
+expect_exit 0 endless_trip
+grep -q '^a -> b -> c  *safe  *800000000000  *cut off  none$' out
+[ "$(tail -n 1 out)" = 'a -> b -> c: the simulation was cut off; --runs 100 runs it in full' ]
