@@ -40,7 +40,6 @@ type Declared {
   tasks: Map<Text, Task> = Map(),
   modes: Map<Text, Mode> = Map(),
   changes: Map<(Text, Text), Change> = Map(),
-  trip: Mode? = none,
 }
 
 // The changes to plan are those that are listed, or if none is, one from each mode to each of the
@@ -74,14 +73,19 @@ pub fn parse(text: Str) -> Description {
   }
 
   lines = split(text)
-  var declared = Declared {}
+  var declared = Declared {}, trip: Mode? = none
   for index, words in lines {
     invariant declared.is_from(lines)
     invariant declared.covers(lines[..index])
     invariant declared.changes.is_empty() == lists_no_change(lines[..index])
-    invariant is_trip_of(lines[..index], declared.trip)
+    invariant trip is none or (trip is some(stop) and is_mode_in(lines, stop))
+    invariant is_trip_of(lines[..index], trip)
 
-    declared.add_line(words) catch bad { fail bad.on_line(index) }
+    if words is ["trip", name] {
+      trip = declared.trip_mode(name, earlier: trip) catch bad { fail bad.on_line(index) }
+    } else {
+      declared.add_line(words) catch bad { fail bad.on_line(index) }
+    }
   }
 
   // A description with nothing to check is refused, so that it can't pass for a safe one.
@@ -90,14 +94,20 @@ pub fn parse(text: Str) -> Description {
   }
 
   check_tasks_are_listed(lines)
-  Description {
-    changes: if declared.changes.is_empty() {
-      declared.all_changes()
-    } else {
-      declared.changes.values() + declared.unlisted_changes_to_trip()
-    },
-    trip: declared.trip,
+  planned = if declared.changes.is_empty() {
+    declared.all_changes()
+  } else {
+    declared.changes.values()
   }
+
+  prove every change in planned {
+    is_mode_in(lines, change.from) and is_mode_in(lines, change.to)
+  }
+
+  prove has_listed_changes(planned, lines)
+  prove if lists_no_change(lines) { has_every_change(planned, lines) }
+  stop = trip else return Description { changes: planned, trip }
+  Description { changes: declared.with_changes_to(stop, planned), trip }
 }
 
 // Refuses the first task that no mode lists, since it would never be analysed.
@@ -146,12 +156,26 @@ fn split(text: Str) -> List<List<Str>> {
 }
 
 fn Declared.add_line(edit self, words: [Str]) {
+  claim if succeeds { not is_trip_line(words) and @has_line(words) }
+  claim every earlier: List<Str> {
+    if succeeds and (old self).has_line(earlier) { @has_line(earlier) }
+  }
+
+  claim if succeeds {
+    @changes.is_empty() == ((old @changes).is_empty() and not is_change_line(words))
+  }
+
+  claim every lines: List<List<Str>> {
+    if succeeds and (any line in lines { line == words }) and (old self).is_from(lines) {
+      @is_from(lines)
+    }
+  }
+
   match words {
     [] => {}
     ["task", name, ..] => @add_task(name, words[2..])
     ["mode", name, ..] => @add_mode(name, words[2..])
     ["change", from, to] => @add_change(from, to)
-    ["trip", name] => @add_trip(name)
     else => fail BadLine {
       message: "expected task NAME ..., mode NAME ..., change FROM TO or trip MODE",
     }
@@ -159,7 +183,7 @@ fn Declared.add_line(edit self, words: [Str]) {
 }
 
 fn Declared.add_task(edit self, name: Str, words: [Str]) {
-  claim identical(@modes, old @modes) and identical(@changes, old @changes) and @trip == old @trip
+  claim identical(@modes, old @modes) and identical(@changes, old @changes)
   claim if succeeds {
     @tasks.get(name) is some(task) and task.name == name and has_numbers(task, words)
   }
@@ -191,7 +215,7 @@ fn Declared.add_task(edit self, name: Str, words: [Str]) {
 }
 
 fn Declared.add_mode(edit self, name: Str, task_names: [Str]) {
-  claim identical(@tasks, old @tasks) and identical(@changes, old @changes) and @trip == old @trip
+  claim identical(@tasks, old @tasks) and identical(@changes, old @changes)
   claim if succeeds {
     @modes.get(name) is some(mode)
       and mode.name == name
@@ -233,31 +257,28 @@ fn Declared.add_change(edit self, from_name: Str, to_name: Str) {
   @changes[key] = change
 }
 
-fn Declared.add_trip(edit self, name: Str) {
-  if @trip is not none { fail BadLine { message: "there's already a trip line" } }
-  mode = @modes.get(name) else fail undeclared("mode", name)
-  @trip = mode
+// Returns the mode that a trip line names. `earlier` is what any line above it has named.
+fn Declared.trip_mode(self, name: Str, earlier: Mode?) -> Mode {
+  if earlier is not none { fail BadLine { message: "there's already a trip line" } }
+  @modes.get(name) else fail undeclared("mode", name)
 }
 
-fn Declared.unlisted_changes_to_trip(self) -> List<Change> {
+// Adds a change to `stop` from each other mode that has none yet.
+fn Declared.with_changes_to(self, stop: Mode, planned: [Change]) -> List<Change> {
+  claim every change in planned { has_change(result, change.from.name, change.to.name) }
+  claim every _, from in @modes {
+    from.name == stop.name or has_change(result, from.name, stop.name)
+  }
+
   claim every change in result {
-    @trip == change.to and any _, mode in @modes { mode == change.from }
+    planned.has(change) or (change.to == stop and any _, mode in @modes { mode == change.from })
   }
 
-  claim if @trip is some(stop) {
-    every _, from in @modes {
-      from.name == stop.name
-        or @changes.has((from.name, stop.name))
-        or has_change(result, from.name, stop.name)
-    }
-  }
-
-  var changes = List<Change>()
-  to = @trip else return changes
+  var changes = copy planned
   for _, from in @modes {
-    if from.name != to.name and not @changes.has((from.name, to.name)) {
-      changes.push(Change { from, to })
-    }
+    is_planned =
+      changes.any(change => change.from.name == from.name and change.to.name == stop.name)
+    if from.name != stop.name and not is_planned { changes.push(Change { from, to: stop }) }
   }
 
   changes

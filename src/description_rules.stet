@@ -102,7 +102,6 @@ spec fn is_trip_of(lines: [List<Str>], trip: Mode?) -> Bool {
 spec fn Declared.is_from(self, lines: [List<Str>]) -> Bool {
   (every name, task in @tasks { task.name == name and is_task_in(lines, task) })
     and (every name, mode in @modes { mode.name == name and is_mode_in(lines, mode) })
-    and (@trip is none or (@trip is some(stop) and is_mode_in(lines, stop)))
     and every names, change in @changes {
       names.0 == change.from.name
         and names.1 == change.to.name
@@ -113,8 +112,10 @@ spec fn Declared.is_from(self, lines: [List<Str>]) -> Bool {
 
 // Each mode and each change in these lines has been declared.
 spec fn Declared.covers(self, lines: [List<Str>]) -> Bool {
-  every words in lines {
-    (not is_mode_line(words) or @modes.has(words[1]))
-      and (not is_change_line(words) or @changes.has((words[1], words[2])))
-  }
+  every words in lines { @has_line(words) }
+}
+
+spec fn Declared.has_line(self, words: [Str]) -> Bool {
+  (not is_mode_line(words) or @modes.has(words[1]))
+    and (not is_change_line(words) or @changes.has((words[1], words[2])))
 }

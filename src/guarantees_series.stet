@@ -72,6 +72,7 @@ pub proof fn legs_agree(
   tick: Int,
 ) {
   require k + 1 < legs.size, leg_start(legs, k + 1) <= tick < leg_end(legs, k, work)
+  require every leg in legs { leg.run.request <= leg.run.trip }
   claim if member.role.stops_at is not none { not releases_at(member, legs[k].run, tick) }
   claim if kept.role.starts_at is not none { not releases_at(kept, legs[k + 1].run, tick) }
   claim if member.role.stops_at is none

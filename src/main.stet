@@ -94,6 +94,13 @@ fn try_out(change: Change, verdict: planner.Verdict, asked_runs: Runs?) -> Outco
   }
 }
 
+fn in_table_order(examined: [Examined]) -> List<Row> {
+  claim result.size >= examined.size and every index, both in examined { result[index] == both.own }
+  claim result[examined.size..] == examined.filter_map(both => both.trip)
+
+  examined.map(both => both.own) + examined.filter_map(both => both.trip)
+}
+
 fn report_bad_input(message: Str) -> u8 {
   io.report(exit_bad_input, "modeplan: {system.unquoted_line(message)}")
 }
@@ -113,14 +120,14 @@ fn main() -> u8 {
     any cli.read<Options>(_, _, _, _, _) returned options {
       any io.read_text(_, _) returned text {
         any description.parse(parsed) returned described {
-          parsed == text
-            and rows.size >= described.changes.size
-            and (every index, change in described.changes {
-              rows[index] == examine(change, described.trip, options.max_delay, options.runs).own
-            })
-            and rows[described.changes.size..] == described.changes.filter_map(change => {
-              examine(change, described.trip, options.max_delay, options.runs).trip
-            })
+          any in_table_order(examined) returned ordered {
+            parsed == text
+              and rows == ordered
+              and examined.size == described.changes.size
+              and every index, change in described.changes {
+                examined[index] == examine(change, described.trip, options.max_delay, options.runs)
+              }
+          }
         }
       }
     }
@@ -143,7 +150,7 @@ fn main() -> u8 {
     examine(change, described.trip, options.max_delay, options.runs)
   })
 
-  rows = examined.map(both => both.own) + examined.filter_map(both => both.trip)
+  rows = in_table_order(examined)
   print_lines(report.render(rows).lines())
   if rows.all(row => row.outcome is :safe(_, _)) { exit_all_safe } else { exit_unsafe }
 }

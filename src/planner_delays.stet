@@ -19,6 +19,20 @@ proof fn longer_delays_never_hurt(shorter: [Member], longer: [Member], index: In
   } by {
     longer_delays_add_no_demand(shorter, longer, level, request, trip, length)
   }
+
+  prove every request: Int {
+    every trip: Int {
+      if overruns(longer, level, job_due(longer[index]), request, trip) {
+        overruns(shorter, level, job_due(shorter[index]), request, trip)
+      }
+    }
+  }
+
+  prove every trip: Int {
+    if overruns(longer, level, later_job_due(longer[index]), long_ago, trip) {
+      overruns(shorter, level, later_job_due(shorter[index]), long_ago, trip)
+    }
+  }
 }
 
 proof fn longer_delays_add_no_demand(

@@ -50,6 +50,8 @@ pub fn members(change: Change) -> List<Member> {
       and (member.role is not :outgoing) == change.to.tasks.has(member.task)
   }
 
+  claim every member in result { member.role is :outgoing | :shared | :incoming }
+
   // No task is counted twice.
   claim result.size
     == change.from.tasks.size + change.to.tasks.count(task => not change.from.tasks.has(task))
@@ -111,6 +113,8 @@ pub fn trip_members(change: Change, stop: Mode) -> List<Member> {
 }
 
 fn role_with_trip(role: Role, is_kept: Bool) -> Role {
+  claim result.starts_at == role.starts_at
+
   match role {
     :shared if not is_kept => :trip_outgoing
     :incoming if not is_kept => :passing

@@ -1,6 +1,8 @@
 // Plans a change together with the emergency trip that may interrupt it.
 import ./controller { Change, Mode, Ticks }
-import ./planner { Hazard, Verdict }
+import ./planner {
+  Hazard, Verdict, are_all_on_time, have_same_tasks, is_first_offender, is_over_within,
+}
 import ./transition { Member }
 
 // A change has no verdict on a trip if it's unsafe, or if nothing may interrupt it.
@@ -8,6 +10,33 @@ pub data Verdicts { change: Verdict, trip: Verdict? = none }
 
 // `stop` is the mode that a trip goes to, if there is one.
 pub fn plan(change: Change, stop: Mode?, max_delay: Ticks) -> Verdicts {
+  // Just a safe change that a trip may interrupt has a verdict on that trip.
+  claim (result.trip is not none)
+    == (result.change is :safe(_) and stop is not none and stop != change.to)
+
+  // A trip's safe plan is the planner's for the three modes, with all that it claims of one.
+  claim if stop is some(mode) and result.trip is some(verdict) {
+    match planner.plan(transition.trip_members(change, mode), max_delay, :trip) {
+      :safe(both) => verdict == :safe(both)
+      :unsafe(_) => verdict is :unsafe(_)
+    }
+  }
+
+  // That plan is for the delays that the change's row prints, and those are safe with no trip too.
+  claim if result.trip is some(:safe(both)) {
+    result.change is :safe(own)
+      and have_same_tasks(own.members, transition.members(change))
+      and own.members.size <= both.members.size
+      and (every i, member in own.members { member.delay == both.members[i].delay })
+      and are_all_on_time(own.members)
+      and is_over_within(own.members, :request, own.bound)
+      and not is_over_within(own.members, :request, own.bound - 1)
+  }
+
+  // Without a safe trip, the change has the verdict that it would have alone.
+  claim result.trip is some(:safe(_))
+    or result.change == planner.plan(transition.members(change), max_delay)
+
   alone = planner.plan(transition.members(change), max_delay)
   :safe(usual) = alone else return Verdicts { change: alone }
   mode = stop else return Verdicts { change: alone }
@@ -28,6 +57,9 @@ pub fn plan(change: Change, stop: Mode?, max_delay: Ticks) -> Verdicts {
 
 // Gives the first members the delays that were planned for them.
 fn with_delays(take members: List<Member>, planned: [Member]) -> List<Member> {
+  claim have_same_tasks(result, old members)
+  claim every i, member in planned { result[i].delay == member.delay }
+
   for index, member in planned { members[index].delay = member.delay }
   members
 }
@@ -35,6 +67,8 @@ fn with_delays(take members: List<Member>, planned: [Member]) -> List<Member> {
 // Names the most urgent task that stands in the way of a trip. These delays are no longer than ones
 // that have already failed, so there is one.
 fn hazard_in(take members: List<Member>) -> Hazard {
+  claim is_first_offender(result.members, result.offender, result.cause)
+
   members.sort_with((a, b) => a.task.priority > b.task.priority)
   (offender, cause) = planner.find_offender(members) else panic("shorter delays are safer")
   Hazard { members, offender, cause }
