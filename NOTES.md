@@ -36,7 +36,8 @@ None. README.md gives the rules and limits that the owner has settled.
 - Incoming tasks of equal priority get their delays in the order that their mode lists them.
 - If several tasks could miss, the most urgent is named, but a mode that doesn't fit comes first.
   Among equals, the old mode's tasks come before the incoming ones, each in its mode's order.
-- The reason for an unsafe change doesn't list a delay limit of 10^12 ticks.
+- The reason for an unsafe change doesn't list a delay limit of 10^12 ticks. If that leaves a trip
+  row with none to list, its reason has no brackets.
 - A mode may have no tasks. A description with fewer than two modes is refused.
 - Of the tasks that are in no mode, the first in the file is named, and only if the description has
   no other mistake.
@@ -51,6 +52,7 @@ None. README.md gives the rules and limits that the owner has settled.
   tasks together, as that of `b -> stop` does.
 - If such a busy period is a trip's slowest, the first run still carries out the change. It lines up
   b's tasks as nearly as the change's delays let it, so it may fall short of the bound.
+- A trip's second run lines tasks up to hold up the first job that can end last.
 - A run of a safe trip goes on for twice the trip row's bound after the trip.
 - A bound is at least one tick.
 - The same input always gives the same table, since the simulation's random runs have a fixed seed.

@@ -592,3 +592,22 @@ test "--max-delay limits a trip's delays too" with scenarios {
       == "start -> run -> stop: pump may miss its deadline of 30 with the longest delays allowed (brake +6)"
   })
 }
+
+test "a trip's reason lists nothing if no trip delay has a limit" with scenarios {
+  // The valve can't wait for the pump, so its job is unfinished when the brake has waited longest.
+  text = """
+    task pump  priority 3 period 1000000000000 cost 600000000000
+    task brake priority 2 period 1000000000000 cost 100000000000
+    task valve priority 1 period 1000000000000 cost 500000000000 max_delay 100000000000
+    mode start pump
+    mode run   valve
+    mode stop  valve brake
+    change start run
+    trip stop
+    """
+
+  with_description(text, () => {
+    expect run_command("in").stdout.lines().last()
+      == "start -> run -> stop: valve may miss its deadline of 1000000000000 with the longest delays allowed"
+  })
+}
