@@ -44,7 +44,7 @@ and `cut off` if the replay was too long to finish. It's one run, so `no miss` d
 The most urgent incoming task gets the shortest delay that's safe, then the next, and so on, even
 where that lengthens the bound, as it does in the first table's last two rows.
 
-It exits with 0 if every change is safe, 1 if any isn't, and 2 if the input can't be used. If it
+It exits with 0 if every row is safe, 1 if any isn't, and 2 if the input can't be used. If it
 can't write the table, or panics, it exits with 101.
 
 ## Describing a controller
@@ -55,26 +55,74 @@ can't write the table, or panics, it exits with 101.
     mode run   pump guard
     mode stop  brake guard
     change run stop
+    trip stop
 
 - Times are whole ticks of any one unit, up to 10^12. The job with the largest priority runs.
 - `deadline` is the period unless it's given, and cost ≤ deadline ≤ period.
 - `max_delay` is the longest that a change may hold back the task's first release.
 - Every task has to be in some mode, though no `change` line need mention that mode.
 - Declare a name before you use it. With no `change` lines, every change between modes is planned.
+- One `trip` line may name the mode that an emergency trip goes to. It isn't a `change` line.
 
 At a request, outgoing tasks stop releasing jobs, jobs already released run to their end, and shared
 tasks carry on as they were.
 
+## Emergency trips
+
+A trip doesn't wait for a change to be over. With a `trip MODE` line, every other mode gets a change
+to that mode, and each safe change that ends elsewhere gets a *trip row*:
+
+    $ (cat examples/turbine.txt; echo trip shutting_down) > tripped.txt
+    $ ./modeplan tripped.txt
+    change                                      verdict  bound  simulated  release delays
+    starting -> generating                      safe     94650      94650  excitation +0, governor +17000, metering +12250
+    starting -> shutting_down                   safe     74850      74850  gate_closure +0, brakes +16800
+    generating -> shutting_down                 safe     99000      99000  gate_closure +0, brakes +0, lift_pump +40000
+    shutting_down -> starting                   safe     89000      89000  run_up +0, synchronizer +18500
+    starting -> generating -> shutting_down     safe     96600      96600  gate_closure +0, brakes +17600, lift_pump +37600
+    shutting_down -> starting -> shutting_down  safe     93150      93150  gate_closure +0, brakes +19500
+
+Say the trip's mode is `stop`. A controller takes all of its delays from this one table:
+
+| When | It uses the delays of | They count from |
+|-|-|-|
+| `a -> b` is requested | `a -> b` | the request |
+| A trip comes in the tick of that request, or before that row's bound has passed | `a -> b -> stop` | the trip |
+| A trip comes in mode b, with no change under way | `b -> stop` | the trip |
+| A trip comes during a change into `stop`, or during a trip | none: nothing interrupts those | |
+
+A trip row's delays hold however late the trip comes, so a controller may also keep to them until
+its next request. Its bound counts from the trip. By then the processor has caught up, and each task
+of `stop` that the change or the trip started has finished its first job. The next change may be
+requested then.
+
+At a trip during `a -> b`:
+- A task in both b and `stop` keeps its release times, even if it's still waiting for its first.
+- A task of b that isn't in `stop` releases nothing after the trip's tick, so it may never start.
+- A task of `stop` that isn't in b starts its trip delay after the trip. So does one that the change
+  has just stopped, which the analysis counts as two tasks that tie.
+- Every job that has been released finishes, and keeps its deadline.
+
+A change's own delays are the shortest that leave room for its trip, which is why governor now waits
+17000 and not 9400. Then the trip delays are the shortest that are safe. `max_delay` and
+`--max-delay` limit both. If no delays make the trip safe, the change keeps the row that it would
+have alone, and the trip row is UNSAFE. It's judged with the change's printed delays and the longest
+trip delays allowed.
+
 ## Limits
 
-- A change can't be interrupted, even by an emergency trip. A request that comes one tick before the
-  bound has passed can miss a deadline.
+- Only a trip may interrupt a change, and only if its trip row is safe. Any other request that comes
+  one tick before the bound has passed can miss a deadline.
 - The controller has one processor, with fixed priorities and preemption. Its tasks share no locks,
   no deadline is beyond its period, and the kernel's overhead has to be counted in the costs.
 - With no `max_delay` or `--max-delay`, a delay may be up to 10^12 ticks.
 - The example takes milliseconds, and three modes of 300 tasks take seconds, but modes of 1,000 take
   minutes. The time also grows with the number of jobs in a busy period. Fifty million take a few
   seconds to simulate, for each change that needs them.
+- With a trip, the example still takes milliseconds, and three modes of 30 tasks take seconds. The
+  time can grow with the square of the number of jobs in a busy period, if the modes load the
+  processor alike and a slow task has nothing to spare. Such modes of 30 tasks that filled the
+  processor, with periods 1,000 to 10,000 times apart, took up to about half a minute.
 
 ## What's proved, and what's tested
 
@@ -89,6 +137,9 @@ declared ones:
 - This is proved of a mathematical model of the scheduler (src/guarantees.stet), and not of the
   simulated kernel or a real one.
 
+**A safe trip row,** in the same model, for every request time and every trip time from then on:
+- No job misses its deadline, and the trip is over within its bound. A series may have trips in it.
+
 **The plan.** These are about the analysis, which assumes that a task loses every tie in priority.
 - It has each task of both modes in its right role. The most urgent comes first, and incoming tasks
   that tie are in the order that their mode lists them.
@@ -97,16 +148,26 @@ declared ones:
 - An unsafe verdict names a task that fails the analysis with the longest delays allowed, and with
   any shorter ones. That's the first task whose mode doesn't fit, or else the first that fails.
 
-**The simulated kernel,** before, at and after the request:
+**The plan for a trip.**
+- Just the safe changes that don't end in the trip's mode get one, and each task has its right role.
+- No delay is over its limit, and none could be shorter unless an earlier one were longer, where the
+  change's delays come before the trip's. The bound is the shortest that the analysis can show.
+- The change's row has the delays that its trip was planned with. They pass the analysis with no trip
+  too, and its bound is the shortest for them.
+- A trip is unsafe only if no allowed delays pass the analysis, and its change then keeps the verdict
+  that it has alone. Which task is named, and with which delays, is only tested.
+
+**The simulated kernel,** before, at and after the request and the trip:
 - A shared task makes every release at its exact time. An outgoing one does up to and including the
   tick of the request, and then makes none. An incoming one starts exactly its delay after the
   request.
+- The same goes for the tasks that a trip keeps, stops and starts.
 - A job that has been released is never dropped, and only counts as finished once it has run for the
   whole cost that it started with. That this is the cost that the run asked for is only tested.
 - If the kernel is run for any length of time, and a job waits throughout, the processor is never
   idle and runs no less urgent job.
 
-**Simulating a safe change.**
+**Simulating a safe change or trip.**
 - Its row shows what the kernel made of its plan. If a run is found to contradict the plan, even a
   run that's cut off, there's no table. Finding the contradiction is only tested.
 - It gets the runs that `--runs` asks for, with no limit, or else 100 with a limit of fifty million
@@ -119,30 +180,37 @@ declared ones:
 - If a description is accepted, each mode has the tasks that its line lists, in order, and each task
   has the numbers that its line gives. Every listed change is planned, or every change if none is.
 - A description is accepted only if each task that it declares is on some mode's line.
-- The table has a row for each of those, whose cells hold the planner's verdict under `--max-delay`,
-  and its bound and delays. The proof stops where the cells are lined up in columns, and goes on
-  from there: that text is what's printed, and the exit code says whether every row is safe.
+- It has at most one `trip` line. The trip goes to that line's mode, and every other mode has a
+  change to it.
+- The table has a row for each change, and then their trip rows in the same order. The cells hold
+  the planner's verdict under `--max-delay`, and its bound and delays. The proof stops where the
+  cells are lined up in columns, and goes on from there: that text is what's printed, and the exit
+  code says whether every row is safe.
 
 ### Checked on every run
 If one of these fails, the program panics and prints no table.
 - The delays and the bound that the searches find pass the analysis. The proofs about a safe change
-  rest on this check.
+  or trip rest on this check.
 - The analysis can't show the processor catching up a tick sooner. The proof that the bound is the
   shortest rests on this one.
-- No simulated run of a safe change misses a deadline or exceeds the bound.
+- No simulated run of a safe change or trip misses a deadline or exceeds the bound.
 
 ### Only tested
 Against a plain tick-by-tick scheduler, on generated task sets:
-- How the kernel gives each job its cost, breaks ties, notices a missed deadline and times a change.
+- How the kernel gives each job its cost, breaks ties, notices a missed deadline and times a change or a
+  trip.
 - If priorities are distinct, the analysis asks for no more than it has to: a delay that's a tick
   shorter, or a change that's called unsafe, really can miss a deadline. The bound is really
   reached, unless a first job's response time sets it.
+- The same goes for a trip that restarts no task, though it may take a phasing of the new mode that
+  the change's delays rule out. A trip's first run is the one that the analysis found slowest.
 - The replay of an unsafe change shows a miss whenever that scheduler does.
 - A simulation is cut off just when its jobs pass the limit, and has by then found any miss or
   exceeded bound that the scheduler finds with those jobs.
-- That scheduler also agrees with the proofs, for one change and for quick tours of several modes.
+- That scheduler also agrees with the proofs, for one change, for quick tours of several modes, and
+  for a trip with a change at its bound.
 
-On generated descriptions, from the file to standard output:
+On generated descriptions with no trip, from the file to standard output:
 - A valid description is accepted, and just the changes that it asks for are printed, in order.
 - Of the tasks that are in no mode, the first is named, with its line.
 - The columns keep the cells' text, and each unsafe change has a line that names its task.
@@ -151,5 +219,5 @@ On generated modes that fill the processor exactly: a distant deadline doesn't h
 
 On generated safe changes whose periods are far apart: a limit on the jobs ends the simulation.
 
-By example: the refusal of bad input, the wording of each reason, which runs are simulated, and the
-replay's limit of ten million jobs.
+By example: the refusal of bad input, the wording of each reason, which runs are simulated, the
+order of the changes that a trip adds, and the replay's limit of ten million jobs.
