@@ -202,8 +202,9 @@ Against a plain tick-by-tick scheduler, on generated task sets:
 - If priorities are distinct, the analysis asks for no more than it has to: a delay that's a tick
   shorter, or a change that's called unsafe, really can miss a deadline. The bound is really
   reached, unless a first job's response time sets it.
-- The same goes for a trip that restarts no task, though it may take a phasing of the new mode that
-  the change's delays rule out. A trip's first run is the one that the analysis found slowest.
+- A trip that restarts no task asks for no more either, if the new mode's tasks may be in any phase.
+  If its slowest busy period holds the request, that's its first run, and it reaches the bound
+  unless a first job sets it.
 - The replay of an unsafe change shows a miss whenever that scheduler does.
 - A simulation is cut off just when its jobs pass the limit, and has by then found any miss or
   exceeded bound that the scheduler finds with those jobs.
