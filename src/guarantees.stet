@@ -363,12 +363,6 @@ proof fn past_is_like_long_ago(
   prove every length in 1..=limit {
     demand(members, level, request, trip, length)
       <= demand(members, level, long_ago, judged_trip, length)
-  } by {
-    sum_le(
-      members,
-      member => member_demand(member, level, request, trip, length),
-      member => member_demand(member, level, long_ago, judged_trip, length),
-    )
   }
 }
 

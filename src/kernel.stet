@@ -124,6 +124,7 @@ pub fn Kernel.run_until(edit self, end: Int, cost_of: fn(Size, Int) -> PositiveT
   claim @has_served_since(old @now, old @slots)
 
   loop {
+    // Each stretch between two timers adds to what has been served.
     invariant old @now <= @now and @has_served_since(old @now, old @slots)
 
     while @timers.peek() is some(timer) and timer.time == @now { @fire(timer.owner, cost_of) }

@@ -27,12 +27,6 @@ proof fn longer_delays_never_hurt(shorter: [Member], longer: [Member], index: In
       }
     }
   }
-
-  prove every trip: Int {
-    if overruns(longer, level, later_job_due(longer[index]), long_ago, trip) {
-      overruns(shorter, level, later_job_due(shorter[index]), long_ago, trip)
-    }
-  }
 }
 
 proof fn longer_delays_add_no_demand(
