@@ -11,7 +11,8 @@ None. README.md gives the rules and limits that the owner has settled.
 3. A job that has been released is allowed to finish, even if its task is on the way out.
 4. No change takes longer than the bound that's printed for it.
 5. A change that can't be shown safe is never marked safe, and is reported with the offending task.
-6. No incoming task waits longer than its `max_delay`, or longer than the analysis needs it to.
+6. No incoming task waits longer than its `max_delay`, or longer than the analysis and the timer's
+   step need it to.
 7. If there's a table, every task that was declared is in some mode.
 8. Cutting a simulation short never changes a verdict, a bound, a delay or the exit code, and the
    output always says that it happened.
@@ -19,6 +20,10 @@ None. README.md gives the rules and limits that the owner has settled.
    tick it comes in. Rules 5, 6 and 8 hold for a trip row as they do for a change.
 10. A task that a trip keeps has its release times exactly, and a trip drops no released job.
 11. A description with no `trip` line gives the same output as it did before there were trips.
+12. Every delay in the table is a whole multiple of the timer's step, and a row's bound and
+    simulation are for the delays that it prints.
+13. A description with no `timer` line, or with `timer 1`, gives the same output as it did without
+    that line before there were timers.
 
 ## Other rules
 - An outgoing job that's due in the very tick of the request is still released.
@@ -36,8 +41,9 @@ None. README.md gives the rules and limits that the owner has settled.
 - Incoming tasks of equal priority get their delays in the order that their mode lists them.
 - If several tasks could miss, the most urgent is named, but a mode that doesn't fit comes first.
   Among equals, the old mode's tasks come before the incoming ones, each in its mode's order.
-- The reason for an unsafe change doesn't list a delay limit of 10^12 ticks. If that leaves a trip
-  row with none to list, its reason has no brackets.
+- The reason for an unsafe change doesn't list a task whose delay limit is 10^12 ticks, even if the
+  timer's step rounds that down. If that leaves a row with none to list, its reason has no brackets.
+- The message for a line that isn't understood doesn't mention `timer STEP`, because of rule 13.
 - A mode may have no tasks. A description with fewer than two modes is refused.
 - Of the tasks that are in no mode, the first in the file is named, and only if the description has
   no other mistake.
