@@ -6,7 +6,7 @@ import ./analysis {
   Due, Side, Times, demand, ends_within, fits_mode, is_on_time, job_due, later_job_due, long_ago,
   never_overruns, never_overruns_later, overruns, whole_processor,
 }
-import ./controller { Ticks, max_ticks }
+import ./controller { PositiveTicks, Ticks, max_ticks }
 import ./transition { Event, Member }
 
 // Trying one pair of times is far quicker than trying them all, and the first few pairs that fail
@@ -44,13 +44,24 @@ pub spec fn have_same_tasks(a: [Member], b: [Member]) -> Bool {
   a.size == b.size and every i in 0..a.size { a[i].task == b[i].task and a[i].role == b[i].role }
 }
 
-// `other` is the same change as `given`, with any delays that the limits allow.
-pub spec fn is_allowed(other: [Member], given: [Member], max_delay: Int) -> Bool {
-  have_same_tasks(other, given)
-    and every i in 0..given.size { other[i].delay <= longest_delay(given[i], max_delay) }
+// A timer with this step can count each delay.
+pub spec fn are_countable(members: [Member], step: PositiveTicks) -> Bool {
+  every member in members { member.delay % step == 0 }
 }
 
-pub spec fn longest_delay(member: Member, max_delay: Int) -> Int {
+// `other` is the same change as `given`, with any delays that the limits and the timer allow.
+pub spec fn is_allowed(
+  other: [Member],
+  given: [Member],
+  max_delay: Int,
+  step: PositiveTicks,
+) -> Bool {
+  have_same_tasks(other, given)
+    and are_countable(other, step)
+    and every i in 0..given.size { other[i].delay <= delay_limit(given[i], max_delay) }
+}
+
+pub spec fn delay_limit(member: Member, max_delay: Int) -> Int {
   if member.role.starts_at is not none {
     min(member.task.max_delay, max_delay)
   } else {
@@ -124,14 +135,20 @@ pub spec fn has_room_for_first_job(members: [Member], member: Member, bound: Int
     or ends_within(members, member.task.priority, long_ago, long_ago, bound - member.delay)
 }
 
-// Plans a change in which no task waits longer than `max_delay`, or than its own limit.
+// Plans a change in which no task waits longer than `max_delay`, or than its own limit, and each
+// delay is a multiple of `step`.
 //
 // A longer delay never makes any task later. So if the longest delays aren't safe, none are. If
 // they are, each incoming task in turn gets the shortest delay that keeps them safe, and so the
 // order of the members says who has first call on the spare time.
 //
 // If there's a trip, the change has to be safe without it, and the change's members come first.
-pub fn plan(take members: List<Member>, max_delay: Ticks, last_event: Event = :request) -> Verdict {
+pub fn plan(
+  take members: List<Member>,
+  max_delay: Ticks,
+  last_event: Event = :request,
+  step: PositiveTicks = 1,
+) -> Verdict {
   // A safe plan is for the tasks that were given, and passes the analysis. guarantees.stet proves
   // what follows from that.
   claim if result is :safe(found) {
@@ -147,6 +164,8 @@ pub fn plan(take members: List<Member>, max_delay: Ticks, last_event: Event = :r
     }
   }
 
+  claim if result is :safe(found) { are_countable(found.members, step) }
+
   // The next change isn't held up needlessly: the analysis can't show a shorter bound.
   claim if result is :safe(found) {
     not is_over_within(found.members, last_event, found.bound - 1)
@@ -156,7 +175,8 @@ pub fn plan(take members: List<Member>, max_delay: Ticks, last_event: Event = :r
   claim if result is :safe(found) {
     every other: List<Member> {
       every index in 0..found.members.size {
-        if is_allowed(other, old members, max_delay) and improves_on(other, found.members, index) {
+        if is_allowed(other, old members, max_delay, step)
+            and improves_on(other, found.members, index) {
           not are_all_on_time(other)
         }
       }
@@ -166,22 +186,25 @@ pub fn plan(take members: List<Member>, max_delay: Ticks, last_event: Event = :r
   // An unsafe verdict is for the tasks that were given, with the longest delays that are allowed,
   // and it names the first task that fails the analysis.
   claim if result is :unsafe(hazard) {
-    have_same_tasks(hazard.members, old members)
+    is_allowed(hazard.members, old members, max_delay, step)
       and is_first_offender(hazard.members, hazard.offender, hazard.cause)
       and every i in 0..hazard.members.size {
-        hazard.members[i].delay == longest_delay((old members)[i], max_delay)
+        hazard.members[i].delay + step > delay_limit((old members)[i], max_delay)
       }
   }
 
   // No change is refused needlessly: that task fails with any other delays that are allowed, too.
   claim if result is :unsafe(hazard) {
     every other: List<Member> {
-      if is_allowed(other, old members, max_delay) { not is_on_time(other, other[hazard.offender]) }
+      if is_allowed(other, old members, max_delay, step) {
+        not is_on_time(other, other[hazard.offender])
+      }
     }
   }
 
   for edit member in members {
     if member.role.starts_at is not none { member.delay = min(member.task.max_delay, max_delay) }
+    member.delay = member.delay.round_down(step)
   }
 
   if find_offender(members) is some((offender, cause)) {
@@ -194,7 +217,7 @@ pub fn plan(take members: List<Member>, max_delay: Ticks, last_event: Event = :r
     return :unsafe(Hazard { members, offender, cause })
   }
 
-  shorten_delays(edit members, 0, members.size)
+  shorten_delays(edit members, 0, members.size, step)
   :safe(checked_plan(members, last_event))
 }
 
@@ -283,12 +306,15 @@ spec fn is_only_shortened(after: [Member], before: [Member]) -> Bool {
 
 // Shortens the delays of the members in `start..end`, in order. Most tasks need no delay, so it
 // tries that for the whole group before it spends a search on each of them.
-fn shorten_delays(edit members: [Member], start: Size, end: Size) {
-  claim is_only_shortened(members, old members)
+fn shorten_delays(edit members: [Member], start: Size, end: Size, step: PositiveTicks) {
+  proved require are_countable(members, step)
+  claim is_only_shortened(members, old members) and are_countable(members, step)
   claim every i in 0..members.size { start <= i < end or members[i] == (old members)[i] }
   claim every other: List<Member> {
     every index in start..end {
-      if is_only_shortened(other, old members) and improves_on(other, members, index) {
+      if is_only_shortened(other, old members)
+          and are_countable(other, step)
+          and improves_on(other, members, index) {
         not are_all_on_time(other)
       }
     }
@@ -296,22 +322,24 @@ fn shorten_delays(edit members: [Member], start: Size, end: Size) {
 
   group = copy members[start..end]
   if group.all(member => member.delay == 0) { return }
-  if group.size == 1 { return shorten_delay(edit members, start) }
+  if group.size == 1 { return shorten_delay(edit members, start, step) }
 
   for edit member in members[start..end] { member.delay = 0 }
   if members.all(member => objection(members, member) is none) { return }
 
   for index, member in group { members[start + index].delay = member.delay }
   middle = start + group.size / 2
-  shorten_delays(edit members, start, middle)
-  shorten_delays(edit members, middle, end)
+  shorten_delays(edit members, start, middle, step)
+  shorten_delays(edit members, middle, end, step)
 }
 
-// Gives one member the shortest delay that keeps every task on time, as its present delay does.
-fn shorten_delay(edit members: [Member], index: Size) {
-  claim is_only_shortened(members, old members)
+// Gives one member the shortest multiple of `step` that keeps every task on time, as its present
+// delay does.
+fn shorten_delay(edit members: [Member], index: Size, step: PositiveTicks) {
+  proved require are_countable(members, step)
+  claim is_only_shortened(members, old members) and are_countable(members, step)
   claim every i in 0..members.size { i == index or members[i] == (old members)[i] }
-  claim is_needed(old members, index, members[index].delay)
+  claim is_needed(old members, index, members[index].delay - step + 1)
 
   safe_delay = members[index].delay
   members[index].delay = 0
@@ -346,6 +374,9 @@ fn shorten_delay(edit members: [Member], index: Size) {
       members[index].delay = shortest
     }
   }
+
+  // The searches for later members see the rounded delay, which may leave them more room.
+  members[index].delay = members[index].delay.round_up(step)
 }
 
 // Returns how long the processor can stay busy after the last event, and times that take so long.

@@ -3,8 +3,8 @@ import ./controller { Change, Mode, Task, max_ticks }
 import ./model { member }
 import ./transition
 
-fn safe_plan(members: List<Member>, max_delay: Ticks = max_ticks) -> Plan {
-  :safe(found) = plan(members, max_delay) else panic("the change should be safe")
+fn safe_plan(members: List<Member>, max_delay: Ticks = max_ticks, step: PositiveTicks = 1) -> Plan {
+  :safe(found) = plan(members, max_delay, :request, step) else panic("the change should be safe")
   found
 }
 
@@ -279,4 +279,64 @@ test "a trip may come in a busy period that starts after the request" {
 
   members.push(member(:trip_incoming, 3, 10, 4))
   expect find_offender(members) == (1, :overrun(Times { request: long_ago, trip: 0 }))
+}
+
+test "a delay is the first multiple of the timer's step that's safe, and the bound follows it" {
+  (step, delay) =
+    each((5, 10), (3, 12), (25, 25), (max_ticks - 1, max_ticks - 1), (max_ticks, max_ticks))
+  found = safe_plan(crowded_change(), step: step)
+  expect delays(found) == [0, delay, 0] and found.bound == delay + 4
+}
+
+test "a delay that the timer lengthens can let a later one be shorter" {
+  // The outgoing job has 3 ticks to spare. That's room for one of the first task's jobs, or for the
+  // second task's.
+  members = [member(:incoming, 3, 5, 2), member(:incoming, 2, 10, 2), member(:outgoing, 1, 9, 6)]
+  expect delays(safe_plan(members)) == [3, 8, 0]
+  expect delays(safe_plan(members, step: 8)) == [8, 0, 0]
+}
+
+test "a limit on the delay is rounded down to the timer's step" {
+  expect delays(safe_plan(crowded_change(), max_delay: 12, step: 3)) == [0, 12, 0]
+
+  (step, longest) = each((3, 9), (12, 0))
+  :unsafe(hazard) = plan(crowded_change(), 11, step: step) else panic("the task has to wait 10")
+  expect hazard.offender == 2 and hazard.members[1].delay == longest
+}
+
+// Counts each incoming task's delay up a step at a time until the model misses nothing, while those
+// after it wait as long as they may. Returns none if even the longest delays miss.
+fn model_delays(take members: List<Member>, step: Int) -> List<Int>? {
+  for edit one in members {
+    while one.role is :incoming and one.delay + step <= one.task.max_delay { one.delay += step }
+  }
+
+  if model_has_miss(members) { return none }
+  for index in 0..members.size {
+    members[index].delay = 0
+    while model_has_miss(members) { members[index].delay += step }
+  }
+
+  members.map(one => Int(one.delay))
+}
+
+test "with a timer, the delays are the first that the model finds safe" (seed: u64) {
+  var rng = random.new(seed)
+  var members = model.random_members(edit rng, has_ties: false)
+  for edit one in members {
+    one.task.max_delay = if rng.chance(0.7) { 40 } else { rng.below(16) }
+  }
+
+  step = rng.between(2, 9)
+
+  expected = model_delays(members, step)
+  match plan(members, max_ticks, step: step) {
+    :safe(found) => {
+      expect expected == delays(found)
+      for request, schedule in model.schedules_from_common_start(found.members) {
+        expect schedule.duration(found.members, request) is some(ticks) and ticks <= found.bound
+      }
+    }
+    :unsafe(_) => expect expected is none
+  }
 }
