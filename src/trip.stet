@@ -1,22 +1,23 @@
 // Plans a change together with the emergency trip that may interrupt it.
-import ./controller { Change, Mode, Ticks }
+import ./controller { Change, Mode, PositiveTicks, Ticks }
 import ./planner {
-  Hazard, Verdict, are_all_on_time, have_same_tasks, is_first_offender, is_over_within,
+  Hazard, Verdict, are_all_on_time, are_countable, have_same_tasks, is_first_offender,
+  is_over_within,
 }
 import ./transition { Member }
 
 // A change has no verdict on a trip if it's unsafe, or if nothing may interrupt it.
 pub data Verdicts { change: Verdict, trip: Verdict? = none }
 
-// `stop` is the mode that a trip goes to, if there is one.
-pub fn plan(change: Change, stop: Mode?, max_delay: Ticks) -> Verdicts {
+// `stop` is the mode that a trip goes to, if there is one. Each delay is a multiple of `step`.
+pub fn plan(change: Change, stop: Mode?, max_delay: Ticks, step: PositiveTicks = 1) -> Verdicts {
   // Just a safe change that a trip may interrupt has a verdict on that trip.
   claim (result.trip is not none)
     == (result.change is :safe(_) and stop is not none and stop != change.to)
 
   // A trip's safe plan is the planner's for the three modes, with all that it claims of one.
   claim if stop is some(mode) and result.trip is some(verdict) {
-    match planner.plan(transition.trip_members(change, mode), max_delay, :trip) {
+    match planner.plan(transition.trip_members(change, mode), max_delay, :trip, step) {
       :safe(both) => verdict == :safe(both)
       :unsafe(_) => verdict is :unsafe(_)
     }
@@ -35,15 +36,19 @@ pub fn plan(change: Change, stop: Mode?, max_delay: Ticks) -> Verdicts {
 
   // Without a safe trip, the change has the verdict that it would have alone.
   claim result.trip is some(:safe(_))
-    or result.change == planner.plan(transition.members(change), max_delay)
+    or result.change == planner.plan(transition.members(change), max_delay, :request, step)
 
-  alone = planner.plan(transition.members(change), max_delay)
+  // No safe row has a delay that the timer can't count.
+  claim if result.change is :safe(own) { are_countable(own.members, step) }
+  claim if result.trip is some(:safe(both)) { are_countable(both.members, step) }
+
+  alone = planner.plan(transition.members(change), max_delay, :request, step)
   :safe(usual) = alone else return Verdicts { change: alone }
   mode = stop else return Verdicts { change: alone }
   if change.to == mode { return Verdicts { change: alone } }
 
   // The change's members come first, so their delays are shortened while the trip's are longest.
-  match planner.plan(transition.trip_members(change, mode), max_delay, :trip) {
+  match planner.plan(transition.trip_members(change, mode), max_delay, :trip, step) {
     :safe(both) => {
       members = with_delays(usual.members, both.members[..usual.members.size])
       Verdicts { change: :safe(planner.checked_plan(members, :request)), trip: :safe(both) }

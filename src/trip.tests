@@ -82,9 +82,10 @@ fn tasks_of(modes: [Mode]) -> List<Task> {
 test "a safe trip misses nothing, and nor does a change that's requested at its bound" (seed: u64) {
   var rng = random.new(seed)
   (change, stop) = random_trip(edit rng, has_ties: rng.chance(0.5))
+  step = each(1, rng.between(2, 9))
   Verdicts { change: :safe(first), trip: some(:safe(both)) } =
-    plan(change, stop, max_ticks) else return
-  next = planner.plan(transition.members(Change { from: stop, to: change.to }), max_ticks)
+    plan(change, stop, max_ticks, step) else return
+  next = plan(Change { from: stop, to: change.to }, none, max_ticks, step).change
 
   for _ in 0..60 {
     is_together = rng.chance(0.6)
@@ -113,7 +114,9 @@ test "a safe trip misses nothing, and nor does a change that's requested at its 
 test "a safe trip is over within its bound, which the slowest times reach" (seed: u64) {
   var rng = random.new(seed)
   (change, stop) = random_trip(edit rng, has_ties: rng.chance(0.5))
-  some(:safe(Plan { members, bound, slowest, .. })) = plan(change, stop, max_ticks).trip else return
+  step = each(1, rng.between(2, 9))
+  some(:safe(Plan { members, bound, slowest, .. })) =
+    plan(change, stop, max_ticks, step).trip else return
   for (request, trip) in model.times_from_common_start(members) {
     schedule = model.trip_from_common_start(members, request, trip)
     expect schedule.trip_duration(members, trip) is some(ticks) and ticks <= bound
@@ -143,21 +146,23 @@ test "a trip is refused, or a delay is kept, only if the model would miss otherw
     tasks: drawn.tasks.filter(task => change.to.tasks.has(task) or not change.from.tasks.has(task)),
   }
 
-  verdicts = plan(change, stop, max_ticks)
+  step = each(1, rng.between(2, 9))
+  verdicts = plan(change, stop, max_ticks, step)
   verdict = verdicts.trip else return
   match verdict {
     :safe(both) => for index, member in both.members {
-      expect member.delay <= member.task.max_delay
+      expect member.delay <= member.task.max_delay and member.delay % step == 0
       if member.delay == 0 { continue }
 
       // It wouldn't help if all of the tasks after this one waited as long as they may.
-      var hurried = with_longest_delays(both.members, from: index + 1)
-      hurried[index].delay -= 1
+      var hurried = with_longest_delays(both.members, from: index + 1, step)
+      hurried[index].delay -= step
       expect model_has_miss(hurried)
     }
     :unsafe(hazard) => {
-      expect verdicts.change == planner.plan(transition.members(change), max_ticks)
-      expect model_has_miss(with_longest_delays(hazard.members, from: 0))
+      expect verdicts.change == planner.plan(transition.members(change), max_ticks, :request, step)
+      expect hazard.members.all(member => member.delay % step == 0)
+      expect model_has_miss(with_longest_delays(hazard.members, from: 0, step))
 
       :overrun(Times { request, trip }) = hazard.cause else panic("each mode fits")
       schedule = if request == long_ago {
@@ -171,9 +176,9 @@ test "a trip is refused, or a delay is kept, only if the model would miss otherw
   }
 }
 
-fn with_longest_delays(take members: List<Member>, from: Size) -> List<Member> {
+fn with_longest_delays(take members: List<Member>, from: Size, step: Int) -> List<Member> {
   for edit member in members[from..] {
-    if member.role.starts_at is not none { member.delay = member.task.max_delay }
+    if member.role.starts_at is not none { member.delay = member.task.max_delay / step * step }
   }
 
   members
