@@ -4,13 +4,17 @@
 //   mode NAME [TASK...]
 //   change FROM TO
 //   trip MODE
+//   timer STEP
 part description_rules
 
 import unicode
-import ./controller { Change, Mode, Task, max_ticks }
+import ./controller { Change, Mode, PositiveTicks, Task, max_ticks }
 
-// The changes to plan, and the mode that an emergency trip goes to, if there is one.
-pub data Description { changes: List<Change>, trip: Mode? }
+pub data Description {
+  changes: List<Change>,  // the ones to plan
+  trip: Mode?,            // the mode that an emergency trip goes to
+  timer: PositiveTicks?,  // the step in which the controller counts its delays
+}
 
 // A mistake in the description. It has no line if it's about the description as a whole.
 pub data Mistake { line_number: Int?, message: Text }
@@ -68,21 +72,27 @@ pub fn parse(text: Str) -> Description {
     is_mode_in(split(text), stop) and has_every_change_to(result.changes, split(text), stop.name)
   }
 
+  // The timer's step is the number that its line gives.
+  claim if succeeds { is_timer_of(split(text), result.timer) }
+
   for index, line in text.lines() {
     check_line(line) catch bad { fail bad.on_line(index) }
   }
 
   lines = split(text)
-  var declared = Declared {}, trip: Mode? = none
+  var declared = Declared {}, trip: Mode? = none, timer: PositiveTicks? = none
   for index, words in lines {
     invariant declared.is_from(lines)
     invariant declared.covers(lines[..index])
     invariant declared.changes.is_empty() == lists_no_change(lines[..index])
     invariant trip is none or (trip is some(stop) and is_mode_in(lines, stop))
     invariant is_trip_of(lines[..index], trip)
+    invariant is_timer_of(lines[..index], timer)
 
     if words is ["trip", name] {
       trip = declared.trip_mode(name, earlier: trip) catch bad { fail bad.on_line(index) }
+    } else if words is ["timer", ..] {
+      timer = timer_step(words, earlier: timer) catch bad { fail bad.on_line(index) }
     } else {
       declared.add_line(words) catch bad { fail bad.on_line(index) }
     }
@@ -106,8 +116,8 @@ pub fn parse(text: Str) -> Description {
 
   prove has_listed_changes(planned, lines)
   prove if lists_no_change(lines) { has_every_change(planned, lines) }
-  stop = trip else return Description { changes: planned, trip }
-  Description { changes: declared.with_changes_to(stop, planned), trip }
+  stop = trip else return Description { changes: planned, trip, timer }
+  Description { changes: declared.with_changes_to(stop, planned), trip, timer }
 }
 
 // Refuses the first task that no mode lists, since it would never be analysed.
@@ -263,6 +273,14 @@ fn Declared.trip_mode(self, name: Str, earlier: Mode?) -> Mode {
   @modes.get(name) else fail undeclared("mode", name)
 }
 
+// Returns the step that a timer line gives. `earlier` is what any line above it has given.
+fn timer_step(words: [Str], earlier: PositiveTicks?) -> PositiveTicks {
+  if earlier is not none { fail BadLine { message: "there's already a timer line" } }
+  [_, digits] = words else fail BadLine { message: "expected timer STEP" }
+  number = digits.to_int() else fail bad_number("timer", 1)
+  PositiveTicks.of(number) else fail bad_number("timer", 1)
+}
+
 // Adds a change to `stop` from each other mode that has none yet.
 fn Declared.with_changes_to(self, stop: Mode, planned: [Change]) -> List<Change> {
   claim every change in planned { has_change(result, change.from.name, change.to.name) }
@@ -342,10 +360,10 @@ fn check_name(name: Str) {
   }
 }
 
-fn bad_value(field: Field) -> BadLine {
-  BadLine {
-    message: "{field.name} needs a whole number from {field.least} to {max_ticks.with_commas()}",
-  }
+fn bad_value(field: Field) -> BadLine { bad_number(field.name, field.least) }
+
+fn bad_number(name: Str, least: Int) -> BadLine {
+  BadLine { message: "{name} needs a whole number from {least} to {max_ticks.with_commas()}" }
 }
 
 fn undeclared(kind: Str, name: Str) -> BadLine {

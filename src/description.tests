@@ -48,6 +48,19 @@ test "the changes that a trip still needs follow the listed ones, in the order o
   expect change_names(text) == ["stop -> a", "b -> stop", "z -> stop", "a -> stop"]
 }
 
+test "a timer line may be anywhere, and changes nothing else" {
+  expect parse(two_modes).timer is none
+
+  (digits, step) = each(("1", 1), ("0250", 250), ("1000000000000", max_ticks))
+  var lines = two_modes.lines().map(line => "{line}")
+  lines.insert(each(0..=6), "timer {digits}  # in ticks")
+  expect parse(lines.join("\n")) == Description { ..parse(two_modes), timer: step }
+}
+
+test "a task or a mode may be named timer" {
+  expect parse("task timer priority 1 period 9 cost 1\nmode timer timer\nmode off").timer is none
+}
+
 test "a mistake is reported with its line" {
   cases = [
     ("tsak a", "expected task NAME ..., mode NAME ..., change FROM TO or trip MODE"),
@@ -77,6 +90,12 @@ test "a mistake is reported with its line" {
     ("trip", "expected task NAME ..., mode NAME ..., change FROM TO or trip MODE"),
     ("trip stopped now", "expected task NAME ..., mode NAME ..., change FROM TO or trip MODE"),
     ("trip later\nmode later", "no mode named later is declared above"),
+    ("timer", "expected timer STEP"),
+    ("timer 5 ms", "expected timer STEP"),
+    ("timer 0", "timer needs a whole number from 1 to 1,000,000,000,000"),
+    ("timer -5", "timer needs a whole number from 1 to 1,000,000,000,000"),
+    ("timer 5ms", "timer needs a whole number from 1 to 1,000,000,000,000"),
+    ("timer 1000000000001", "timer needs a whole number from 1 to 1,000,000,000,000"),
   ]
 
   for (line, message) in cases {
@@ -87,6 +106,8 @@ test "a mistake is reported with its line" {
     == "line 8: stopped -> running is listed twice"
   expect mistake_in("{two_modes}\ntrip stopped\ntrip {each("stopped", "running")}")
     == "line 8: there's already a trip line"
+  expect mistake_in("timer {each(1, 5)}\n{two_modes}\ntimer 5")
+    == "line 8: there's already a timer line"
 }
 
 test "a line that would be read as less than it seems to say is refused" {

@@ -49,6 +49,8 @@ spec fn is_change_line(words: [Str]) -> Bool { words.size == 3 and words[0] == "
 
 spec fn is_trip_line(words: [Str]) -> Bool { words.size >= 1 and words[0] == "trip" }
 
+spec fn is_timer_line(words: [Str]) -> Bool { words.size >= 1 and words[0] == "timer" }
+
 spec fn is_mode_line(words: [Str]) -> Bool { words.size >= 2 and words[0] == "mode" }
 
 spec fn is_task_line(words: [Str]) -> Bool { words.size >= 2 and words[0] == "task" }
@@ -94,6 +96,15 @@ spec fn is_trip_of(lines: [List<Str>], trip: Mode?) -> Bool {
   lines.count(words => is_trip_line(words)) == Int(trip is not none) and every words in lines {
     if is_trip_line(words) {
       trip is some(mode) and words.size == 2 and words[1] == mode.name
+    }
+  }
+}
+
+// The same goes for the timer's step.
+spec fn is_timer_of(lines: [List<Str>], timer: PositiveTicks?) -> Bool {
+  lines.count(words => is_timer_line(words)) == Int(timer is not none) and every words in lines {
+    if is_timer_line(words) {
+      timer is some(step) and words.size == 2 and parsed_int(words[1]) == step
     }
   }
 }

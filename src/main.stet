@@ -6,7 +6,7 @@ import cli
 import io
 import parallel
 import system
-import ./controller { Change, Mode, Ticks, max_ticks }
+import ./controller { Change, Mode, PositiveTicks, Ticks, max_ticks }
 import ./description
 import ./exercise
 import ./planner
@@ -43,10 +43,16 @@ spec fn has_verdict(outcome: Outcome, verdict: planner.Verdict) -> Bool {
 // A change's own row, and its trip row if it has one.
 data Examined { own: Row, trip: Row? }
 
-fn examine(change: Change, stop: Mode?, max_delay: Ticks, asked_runs: Runs?) -> Examined {
+fn examine(
+  change: Change,
+  stop: Mode?,
+  max_delay: Ticks,
+  step: PositiveTicks,
+  asked_runs: Runs?,
+) -> Examined {
   claim result.own.change == change and result.own.trip is none
-  claim has_verdict(result.own.outcome, trip.plan(change, stop, max_delay).change)
-  claim if trip.plan(change, stop, max_delay).trip is some(verdict) {
+  claim has_verdict(result.own.outcome, trip.plan(change, stop, max_delay, step).change)
+  claim if trip.plan(change, stop, max_delay, step).trip is some(verdict) {
     result.trip is some(row)
       and row.change == change
       and row.trip == stop
@@ -55,7 +61,7 @@ fn examine(change: Change, stop: Mode?, max_delay: Ticks, asked_runs: Runs?) -> 
     result.trip is none
   }
 
-  verdicts = trip.plan(change, stop, max_delay)
+  verdicts = trip.plan(change, stop, max_delay, step)
   own = Row { change, outcome: try_out(change, verdicts.change, asked_runs) }
   verdict = verdicts.trip else return Examined { own, trip: none }
   Examined { own, trip: Row { change, trip: stop, outcome: try_out(change, verdict, asked_runs) } }
@@ -115,7 +121,7 @@ fn print_lines(lines: [Str]) {
 
 fn main() -> u8 {
   // The table has a row for each change in the file and then their trip rows, in the same order.
-  // Each has the planner's verdict under the options given.
+  // Each has the planner's verdict under the options given, in the steps of the file's timer.
   claim before report.render(rows) {
     any cli.read<Options>(_, _, _, _, _) returned options {
       any io.read_text(_, _) returned text {
@@ -125,7 +131,13 @@ fn main() -> u8 {
               and rows == ordered
               and examined.size == described.changes.size
               and every index, change in described.changes {
-                examined[index] == examine(change, described.trip, options.max_delay, options.runs)
+                examined[index] == examine(
+                  change,
+                  described.trip,
+                  options.max_delay,
+                  described.timer else 1,
+                  options.runs,
+                )
               }
           }
         }
@@ -147,7 +159,7 @@ fn main() -> u8 {
   described = description.parse(text) catch mistake { return report_bad_input("{mistake}") }
 
   examined = parallel.map(described.changes, change => {
-    examine(change, described.trip, options.max_delay, options.runs)
+    examine(change, described.trip, options.max_delay, described.timer else 1, options.runs)
   })
 
   rows = in_table_order(examined)

@@ -366,12 +366,17 @@ test "what's printed is the plan for the controller that was described" (seed: u
   changes = if listed.is_empty() { changes_between(modes) } else { copy listed }
   max_delay = if rng.chance(0.5) { max_ticks } else { rng.below(12 * scale) }
 
-  with_description(describe(edit rng, modes, listed), () => {
+  // A timer line may come first or last.
+  step = each(1, rng.between(1, 9 * scale))
+  timer_line = if step == 1 and rng.chance(0.5) { "" } else { "timer {step}\n" }
+  rest = describe(edit rng, modes, listed)
+
+  with_description(if rng.chance(0.5) { timer_line + rest } else { rest + timer_line }, () => {
     result = run_command("in --runs 3 --max-delay {max_delay}")
     lines = result.stdout.lines().map(line => line.words().list().join(" "))
     var explanations = List<Text>()
     for index, change in changes {
-      outcome = examine(change, none, max_delay, 3).own.outcome
+      outcome = examine(change, none, max_delay, step, 3).own.outcome
       expect lines[1 + index] == expected_row(change, outcome)
       :unsafe(hazard, _) = outcome else continue
       Task { name, deadline, .. } = hazard.members[hazard.offender].task
@@ -609,5 +614,79 @@ test "a trip's reason lists nothing if no trip delay has a limit" with scenarios
   with_description(text, () => {
     expect run_command("in").stdout.lines().last()
       == "start -> run -> stop: valve may miss its deadline of 1000000000000 with the longest delays allowed"
+  })
+}
+
+const timed_trip = """
+  task valve priority 4 period 12 cost 5
+  task brake priority 3 period 24 cost 9
+  task pump priority 2 period 40 cost 14
+  task guard priority 1 period 40 cost 8
+  mode start guard pump
+  mode run valve guard
+  mode stop brake guard
+  change start run
+  trip stop
+  """
+
+test "a timer that lengthens a change's delay can shorten its trip's" with scenarios {
+  with_description("timer 5  # the controller's tick\n{timed_trip}", () => {
+    expect run_command("in") == CommandResult {
+      stdout: """
+        change                verdict  bound  simulated  release delays
+        start -> run          safe        37         37  valve +5
+        start -> stop         safe        40         40  brake +0
+        run -> stop           safe        22         22  brake +0
+        start -> run -> stop  safe        31         31  brake +15
+
+        """,
+    }
+  })
+}
+
+test "a timer that counts every tick changes nothing" with scenarios {
+  with_description("{timed_trip}\n{each("", "timer 1")}", () => {
+    expect run_command("in") == CommandResult {
+      stdout: """
+        change                verdict  bound  simulated  release delays
+        start -> run          safe        37         37  valve +1
+        start -> stop         safe        40         40  brake +0
+        run -> stop           safe        22         22  brake +0
+        start -> run -> stop  safe        35         35  brake +19
+
+        """,
+    }
+  })
+}
+
+const short_wait = """
+  task valve priority 2 period 10 cost 4
+  task pump priority 1 period 10 cost 6 deadline 8
+  mode start pump
+  mode run valve
+  change start run
+  """
+
+test "a timer's step may be longer than every period" with scenarios {
+  with_description("{short_wait}\ntimer 25", () => {
+    expect run_command("in") == CommandResult {
+      stdout: """
+        change        verdict  bound  simulated  release delays
+        start -> run  safe        29         29  valve +25
+
+        """,
+    }
+  })
+}
+
+test "a bad timer line is refused, with no table" with scenarios {
+  (text, message) = each(
+    ("{short_wait}\ntimer 0", "line 6: timer needs a whole number from 1 to 1,000,000,000,000"),
+    ("timer 5\n{short_wait}\ntimer 5", "line 7: there's already a timer line"),
+    ("timer 5 ms\n{short_wait}", "line 1: expected timer STEP"),
+  )
+
+  with_description(text, () => {
+    expect run_command("in") == CommandResult { exit_code: 2, stderr: "modeplan: {message}\n" }
   })
 }

@@ -196,3 +196,30 @@ expect_exit 0 close
 expect_exit 0 endless_trip
 grep -q '^a -> b -> c  *safe  *800000000000  *cut off  none$' out
 [ "$(tail -n 1 out)" = 'a -> b -> c: the simulation was cut off; --runs 100 runs it in full' ]
+
+# The README's turbine with a timer, and then with a trip too.
+(cat "$project/examples/turbine.txt"; echo timer 1000) > timed
+expect_exit 0 timed
+diff - out <<'END'
+change                       verdict  bound  simulated  release delays
+starting -> generating       safe     98800      98800  excitation +0, governor +10000, metering +10000
+starting -> shutting_down    safe     74850      74850  gate_closure +0, brakes +17000
+generating -> shutting_down  safe     99000      99000  gate_closure +0, brakes +0, lift_pump +40000
+shutting_down -> starting    safe     89000      89000  run_up +0, synchronizer +19000
+END
+(cat timed; echo trip shutting_down) > timed_trip
+expect_exit 0 timed_trip
+diff - out <<'END'
+change                                      verdict  bound  simulated  release delays
+starting -> generating                      safe     94650      94650  excitation +0, governor +17000, metering +13000
+starting -> shutting_down                   safe     74850      74850  gate_closure +0, brakes +17000
+generating -> shutting_down                 safe     99000      99000  gate_closure +0, brakes +0, lift_pump +40000
+shutting_down -> starting                   safe     89000      89000  run_up +0, synchronizer +19000
+starting -> generating -> shutting_down     safe     96600      96600  gate_closure +0, brakes +18000, lift_pump +38000
+shutting_down -> starting -> shutting_down  safe     93150      93150  gate_closure +0, brakes +20000
+END
+
+# The largest step, with the largest times.
+(cat largest_trip; echo timer 1000000000000) > largest_timer
+expect_exit 0 largest_timer
+grep -q '^a -> b -> c  *safe  *1400000000000  *1400000000000  end +1000000000000$' out
