@@ -690,3 +690,48 @@ test "a bad timer line is refused, with no table" with scenarios {
     expect run_command("in") == CommandResult { exit_code: 2, stderr: "modeplan: {message}\n" }
   })
 }
+
+test "a limit that the timer can't count is rounded down, and may leave a change unsafe"
+    with scenarios {
+  with_description("{crowded}\ntimer 4", () => {
+    expect run_command("in --max-delay 12").exit_code == 0
+    expect run_command("in --max-delay 11") == CommandResult {
+      exit_code: 1,
+      stdout: """
+        change       verdict  bound  simulated  release delays
+        run -> stop  UNSAFE       -     missed  -
+        stop -> off  safe        10         10  none
+
+        run -> stop: guard may miss its deadline of 10 with the longest delays allowed (brake +8)
+
+        """,
+    }
+  })
+}
+
+test "a reason leaves out a task with no limit, whatever the timer's step" with scenarios {
+  text = """
+    task pump  priority 3 period 10 cost 4
+    task free  priority 3 period 20 cost 1
+    task brake priority 1 period 10 cost 2 max_delay 1
+    task guard priority 1 period 10 cost 6
+    mode run  pump guard
+    mode stop free brake guard
+    change run stop
+    timer 7
+    """
+
+  (command, limits) =
+    each(("in", "brake +0"), ("in --max-delay 999999999999", "free +999999999999, brake +0"))
+  with_description(text, () => {
+    expect run_command(command).stdout.lines().last()
+      == "run -> stop: guard may miss its deadline of 10 with the longest delays allowed ({limits})"
+  })
+}
+
+test "an unsafe trip's reason lists its limits in the timer's steps" with scenarios {
+  with_description("{tripped}\ntimer 4", () => {
+    expect run_command("in --max-delay 7").stdout.lines().last()
+      == "start -> run -> stop: pump may miss its deadline of 30 with the longest delays allowed (brake +4)"
+  })
+}

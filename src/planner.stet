@@ -33,6 +33,7 @@ pub data Hazard {
   members: List<Member>,  // with the longest delays that are allowed
   offender: Size,         // the index of a member that can miss its deadline
   cause: Cause,
+  max_delay: Ticks = max_ticks,  // the limit that was set for all tasks, before any rounding
 }
 
 pub type Cause =
@@ -214,7 +215,7 @@ pub fn plan(
       longer_delays_never_hurt(other, members, offender)
     }
 
-    return :unsafe(Hazard { members, offender, cause })
+    return :unsafe(Hazard { members, offender, cause, max_delay })
   }
 
   shorten_delays(edit members, 0, members.size, step)

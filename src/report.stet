@@ -167,7 +167,7 @@ fn Row.mode_name(self, side: Side) -> Str {
 fn delay_limits(hazard: Hazard, event: Event, priority: Int) -> Text {
   hazard.members
     .filter(member => member.role.starts_at == event and member.task.priority >= priority)
-    .filter(member => member.delay < controller.max_ticks)
+    .filter(member => min(member.task.max_delay, hazard.max_delay) < controller.max_ticks)
     .map(with_delay)
     .join(", ")
 }

@@ -55,7 +55,7 @@ pub fn plan(change: Change, stop: Mode?, max_delay: Ticks, step: PositiveTicks =
     }
     :unsafe(hazard) => Verdicts {
       change: alone,
-      trip: :unsafe(hazard_in(with_delays(hazard.members, usual.members))),
+      trip: :unsafe(hazard_in(with_delays(hazard.members, usual.members), max_delay)),
     }
   }
 }
@@ -71,10 +71,10 @@ fn with_delays(take members: List<Member>, planned: [Member]) -> List<Member> {
 
 // Names the most urgent task that stands in the way of a trip. These delays are no longer than ones
 // that have already failed, so there is one.
-fn hazard_in(take members: List<Member>) -> Hazard {
+fn hazard_in(take members: List<Member>, max_delay: Ticks) -> Hazard {
   claim is_first_offender(result.members, result.offender, result.cause)
 
   members.sort_with((a, b) => a.task.priority > b.task.priority)
   (offender, cause) = planner.find_offender(members) else panic("shorter delays are safer")
-  Hazard { members, offender, cause }
+  Hazard { members, offender, cause, max_delay }
 }
