@@ -63,6 +63,7 @@ can't write the table, or panics, it exits with 101.
 - Every task has to be in some mode, though no `change` line need mention that mode.
 - Declare a name before you use it. With no `change` lines, every change between modes is planned.
 - One `trip` line may name the mode that an emergency trip goes to. It isn't a `change` line.
+- One `timer STEP` line, anywhere in the file, makes every delay a multiple of STEP ticks.
 
 At a request, outgoing tasks stop releasing jobs, jobs already released run to their end, and shared
 tasks carry on as they were.
@@ -109,6 +110,27 @@ A change's own delays are the shortest that leave room for its trip, which is wh
 have alone, and the trip row is UNSAFE. It's judged with the change's printed delays and the longest
 trip delays allowed.
 
+## Delays that a timer can count
+
+The turbine's times are in microseconds. If the timer that holds a task back only counts whole
+milliseconds, say so with a `timer` line, whose step may be from 1 to 10^12 ticks:
+
+    $ (cat examples/turbine.txt; echo timer 1000) > timed.txt
+    $ ./modeplan timed.txt
+    change                       verdict  bound  simulated  release delays
+    starting -> generating       safe     98800      98800  excitation +0, governor +10000, metering +10000
+    starting -> shutting_down    safe     74850      74850  gate_closure +0, brakes +17000
+    generating -> shutting_down  safe     99000      99000  gate_closure +0, brakes +0, lift_pump +40000
+    shutting_down -> starting    safe     89000      89000  run_up +0, synchronizer +19000
+
+Each delay, a trip's too, is the shortest multiple of the step that's safe, in the usual order, and
+may be 0. That isn't the same as rounding the first table up: once governor waits 10000, metering
+needs only 10000, and not 14000. A row's bound and its simulation are for the delays that it prints.
+
+The timer starts at the request, or at the trip, and those may come in any tick. Nothing but the
+delays has to be a multiple. `max_delay` and `--max-delay` allow the last multiple that's within
+them, so a change that's safe with no `timer` line may be unsafe with one.
+
 ## Limits
 
 - Only a trip may interrupt a change, and only if its trip row is safe. Any other request that comes
@@ -143,15 +165,19 @@ declared ones:
 **The plan.** These are about the analysis, which assumes that a task loses every tie in priority.
 - It has each task of both modes in its right role. The most urgent comes first, and incoming tasks
   that tie are in the order that their mode lists them.
-- No delay is over its limit, and none could be shorter unless an earlier task's were longer.
+- Each delay is a multiple of the timer's step, and isn't over its limit. Only such delays count as
+  allowed, here and for a trip.
+- No task could have a shorter delay that's allowed, unless an earlier task's were longer.
 - The bound is the shortest that the analysis can show for those delays.
 - An unsafe verdict names a task that fails the analysis with the longest delays allowed, and with
-  any shorter ones. That's the first task whose mode doesn't fit, or else the first that fails.
+  any shorter ones that are. That's the first task whose mode doesn't fit, or else the first that
+  fails.
 
 **The plan for a trip.**
 - Just the safe changes that don't end in the trip's mode get one, and each task has its right role.
-- No delay is over its limit, and none could be shorter unless an earlier one were longer, where the
-  change's delays come before the trip's. The bound is the shortest that the analysis can show.
+- Each delay is allowed, and no shorter one that's allowed would do unless an earlier one were longer,
+  where the change's delays come before the trip's. The bound is the shortest that the analysis can
+  show.
 - The change's row has the delays that its trip was planned with. They pass the analysis with no trip
   too, and its bound is the shortest for them.
 - A trip is unsafe only if no allowed delays pass the analysis, and its change then keeps the verdict
@@ -182,10 +208,11 @@ declared ones:
 - A description is accepted only if each task that it declares is on some mode's line.
 - It has at most one `trip` line. The trip goes to that line's mode, and every other mode has a
   change to it.
+- It has at most one `timer` line. The step is that line's number, or 1 if there's none.
 - The table has a row for each change, and then their trip rows in the same order. The cells hold
-  the planner's verdict under `--max-delay`, and its bound and delays. The proof stops where the
-  cells are lined up in columns, and goes on from there: that text is what's printed, and the exit
-  code says whether every row is safe.
+  the planner's verdict under `--max-delay` and that step, and its bound and delays. The proof stops
+  where the cells are lined up in columns, and goes on from there: that text is what's printed, and
+  the exit code says whether every row is safe.
 
 ### Checked on every run
 If one of these fails, the program panics and prints no table.
@@ -199,7 +226,7 @@ If one of these fails, the program panics and prints no table.
 Against a plain tick-by-tick scheduler, on generated task sets:
 - How the kernel gives each job its cost, breaks ties, notices a missed deadline and times a change or a
   trip.
-- If priorities are distinct, the analysis asks for no more than it has to: a delay that's a tick
+- If priorities are distinct, the analysis asks for no more than it has to: a delay that's a step
   shorter, or a change that's called unsafe, really can miss a deadline. The bound is really
   reached, unless a first job's response time sets it.
 - A trip that restarts no task asks for no more either, if the new mode's tasks may be in any phase.
