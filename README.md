@@ -175,9 +175,9 @@ declared ones:
 
 **The plan for a trip.**
 - Just the safe changes that don't end in the trip's mode get one, and each task has its right role.
-- Each delay is allowed, and no shorter one that's allowed would do unless an earlier one were longer,
-  where the change's delays come before the trip's. The bound is the shortest that the analysis can
-  show.
+- Each delay is allowed, and no shorter one that's allowed would do unless an earlier one were
+  longer, where the change's delays come before the trip's. The bound is the shortest that the
+  analysis can show.
 - The change's row has the delays that its trip was planned with. They pass the analysis with no trip
   too, and its bound is the shortest for them.
 - A trip is unsafe only if no allowed delays pass the analysis, and its change then keeps the verdict
