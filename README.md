@@ -149,7 +149,7 @@ them, so a change that's safe with no `timer` line may be unsafe with one.
 ## What's proved, and what's tested
 
 ### Proved
-Each of these is about a run that gets to its end. That it does, without a panic, is only tested.
+Each of these holds if the program finishes. That it finishes, without a panic, is only tested.
 
 **A safe change,** for every request time, every phasing of the old tasks, and any costs up to the
 declared ones:
@@ -167,17 +167,18 @@ declared ones:
   that tie are in the order that their mode lists them.
 - Each delay is a multiple of the timer's step, and isn't over its limit. Only such delays count as
   allowed, here and for a trip.
-- No task could have a shorter delay that's allowed, unless an earlier task's were longer.
+- No shorter allowed delay would pass the analysis, unless an earlier task waited longer. A change
+  with a safe trip row may wait longer than this, to leave room for its trip.
 - The bound is the shortest that the analysis can show for those delays.
-- An unsafe verdict names a task that fails the analysis with the longest delays allowed, and with
-  any shorter ones that are. That's the first task whose mode doesn't fit, or else the first that
-  fails.
+- A change is unsafe only if some task fails the analysis with every choice of allowed delays. The
+  planner blames the first task whose mode doesn't fit, or else the first that fails with the
+  longest delays. That the line under the table names this task is only tested.
 
 **The plan for a trip.**
 - Just the safe changes that don't end in the trip's mode get one, and each task has its right role.
-- Each delay is allowed, and no shorter one that's allowed would do unless an earlier one were
-  longer, where the change's delays come before the trip's. The bound is the shortest that the
-  analysis can show.
+- Each delay is allowed. No shorter allowed one would pass the analysis, unless an earlier one were
+  longer. The change's delays count as earlier than the trip's.
+- The bound is the shortest that the analysis can show for those delays.
 - The change's row has the delays that its trip was planned with. They pass the analysis with no trip
   too, and its bound is the shortest for them.
 - A trip is unsafe only if no allowed delays pass the analysis, and its change then keeps the verdict
@@ -193,14 +194,17 @@ declared ones:
 - If the kernel is run for any length of time, and a job waits throughout, the processor is never
   idle and runs no less urgent job.
 
-**Simulating a safe change or trip.**
-- Its row shows what the kernel made of its plan. If a run is found to contradict the plan, even a
-  run that's cut off, there's no table. Finding the contradiction is only tested.
-- It gets the runs that `--runs` asks for, with no limit, or else 100 with a limit of fifty million
-  jobs. Counting the jobs, and picking the longest run, are only tested.
-- Unless every run was given its full length, a line under the table says that it was cut off. That
-  a run goes on for the length that it's given is only tested.
-- The verdict, the bound, the delays and the exit code are the planner's, cut off or not.
+**Simulating a safe change or trip.** The verdict, the bound, the delays and the exit code are the
+planner's, whether or not the simulation is cut off. The rest is only partly proved:
+- If a run is found to contradict the plan, there's no table, even if that run was cut off. Finding
+  the contradiction is only tested.
+- The simulation makes as many runs as it's asked for, with no limit, or else 100 with a limit of
+  fifty million jobs. Counting the jobs, and picking the longest run, are only tested.
+- A simulation that stops short says that it was cut off, and a row that says so gets a line under
+  the table.
+- The steps that join these up aren't proved: that each row's simulation is given `--runs`, that
+  each run puts the printed delays through the kernel for its full length, and that the row shows
+  that simulation's result. So **simulated** rests on tests.
 
 **Reading and printing.**
 - If a description is accepted, each mode has the tasks that its line lists, in order, and each task
@@ -210,9 +214,9 @@ declared ones:
   change to it.
 - It has at most one `timer` line. The step is that line's number, or 1 if there's none.
 - The table has a row for each change, and then their trip rows in the same order. The cells hold
-  the planner's verdict under `--max-delay` and that step, and its bound and delays. The proof stops
-  where the cells are lined up in columns, and goes on from there: that text is what's printed, and
-  the exit code says whether every row is safe.
+  the planner's verdict, bound and delays, under `--max-delay` and that step. Lining the cells up
+  in columns is only tested.
+- That table is what's printed, and the exit code says whether every row is safe.
 
 ### Checked on every run
 If one of these fails, the program panics and prints no table.
