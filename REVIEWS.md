@@ -83,3 +83,81 @@ run the tests on them. README.md now says where each proof stops.
 - A trip row gets one simulated run, whatever `--runs` says.
 - The simulation of a safe row uses half of each printed delay.
 - The line under the table always names the most urgent task, and not the offending one.
+
+## 2027-01-07, at 8ae3ed0
+Two more bugs about speed, and neither needs a trip. I found no wrong answer and no panic. The code
+hasn't changed since the review above, so its bug is still open.
+
+### What I tried
+- 23,000 small controllers with ties, limits, timers and trips, against a brute-force planner of my
+  own. All 230,000 rows agreed in order, verdict, delays, bound and reason. 77,000 were trip rows.
+- A tick-by-tick controller that took its delays from those printed tables, for 26 million changes
+  and trips in series. Requests came right at the bound, and trips early and late. No deadline was
+  missed and no bound exceeded.
+- 57,000 more against the build from before timers, and those with no trip against the build from
+  before trips too. The output was the same, with `timer 1` and without. With distinct priorities
+  and no restarted task, each of 39,000 unsafe rows showed `missed`.
+- For time: 1,500 changes with no trip and periods from 0.1 ms to a day, and 480 controllers that
+  were large or whose modes load the processor alike. 200 modes with a trip took 21 s for 79,000
+  rows, and gave the same table on one core as on four.
+- Keywords as names, wide and right-to-left names, odd ways to write a number, and odd file names.
+
+### Bug: three modes of 300 tasks take four minutes if they're nearly full
+This Python prints the description. Times are in nanoseconds, periods run from 1 ms to 1 s, the
+shorter period is the more urgent, and each mode's load is just under 100%:
+
+    periods = [1, 2, 5, 10, 20, 50, 100, 200, 1000]
+    for m in "sabc":
+        for i in range(30 if m == "s" else 270):
+            p = periods[(i + ord(m)) % 9] * 10**6
+            print(f"task {m}{i} priority {10**9 - p} period {p} cost {p // 300}")
+    for m in "abc":
+        print("mode", m, *[f"s{i}" for i in range(30)], *[f"{m}{i}" for i in range(270)])
+
+**The right answer** is the table within seconds. README.md says that "three modes of 300 tasks take
+seconds". A busy period here has only about 100,000 jobs.
+
+**The program** took 251 s on four cores, or 12 minutes of processor time, to print six safe rows.
+The time climbs with the load: 16 s at 90% (`p // 333`), 69 s at 95% (`p // 316`), and at 99%
+(`p // 303`) I stopped it after 170 s. A random controller of that size, with loads of 93%, 94% and
+100%, took 95 s.
+
+### Bug: three tasks take three minutes if the slow one has nothing to spare
+Times are in microseconds, so one fast loop replaces another above an hourly task:
+
+    task start priority 3 period 250        cost 225
+    task gov   priority 2 period 500        cost 450
+    task log   priority 1 period 3600000000 cost 360000000
+    mode a gov log
+    mode b start log
+    change a b
+
+**The right answer** is the one row within seconds. README.md allows for a slow task with nothing to
+spare only if there's a trip, and then gives about half a minute. It does say that time grows with
+the jobs in a busy period, but the only figure it gives is a few seconds to simulate fifty million.
+A busy period here has under fifteen million.
+
+**The program** printed nothing for 191 s, and then `safe` with `start +500`. With `--runs 1` it took
+198 s, and with `timer 1000` 120 s. The case is narrow: if log's cost is 1,000 less it takes 102 s,
+but if it's 100,000 less, under 2 s. A tight deadline does it too, at 95% load: with
+`cost 180000000 deadline 1800000000` it takes 37 s. The build from before trips was slower still.
+
+### For the owner to decide
+These follow README.md and NOTES.md, but could hurt a user.
+
+1. **An unsafe trip's reason may name a task that isn't the obstacle.** This gives `t1 may miss its
+   deadline of 10 with the longest delays allowed (t1 +0)`. But that's judged with the change's
+   `t2 +2`, and t2 may wait as long as it likes. With `t2 +5`, t1 is on time. The task that no delays
+   can save is t3, which isn't mentioned, and without t3 the trip is safe.
+
+       task t1 priority 2 period 15 cost 5 deadline 10 max_delay 0
+       task t2 priority 3 period 5  cost 2
+       task t3 priority 1 period 12 cost 3
+       mode a t1 t3
+       mode b t2
+       mode c t1
+       change a b
+       trip c
+
+2. **A name that ends in `#` loses its tasks too,** as `unit #2` does above. With that review's p and
+   q, `mode C# p q` is an empty mode named `C`, and the exit code is 0.
