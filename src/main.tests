@@ -251,6 +251,45 @@ test "input that can't be used exits with 2" with scenarios {
   })
 }
 
+test "a mode whose name has a # is refused, and doesn't pass for an empty one" with scenarios {
+  text = """
+    task p priority 2 period 10 cost 6
+    task q priority 1 period 10 cost 6
+    mode a p
+    mode b q
+    mode {each("unit #2", "C#")} p q
+    """
+
+  with_description(text, () => {
+    result = run_command("in")
+    expect result.exit_code == 2 and result.stdout == ""
+    expect result.stderr.starts_with("modeplan: line 5: ")
+  })
+}
+
+test "a comment may fill its line or stand apart, and may hold any #" with scenarios {
+  text = """
+    #Unit #2, or C#
+    task p priority 2 period 10 cost 6 # as in unit #2
+    task q priority 1 period 10 cost 6\t#\tslow
+      #mode c p q
+    mode a p #
+    mode b q # p
+    ## Changes
+    change a b #
+    """
+
+  with_description(text, () => {
+    expect run_command("in") == CommandResult {
+      stdout: """
+        change  verdict  bound  simulated  release delays
+        a -> b  safe        12         12  q +2
+
+        """,
+    }
+  })
+}
+
 test "a task that's in no mode is refused, with no table" with scenarios {
   text = """
     task pump  priority 3 period 10 cost 6
