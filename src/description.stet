@@ -57,6 +57,11 @@ pub fn parse(text: Str) -> Description {
     }
   }
 
+  // Those lines lose nothing to a # that was meant as part of a word.
+  claim if succeeds {
+    every line in text.lines() { has_no_stray_hash(line) }
+  }
+
   // No task is declared and then forgotten.
   claim if succeeds { has_every_task_in_a_mode(split(text)) }
 

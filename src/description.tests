@@ -163,6 +163,11 @@ test "no character in a name hides the rest of its line" {
   expect_same_or_refused("run", "run{Char(u8(each(0..128)))}1")
 }
 
+test "no # that touches a word hides the rest of its line" {
+  word = each("run", "pump", "guard", "stop", "deadline", "max_delay")
+  expect_same_or_refused(" {word}", each(" {word}#", " #{word}", "\t#{word}", "# {word}"))
+}
+
 test "a description with no change to plan is refused" {
   expect mistake_in(each("", "mode alone")) == "a controller needs at least two modes"
 }

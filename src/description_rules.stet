@@ -1,6 +1,17 @@
 // What it means for a task, a mode or a change to be as it was written. Nothing here is built.
 part of description
 
+// If the line's first # has words before it, it stands alone, with a gap on each side.
+spec fn has_no_stray_hash(line: [u8]) -> Bool {
+  every at in 0..line.size {
+    if line[at] == '#' and not line[..at].has('#') {
+      (every i in 0..at { is_gap(line, i) }) or (is_gap(line, at - 1) and is_gap(line, at + 1))
+    }
+  }
+}
+
+spec fn is_gap(line: [u8], at: Int) -> Bool { not 0 <= at < line.size or line[at] is ' ' | '\t' }
+
 // Among these pairs of words, `key` is followed by this number, or else it isn't there at all.
 spec fn gives(words: [Str], key: Str, value: Int?) -> Bool {
   if value is none {
