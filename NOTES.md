@@ -19,11 +19,10 @@ None. README.md gives the rules and limits that the owner has settled.
 9. If a trip row is safe, no deadline is missed and the trip is over within its bound, whichever
    tick it comes in. Rules 5, 6 and 8 hold for a trip row as they do for a change.
 10. A task that a trip keeps has its release times exactly, and a trip drops no released job.
-11. A description with no `trip` line gives the same output as it did before there were trips.
+11. A `#` that touches a word never hides the rest of a line that has words before it.
 12. Every delay in the table is a whole multiple of the timer's step, and a row's bound and
     simulation are for the delays that it prints.
-13. A description with no `timer` line, or with `timer 1`, gives the same output as it did without
-    that line before there were timers.
+13. A description with `timer 1` gives the same table as it does with no `timer` line.
 
 ## Other rules
 - An outgoing job that's due in the very tick of the request is still released.
@@ -47,8 +46,8 @@ None. README.md gives the rules and limits that the owner has settled.
 - A mode may have no tasks. A description with fewer than two modes is refused.
 - Of the tasks that are in no mode, the first in the file is named, and only if the description has
   no other mistake.
-- Text that could hide a task or a change is refused: a `#` in the middle of a word, a Unicode space
-  or a control character in a name, and a line break other than LF or CR LF with text on both sides.
+- Text that could hide a task or a change is refused: a Unicode space or a control character in a
+  name, and a line break other than LF or CR LF with text on both sides.
 - A task that a trip stops still releases a job that's due in the very tick of the trip, even if
   that's its first job and the tick of the request too.
 - A mode that's declared below the `trip` line gets its change to the trip's mode too.

@@ -64,6 +64,10 @@ can't write the table, or panics, it exits with 101.
 - Declare a name before you use it. With no `change` lines, every change between modes is planned.
 - One `trip` line may name the mode that an emergency trip goes to. It isn't a `change` line.
 - One `timer STEP` line, anywhere in the file, makes every delay a multiple of STEP ticks.
+- A line's first `#` starts a comment if only spaces or tabs come before it, or if it has a space or
+  a tab before it, and a space, a tab or the line's end after it. Any other is refused, as in
+  `mode unit #2 p q` or `mode C# p q`. **`mode unit # 2 p q` can't be told from a comment,** so it's
+  an empty mode named `unit`.
 
 At a request, outgoing tasks stop releasing jobs, jobs already released run to their end, and shared
 tasks carry on as they were.
@@ -209,6 +213,7 @@ planner's, whether or not the simulation is cut off. The rest is only partly pro
 **Reading and printing.**
 - If a description is accepted, each mode has the tasks that its line lists, in order, and each task
   has the numbers that its line gives. Every listed change is planned, or every change if none is.
+- A description is accepted only if no line's first `#` has words before it and touches a word.
 - A description is accepted only if each task that it declares is on some mode's line.
 - It has at most one `trip` line. The trip goes to that line's mode, and every other mode has a
   change to it.

@@ -1,4 +1,4 @@
-// Reads the text that describes a controller. Each line is one of these, and # starts a comment:
+// Reads the text that describes a controller. Each line is one of these, and may have a comment:
 //
 //   task NAME priority N period N cost N [deadline N] [max_delay N]
 //   mode NAME [TASK...]
@@ -148,17 +148,29 @@ fn check_tasks_are_listed(lines: [List<Str>]) {
 // Refuses a line whose comment could swallow words that were meant to count. A change that has lost
 // some of its tasks would pass for a safe one.
 fn check_line(line: Str) {
+  claim if succeeds { has_no_stray_hash(line) }
+
   if unicode.trim(line).chars.any(is_line_break) {
     fail BadLine { message: "a line has to end with LF or CR LF" }
   }
 
-  (content, some(comment)) = line.cut('#') else return
-  before = content.bytes.last() else return
-  after = comment.bytes.first() else return
-  if not before.is_space() and not after.is_space() {
-    fail BadLine { message: "a word can't hold #, so put a space before it if it starts a comment" }
+  if not has_clear_comment(line) {
+    fail BadLine {
+      message: "a word can't hold #, so put a space on each side of it if it starts a comment",
+    }
   }
 }
+
+// Whether the line's comment, if it has one, fills the line or has a # that stands alone.
+fn has_clear_comment(line: [u8]) -> Bool {
+  claim result == has_no_stray_hash(line)
+
+  at = line.find('#') else return true
+  line[..at].all(is_blank)
+    or (is_blank(line[at - 1]) and (at + 1 == line.size or is_blank(line[at + 1])))
+}
+
+fn is_blank(byte: u8) -> Bool { byte is ' ' | '\t' }
 
 fn is_line_break(char: Char) -> Bool { char is '\n'..='\r' | '\u{85}' | '\u{2028}' | '\u{2029}' }
 

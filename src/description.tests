@@ -111,9 +111,14 @@ test "a mistake is reported with its line" {
 }
 
 test "a line that would be read as less than it seems to say is refused" {
+  stray_hash = "a word can't hold #, so put a space on each side of it if it starts a comment"
   (line, message) = each(
     ("mode a\u{a0}guard", "a name can't hold a no-break space, or a space of any other kind"),
-    ("mode unit#1 guard", "a word can't hold #, so put a space before it if it starts a comment"),
+    ("mode unit#1 guard", stray_hash),
+    ("mode a guard#", stray_hash),
+    ("mode a #guard", stray_hash),
+    ("mode a ## guard", stray_hash),
+    ("mode a\u{a0}# guard", stray_hash),
     ("# Trip\rchange running stopped", "a line has to end with LF or CR LF"),
   )
 
@@ -165,7 +170,8 @@ test "no character in a name hides the rest of its line" {
 
 test "no # that touches a word hides the rest of its line" {
   word = each("run", "pump", "guard", "stop", "deadline", "max_delay")
-  expect_same_or_refused(" {word}", each(" {word}#", " #{word}", "\t#{word}", "# {word}"))
+  marked = each(" {word}#", " #{word}", "\t#{word}", "# {word}")
+  expect tasks_of_changes(commented.replace(" {word}", marked)) is none
 }
 
 test "a description with no change to plan is refused" {

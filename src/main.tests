@@ -368,7 +368,7 @@ fn describe(edit rng: random.Rng, modes: [Mode], listed: [Change]) -> Text {
   lines
     .map(line => {
       space = [" ", "\t", "   "][rng.below(3)]
-      ending = ["\n", "\r\n", "\n\n", "# cost 1\n", " #\n# change mode0 mode1\n"][rng.below(5)]
+      ending = ["\n", "\r\n", "\n\n", " # cost 1\n", " #\n# change mode0 mode1\n"][rng.below(5)]
       "{line.replace(" ", space)}{ending}"
     })
     .join("")
