@@ -42,7 +42,6 @@ None. README.md gives the rules and limits that the owner has settled.
   Among equals, the old mode's tasks come before the incoming ones, each in its mode's order.
 - The reason for an unsafe change doesn't list a task whose delay limit is 10^12 ticks, even if the
   timer's step rounds that down. If that leaves a row with none to list, its reason has no brackets.
-- The message for a line that isn't understood doesn't mention `timer STEP`, because of rule 13.
 - A mode may have no tasks. A description with fewer than two modes is refused.
 - Of the tasks that are in no mode, the first in the file is named, and only if the description has
   no other mistake.

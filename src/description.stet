@@ -204,7 +204,7 @@ fn Declared.add_line(edit self, words: [Str]) {
     ["mode", name, ..] => @add_mode(name, words[2..])
     ["change", from, to] => @add_change(from, to)
     else => fail BadLine {
-      message: "expected task NAME ..., mode NAME ..., change FROM TO or trip MODE",
+      message: "expected task NAME ..., mode NAME ..., change FROM TO, trip MODE or timer STEP",
     }
   }
 }

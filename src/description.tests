@@ -62,9 +62,11 @@ test "a task or a mode may be named timer" {
 }
 
 test "a mistake is reported with its line" {
+  unknown = "expected task NAME ..., mode NAME ..., change FROM TO, trip MODE or timer STEP"
   cases = [
-    ("tsak a", "expected task NAME ..., mode NAME ..., change FROM TO or trip MODE"),
-    ("change stopped", "expected task NAME ..., mode NAME ..., change FROM TO or trip MODE"),
+    ("tsak a", unknown),
+    ("timr 5", unknown),
+    ("change stopped", unknown),
     ("task guard priority 1 period 5 cost 1", "there's already a task named guard"),
     ("task a period 5 cost 1", "a needs a priority"),
     ("task a priority 1 cost 1", "a needs a period"),
@@ -87,8 +89,8 @@ test "a mistake is reported with its line" {
     ("change stopped flying", "no mode named flying is declared above"),
     ("change flying stopped", "no mode named flying is declared above"),
     ("change stopped stopped", "a change needs two different modes"),
-    ("trip", "expected task NAME ..., mode NAME ..., change FROM TO or trip MODE"),
-    ("trip stopped now", "expected task NAME ..., mode NAME ..., change FROM TO or trip MODE"),
+    ("trip", unknown),
+    ("trip stopped now", unknown),
     ("trip later\nmode later", "no mode named later is declared above"),
     ("timer", "expected timer STEP"),
     ("timer 5 ms", "expected timer STEP"),
