@@ -581,6 +581,37 @@ test "a change keeps its row if its trip is unsafe, and the reason lists only tr
   })
 }
 
+test "an unsafe trip doesn't blame a task that a longer delay in the change would save"
+    with scenarios {
+  // With `t2 +2`, t1 could miss. But t2 may wait as long as it likes.
+  text = """
+    task t1 priority 2 period 15 cost 5 deadline 10 max_delay 0
+    task t2 priority 3 period 5 cost 2
+    task t3 priority 1 period 12 cost 3
+    mode a t1 t3
+    mode b t2
+    mode c t1
+    change a b
+    trip c
+    """
+
+  with_description(text, () => {
+    expect run_command("in") == CommandResult {
+      exit_code: 1,
+      stdout: """
+        change       verdict  bound  simulated  release delays
+        a -> b       safe        12         12  t2 +2
+        a -> c       safe         8          8  none
+        b -> c       safe         7          7  t1 +0
+        a -> b -> c  UNSAFE       -     missed  -
+
+        a -> b -> c: t3 may miss its deadline of 12 with the longest delays allowed (t1 +0)
+
+        """,
+    }
+  })
+}
+
 test "a second trip line is refused" with scenarios {
   text = """
     task valve priority 2 period 10 cost 4
