@@ -1,7 +1,8 @@
 // Plans a change together with the emergency trip that may interrupt it.
+import ./analysis { is_on_time }
 import ./controller { Change, Mode, PositiveTicks, Ticks }
 import ./planner {
-  Hazard, Verdict, are_all_on_time, are_countable, have_same_tasks, is_first_offender,
+  Hazard, Verdict, are_all_on_time, are_countable, have_same_tasks, is_allowed, is_first_offender,
   is_over_within,
 }
 import ./transition { Member }
@@ -32,6 +33,15 @@ pub fn plan(change: Change, stop: Mode?, max_delay: Ticks, step: PositiveTicks =
       and are_all_on_time(own.members)
       and is_over_within(own.members, :request, own.bound)
       and not is_over_within(own.members, :request, own.bound - 1)
+  }
+
+  // No delays that are allowed, in the change or in the trip, would save the task that's blamed.
+  claim if result.trip is some(:unsafe(hazard)) {
+    every other: List<Member> {
+      if is_allowed(other, hazard.members, max_delay, step) {
+        not is_on_time(other, other[hazard.offender])
+      }
+    }
   }
 
   // Without a safe trip, the change has the verdict that it would have alone.

@@ -161,9 +161,9 @@ test "a trip is refused, or a delay is kept, only if the model would miss otherw
     }
     :unsafe(hazard) => {
       expect verdicts.change == planner.plan(transition.members(change), max_ticks, :request, step)
-      expect hazard.members.all(member => member.delay % step == 0)
-      expect model_has_miss(with_longest_delays(hazard.members, from: 0, step))
 
+      // The task that's blamed misses even though every task waits as long as it may.
+      expect hazard.members == with_longest_delays(hazard.members, from: 0, step)
       :overrun(Times { request, trip }) = hazard.cause else panic("each mode fits")
       schedule = if request == long_ago {
         model.trip_from_new_mode(hazard.members, trip)
