@@ -11,6 +11,7 @@ None. README.md gives the rules and limits that the owner has settled.
 3. A job that has been released is allowed to finish, even if its task is on the way out.
 4. No change takes longer than the bound that's printed for it.
 5. A change that can't be shown safe is never marked safe, and is reported with the offending task.
+   That task fails the analysis with every choice of allowed delays: for a trip, the change's too.
 6. No incoming task waits longer than its `max_delay`, or longer than the analysis and the timer's
    step need it to.
 7. If there's a table, every task that was declared is in some mode.

@@ -111,8 +111,11 @@ At a trip during `a -> b`:
 A change's own delays are the shortest that leave room for its trip, which is why governor now waits
 17000 and not 9400. Then the trip delays are the shortest that are safe. `max_delay` and
 `--max-delay` limit both. If no delays make the trip safe, the change keeps the row that it would
-have alone, and the trip row is UNSAFE. It's judged with the change's printed delays and the longest
-trip delays allowed.
+have alone, and the trip row is UNSAFE. That row is judged, replayed and explained with the longest
+delays allowed, for the change and the trip both, so no delays can save the task that it names. Its
+brackets list the tasks that either starts, if they have a limit and are at least as urgent as that
+task. The most urgent comes first, and among equals the change's come before the trip's, each in its
+mode's order.
 
 ## Delays that a timer can count
 
@@ -186,7 +189,9 @@ declared ones:
 - The change's row has the delays that its trip was planned with. They pass the analysis with no trip
   too, and its bound is the shortest for them.
 - A trip is unsafe only if no allowed delays pass the analysis, and its change then keeps the verdict
-  that it has alone. Which task is named, and with which delays, is only tested.
+  that it has alone. The planner blames the most urgent task whose mode doesn't fit, or else the most
+  urgent that fails with the longest delays. That task fails with every choice of allowed delays,
+  the change's included. The order among equals, and the line under the table, are only tested.
 
 **The simulated kernel,** before, at and after the request and the trip:
 - A shared task makes every release at its exact time. An outgoing one does up to and including the

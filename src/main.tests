@@ -550,7 +550,7 @@ test "a trip starts a task again that the change has just stopped" with scenario
   })
 }
 
-test "a change keeps its row if its trip is unsafe, and the reason lists only trip delays"
+test "a change keeps its row if its trip is unsafe, and the reason lists the limits of both"
     with scenarios {
   text = """
     task guard priority 4 period 12 cost 3
@@ -574,7 +574,7 @@ test "a change keeps its row if its trip is unsafe, and the reason lists only tr
         run -> stop           safe        19         19  brake +0
         start -> run -> stop  UNSAFE       -     missed  -
 
-        start -> run -> stop: brake may miss its deadline of 20 with the longest delays allowed (brake +0)
+        start -> run -> stop: brake may miss its deadline of 20 with the longest delays allowed (valve +4, brake +0)
 
         """,
     }
@@ -609,6 +609,33 @@ test "an unsafe trip doesn't blame a task that a longer delay in the change woul
 
         """,
     }
+  })
+}
+
+test "a trip's reason names and lists the most urgent first, and then the change's before the trip's"
+    with scenarios {
+  // `pump` could miss too. `free` has no limit, and `lamp` can't get in the way.
+  text = """
+    task horn  priority 5 period 20 cost 4 max_delay 0
+    task free  priority 5 period 20 cost 1
+    task left  priority 4 period 20 cost 1 max_delay 1
+    task right priority 4 period 20 cost 1 max_delay 2
+    task up    priority 4 period 20 cost 1 max_delay 3
+    task down  priority 4 period 20 cost 1 max_delay 4
+    task fan   priority 3 period 20 cost 3
+    task brake priority 2 period 20 cost 2 deadline 8 max_delay 0
+    task pump  priority 1 period 20 cost 2 deadline 8
+    task lamp  priority 0 period 20 cost 1 max_delay 9
+    mode start fan pump
+    mode run   lamp right left free
+    mode stop  brake down up horn
+    change start run
+    trip stop
+    """
+
+  with_description(text, () => {
+    expect run_command("in").stdout.lines().last()
+      == "start -> run -> stop: brake may miss its deadline of 8 with the longest delays allowed (horn +0, right +2, left +1, down +4, up +3, brake +0)"
   })
 }
 
@@ -664,11 +691,11 @@ test "--max-delay limits a trip's delays too" with scenarios {
   with_description(tripped, () => {
     expect run_command("in --max-delay 10").exit_code == 0
     expect run_command("in --max-delay 6").stdout.lines().last()
-      == "start -> run -> stop: pump may miss its deadline of 30 with the longest delays allowed (brake +6)"
+      == "start -> run -> stop: pump may miss its deadline of 30 with the longest delays allowed (valve +6, brake +6)"
   })
 }
 
-test "a trip's reason lists nothing if no trip delay has a limit" with scenarios {
+test "a trip's reason lists the change's limit, though no trip delay has one" with scenarios {
   // The valve can't wait for the pump, so its job is unfinished when the brake has waited longest.
   text = """
     task pump  priority 3 period 1000000000000 cost 600000000000
@@ -683,7 +710,25 @@ test "a trip's reason lists nothing if no trip delay has a limit" with scenarios
 
   with_description(text, () => {
     expect run_command("in").stdout.lines().last()
-      == "start -> run -> stop: valve may miss its deadline of 1000000000000 with the longest delays allowed"
+      == "start -> run -> stop: valve may miss its deadline of 1000000000000 with the longest delays allowed (valve +100000000000)"
+  })
+}
+
+test "a trip's reason has no brackets if no delay has a limit" with scenarios {
+  text = """
+    task brake priority 2 period 1000000000000 cost 400000000000
+    task pump  priority 1 period 1000000000000 cost 700000000000
+    mode off
+    mode run  pump
+    mode stop brake
+    change off run
+    trip stop
+    timer 600000000000
+    """
+
+  with_description(text, () => {
+    expect run_command("in").stdout.lines().last()
+      == "off -> run -> stop: pump may miss its deadline of 1000000000000 with the longest delays allowed"
   })
 }
 
@@ -802,6 +847,6 @@ test "a reason leaves out a task with no limit, whatever the timer's step" with 
 test "an unsafe trip's reason lists its limits in the timer's steps" with scenarios {
   with_description("{tripped}\ntimer 4", () => {
     expect run_command("in --max-delay 7").stdout.lines().last()
-      == "start -> run -> stop: pump may miss its deadline of 30 with the longest delays allowed (brake +4)"
+      == "start -> run -> stop: pump may miss its deadline of 30 with the longest delays allowed (valve +4, brake +4)"
   })
 }

@@ -143,7 +143,7 @@ pub spec fn has_room_for_first_job(members: [Member], member: Member, bound: Int
 // they are, each incoming task in turn gets the shortest delay that keeps them safe, and so the
 // order of the members says who has first call on the spare time.
 //
-// If there's a trip, the change has to be safe without it, and the change's members come first.
+// If there's a trip, the change has to be safe without it.
 pub fn plan(
   take members: List<Member>,
   max_delay: Ticks,

@@ -145,8 +145,7 @@ fn explain(row: Row, hazard: Hazard) -> Text {
   reason = match hazard.cause {
     :overloaded(side) => "in {row.mode_name(side)}, even with no change"
     :overrun(_) => {
-      // What stands in a trip's way may be a delay of the change, which its row doesn't list.
-      limits = delay_limits(hazard, row.last_event(), offender.priority)
+      limits = delay_limits(hazard, offender.priority)
       "with the longest delays allowed{if limits.is_empty() { "" } else { " ({limits})" }}"
     }
   }
@@ -162,11 +161,11 @@ fn Row.mode_name(self, side: Side) -> Str {
   }
 }
 
-// Lists the tasks that the event starts, if they can get in the way at this priority and aren't
-// free to wait.
-fn delay_limits(hazard: Hazard, event: Event, priority: Int) -> Text {
+// Lists the tasks that the change or its trip starts, if they can get in the way at this priority
+// and aren't free to wait.
+fn delay_limits(hazard: Hazard, priority: Int) -> Text {
   hazard.members
-    .filter(member => member.role.starts_at == event and member.task.priority >= priority)
+    .filter(member => member.role.starts_at is not none and member.task.priority >= priority)
     .filter(member => min(member.task.max_delay, hazard.max_delay) < controller.max_ticks)
     .map(with_delay)
     .join(", ")

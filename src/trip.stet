@@ -2,8 +2,7 @@
 import ./analysis { is_on_time }
 import ./controller { Change, Mode, PositiveTicks, Ticks }
 import ./planner {
-  Hazard, Verdict, are_all_on_time, are_countable, have_same_tasks, is_allowed, is_first_offender,
-  is_over_within,
+  Verdict, are_all_on_time, are_countable, have_same_tasks, is_allowed, is_over_within,
 }
 import ./transition { Member }
 
@@ -16,11 +15,13 @@ pub fn plan(change: Change, stop: Mode?, max_delay: Ticks, step: PositiveTicks =
   claim (result.trip is not none)
     == (result.change is :safe(_) and stop is not none and stop != change.to)
 
-  // A trip's safe plan is the planner's for the three modes, with all that it claims of one.
+  // A trip's verdict is the planner's for the three modes, with all that it claims of one.
   claim if stop is some(mode) and result.trip is some(verdict) {
-    match planner.plan(transition.trip_members(change, mode), max_delay, :trip, step) {
+    all = transition.trip_members(change, mode)
+    match planner.plan(all, max_delay, :trip, step) {
       :safe(both) => verdict == :safe(both)
       :unsafe(_) => verdict is :unsafe(_)
+        and verdict == planner.plan(most_urgent_first(all), max_delay, :trip, step)
     }
   }
 
@@ -58,14 +59,17 @@ pub fn plan(change: Change, stop: Mode?, max_delay: Ticks, step: PositiveTicks =
   if change.to == mode { return Verdicts { change: alone } }
 
   // The change's members come first, so their delays are shortened while the trip's are longest.
-  match planner.plan(transition.trip_members(change, mode), max_delay, :trip, step) {
+  with_trip = transition.trip_members(change, mode)
+  match planner.plan(with_trip, max_delay, :trip, step) {
     :safe(both) => {
       members = with_delays(usual.members, both.members[..usual.members.size])
       Verdicts { change: :safe(planner.checked_plan(members, :request)), trip: :safe(both) }
     }
-    :unsafe(hazard) => Verdicts {
-      change: alone,
-      trip: :unsafe(hazard_in(with_delays(hazard.members, usual.members), max_delay)),
+    :unsafe(_) => {
+      // The planner blames the first member that fails, and that should be the most urgent.
+      :unsafe(hazard) = planner.plan(most_urgent_first(with_trip), max_delay, :trip, step)
+        else panic("the members' order makes no trip safe")
+      Verdicts { change: alone, trip: :unsafe(hazard) }
     }
   }
 }
@@ -79,12 +83,13 @@ fn with_delays(take members: List<Member>, planned: [Member]) -> List<Member> {
   members
 }
 
-// Names the most urgent task that stands in the way of a trip. These delays are no longer than ones
-// that have already failed, so there is one.
-fn hazard_in(take members: List<Member>, max_delay: Ticks) -> Hazard {
-  claim is_first_offender(result.members, result.offender, result.cause)
+// Members that tie keep their order, so the change's come before the trip's.
+fn most_urgent_first(take members: List<Member>) -> List<Member> {
+  claim is_permutation(result, old members)
+  claim every j in 0..result.size {
+    every i in 0..j { result[i].task.priority >= result[j].task.priority }
+  }
 
   members.sort_with((a, b) => a.task.priority > b.task.priority)
-  (offender, cause) = planner.find_offender(members) else panic("shorter delays are safer")
-  Hazard { members, offender, cause, max_delay }
+  members
 }

@@ -37,8 +37,8 @@ test "nothing interrupts a change into the trip's mode" {
   expect plan_first_change("{hurried_brake}\ntrip run") == plan_first_change(hurried_brake)
 }
 
-test "an unsafe trip is judged with the change's printed delays, and names the most urgent task" {
-  // With the longest delays, only `lamp` could miss.
+test "an unsafe trip is judged with the longest delays, and not the change's printed ones" {
+  // With the printed delay, `valve` could miss too.
   verdicts = plan_first_change(
     hurried_brake.replace(
       "mode stop  brake",
@@ -51,8 +51,8 @@ test "an unsafe trip is judged with the change's printed delays, and names the m
 
   expect verdicts.change == plan_first_change(hurried_brake).change
   some(:unsafe(hazard)) = verdicts.trip else panic("the lamp can't wait")
-  expect hazard.members[hazard.offender].task.name == "valve"
-  expect delays_after(:request, hazard.members) == Map.of_pairs([("valve", 0)])
+  expect hazard.members[hazard.offender].task.name == "lamp"
+  expect delays_after(:request, hazard.members) == Map.of_pairs([("valve", max_ticks)])
 }
 
 // Returns modes for a change and its trip. Some tasks can't wait long, and the trip may go back to
