@@ -100,3 +100,50 @@ test "it finds a request and a trip that make a task miss, just if the model doe
     if first_later is none { expect not schedules.any(schedule => schedule.misses(index)) }
   }
 }
+
+// Returns a change and its trip whose busy periods hold hundreds of jobs. Each mode's fast tasks
+// have periods that divide 12, so loads are often equal, and a slow task has little to spare.
+fn members_with_long_busy_periods(edit rng: random.Rng) -> List<Member> {
+  most = rng.between(4, 10)  // Loads are in twelfths.
+  var members = List<Member>()
+  roles: List<Role> = [
+    :outgoing,
+    if rng.chance(0.8) { :passing } else { :incoming },
+    :trip_incoming,
+  ]
+  for role in roles {
+    var load = if rng.chance(0.7) { most } else { rng.below(most) }
+    if role is :trip_incoming and members.any(other => other.role is :incoming) { break }
+    while load > 0 {
+      period = [2, 3, 4, 6, 12][rng.below(5)]
+      if 12 / period > load { continue }
+      cost = rng.between(1, load * period / 12)
+      members.push(member(role, 2, period, cost, if role is :outgoing { 0 } else { rng.below(30) }))
+      load -= cost * 12 / period
+    }
+  }
+
+  cycles = rng.between(10, 25)
+  members.push(member(:shared, 1, 12 * cycles, cycles * (12 - most) - rng.below(6)))
+  members
+}
+
+// Tries every request and every trip in turn, up to `end`.
+fn first_overrun_by_hand(members: [Member], due: Due, end: Int) -> Times? {
+  for request in 0..end {
+    for trip in request..=end {
+      if not passes_at(members, 1, due, Times { request, trip }) { return Times { request, trip } }
+    }
+  }
+
+  none
+}
+
+test "it finds the first times that overrun, however long the busy period" (seed: u64) {
+  set_time_limit(120s)
+  var rng = random.new(seed)
+  members = members_with_long_busy_periods(edit rng)
+  slow = members[members.size - 1]
+  due = job_due(slow)
+  expect overrun(members, 1, due) == first_overrun_by_hand(members, due, slow.task.period)
+}

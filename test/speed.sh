@@ -63,3 +63,46 @@ mode c t1 t4 t7 t5
 trip c
 END
 plan_within 10 nine
+diff - out <<'END'
+change       verdict       bound   simulated  release delays
+a -> b       safe     1848426800  1848426800  t6 +0, t2 +0
+a -> c       safe     2604964204  2604964204  t5 +0, t4 +0
+b -> a       safe     2179402254  2179402254  t8 +0, t7 +0, t0 +0
+b -> c       safe     3599999186  3599999186  t5 +0, t7 +0, t4 +473104186
+c -> a       safe     1410849405  1410849405  t8 +0, t0 +0, t3 +0
+c -> b       safe     1848427053  1848427053  t6 +0, t3 +0, t2 +0
+a -> b -> c  safe     3599999732  3599999732  t5 +0, t7 +0, t4 +473109732
+b -> a -> c  safe     3599998933  3599998933  t5 +0, t4 +473108933
+c -> a -> c  safe     2604968961  2604968961  t5 +0, t4 +0
+c -> b -> c  safe     3599999985  3599999985  t5 +0, t7 +0, t4 +473109985
+END
+
+# Returns a number below n. Each awk has its own rand, and this gives the same draws on all of them.
+below='function below(n) { seed = (seed * 75 + 74) % 65537; return seed % n }'
+
+# Draws controllers of that kind. Each mode has a few fast loops, and often they load the processor
+# just as another mode's do. Hourly tasks take all of the time that's left.
+for seed in $(seq 30); do
+  awk -v seed="$seed" "$below"'
+  BEGIN {
+    hour = 3600000000; most = 25 + below(21)  # Loads are in fiftieths.
+    printf "task log priority %d period %.0f cost %.0f\n", below(3), hour, hour / 50 * (50 - most)
+    for (mode = 0; mode < 3; mode++) {
+      load = below(3) ? most : 3 + below(most - 3); names = ""
+      if (load < most) {
+        printf "task slow%d priority 1 period %.0f cost %.0f\n", mode, hour, hour / 50 * (most - load)
+        names = " slow" mode
+      }
+      for (count = 1 + below(3); count > 0; count--) {
+        share = count == 1 ? load : 1 + below(load - count + 1); load -= share
+        period = 250 * 2 ^ below(4); name = "fast" mode "_" count; names = names " " name
+        print "task", name, "priority", 10000 - period, "period", period, "cost", period / 50 * share
+      }
+      print "mode m" mode " log" names
+    }
+    print "change m0 m1"
+    if (below(4)) print "trip m" 2 * below(2)
+    if (!below(4)) print "timer 1000"
+  }' > "drawn$seed"
+  plan_within 30 "drawn$seed"
+done
