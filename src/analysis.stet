@@ -5,7 +5,7 @@
 // every question here is about how long one can last. Times count from the start of the busy
 // period, and `request` and `trip` are when those events come on that clock. A change that has no
 // trip is analysed as one whose tasks take no notice of it.
-part analysis_cycles, analysis_ranges
+part analysis_cycles, analysis_ranges, analysis_search
 
 import ./controller { PositiveTicks, Task, Ticks, max_ticks }
 import ./transition { Event, Member, Role }
@@ -18,7 +18,7 @@ pub data Times { request: Int, trip: Int }
 
 // A busy period has to be over `ticks` after an event, or if there's none, after its own start. It
 // doesn't matter if the trip comes less than `least_gap` after the request.
-pub data Due { after: Event?, ticks: Int, least_gap: Ticks = 0 }
+pub data Due { after: Event?, ticks: Size, least_gap: Ticks = 0 }
 
 // A busy period at this level lasts until the processor has nothing left to do.
 pub const whole_processor = Int.min_value()
@@ -204,46 +204,39 @@ pub fn Due.limit(self, request: Int, trip: Int) -> Int {
   }
 }
 
-// Returns the earliest request from `first_request` on that makes a busy period at this level
-// overrun, with its earliest trip that does, or none if there's no such pair. The old mode has to
-// fit the processor, and if `due` counts from the trip, the change has to be safe without one.
-//
-// There can be millions of times to try, so it clears a whole range of them at once. The range
-// starts as the old mode's longest busy period, shrinks while it can't be cleared, and grows again
-// when it can.
-pub fn overrun(members: [Member], level: Int, due: Due, first_request: Int = 0) -> Times? {
-  require first_request >= 0
-  claim if result is none and first_request == 0 { never_overruns(members, level, due) }
+// Returns a request and a trip that make a busy period at this level overrun, or none if there's no
+// such pair. The old mode has to fit the processor, and if `due` counts from the trip, the change
+// has to be safe without one.
+pub fn any_overrun(members: [Member], level: Int, due: Due) -> Times? {
+  claim if result is none { never_overruns(members, level, due) }
   claim if result is some(Times { request, trip }) {
     request >= 0 and overruns(members, level, due, request, trip)
   }
 
+  // Any later request comes after the busy period.
+  longest = if due.after is none { min(due.ticks, max_ticks) } else { max_ticks }
   old_length =
-    length_at(members, level, Side.old_mode.times(), max_ticks) else panic("the old mode fits")
-  var first = first_request, stride = old_length
-  loop {
-    invariant first >= 0 and stride >= 0
-    invariant every request in first_request..first {
-      every trip: Int { not overruns(members, level, due, request, trip) }
-    }
+    length_at(members, level, Side.old_mode.times(), longest) else panic("the old mode fits")
+  overrun_with_any_trip(members, level, due, Range { first: 0, last: old_length - 1 })
+}
 
-    // Until the next outgoing job, a later request is no worse, so those times cost nothing to add.
-    last = next_stopped_release(members, level, :request, first, first + stride) - 1
-    requests = Range { first, last }
-    is_exact = last < next_stopped_release(members, level, :request, first, first)
-    if not is_exact and due.after == :trip and is_far_too_slow(members, level, requests) {
-      stride /= 2
-    } else if overrunning_trip(members, level, due, requests, stride) is some(trip) {
-      if is_exact { return Times { request: first, trip } }
-      stride /= 2
-    } else {
-      first = last + 1
-      stride = 2 * stride + 1
+// The same, but it returns the earliest such request, with its earliest such trip.
+pub fn overrun(members: [Member], level: Int, due: Due) -> Times? {
+  claim if result is none { never_overruns(members, level, due) }
+  claim if result is some(Times { request, trip }) {
+    request >= 0 and overruns(members, level, due, request, trip)
+  }
 
-      // Any later request comes after the busy period.
-      if old_length <= min(first, due.limit(first, first)) { return none }
+  var first = 0, last = (try any_overrun(members, level, due)).request
+  while first < last {
+    middle = first + (last - first) / 2
+    match overrun_with_any_trip(members, level, due, Range { first, last: middle }) {
+      some(times) => last = times.request
+      none => first = middle + 1
     }
   }
+
+  overrun_with_any_trip(members, level, due, only(last)) else panic("this request overruns")
 }
 
 // Whether the test passes for just these times.
@@ -263,88 +256,51 @@ pub fn later_overrun(members: [Member], level: Int, due: Due) -> Times? {
     request == long_ago and overruns(members, level, due, request, trip)
   }
 
-  Times { request: long_ago, trip: try overrunning_trip(members, level, due, only(long_ago), 0) }
+  overrun_with_any_trip(members, level, due, only(long_ago))
 }
 
-// Returns the earliest trip for which this range of requests can't be cleared, or none if there's
-// no such trip. It clears whole ranges of trips too, and `first_stride` is the width to try first.
-fn overrunning_trip(
-  members: [Member],
-  level: Int,
-  due: Due,
-  requests: Range,
-  first_stride: Int,
-) -> Int? {
-  require first_stride >= 0
+// Returns one of these requests and a trip that make a busy period overrun, or none if there's no
+// such pair. If there's just one request, it's the earliest such trip.
+fn overrun_with_any_trip(members: [Member], level: Int, due: Due, requests: Range) -> Times? {
+  proved require requests.first >= 0 or requests.first == requests.last
   claim if result is none {
     every request in requests.first..=requests.last {
       every trip: Int { not overruns(members, level, due, request, trip) }
     }
   }
 
-  claim if result is some(trip)
-      and has_no_stopped_release(members, level, :request, requests.first, requests) {
-    overruns(members, level, due, requests.first, trip)
+  claim if result is some(Times { request, trip }) {
+    requests.first <= request <= requests.last and overruns(members, level, due, request, trip)
   }
 
-  var first = max(requests.first + due.least_gap, 0), stride = first_stride, guess = 1
-  loop {
-    invariant first >= max(requests.first + due.least_gap, 0) and stride >= 0
-    invariant every request in requests.first..=requests.last {
-      every trip in 0..first { not overruns(members, level, due, request, trip) }
-    }
-
-    last = next_stopped_release(members, level, :trip, requests.first, first + stride) - 1
-    cases = Cases { requests, trips: Range { first, last } }
-    is_exact = last < next_stopped_release(members, level, :trip, requests.first, first)
-    limit = due.limit(requests.first, first)
-
-    // The length that cleared the last range is usually close to one that clears this. Failing from
-    // there proves nothing, so a range that can't shrink is tried again from the start.
-    found = busy_period(members, level, cases, limit, guess)
-      else if is_exact and guess > 1 { busy_period(members, level, cases, limit) } else { none }
-    if found is some(length) {
-      // If the limit moves with the trip, a guess could run ahead of the trips for good.
-      if due.after != :trip { guess = length }
-      prove every request in requests.first..=requests.last {
-        every trip: Int {
-          if covers(cases.trips, trip, length) {
-            ends_within(members, level, request, trip, limit_of(due, request, trip))
-          }
-        }
-      } by {
-        range_covers(members, level, cases, request, trip, length)
-      }
-
-      if length <= last + 1 { return none }  // Any later trip comes after the busy period.
-      stride = 2 * (last - first) + 1
-      first = last + 1
-    } else if is_exact {
-      prove every length in 1..=limit_of(due, requests.first, first) {
-        if has_no_stopped_release(members, level, :request, requests.first, requests) {
-          demand(members, level, requests.first, first, length) > length
-        }
-      } by {
-        range_is_exact(members, level, cases, length)
-      }
-
-      return first
-    } else {
-      stride /= 2
-    }
+  // A later trip comes after the limit, or else after the busy period.
+  last_trip = if due.after == :trip {
+    end_with_no_trip(members, level, requests)
+  } else {
+    due.limit(requests.last, 0)
   }
+
+  trips = Range { first: 0, last: max(last_trip, max(requests.last + due.least_gap, 0)) }
+  overrun_among(members, level, due, Cases { requests, trips })
 }
 
-// Whether a range of requests seems to keep the processor busy for far longer than its first one
-// does, if no trip comes. A range overstates the leftover work, and a new mode that fills the
-// processor never works that off, so there would be no end of trips to try.
-fn is_far_too_slow(members: [Member], level: Int, requests: Range) -> Bool {
-  // In a safe change, the least urgent task's delay and deadline set this limit.
-  longest = requests.first + 2 * max_ticks
-  real = length_at(members, level, Times { request: requests.first, trip: longest }, longest)
-    else return true
-  limit = 2 * (real + requests.last - requests.first)
-  busy_period(members, level, Cases { requests, trips: only(limit) }, limit) is none
+// Returns a time by which the busy period is over for each of these requests, if no trip comes.
+fn end_with_no_trip(members: [Member], level: Int, requests: Range) -> Int {
+  proved require requests.first >= 0 or requests.first == requests.last
+  claim every request in requests.first..=requests.last {
+    ends_within(members, level, request, result, result)
+  }
+
+  var end = 2 * max(requests.last, 1)
+  loop {
+    invariant end >= max(requests.last, 1)
+
+    // In a safe change, the least urgent task's delay and deadline set a limit.
+    if end > far_off { panic("the change is safe with no trip") }
+    cases = Cases { requests, trips: only(end) }
+    if overrun_among(members, level, Due { after: none, ticks: end }, cases) is none { return end }
+    end *= 2
+  }
 }
 
 // Returns the first time after `time` at which a task at this level that the event stops releases a

@@ -273,8 +273,8 @@ fn overloaded_side(members: [Member], member: Member) -> Side? {
   none
 }
 
-fn late_times(members: [Member], member: Member, first_request: Int = 0) -> Times? {
-  analysis.overrun(members, member.task.priority, job_due(member), first_request)
+fn late_times(members: [Member], member: Member) -> Times? {
+  analysis.overrun(members, member.task.priority, job_due(member))
 }
 
 fn later_late_times(members: [Member], member: Member) -> Times? {
@@ -284,8 +284,7 @@ fn later_late_times(members: [Member], member: Member) -> Times? {
 
 // Returns times at which the delays let the member miss a deadline. The modes have to fit, so a
 // busy period that starts after the request only needs a look if a trip starts a task in it.
-fn objection(members: [Member], member: Member, first_request: Int = 0) -> Times? {
-  require first_request >= 0
+fn objection(members: [Member], member: Member) -> Times? {
   claim if result is some(times) { is_late_at(members, member, times) }
 
   if members.any(other => other.role is :trip_incoming)
@@ -293,7 +292,7 @@ fn objection(members: [Member], member: Member, first_request: Int = 0) -> Times
     return times
   }
 
-  late_times(members, member, first_request)
+  analysis.any_overrun(members, member.task.priority, job_due(member))
 }
 
 fn still_stands(members: [Member], member: Member, times: Times) -> Bool {
@@ -352,11 +351,9 @@ fn shorten_delay(edit members: [Member], index: Size, step: PositiveTicks) {
 
     if members[other].task.priority > members[index].task.priority { continue }
 
-    // The delay only rises, so the requests before an objection stay cleared.
-    var first_request = 0, answered = 0
-    while objection(members, members[other], first_request) is some(times) {
+    var answered = 0
+    while objection(members, members[other]) is some(times) {
       proof late_task_needs_longer_delay(members, old members, index, other)
-      first_request = max(first_request, times.request)
       answered += 1
 
       var shortest = members[index].delay + 1
@@ -365,11 +362,8 @@ fn shorten_delay(edit members: [Member], index: Size, step: PositiveTicks) {
 
         members[index].delay = delay
         proof late_task_needs_longer_delay(members, old members, index, other)
-        if still_stands(members, members[other], times) { return false }
-        if answered <= single_objections { return true }
-        later = objection(members, members[other], first_request) else return true
-        first_request = max(first_request, later.request)
-        false
+        not still_stands(members, members[other], times)
+          and (answered <= single_objections or objection(members, members[other]) is none)
       })
 
       members[index].delay = shortest
@@ -385,22 +379,27 @@ fn longest_catch_up(members: [Member], last_event: Event) -> (Int, Times) {
   claim catches_up_within(members, last_event, result.0)
   claim result.0 >= 1 and not catches_up_within(members, last_event, result.0 - 1)
 
-  // In a safe change, the least urgent task's delay and deadline already set a limit.
-  var ticks = 1
-  for _ in 0..single_objections {
-    times = slow_times(members, last_event, ticks) else break
+  var ticks = 1, answered = 0
+  while slow_times(members, last_event, ticks) is some(times) {
+    answered += 1
+    ticks += 1
+
+    // In a safe change, the least urgent task's delay and deadline already set a limit.
     raise_until_it_passes(edit ticks, 2 * max_ticks, limit => {
       analysis.passes_at(members, whole_processor, Due { after: last_event, ticks: limit }, times)
+        and (answered <= single_objections or slow_times(members, last_event, limit) is none)
     })
   }
 
-  raise_until_it_passes(
-    edit ticks,
-    2 * max_ticks,
-    limit => slow_times(members, last_event, limit) is none,
-  )
-  if slow_times(members, last_event, ticks) is not none { panic("the processor never catches up") }
-  (ticks, slow_times(members, last_event, ticks - 1) else panic("a shorter bound holds too"))
+  shorter = Due { after: last_event, ticks: ticks - 1 }
+  slowest = analysis.overrun(members, whole_processor, shorter)
+    else if last_event is :trip {
+      analysis.later_overrun(members, whole_processor, shorter)
+    } else {
+      none
+    }
+
+  (ticks, slowest else panic("a shorter bound holds too"))
 }
 
 // Returns times for which the processor can stay busy for more than `ticks` after the last event.
@@ -408,7 +407,7 @@ fn slow_times(members: [Member], last_event: Event, ticks: Int) -> Times? {
   claim (result is none) == catches_up_within(members, last_event, ticks)
 
   due = Due { after: last_event, ticks }
-  if analysis.overrun(members, whole_processor, due) is some(times) { return times }
+  if analysis.any_overrun(members, whole_processor, due) is some(times) { return times }
   if last_event is :trip { analysis.later_overrun(members, whole_processor, due) } else { none }
 }
 

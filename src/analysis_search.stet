@@ -1,0 +1,133 @@
+// Looks for a request and a trip that make a busy period overrun. There can be millions of times
+// for each, so it tries to clear whole ranges of them at once, and halves those that it can't.
+part of analysis
+
+// A range is wide if a task that the event stops can release this many jobs in it. Only then is it
+// worth taking more than a few steps to avoid halving it.
+const wide_periods = 32
+
+// A guess can drift to where it clears only narrow ranges, so one wide range in this many starts
+// afresh.
+const ranges_per_guess = 16
+
+// What one search is for. It covers no request or trip before those of `start`.
+data Search { level: Int, due: Due, start: Times, wide_requests: Int, wide_trips: Int }
+
+// The length that cleared the last range is usually close to one that clears the next, and saves
+// hundreds of steps of the iteration. No answer depends on it.
+data Guess { length: Size where it >= 1 = 1, wide_ranges: Size = 0 }
+
+// Returns one of the cases that makes a busy period overrun, or none if none does. If there's just
+// one request, it's the earliest.
+fn overrun_among(members: [Member], level: Int, due: Due, cases: Cases) -> Times? {
+  search = Search {
+    level,
+    due,
+    start: cases.first(),
+    wide_requests: wide_periods * shortest_stopped_period(members, level, :request),
+    wide_trips: wide_periods * shortest_stopped_period(members, level, :trip),
+  }
+
+  var guess = Guess {}
+  search.overrun_in(members, cases, edit guess)
+}
+
+fn Cases.first(self) -> Times { Times { request: @requests.first, trip: @trips.first } }
+
+fn Range.width(self) -> Int { @last - @first }
+
+fn Search.overrun_in(self, members: [Member], given: Cases, edit guess: Guess) -> Times? {
+  cases = try in_order(given, @due.least_gap)
+  Cases { requests, trips } = cases
+  limit = @due.limit(requests.first, trips.first)
+  is_wide = requests.width() > @wide_requests or trips.width() > @wide_trips
+  if is_wide {
+    if guess.wide_ranges % ranges_per_guess == 0 {
+      guess.length = length_at(members, @level, cases.first(), limit) else return cases.first()
+    }
+
+    guess.wide_ranges += 1
+  }
+
+  if guess.finds_length(members, @level, cases, limit) { return none }
+
+  request_cut = cut(members, @level, :request, requests.first, requests)
+  trip_cut = cut(members, @level, :trip, requests.first, trips)
+  if request_cut is none and trip_cut is none {
+    // Failing from a guess proves nothing, so cases that can't be halved get the whole iteration.
+    guess.length = busy_period(members, @level, cases, limit) else return cases.first()
+    return none
+  }
+
+  // Any trip that comes after the busy period is cleared.
+  latest = Cases { requests, trips: only(trips.last) }
+  if trip_cut is not none
+      and guess.length < trips.last
+      and guess.finds_length(members, @level, latest, min(limit, trips.last - 1)) {
+    sooner = Cases { requests, trips: Range { ..trips, last: guess.length } }
+    return @overrun_in(members, sooner, edit guess)
+  }
+
+  (earlier, later) = if trip_cut is some(time)
+      and (request_cut is none or trips_add_more(members, @level, cases, guess.length)) {
+    (
+      Cases { requests, trips: Range { ..trips, last: time - 1 } },
+      Cases { requests, trips: Range { ..trips, first: time } },
+    )
+  } else {
+    time = request_cut else panic("one range can be halved")
+    (
+      Cases { requests: Range { ..requests, last: time - 1 }, trips },
+      Cases { requests: Range { ..requests, first: time }, trips },
+    )
+  }
+
+  @overrun_in(members, earlier, edit guess) else @overrun_in(members, later, edit guess)
+}
+
+// Leaves out the times that can only be paired with a trip that's too soon after the request.
+fn in_order(cases: Cases, least_gap: Int) -> Cases? {
+  requests = Range {
+    ..cases.requests,
+    last: min(cases.requests.last, cases.trips.last - least_gap),
+  }
+
+  trips = Range { ..cases.trips, first: max(cases.trips.first, requests.first + least_gap) }
+  if requests.width() < 0 or trips.width() < 0 { return none }
+  Cases { requests, trips }
+}
+
+// Iterates from the guess, and keeps the length that it finds, if there's one within the limit.
+fn Guess.finds_length(edit self, members: [Member], level: Int, cases: Cases, limit: Int) -> Bool {
+  from = max(min(@length, limit), 1)
+  @length = busy_period(members, level, cases, limit, from) else return false
+  true
+}
+
+// Returns where to halve an event's range, which is at a release of a task that it stops. If
+// there's none, a later time in the range is no worse than the first, and halving would gain
+// nothing.
+fn cut(members: [Member], level: Int, event: Event, request: Int, range: Range) -> Int? {
+  if range.width() == 0 { return none }
+  for time in [range.first + range.width() / 2, range.first] {
+    release = next_stopped_release(members, level, event, request, time)
+    if release <= range.last { return release }
+  }
+
+  none
+}
+
+// Whether the range of trips adds more work to the first `length` ticks than that of requests does.
+fn trips_add_more(members: [Member], level: Int, cases: Cases, length: Int) -> Bool {
+  most_demand(members, level, Cases { ..cases, requests: only(cases.requests.first) }, length)
+    > most_demand(members, level, Cases { ..cases, trips: only(cases.trips.first) }, length)
+}
+
+fn shortest_stopped_period(members: [Member], level: Int, event: Event) -> Int {
+  var shortest = far_off
+  for Member { task, role, .. } in members {
+    if role.stops_at == event and task.priority >= level { shortest = min(shortest, task.period) }
+  }
+
+  shortest
+}
