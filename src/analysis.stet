@@ -5,7 +5,7 @@
 // every question here is about how long one can last. Times count from the start of the busy
 // period, and `request` and `trip` are when those events come on that clock. A change that has no
 // trip is analysed as one whose tasks take no notice of it.
-part analysis_cycles, analysis_ranges, analysis_search
+part analysis_cycles, analysis_ranges, analysis_repeats, analysis_search
 
 import ./controller { PositiveTicks, Task, Ticks, max_ticks }
 import ./transition { Event, Member, Role }
@@ -28,6 +28,12 @@ data Range { first: Int, last: Int }
 
 // Each request in one range, with each trip in another.
 data Cases { requests: Range, trips: Range }
+
+fn Range.width(self) -> Int { @last - @first }
+
+fn Cases.first(self) -> Times { Times { request: @requests.first, trip: @trips.first } }
+
+fn Cases.last(self) -> Times { Times { request: @requests.last, trip: @trips.last } }
 
 // An event this far ahead leaves only the mode before it running, and one this far back only the
 // mode after it.
@@ -60,9 +66,9 @@ pub spec fn member_demand(member: Member, level: Int, request: Int, trip: Int, l
   work_in(member, level, end_of(member, request, trip, length) - start_of(member, request, trip))
 }
 
-pub spec fn work_in(member: Member, level: Int, active_ticks: Int) -> Int {
+pub spec fn work_in(member: Member, level: Int, ticks: Int) -> Int {
   if member.task.priority < level { return 0 }
-  jobs_in(max(active_ticks, 0), member.task.period) * member.task.cost
+  jobs_in(max(ticks, 0), member.task.period) * member.task.cost
 }
 
 // How many jobs a task releases in the first `ticks` ticks from its first release.
@@ -391,23 +397,29 @@ fn most_demand(members: [Member], level: Int, cases: Cases, length: Int) -> Int 
   require length >= 0
   claim result == range_demand(members, level, cases, length)
 
-  Cases { requests, trips } = cases
   var total = 0
   for at, member in members {
     invariant total == range_demand(members[..at], level, cases, length)
 
     if member.task.priority < level { continue }
-    active_ticks = match member.role {
-      :outgoing => min(length, requests.last + 1)
-      :shared => length
-      :incoming => length - max(requests.first + member.delay, 0)
-      :trip_outgoing => min(length, trips.last + 1)
-      :passing => min(length, trips.last + 1) - max(requests.first + member.delay, 0)
-      :trip_incoming => length - max(trips.first + member.delay, 0)
-    }
-
-    total += max(active_ticks, 0).ceil_div(member.task.period) * member.task.cost
+    ticks = active_ticks(member, cases.first(), cases.last(), length)
+    total += ticks.ceil_div(member.task.period) * member.task.cost
   }
 
   total
+}
+
+// Returns how many of the first `length` ticks the member can release jobs in. It takes the event
+// that starts the member from `starts`, and the one that stops it from `stops`.
+fn active_ticks(member: Member, starts: Times, stops: Times, length: Int) -> Size {
+  ticks = match member.role {
+    :outgoing => min(length, stops.request + 1)
+    :shared => length
+    :incoming => length - max(starts.request + member.delay, 0)
+    :trip_outgoing => min(length, stops.trip + 1)
+    :passing => min(length, stops.trip + 1) - max(starts.request + member.delay, 0)
+    :trip_incoming => length - max(starts.trip + member.delay, 0)
+  }
+
+  max(ticks, 0)
 }

@@ -32,10 +32,6 @@ fn overrun_among(members: [Member], level: Int, due: Due, cases: Cases) -> Times
   search.overrun_in(members, cases, edit guess)
 }
 
-fn Cases.first(self) -> Times { Times { request: @requests.first, trip: @trips.first } }
-
-fn Range.width(self) -> Int { @last - @first }
-
 fn Search.overrun_in(self, members: [Member], given: Cases, edit guess: Guess) -> Times? {
   cases = try in_order(given, @due.least_gap)
   Cases { requests, trips } = cases
@@ -66,6 +62,18 @@ fn Search.overrun_in(self, members: [Member], given: Cases, edit guess: Guess) -
       and guess.finds_length(members, @level, latest, min(limit, trips.last - 1)) {
     sooner = Cases { requests, trips: Range { ..trips, last: guess.length } }
     return @overrun_in(members, sooner, edit guess)
+  }
+
+  if is_wide {
+    // With no release among the trips, only each request's first ones matter.
+    last = if trip_cut is none {
+      min(trips.last, trips.first + requests.width())
+    } else {
+      trips.last
+    }
+
+    distinct = Cases { requests, trips: Range { ..trips, last } }
+    if @only_repeats(members, distinct, guess.length) { return none }
   }
 
   (earlier, later) = if trip_cut is some(time)

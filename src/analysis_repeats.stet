@@ -1,0 +1,133 @@
+// If a slow task has nothing to spare, and one fast loop replaces another of the same load, every
+// request comes close to making it late, so no wide range can be cleared by its demand. But moving
+// an event on by a whole number of the loops' periods takes away as much work as it adds. Such
+// cases can only overrun if earlier ones do, and so the search may skip them.
+part of analysis
+
+// How much later the request and the trip come.
+data Shift { request: Size, trip: Size }
+
+fn Shift.of(self, event: Event?) -> Int {
+  match event {
+    none => 0
+    some(:request) => @request
+    some(:trip) => @trip
+  }
+}
+
+// How many more ticks the member is active for, at most.
+fn Shift.growth(self, role: Role) -> Int { @of(role.stops_at) - @of(role.starts_at) }
+
+// Whether each of these cases is no worse than an earlier one that the search covers. It tries
+// moving both events, just the request and just the trip, by up to the width of the ranges.
+fn Search.only_repeats(self, members: [Member], cases: Cases, longest: Int) -> Bool {
+  Cases { requests, trips } = cases
+  width = max(requests.width(), trips.width())
+  request_room = min(width, requests.first - @start.request)
+  trip_room = min(width, trips.first - @start.trip)
+  gap_room = trips.first - requests.last - @due.least_gap
+  for (unit, room) in [
+    (Shift { request: 1, trip: 1 }, min(request_room, trip_room)),
+    (Shift { request: 1, trip: 0 }, request_room),
+    (Shift { request: 0, trip: 1 }, min(trip_room, gap_room)),
+  ] {
+    if room <= 0 { continue }
+    ticks = whole_periods(members, @level, unit, room)
+    shift = Shift { request: unit.request * ticks, trip: unit.trip * ticks }
+    if @is_no_worse(members, cases, shift, longest) { return true }
+  }
+
+  false
+}
+
+// Returns a time of up to `room` that's a multiple of as many periods as fit, of the tasks that a
+// shift in this direction affects.
+fn whole_periods(members: [Member], level: Int, unit: Shift, room: Int) -> Int {
+  require room >= 1
+  claim 1 <= result <= room
+
+  var common = 1
+  for Member { task, role, .. } in members {
+    invariant 1 <= common <= room
+
+    if task.priority < level or unit.growth(role) == 0 or task.period > room { continue }
+    factor = task.period / task.period.gcd(common)
+    if factor <= room / common { common *= factor }
+  }
+
+  room.round_down(common)
+}
+
+// Whether each case passes if the one that's `shift` earlier does.
+//
+// A task that's started later only loses jobs if the busy period lasts long enough to hold them. So
+// this iterates with the least demand of the earlier cases, which no busy period of theirs can end
+// before, until it has come far enough. It gives up at `longest`.
+fn Search.is_no_worse(self, members: [Member], cases: Cases, shift: Shift, longest: Int) -> Bool {
+  if @added_work(members, cases, shift, longest) > 0 { return false }
+
+  earlier = cases.before(shift)
+  var length = 1
+  while @added_work(members, cases, shift, length) > 0 {
+    work = @least_demand(members, earlier, length)
+    if not length < work <= longest { return false }
+    length = work
+  }
+
+  true
+}
+
+fn Cases.before(self, shift: Shift) -> Cases {
+  Cases {
+    requests: Range {
+      first: @requests.first - shift.request,
+      last: @requests.last - shift.request,
+    },
+    trips: Range { first: @trips.first - shift.trip, last: @trips.last - shift.trip },
+  }
+}
+
+// Returns the most that any of the cases has more demand than the one that's `shift` earlier, in a
+// stretch of `length` ticks or longer.
+fn Search.added_work(self, members: [Member], cases: Cases, shift: Shift, length: Int) -> Int {
+  earlier = cases.before(shift)
+  var total = 0
+  for member in members {
+    if member.task.priority < @level { continue }
+    Task { period, cost, .. } = member.task
+    growth = shift.growth(member.role)
+    least = least_active_ticks(member, earlier, @due.least_gap, length)
+    total += cost
+      * if growth <= 0 {
+        -(min(-growth, least) / period)
+      } else {
+        // A slow task adds nothing if it has no release in all this time.
+        most = active_ticks(member, cases.first(), cases.last(), far_off)
+        min(growth.ceil_div(period), most.ceil_div(period) - least.ceil_div(period))
+      }
+  }
+
+  total
+}
+
+// Returns work that each of the cases releases in the first `length` ticks.
+fn Search.least_demand(self, members: [Member], cases: Cases, length: Int) -> Int {
+  var total = 0
+  for member in members {
+    if member.task.priority < @level { continue }
+    ticks = least_active_ticks(member, cases, @due.least_gap, length)
+    total += ticks.ceil_div(member.task.period) * member.task.cost
+  }
+
+  total
+}
+
+// The ranges may overlap, but the last request still comes before its trip.
+fn least_active_ticks(member: Member, cases: Cases, least_gap: Int, length: Int) -> Int {
+  var stops = cases.first()
+  if member.role is :passing {
+    stops.trip = max(stops.trip, cases.requests.last + least_gap)
+  }
+
+  active_ticks(member, cases.last(), stops, length)
+}
