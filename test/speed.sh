@@ -106,3 +106,24 @@ for seed in $(seq 30); do
   }' > "drawn$seed"
   plan_within 30 "drawn$seed"
 done
+
+# Three modes of 300 tasks that are just under 100% load, with periods from 1 ms to 1 s.
+awk 'BEGIN {
+  split("1 2 5 10 20 50 100 200 1000", periods); split("s a b c", groups); split("7 7 8 0", offsets)
+  for (group = 1; group <= 4; group++) {
+    for (i = 0; i < (group == 1 ? 30 : 270); i++) {
+      period = periods[1 + (i + offsets[group]) % 9] * 1e6; name = groups[group] i
+      printf "task %s priority %d period %d cost %d\n", name, 1e9 - period, period, period / 300
+      names[group] = names[group] " " name
+    }
+    if (group > 1) print "mode " groups[group] names[1] names[group]
+  }
+  print "change a b"
+}' > full
+plan_within 10 full
+
+# The eight most urgent incoming tasks start at once, and each other waits for nearly its period.
+awk '$1 == "task" && $2 ~ /^b/ { print $6, $2 }' full | sort -s -n -k 1,1 | awk '
+  BEGIN { print "change  verdict       bound   simulated  release delays" }
+  { delays = delays (NR > 1 ? ", " : "") $2 " +" (NR > 8 ? $1 - 2944 : 0) }
+  END { print "a -> b  safe     1999967448  1973678184  " delays }' | diff - out
