@@ -127,3 +127,24 @@ awk '$1 == "task" && $2 ~ /^b/ { print $6, $2 }' full | sort -s -n -k 1,1 | awk 
   BEGIN { print "change  verdict       bound   simulated  release delays" }
   { delays = delays (NR > 1 ? ", " : "") $2 " +" (NR > 8 ? $1 - 2944 : 0) }
   END { print "a -> b  safe     1999967448  1973678184  " delays }' | diff - out
+
+# Draws changes of that kind, with any costs that fill the processor. Tasks that have the same period
+# may tie, or each have a priority of its own.
+for seed in $(seq 4); do
+  awk -v seed="$seed" "$below"'
+  function group(prefix, count, load,    i, weight, total, period, priority, names) {
+    for (i = 0; i < count; i++) total += weight[i] = 1 + below(100)
+    for (i = 0; i < count; i++) {
+      period = 1e6 * 2 ^ below(11); priority = 2e9 - period + (seed % 2 ? below(1e4) : 0)
+      printf "task %s%d priority %d period %d cost %d\n", prefix, i, priority, period, period * load * weight[i] / total
+      names = names " " prefix i
+    }
+    return names
+  }
+  BEGIN {
+    shared = 1 + below(60); both = group("s", shared, shared / 300)
+    a = group("a", 300 - shared, 1 - shared / 300); b = group("b", 300 - shared, 1 - shared / 300)
+    print "mode a" both a; print "mode b" both b; print "change a b"
+  }' > "full$seed"
+  plan_within 6 "full$seed"
+done
