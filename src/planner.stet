@@ -218,7 +218,7 @@ pub fn plan(
     return :unsafe(Hazard { members, offender, cause, max_delay })
   }
 
-  shorten_delays(edit members, 0, members.size, step)
+  shorten_delays(edit members, 0, members.size, step, worth_watching(members))
   :safe(checked_plan(members, last_event))
 }
 
@@ -304,9 +304,50 @@ spec fn is_only_shortened(after: [Member], before: [Member]) -> Bool {
   have_same_tasks(after, before) and every i in 0..after.size { after[i].delay <= before[i].delay }
 }
 
-// Shortens the delays of the members in `start..end`, in order. Most tasks need no delay, so it
-// tries that for the whole group before it spends a search on each of them.
-fn shorten_delays(edit members: [Member], start: Size, end: Size, step: PositiveTicks) {
+// Returns the indexes of the members that a search for delays has to keep on time. An old task is
+// sure to be if another in its role is, that's no more urgent and has no more time.
+fn worth_watching(members: [Member]) -> List<Size> {
+  var watched = List<Size>()
+  for index, Member { task, role, .. } in members {
+    is_covered = role.starts_at is none and members[index + 1..].any(other => {
+      other.role == role
+        and other.task.priority <= task.priority
+        and other.task.deadline <= task.deadline
+    })
+
+    if not is_covered { watched.push(index) }
+  }
+
+  watched
+}
+
+// Returns those of the watched members that the delays may make late. One that the trip starts can
+// only be analysed while the change is safe, so after any objection it's kept without a look.
+fn at_risk(members: [Member], watched: [Size]) -> List<Size> {
+  var found = List<Size>()
+  for index in watched {
+    member = members[index]
+    if (member.role is :trip_incoming and not found.is_empty())
+        or objection(members, member) is not none {
+      found.push(index)
+    }
+  }
+
+  found
+}
+
+// Shortens the delays of the members in `start..end`, in order. Only the `watched` members can be
+// made late by that.
+//
+// It first tries the whole group with no delay. Most tasks are on time even then, and since a
+// longer delay makes no task later, the searches within the group needn't look at those again.
+fn shorten_delays(
+  edit members: [Member],
+  start: Size,
+  end: Size,
+  step: PositiveTicks,
+  watched: [Size],
+) {
   proved require are_countable(members, step)
   claim is_only_shortened(members, old members) and are_countable(members, step)
   claim every i in 0..members.size { start <= i < end or members[i] == (old members)[i] }
@@ -322,20 +363,21 @@ fn shorten_delays(edit members: [Member], start: Size, end: Size, step: Positive
 
   group = copy members[start..end]
   if group.all(member => member.delay == 0) { return }
-  if group.size == 1 { return shorten_delay(edit members, start, step) }
+  if group.size == 1 { return shorten_delay(edit members, start, step, watched) }
 
   for edit member in members[start..end] { member.delay = 0 }
-  if members.all(member => objection(members, member) is none) { return }
+  still_watched = at_risk(members, watched)
+  if still_watched.is_empty() { return }
 
   for index, member in group { members[start + index].delay = member.delay }
   middle = start + group.size / 2
-  shorten_delays(edit members, start, middle, step)
-  shorten_delays(edit members, middle, end, step)
+  shorten_delays(edit members, start, middle, step, still_watched)
+  shorten_delays(edit members, middle, end, step, still_watched)
 }
 
-// Gives one member the shortest multiple of `step` that keeps every task on time, as its present
-// delay does.
-fn shorten_delay(edit members: [Member], index: Size, step: PositiveTicks) {
+// Gives one member the shortest multiple of `step` that keeps the watched ones on time, as its
+// present delay does.
+fn shorten_delay(edit members: [Member], index: Size, step: PositiveTicks, watched: [Size]) {
   proved require are_countable(members, step)
   claim is_only_shortened(members, old members) and are_countable(members, step)
   claim every i in 0..members.size { i == index or members[i] == (old members)[i] }
@@ -343,7 +385,7 @@ fn shorten_delay(edit members: [Member], index: Size, step: PositiveTicks) {
 
   safe_delay = members[index].delay
   members[index].delay = 0
-  for other in 0..members.size {
+  for other in watched {
     invariant differs_only_in_delay(members, old members, index)
 
     // The delay only ever rises as far as some task needs it to.
