@@ -11,7 +11,7 @@ import ./transition { Event, Member }
 
 // Trying one pair of times is far quicker than trying them all, and the first few pairs that fail
 // usually settle a delay or a bound. A search answers this many one at a time, before it bisects.
-const single_objections = 8
+const single_objections = 16
 
 pub type Verdict = safe(Plan) | unsafe(Hazard)
 
