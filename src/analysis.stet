@@ -5,7 +5,7 @@
 // every question here is about how long one can last. Times count from the start of the busy
 // period, and `request` and `trip` are when those events come on that clock. A change that has no
 // trip is analysed as one whose tasks take no notice of it.
-part analysis_cycles, analysis_ranges, analysis_repeats, analysis_search
+part analysis_cycles, analysis_ranges, analysis_repeats, analysis_search, analysis_skips
 
 import ./controller { PositiveTicks, Task, Ticks, max_ticks }
 import ./transition { Event, Member, Role }
@@ -18,7 +18,7 @@ pub data Times { request: Int, trip: Int }
 
 // A busy period has to be over `ticks` after an event, or if there's none, after its own start. It
 // doesn't matter if the trip comes less than `least_gap` after the request.
-pub data Due { after: Event?, ticks: Size, least_gap: Ticks = 0 }
+pub data Due { after: Event?, ticks: Int, least_gap: Ticks = 0 }
 
 // A busy period at this level lasts until the processor has nothing left to do.
 pub const whole_processor = Int.min_value()
@@ -214,6 +214,7 @@ pub fn Due.limit(self, request: Int, trip: Int) -> Int {
 // such pair. The old mode has to fit the processor, and if `due` counts from the trip, the change
 // has to be safe without one.
 pub fn any_overrun(members: [Member], level: Int, due: Due) -> Times? {
+  require due.ticks >= 0
   claim if result is none { never_overruns(members, level, due) }
   claim if result is some(Times { request, trip }) {
     request >= 0 and overruns(members, level, due, request, trip)
@@ -268,6 +269,7 @@ pub fn later_overrun(members: [Member], level: Int, due: Due) -> Times? {
 // Returns one of these requests and a trip that make a busy period overrun, or none if there's no
 // such pair. If there's just one request, it's the earliest such trip.
 fn overrun_with_any_trip(members: [Member], level: Int, due: Due, requests: Range) -> Times? {
+  require due.ticks >= 0
   proved require requests.first >= 0 or requests.first == requests.last
   claim if result is none {
     every request in requests.first..=requests.last {

@@ -21,6 +21,9 @@ fn Shift.growth(self, role: Role) -> Int { @of(role.stops_at) - @of(role.starts_
 // Whether each of these cases is no worse than an earlier one that the search covers. It tries
 // moving both events, just the request and just the trip, by up to the width of the ranges.
 fn Search.only_repeats(self, members: [Member], cases: Cases, longest: Int) -> Bool {
+  proved require @covers(cases), cases.requests.first <= cases.requests.last
+  claim if result { @has_no_earliest(members, cases) }
+
   Cases { requests, trips } = cases
   width = max(requests.width(), trips.width())
   request_room = min(width, requests.first - @start.request)
@@ -64,16 +67,30 @@ fn whole_periods(members: [Member], level: Int, unit: Shift, room: Int) -> Int {
 // this iterates with the least demand of the earlier cases, which no busy period of theirs can end
 // before, until it has come far enough. It gives up at `longest`.
 fn Search.is_no_worse(self, members: [Member], cases: Cases, shift: Shift, longest: Int) -> Bool {
+  proved require can_shift(cases, shift, @due.least_gap)
+  claim if result {
+    every request in cases.requests.first..=cases.requests.last {
+      every trip in cases.trips.first..=cases.trips.last {
+        if overruns(members, @level, @due, request, trip) {
+          overruns(members, @level, @due, request - shift.request, trip - shift.trip)
+        }
+      }
+    }
+  }
+
   if @added_work(members, cases, shift, longest) > 0 { return false }
 
   earlier = cases.before(shift)
   var length = 1
   while @added_work(members, cases, shift, length) > 0 {
+    invariant length >= 1 and @lasts_at_least(members, earlier, length)
+
     work = @least_demand(members, earlier, length)
     if not length < work <= longest { return false }
     length = work
   }
 
+  proof shift_is_no_worse(self, members, cases, shift, length)
   true
 }
 
@@ -90,30 +107,71 @@ fn Cases.before(self, shift: Shift) -> Cases {
 // Returns the most that any of the cases has more demand than the one that's `shift` earlier, in a
 // stretch of `length` ticks or longer.
 fn Search.added_work(self, members: [Member], cases: Cases, shift: Shift, length: Int) -> Int {
-  earlier = cases.before(shift)
+  proved require can_shift(cases, shift, @due.least_gap)
+  claim @adds_at_most(members, cases, shift, length, result)
+
   var total = 0
-  for member in members {
+  for at, member in members {
+    invariant @adds_at_most(members[..at], cases, shift, length, total)
+
     if member.task.priority < @level { continue }
-    Task { period, cost, .. } = member.task
-    growth = shift.growth(member.role)
-    least = least_active_ticks(member, earlier, @due.least_gap, length)
-    total += cost
-      * if growth <= 0 {
-        -(min(-growth, least) / period)
-      } else {
-        // A slow task adds nothing if it has no release in all this time.
-        most = active_ticks(member, cases.first(), cases.last(), far_off)
-        min(growth.ceil_div(period), most.ceil_div(period) - least.ceil_div(period))
-      }
+    total += added_jobs(member, cases, shift, @due.least_gap, length) * member.task.cost
   }
 
   total
 }
 
+fn added_jobs(member: Member, cases: Cases, shift: Shift, least_gap: Int, length: Int) -> Int {
+  proved require can_shift(cases, shift, least_gap)
+  claim every request in cases.requests.first..=cases.requests.last {
+    every trip in max(cases.trips.first, request + least_gap)..=cases.trips.last {
+      every longer: i128 {
+        if longer >= length {
+          jobs_of(member, request, trip, longer)
+            <= jobs_of(member, request - shift.request, trip - shift.trip, longer) + result
+        }
+      }
+    }
+  }
+
+  period = member.task.period
+  growth = shift.growth(member.role)
+  least = least_active_ticks(member, cases.before(shift), least_gap, length)
+  end = max(cases.requests.last, cases.trips.last) + 1
+  most = active_ticks(member, cases.first(), cases.last(), end)
+  added = if growth <= 0 {
+    -(min(-growth, least) / period)
+  } else {
+    // A slow task adds nothing if it has no release in all this time.
+    min(growth.ceil_div(period), most.ceil_div(period) - least.ceil_div(period))
+  }
+
+  prove every request in cases.requests.first..=cases.requests.last {
+    every trip in max(cases.trips.first, request + least_gap)..=cases.trips.last {
+      every longer: i128 {
+        if longer >= length {
+          jobs_of(member, request, trip, longer)
+            <= jobs_of(member, request - shift.request, trip - shift.trip, longer) + added
+        }
+      }
+    }
+  } by {
+    earlier = ticks_of(member, request - shift.request, trip - shift.trip, longer)
+    jobs_change(earlier, ticks_of(member, request, trip, longer), period, growth, least, most)
+  }
+
+  added
+}
+
 // Returns work that each of the cases releases in the first `length` ticks.
 fn Search.least_demand(self, members: [Member], cases: Cases, length: Int) -> Int {
+  proved require is_regular(cases)
+  claim @demands_at_least(members, cases, length, result)
+
   var total = 0
-  for member in members {
+  for at, member in members {
+    invariant @demands_at_least(members[..at], cases, length, total)
+
     if member.task.priority < @level { continue }
     ticks = least_active_ticks(member, cases, @due.least_gap, length)
     total += ticks.ceil_div(member.task.period) * member.task.cost
@@ -123,7 +181,16 @@ fn Search.least_demand(self, members: [Member], cases: Cases, length: Int) -> In
 }
 
 // The ranges may overlap, but the last request still comes before its trip.
-fn least_active_ticks(member: Member, cases: Cases, least_gap: Int, length: Int) -> Int {
+fn least_active_ticks(member: Member, cases: Cases, least_gap: Int, length: Int) -> Size {
+  proved require is_regular(cases)
+  claim every request in cases.requests.first..=cases.requests.last {
+    every trip in max(cases.trips.first, request + least_gap)..=cases.trips.last {
+      every longer: i128 {
+        if longer >= length { result <= ticks_of(member, request, trip, longer) }
+      }
+    }
+  }
+
   var stops = cases.first()
   if member.role is :passing {
     stops.trip = max(stops.trip, cases.requests.last + least_gap)

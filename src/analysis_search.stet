@@ -20,6 +20,17 @@ data Guess { length: Size where it >= 1 = 1, wide_ranges: Size = 0 }
 // Returns one of the cases that makes a busy period overrun, or none if none does. If there's just
 // one request, it's the earliest.
 fn overrun_among(members: [Member], level: Int, due: Due, cases: Cases) -> Times? {
+  proved require is_regular(cases)
+  claim if result is some(Times { request, trip }) {
+    cases.has(request, trip) and overruns(members, level, due, request, trip)
+  } else {
+    every request in cases.requests.first..=cases.requests.last {
+      every trip in cases.trips.first..=cases.trips.last {
+        not overruns(members, level, due, request, trip)
+      }
+    }
+  }
+
   search = Search {
     level,
     due,
@@ -29,10 +40,28 @@ fn overrun_among(members: [Member], level: Int, due: Due, cases: Cases) -> Times
   }
 
   var guess = Guess {}
-  search.overrun_in(members, cases, edit guess)
+  if search.overrun_in(members, cases, edit guess) is some(times) { return times }
+  prove every request in cases.requests.first..=cases.requests.last {
+    every trip in cases.trips.first..=cases.trips.last {
+      not overruns(members, level, due, request, trip)
+    }
+  } by {
+    some_overrun_is_earliest(search, members, cases, request, trip)
+  }
+
+  none
 }
 
+// Returns one of the given cases that overruns. It may pass over any that only does if an earlier
+// one does too.
 fn Search.overrun_in(self, members: [Member], given: Cases, edit guess: Guess) -> Times? {
+  proved require @covers(given)
+  claim if result is some(Times { request, trip }) {
+    given.has(request, trip) and overruns(members, @level, @due, request, trip)
+  } else {
+    @has_no_earliest(members, given)
+  }
+
   cases = try in_order(given, @due.least_gap)
   Cases { requests, trips } = cases
   limit = @due.limit(requests.first, trips.first)
@@ -45,13 +74,24 @@ fn Search.overrun_in(self, members: [Member], given: Cases, edit guess: Guess) -
     guess.wide_ranges += 1
   }
 
-  if guess.finds_length(members, @level, cases, limit) { return none }
+  if guess.finds_length(members, @level, cases, limit) {
+    proof length_clears_cases(self, members, cases, guess.length)
+    return none
+  }
 
   request_cut = cut(members, @level, :request, requests.first, requests)
   trip_cut = cut(members, @level, :trip, requests.first, trips)
   if request_cut is none and trip_cut is none {
     // Failing from a guess proves nothing, so cases that can't be halved get the whole iteration.
+    prove every length in 1..=limit {
+      range_demand(members, @level, cases, length)
+        <= demand(members, @level, requests.first, trips.first, length)
+    } by {
+      range_is_exact(members, @level, cases, length)
+    }
+
     guess.length = busy_period(members, @level, cases, limit) else return cases.first()
+    proof length_clears_cases(self, members, cases, guess.length)
     return none
   }
 
@@ -60,6 +100,7 @@ fn Search.overrun_in(self, members: [Member], given: Cases, edit guess: Guess) -
   if trip_cut is not none
       and guess.length < trips.last
       and guess.finds_length(members, @level, latest, min(limit, trips.last - 1)) {
+    proof length_clears_later_trips(self, members, cases, guess.length)
     sooner = Cases { requests, trips: Range { ..trips, last: guess.length } }
     return @overrun_in(members, sooner, edit guess)
   }
@@ -73,7 +114,10 @@ fn Search.overrun_in(self, members: [Member], given: Cases, edit guess: Guess) -
     }
 
     distinct = Cases { requests, trips: Range { ..trips, last } }
-    if @only_repeats(members, distinct, guess.length) { return none }
+    if @only_repeats(members, distinct, guess.length) {
+      proof later_trips_repeat(self, members, cases, last)
+      return none
+    }
   }
 
   (earlier, later) = if trip_cut is some(time)
@@ -107,6 +151,10 @@ fn in_order(cases: Cases, least_gap: Int) -> Cases? {
 
 // Iterates from the guess, and keeps the length that it finds, if there's one within the limit.
 fn Guess.finds_length(edit self, members: [Member], level: Int, cases: Cases, limit: Int) -> Bool {
+  claim if result {
+    @length <= limit and range_demand(members, level, cases, @length) <= @length
+  }
+
   from = max(min(@length, limit), 1)
   @length = busy_period(members, level, cases, limit, from) else return false
   true
@@ -116,6 +164,13 @@ fn Guess.finds_length(edit self, members: [Member], level: Int, cases: Cases, li
 // there's none, a later time in the range is no worse than the first, and halving would gain
 // nothing.
 fn cut(members: [Member], level: Int, event: Event, request: Int, range: Range) -> Int? {
+  require range.first <= range.last
+  claim if result is some(time) {
+    range.first < time <= range.last
+  } else {
+    has_no_stopped_release(members, level, event, request, range)
+  }
+
   if range.width() == 0 { return none }
   for time in [range.first + range.width() / 2, range.first] {
     release = next_stopped_release(members, level, event, request, time)

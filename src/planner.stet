@@ -387,6 +387,7 @@ fn shorten_delay(edit members: [Member], index: Size, step: PositiveTicks, watch
   members[index].delay = 0
   for other in watched {
     invariant differs_only_in_delay(members, old members, index)
+    invariant members[index].delay <= safe_delay
 
     // The delay only ever rises as far as some task needs it to.
     invariant is_needed(old members, index, members[index].delay)
