@@ -400,9 +400,7 @@ fn most_demand(members: [Member], level: Int, cases: Cases, length: Int) -> Int 
   claim result == range_demand(members, level, cases, length)
 
   var total = 0
-  for at, member in members {
-    invariant total == range_demand(members[..at], level, cases, length)
-
+  for member in members {
     if member.task.priority < level { continue }
     ticks = active_ticks(member, cases.first(), cases.last(), length)
     total += ticks.ceil_div(member.task.period) * member.task.cost

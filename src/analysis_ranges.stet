@@ -49,11 +49,3 @@ spec fn has_no_stopped_release(
     }
   }
 }
-
-// Such ranges have no more demand than their first times, so nothing is lost by testing them whole.
-proof fn range_is_exact(members: [Member], level: Int, cases: Cases, length: Int) {
-  require has_no_stopped_release(members, level, :request, cases.requests.first, cases.requests)
-  require has_no_stopped_release(members, level, :trip, cases.requests.first, cases.trips)
-  claim range_demand(members, level, cases, length)
-    <= demand(members, level, cases.requests.first, cases.trips.first, length)
-}

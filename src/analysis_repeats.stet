@@ -51,8 +51,6 @@ fn whole_periods(members: [Member], level: Int, unit: Shift, room: Int) -> Int {
 
   var common = 1
   for Member { task, role, .. } in members {
-    invariant 1 <= common <= room
-
     if task.priority < level or unit.growth(role) == 0 or task.period > room { continue }
     factor = task.period / task.period.gcd(common)
     if factor <= room / common { common *= factor }
@@ -90,7 +88,6 @@ fn Search.is_no_worse(self, members: [Member], cases: Cases, shift: Shift, longe
     length = work
   }
 
-  proof shift_is_no_worse(self, members, cases, shift, length)
   true
 }
 

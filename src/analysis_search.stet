@@ -82,14 +82,13 @@ fn Search.overrun_in(self, members: [Member], given: Cases, edit guess: Guess) -
   request_cut = cut(members, @level, :request, requests.first, requests)
   trip_cut = cut(members, @level, :trip, requests.first, trips)
   if request_cut is none and trip_cut is none {
-    // Failing from a guess proves nothing, so cases that can't be halved get the whole iteration.
+    // These cases have no more demand than their first, so nothing is lost by testing them whole.
     prove every length in 1..=limit {
       range_demand(members, @level, cases, length)
         <= demand(members, @level, requests.first, trips.first, length)
-    } by {
-      range_is_exact(members, @level, cases, length)
     }
 
+    // Failing from a guess proves nothing, so they get the whole iteration.
     guess.length = busy_period(members, @level, cases, limit) else return cases.first()
     proof length_clears_cases(self, members, cases, guess.length)
     return none

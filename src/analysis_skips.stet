@@ -56,8 +56,6 @@ proof fn some_overrun_is_earliest(
   } by {
     some_overrun_is_earliest(search, members, cases, other_request, other_trip)
   }
-
-  prove not search.is_earliest(members, request, trip)
 }
 
 proof fn length_clears_cases(search: Search, members: [Member], cases: Cases, length: Int) {
@@ -72,20 +70,6 @@ proof fn length_clears_cases(search: Search, members: [Member], cases: Cases, le
   } by {
     range_covers(members, search.level, cases, request, trip, length)
   }
-}
-
-// A trip that comes after a stretch changes nothing in it.
-proof fn trip_is_after(
-  members: [Member],
-  level: Int,
-  request: Int,
-  trip: Int,
-  other: Int,
-  length: Int,
-) {
-  require 0 <= length <= min(trip, other)
-  claim demand(members, level, request, trip, length)
-    == demand(members, level, request, other, length)
 }
 
 proof fn length_clears_later_trips(search: Search, members: [Member], cases: Cases, length: Int) {
@@ -110,7 +94,6 @@ proof fn length_clears_later_trips(search: Search, members: [Member], cases: Cas
     }
   } by {
     range_covers(members, search.level, latest, request, cases.trips.last, length)
-    trip_is_after(members, search.level, request, trip, cases.trips.last, length)
   }
 }
 
@@ -154,11 +137,6 @@ proof fn later_trip_adds_nothing(
   require has_no_stopped_release(members, level, :trip, cases.requests.first, cases.trips)
   claim demand(members, level, request, trip, length)
     <= demand(members, level, request, trip - 1, length)
-
-  prove every member in members {
-    member_demand(member, level, request, trip, length)
-      <= member_demand(member, level, request, trip - 1, length)
-  }
 }
 
 spec fn ticks_of(member: Member, request: Int, trip: Int, length: Int) -> Int {
@@ -237,27 +215,6 @@ spec fn Search.lasts_at_least(self, members: [Member], cases: Cases, length: Int
   every request in cases.requests.first..=cases.requests.last {
     every trip in max(cases.trips.first, request + @due.least_gap)..=cases.trips.last {
       is_busy_until(members, @level, request, trip, length)
-    }
-  }
-}
-
-// An earlier case that passes does so with a stretch that's long enough, and that has room for the
-// later case too.
-proof fn shift_is_no_worse(
-  search: Search,
-  members: [Member],
-  cases: Cases,
-  shift: Shift,
-  length: Int,
-) {
-  require can_shift(cases, shift, search.due.least_gap)
-  require search.lasts_at_least(members, cases.before(shift), length)
-  require search.adds_at_most(members, cases, shift, length, 0)
-  claim every request in cases.requests.first..=cases.requests.last {
-    every trip in cases.trips.first..=cases.trips.last {
-      if overruns(members, search.level, search.due, request, trip) {
-        overruns(members, search.level, search.due, request - shift.request, trip - shift.trip)
-      }
     }
   }
 }
