@@ -77,6 +77,20 @@ c -> a -> c  safe     2604968961  2604968961  t5 +0, t4 +0
 c -> b -> c  safe     3599999985  3599999985  t5 +0, t7 +0, t4 +473109985
 END
 
+# Fast tasks fill mode b exactly, so a leftover job of the hourly task waits there until the trip.
+cat > starved <<'END'
+task gov   priority 6 period 500        cost 300
+task pump  priority 5 period 500        cost 250
+task guard priority 4 period 500        cost 100
+task valve priority 3 period 1000       cost 200
+task log   priority 0 period 3600000000 cost 66094 deadline 3031488704
+mode a pump log guard
+mode b valve gov guard
+mode c valve gov log
+trip c
+END
+plan_within 10 starved
+
 # Returns a number below n. Each awk has its own rand, and this gives the same draws on all of them.
 below='function below(n) { seed = (seed * 75 + 74) % 65537; return seed % n }'
 
