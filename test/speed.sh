@@ -121,6 +121,26 @@ for seed in $(seq 30); do
   plan_within 30 "drawn$seed"
 done
 
+# Draws controllers in which fast loops fill one mode exactly, and the others have hourly tasks whose
+# jobs are short.
+for seed in $(seq 20); do
+  awk -v seed="$seed" "$below"'
+  BEGIN {
+    print "task log priority 0 period 3600000000 cost", 1 + below(100) * 10 ^ below(5)
+    for (mode = 0; mode < 3; mode++) {
+      load = mode == 1 ? 50 : 3 + below(43); names = mode == 1 || (mode && below(2)) ? "" : " log"
+      for (count = 2 + below(2); count > 0; count--) {
+        share = count == 1 ? load : 1 + below(load - count + 1); load -= share
+        period = 250 * 2 ^ below(4); name = "fast" mode "_" count; names = names " " name
+        print "task", name, "priority", 10000 - period, "period", period, "cost", period / 50 * share
+      }
+      print "mode m" mode names
+    }
+    print "change m0 m1"; print "trip m" 2 * below(2)
+  }' > "starved$seed"
+  plan_within 10 "starved$seed"
+done
+
 # Three modes of 300 tasks that are just under 100% load, with periods from 1 ms to 1 s.
 awk 'BEGIN {
   split("1 2 5 10 20 50 100 200 1000", periods); split("s a b c", groups); split("7 7 8 0", offsets)
