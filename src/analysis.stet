@@ -377,14 +377,17 @@ fn busy_period(members: [Member], level: Int, cases: Cases, limit: Int, from: In
     length = work
     if steps > usual_steps {
       stretch = Stretch { start: mark, ticks: length - mark }
-      if steady_work(members, level, cases, stretch, limit) >= stretch.ticks {
-        prove every longer in mark..=limit {
+      end = steady_until(cases, length, limit)
+      if steady_work(members, level, cases, stretch, end) >= stretch.ticks {
+        prove every longer in mark..=end {
           range_demand(members, level, cases, longer) > longer
         } by {
-          full_stretch_repeats(members, level, cases, stretch, limit, longer)
+          full_stretch_repeats(members, level, cases, stretch, end, longer)
         }
 
-        return none
+        length = max(length, end + 1)
+        mark = length
+        steps = 0
       }
     }
   }

@@ -1,12 +1,23 @@
 // If some tasks fill the processor exactly, the iteration goes round in a cycle, and would creep up
-// to its limit a few ticks at a time. It can stop as soon as it has crossed a stretch that those
-// tasks fill, since they fill each later stretch of that length too.
+// to its limit a few ticks at a time. It can jump ahead as soon as it has crossed a stretch that
+// those tasks fill, since they fill each later stretch of that length too, until an event stops
+// them.
 part of analysis
 
 // Nearly every iteration ends within this many steps, and is spared the search for a cycle.
 const usual_steps = 32
 
 data Stretch { start: Int, ticks: Int }
+
+// Returns how far the tasks that are running at `length` carry on, up to `limit`.
+fn steady_until(cases: Cases, length: Int, limit: Int) -> Int {
+  var end = limit
+  for stop in [cases.requests.last + 1, cases.trips.last + 1] {
+    if stop >= length { end = min(end, stop) }
+  }
+
+  end
+}
 
 // Returns work that's sure to be released in this stretch, and in any later one that's as long and
 // ends by `limit`.
