@@ -26,14 +26,12 @@ pub const whole_processor = Int.min_value()
 // A range of times for an event, including both ends.
 data Range { first: Int, last: Int }
 
-// Each request in one range, with each trip in another.
-data Cases { requests: Range, trips: Range }
+// Each request in one range, with each trip in another that's at least `least_gap` after it.
+data Cases { requests: Range, trips: Range, least_gap: Ticks = 0 }
 
 fn Range.width(self) -> Int { @last - @first }
 
 fn Cases.first(self) -> Times { Times { request: @requests.first, trip: @trips.first } }
-
-fn Cases.last(self) -> Times { Times { request: @requests.last, trip: @trips.last } }
 
 // An event this far ahead leaves only the mode before it running, and one this far back only the
 // mode after it.
@@ -163,6 +161,7 @@ pub fn response_time(members: [Member], task: Task, side: Side) -> Int? {
 
 // Returns how long a busy period can last for just these times, or none if that's over the limit.
 fn length_at(members: [Member], level: Int, times: Times, limit: Int) -> Int? {
+  require times.request <= times.trip
   claim (result is not none) == ends_within(members, level, times.request, times.trip, limit)
   claim if result is some(ticks) {
     ticks <= limit
@@ -395,9 +394,7 @@ fn busy_period(members: [Member], level: Int, cases: Cases, limit: Int, from: In
   none
 }
 
-// Returns the most work that can be released at this level in the first `length` ticks. An event's
-// last time leaves the most jobs of the tasks that it stops, and its first lets in the most of
-// those that it starts.
+// Returns the most work that can be released at this level in the first `length` ticks.
 fn most_demand(members: [Member], level: Int, cases: Cases, length: Int) -> Int {
   require length >= 0
   claim result == range_demand(members, level, cases, length)
@@ -405,23 +402,27 @@ fn most_demand(members: [Member], level: Int, cases: Cases, length: Int) -> Int 
   var total = 0
   for member in members {
     if member.task.priority < level { continue }
-    ticks = active_ticks(member, cases.first(), cases.last(), length)
+    ticks = active_ticks(member, cases, length)
     total += ticks.ceil_div(member.task.period) * member.task.cost
   }
 
   total
 }
 
-// Returns how many of the first `length` ticks the member can release jobs in. It takes the event
-// that starts the member from `starts`, and the one that stops it from `stops`.
-fn active_ticks(member: Member, starts: Times, stops: Times, length: Int) -> Size {
+// An event's last time leaves the most jobs of the tasks that it stops, and its first lets in the
+// most of those that it starts.
+fn active_ticks(member: Member, cases: Cases, length: Int) -> Size {
+  Cases { requests, trips, least_gap } = cases
   ticks = match member.role {
-    :outgoing => min(length, stops.request + 1)
+    :outgoing => min(length, requests.last + 1)
     :shared => length
-    :incoming => length - max(starts.request + member.delay, 0)
-    :trip_outgoing => min(length, stops.trip + 1)
-    :passing => min(length, stops.trip + 1) - max(starts.request + member.delay, 0)
-    :trip_incoming => length - max(starts.trip + member.delay, 0)
+    :incoming => length - max(requests.first + member.delay, 0)
+    :trip_outgoing => min(length, trips.last + 1)
+    :passing => {
+      last_trip = max(trips.last, requests.first + least_gap)
+      min(length, last_trip + 1) - max(requests.first + member.delay, 0)
+    }
+    :trip_incoming => length - max(trips.first + member.delay, 0)
   }
 
   max(ticks, 0)

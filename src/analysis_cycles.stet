@@ -25,7 +25,7 @@ fn steady_work(members: [Member], level: Int, cases: Cases, stretch: Stretch, li
   require stretch.start >= 0, stretch.ticks >= 0
   claim always_adds(members, level, cases, stretch, limit, result)
 
-  Cases { requests, trips } = cases
+  Cases { requests, trips, .. } = cases
   var total = 0
   for at, member in members {
     invariant always_adds(members[..at], level, cases, stretch, limit, total)

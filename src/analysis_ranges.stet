@@ -2,8 +2,15 @@
 part of analysis
 
 spec fn member_range_demand(member: Member, level: Int, cases: Cases, length: Int) -> Int {
-  end = end_of(member, cases.requests.last, cases.trips.last, length)
-  work_in(member, level, end - start_of(member, cases.requests.first, cases.trips.first))
+  Cases { requests, trips, least_gap } = cases
+  last_trip = if member.role is :passing {
+    max(trips.last, requests.first + least_gap)
+  } else {
+    trips.last
+  }
+
+  end = end_of(member, requests.last, last_trip, length)
+  work_in(member, level, end - start_of(member, requests.first, trips.first))
 }
 
 spec fn range_demand(members: [Member], level: Int, cases: Cases, length: Int) -> Int {

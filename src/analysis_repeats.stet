@@ -24,7 +24,7 @@ fn Search.only_repeats(self, members: [Member], cases: Cases, longest: Int) -> B
   proved require @covers(cases), cases.requests.first <= cases.requests.last
   claim if result { @has_no_earliest(members, cases) }
 
-  Cases { requests, trips } = cases
+  Cases { requests, trips, .. } = cases
   width = max(requests.width(), trips.width())
   request_room = min(width, requests.first - @start.request)
   trip_room = min(width, trips.first - @start.trip)
@@ -62,8 +62,8 @@ fn whole_periods(members: [Member], level: Int, unit: Shift, room: Int) -> Int {
 // Whether each case passes if the one that's `shift` earlier does.
 //
 // A task that's started later only loses jobs if the busy period lasts long enough to hold them. So
-// this iterates with the least demand of the earlier cases, which no busy period of theirs can end
-// before, until it has come far enough. It gives up at `longest`.
+// this iterates with the least demand of the earlier cases, to a length that each of their busy
+// periods reaches. It looks no further than `longest`.
 fn Search.is_no_worse(self, members: [Member], cases: Cases, shift: Shift, longest: Int) -> Bool {
   proved require can_shift(cases, shift, @due.least_gap)
   claim if result {
@@ -78,26 +78,36 @@ fn Search.is_no_worse(self, members: [Member], cases: Cases, shift: Shift, longe
 
   if @added_work(members, cases, shift, longest) > 0 { return false }
 
-  earlier = cases.before(shift)
-  var length = 1
-  while @added_work(members, cases, shift, length) > 0 {
-    invariant length >= 1 and @lasts_at_least(members, earlier, length)
-
-    work = @least_demand(members, earlier, length)
-    if not length < work <= longest { return false }
-    length = work
+  least = cases.least_before(shift, @due.least_gap)
+  shortest = busy_period(members, @level, least, longest) else longest
+  prove every request in cases.requests.first..=cases.requests.last {
+    every trip in max(cases.trips.first, request + @due.least_gap)..=cases.trips.last {
+      is_busy_until(members, @level, request - shift.request, trip - shift.trip, shortest)
+    }
+  } by {
+    swapped_ranges_hold_least(
+      members,
+      @level,
+      least,
+      request - shift.request,
+      trip - shift.trip,
+      shortest,
+    )
   }
 
-  true
+  @added_work(members, cases, shift, shortest) <= 0
 }
 
-fn Cases.before(self, shift: Shift) -> Cases {
+// Returns the cases that are `shift` earlier, with each range's ends swapped. That makes their most
+// demand into their least.
+fn Cases.least_before(self, shift: Shift, least_gap: Ticks) -> Cases {
   Cases {
     requests: Range {
-      first: @requests.first - shift.request,
-      last: @requests.last - shift.request,
+      first: @requests.last - shift.request,
+      last: @requests.first - shift.request,
     },
-    trips: Range { first: @trips.first - shift.trip, last: @trips.last - shift.trip },
+    trips: Range { first: @trips.last - shift.trip, last: @trips.first - shift.trip },
+    least_gap,
   }
 }
 
@@ -118,7 +128,7 @@ fn Search.added_work(self, members: [Member], cases: Cases, shift: Shift, length
   total
 }
 
-fn added_jobs(member: Member, cases: Cases, shift: Shift, least_gap: Int, length: Int) -> Int {
+fn added_jobs(member: Member, cases: Cases, shift: Shift, least_gap: Ticks, length: Int) -> Int {
   proved require can_shift(cases, shift, least_gap)
   claim every request in cases.requests.first..=cases.requests.last {
     every trip in max(cases.trips.first, request + least_gap)..=cases.trips.last {
@@ -133,9 +143,9 @@ fn added_jobs(member: Member, cases: Cases, shift: Shift, least_gap: Int, length
 
   period = member.task.period
   growth = shift.growth(member.role)
-  least = least_active_ticks(member, cases.before(shift), least_gap, length)
+  least = active_ticks(member, cases.least_before(shift, least_gap), length)
   end = max(cases.requests.last, cases.trips.last) + 1
-  most = active_ticks(member, cases.first(), cases.last(), end)
+  most = active_ticks(member, cases, end)
   added = if growth <= 0 {
     -(min(-growth, least) / period)
   } else {
@@ -158,40 +168,4 @@ fn added_jobs(member: Member, cases: Cases, shift: Shift, least_gap: Int, length
   }
 
   added
-}
-
-// Returns work that each of the cases releases in the first `length` ticks.
-fn Search.least_demand(self, members: [Member], cases: Cases, length: Int) -> Int {
-  proved require is_regular(cases)
-  claim @demands_at_least(members, cases, length, result)
-
-  var total = 0
-  for at, member in members {
-    invariant @demands_at_least(members[..at], cases, length, total)
-
-    if member.task.priority < @level { continue }
-    ticks = least_active_ticks(member, cases, @due.least_gap, length)
-    total += ticks.ceil_div(member.task.period) * member.task.cost
-  }
-
-  total
-}
-
-// The ranges may overlap, but the last request still comes before its trip.
-fn least_active_ticks(member: Member, cases: Cases, least_gap: Int, length: Int) -> Size {
-  proved require is_regular(cases)
-  claim every request in cases.requests.first..=cases.requests.last {
-    every trip in max(cases.trips.first, request + least_gap)..=cases.trips.last {
-      every longer: i128 {
-        if longer >= length { result <= ticks_of(member, request, trip, longer) }
-      }
-    }
-  }
-
-  var stops = cases.first()
-  if member.role is :passing {
-    stops.trip = max(stops.trip, cases.requests.last + least_gap)
-  }
-
-  active_ticks(member, cases.last(), stops, length)
 }

@@ -63,7 +63,7 @@ fn Search.overrun_in(self, members: [Member], given: Cases, edit guess: Guess) -
   }
 
   cases = try in_order(given, @due.least_gap)
-  Cases { requests, trips } = cases
+  Cases { requests, trips, .. } = cases
   limit = @due.limit(requests.first, trips.first)
   is_wide = requests.width() > @wide_requests or trips.width() > @wide_trips
   if is_wide {

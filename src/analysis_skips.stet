@@ -191,31 +191,27 @@ spec fn Search.adds_at_most(
   }
 }
 
-spec fn Search.demands_at_least(
-  self,
-  members: [Member],
-  cases: Cases,
-  length: Int,
-  work: Int,
-) -> Bool {
-  every request in cases.requests.first..=cases.requests.last {
-    every trip in max(cases.trips.first, request + @due.least_gap)..=cases.trips.last {
-      every longer: i128 {
-        if longer >= length { demand(members, @level, request, trip, longer) >= work }
-      }
-    }
-  }
-}
-
 spec fn is_busy_until(members: [Member], level: Int, request: Int, trip: Int, length: Int) -> Bool {
   every shorter in 1..length { demand(members, level, request, trip, shorter) > shorter }
 }
 
-spec fn Search.lasts_at_least(self, members: [Member], cases: Cases, length: Int) -> Bool {
-  every request in cases.requests.first..=cases.requests.last {
-    every trip in max(cases.trips.first, request + @due.least_gap)..=cases.trips.last {
-      is_busy_until(members, @level, request, trip, length)
-    }
+// `least` has the earlier cases' ranges with their ends swapped.
+proof fn swapped_ranges_hold_least(
+  members: [Member],
+  level: Int,
+  least: Cases,
+  request: Int,
+  trip: Int,
+  length: Int,
+) {
+  require least.requests.last <= request <= least.requests.first,
+    least.trips.last <= trip <= least.trips.first
+  require trip >= request + least.least_gap, request >= 0 or request == least.requests.first
+  require every shorter in 1..length { range_demand(members, level, least, shorter) > shorter }
+  claim is_busy_until(members, level, request, trip, length)
+
+  prove every shorter in 1..length {
+    range_demand(members, level, least, shorter) <= demand(members, level, request, trip, shorter)
   }
 }
 
