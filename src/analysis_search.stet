@@ -10,12 +10,28 @@ const wide_periods = 32
 // afresh.
 const ranges_per_guess = 16
 
+// Often nothing repeats. Once this many wide ranges have gone by with no repeat, the search only
+// looks for one now and then.
+const ranges_before_doubt = 128
+const ranges_per_doubtful_look = 16
+
 // What one search is for. It covers no request or trip before those of `start`.
 data Search { level: Int, due: Due, start: Times, wide_requests: Int, wide_trips: Int }
 
-// The length that cleared the last range is usually close to one that clears the next, and saves
-// hundreds of steps of the iteration. No answer depends on it.
-data Guess { length: Size where it >= 1 = 1, wide_ranges: Size = 0 }
+// What a search has learned so far. It saves time, and no answer depends on it.
+data Hints {
+  // The length that cleared the last range. It's usually close to one that clears the next, which
+  // saves hundreds of steps of the iteration.
+  guess: Size where it >= 1 = 1,
+
+  wide_ranges: Size = 0,  // how many have been tried
+  last_repeat: Size = 0,  // how many had been when one last turned out to repeat earlier cases
+}
+
+fn Hints.expect_repeat(self) -> Bool {
+  since = @wide_ranges - @last_repeat
+  since < ranges_before_doubt or since % ranges_per_doubtful_look == 0
+}
 
 // Returns one of the cases that makes a busy period overrun, or none if none does. If there's just
 // one request, it's the earliest.
@@ -39,8 +55,8 @@ fn overrun_among(members: [Member], level: Int, due: Due, cases: Cases) -> Times
     wide_trips: wide_periods * shortest_stopped_period(members, level, :trip),
   }
 
-  var guess = Guess {}
-  if search.overrun_in(members, cases, edit guess) is some(times) { return times }
+  var hints = Hints {}
+  if search.overrun_in(members, cases, edit hints) is some(times) { return times }
   prove every request in cases.requests.first..=cases.requests.last {
     every trip in cases.trips.first..=cases.trips.last {
       not overruns(members, level, due, request, trip)
@@ -54,7 +70,7 @@ fn overrun_among(members: [Member], level: Int, due: Due, cases: Cases) -> Times
 
 // Returns one of the given cases that overruns. It may pass over any that only does if an earlier
 // one does too.
-fn Search.overrun_in(self, members: [Member], given: Cases, edit guess: Guess) -> Times? {
+fn Search.overrun_in(self, members: [Member], given: Cases, edit hints: Hints) -> Times? {
   proved require @covers(given)
   claim if result is some(Times { request, trip }) {
     given.has(request, trip) and overruns(members, @level, @due, request, trip)
@@ -67,15 +83,15 @@ fn Search.overrun_in(self, members: [Member], given: Cases, edit guess: Guess) -
   limit = @due.limit(requests.first, trips.first)
   is_wide = requests.width() > @wide_requests or trips.width() > @wide_trips
   if is_wide {
-    if guess.wide_ranges % ranges_per_guess == 0 {
-      guess.length = length_at(members, @level, cases.first(), limit) else return cases.first()
+    if hints.wide_ranges % ranges_per_guess == 0 {
+      hints.guess = length_at(members, @level, cases.first(), limit) else return cases.first()
     }
 
-    guess.wide_ranges += 1
+    hints.wide_ranges += 1
   }
 
-  if guess.finds_length(members, @level, cases, limit) {
-    proof length_clears_cases(self, members, cases, guess.length)
+  if hints.find_length(members, @level, cases, limit) {
+    proof length_clears_cases(self, members, cases, hints.guess)
     return none
   }
 
@@ -89,22 +105,22 @@ fn Search.overrun_in(self, members: [Member], given: Cases, edit guess: Guess) -
     }
 
     // Failing from a guess proves nothing, so they get the whole iteration.
-    guess.length = busy_period(members, @level, cases, limit) else return cases.first()
-    proof length_clears_cases(self, members, cases, guess.length)
+    hints.guess = busy_period(members, @level, cases, limit) else return cases.first()
+    proof length_clears_cases(self, members, cases, hints.guess)
     return none
   }
 
   // Any trip that comes after the busy period is cleared.
   latest = Cases { requests, trips: only(trips.last) }
   if trip_cut is not none
-      and guess.length < trips.last
-      and guess.finds_length(members, @level, latest, min(limit, trips.last - 1)) {
-    proof length_clears_later_trips(self, members, cases, guess.length)
-    sooner = Cases { requests, trips: Range { ..trips, last: guess.length } }
-    return @overrun_in(members, sooner, edit guess)
+      and hints.guess < trips.last
+      and hints.find_length(members, @level, latest, min(limit, trips.last - 1)) {
+    proof length_clears_later_trips(self, members, cases, hints.guess)
+    sooner = Cases { requests, trips: Range { ..trips, last: hints.guess } }
+    return @overrun_in(members, sooner, edit hints)
   }
 
-  if is_wide {
+  if is_wide and hints.expect_repeat() {
     // With no release among the trips, only each request's first ones matter.
     last = if trip_cut is none {
       min(trips.last, trips.first + requests.width())
@@ -113,14 +129,15 @@ fn Search.overrun_in(self, members: [Member], given: Cases, edit guess: Guess) -
     }
 
     distinct = Cases { requests, trips: Range { ..trips, last } }
-    if @only_repeats(members, distinct, guess.length) {
+    if @only_repeats(members, distinct, hints.guess) {
       proof later_trips_repeat(self, members, cases, last)
+      hints.last_repeat = hints.wide_ranges
       return none
     }
   }
 
   (earlier, later) = if trip_cut is some(time)
-      and (request_cut is none or trips_add_more(members, @level, cases, guess.length)) {
+      and (request_cut is none or trips_add_more(members, @level, cases, hints.guess)) {
     (
       Cases { requests, trips: Range { ..trips, last: time - 1 } },
       Cases { requests, trips: Range { ..trips, first: time } },
@@ -133,7 +150,7 @@ fn Search.overrun_in(self, members: [Member], given: Cases, edit guess: Guess) -
     )
   }
 
-  @overrun_in(members, earlier, edit guess) else @overrun_in(members, later, edit guess)
+  @overrun_in(members, earlier, edit hints) else @overrun_in(members, later, edit hints)
 }
 
 // Leaves out the times that can only be paired with a trip that's too soon after the request.
@@ -149,13 +166,13 @@ fn in_order(cases: Cases, least_gap: Int) -> Cases? {
 }
 
 // Iterates from the guess, and keeps the length that it finds, if there's one within the limit.
-fn Guess.finds_length(edit self, members: [Member], level: Int, cases: Cases, limit: Int) -> Bool {
+fn Hints.find_length(edit self, members: [Member], level: Int, cases: Cases, limit: Int) -> Bool {
   claim if result {
-    @length <= limit and range_demand(members, level, cases, @length) <= @length
+    @guess <= limit and range_demand(members, level, cases, @guess) <= @guess
   }
 
-  from = max(min(@length, limit), 1)
-  @length = busy_period(members, level, cases, limit, from) else return false
+  from = max(min(@guess, limit), 1)
+  @guess = busy_period(members, level, cases, limit, from) else return false
   true
 }
 
