@@ -145,13 +145,31 @@ them, so a change that's safe with no `timer` line may be unsafe with one.
 - The controller has one processor, with fixed priorities and preemption. Its tasks share no locks,
   no deadline is beyond its period, and the kernel's overhead has to be counted in the costs.
 - With no `max_delay` or `--max-delay`, a delay may be up to 10^12 ticks.
-- The example takes milliseconds, and three modes of 300 tasks take seconds, but modes of 1,000 take
-  minutes. The time also grows with the number of jobs in a busy period. Fifty million take a few
-  seconds to simulate, for each change that needs them.
-- With a trip, the example still takes milliseconds, and three modes of 30 tasks take seconds. The
-  time can grow with the square of the number of jobs in a busy period, if the modes load the
-  processor alike and a slow task has nothing to spare. Such modes of 30 tasks that filled the
-  processor, with periods 1,000 to 10,000 times apart, took up to about half a minute.
+
+### How long it takes
+These times are from four cores, with no options. The example takes milliseconds, and these take
+seconds:
+
+| Controller | Time |
+|-|-|
+| Three to nine tasks, with fast loops above hourly tasks that have nothing to spare, even with a trip | 1 to 3 s |
+| Three modes of 300 tasks, with periods from 1 ms to 1 s, at 90% to 100% load | 6 to 12 s |
+| Three full modes of 30 such tasks, with a trip | under 2 s |
+
+Much of that is the simulation. Fifty million jobs take a few seconds, for each row that needs them,
+and `--runs 1` takes as long as its one run does.
+
+Some controllers still take minutes:
+- **Many tasks in modes that are as full as they can be.** Three modes of 1,000 took 205 s. With a
+  trip, three of 100 took 17 s, and three of 300 hadn't finished after 280 s.
+- **Fast loops whose periods have no small common multiple,** if they load two modes alike above a
+  slow task that has nothing to spare. A trip that restarts such loops counts too. The time grows at
+  least as fast as the jobs in a busy period. Loops of 250, 370 and 1,010 µs that give way to loops
+  of 310, 530 and 970 µs, both at 90% load, took 28 s above an hourly task, and 8 minutes above one
+  that runs every six hours.
+- **The same, with a trip to a third mode of that load.** The time then grows with the square of
+  those jobs. It was 0.3 s above a task that runs ten times a second, and 24 s above one that runs
+  once a second, so an hourly one is out of reach.
 
 ## What's proved, and what's tested
 
@@ -258,6 +276,12 @@ On generated descriptions with no trip, from the file to standard output:
 - The columns keep the cells' text, and each unsafe change has a line that names its task.
 
 On generated modes that fill the processor exactly: a distant deadline doesn't hold up the verdict.
+
+On generated busy periods of hundreds of jobs: the search finds the earliest request and trip that
+fail the analysis, which are the ones that a replay or a first run uses.
+
+On generated controllers with fast loops above hourly tasks, or with full modes of 300 tasks:
+planning takes seconds (test/speed.sh).
 
 On generated safe changes whose periods are far apart: a limit on the jobs ends the simulation.
 
