@@ -206,10 +206,11 @@ declared ones:
 - The bound is the shortest that the analysis can show for those delays.
 - The change's row has the delays that its trip was planned with. They pass the analysis with no trip
   too, and its bound is the shortest for them.
-- A trip is unsafe only if no allowed delays pass the analysis, and its change then keeps the verdict
-  that it has alone. The planner blames the most urgent task whose mode doesn't fit, or else the most
-  urgent that fails with the longest delays. That task fails with every choice of allowed delays,
-  the change's included. The order among equals, and the line under the table, are only tested.
+- A trip is unsafe only if no allowed delays pass the analysis, and its change then keeps the
+  verdict that it has alone. The planner blames the most urgent task whose mode doesn't fit, or else
+  the most urgent that fails with the longest delays. That task fails with every choice of allowed
+  delays, the change's included. The order among equals, and the line under the table, are only
+  tested.
 
 **The simulated kernel,** before, at and after the request and the trip:
 - A shared task makes every release at its exact time. An outgoing one does up to and including the
