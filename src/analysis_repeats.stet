@@ -84,15 +84,6 @@ fn Search.is_no_worse(self, members: [Member], cases: Cases, shift: Shift, longe
     every trip in max(cases.trips.first, request + @due.least_gap)..=cases.trips.last {
       is_busy_until(members, @level, request - shift.request, trip - shift.trip, shortest)
     }
-  } by {
-    swapped_ranges_hold_least(
-      members,
-      @level,
-      least,
-      request - shift.request,
-      trip - shift.trip,
-      shortest,
-    )
   }
 
   @added_work(members, cases, shift, shortest) <= 0

@@ -195,26 +195,6 @@ spec fn is_busy_until(members: [Member], level: Int, request: Int, trip: Int, le
   every shorter in 1..length { demand(members, level, request, trip, shorter) > shorter }
 }
 
-// `least` has the earlier cases' ranges with their ends swapped.
-proof fn swapped_ranges_hold_least(
-  members: [Member],
-  level: Int,
-  least: Cases,
-  request: Int,
-  trip: Int,
-  length: Int,
-) {
-  require least.requests.last <= request <= least.requests.first,
-    least.trips.last <= trip <= least.trips.first
-  require trip >= request + least.least_gap, request >= 0 or request == least.requests.first
-  require every shorter in 1..length { range_demand(members, level, least, shorter) > shorter }
-  claim is_busy_until(members, level, request, trip, length)
-
-  prove every shorter in 1..length {
-    range_demand(members, level, least, shorter) <= demand(members, level, request, trip, shorter)
-  }
-}
-
 // How a task's jobs change if it's active for `later` ticks in place of `earlier`.
 proof fn jobs_change(
   earlier: Int,
