@@ -850,3 +850,188 @@ test "an unsafe trip's reason lists its limits in the timer's steps" with scenar
       == "start -> run -> stop: pump may miss its deadline of 30 with the longest delays allowed (valve +4, brake +4)"
   })
 }
+
+test "a trip is simulated as many times as was asked" with scenarios {
+  text = """
+    task guard priority 4 period 20 cost 1
+    task valve priority 3 period 24 cost 11
+    task brake priority 2 period 30 cost 6
+    task pump priority 1 period 30 cost 15
+    mode start guard pump
+    mode run guard valve
+    mode stop guard brake
+    change start run
+    trip stop
+    """
+
+  // The trip's first run isn't its longest.
+  (command, longest_run) = each(("in", 31), ("in --runs 1", 30))
+  with_description(text, () => {
+    expect run_command(command) == CommandResult {
+      stdout: """
+        change                verdict  bound  simulated  release delays
+        start -> run          safe        28         28  valve +4
+        start -> stop         safe        23         23  brake +0
+        run -> stop           safe        18         18  brake +0
+        start -> run -> stop  safe        31         {longest_run}  brake +24
+
+        """,
+    }
+  })
+}
+
+test "a trip is unsafe if the change from its new mode is, and for the same reason" with scenarios {
+  text = """
+    task brake priority 4 period 12 cost 4 max_delay 0
+    task valve priority 3 period 8 cost 4
+    task pump priority 2 period 24 cost 9
+    task guard priority 1 period 30 cost 5
+    mode start guard pump
+    mode run guard valve
+    mode stop valve brake
+    change start run
+    trip stop
+    """
+
+  with_description(text, () => {
+    expect run_command("in") == CommandResult {
+      exit_code: 1,
+      stdout: """
+        change                verdict  bound  simulated  release delays
+        start -> run          safe        30         30  valve +0
+        start -> stop         safe        30         30  brake +0, valve +22
+        run -> stop           UNSAFE       -     missed  -
+        start -> run -> stop  UNSAFE       -     missed  -
+
+        run -> stop: guard may miss its deadline of 30 with the longest delays allowed (brake +0)
+        start -> run -> stop: guard may miss its deadline of 30 with the longest delays allowed (brake +0)
+
+        """,
+    }
+  })
+}
+
+test "a trip may be blamed on a task that the change has stopped" with scenarios {
+  text = """
+    task horn priority 5 period 20 cost 3 max_delay 0
+    task left priority 4 period 20 cost 1 max_delay 1
+    task right priority 4 period 20 cost 1 max_delay 2
+    task down priority 4 period 20 cost 1 max_delay 3
+    task free priority 3 period 20 cost 1
+    task pump priority 2 period 20 cost 6 deadline 10
+    task lamp priority 1 period 20 cost 1 max_delay 9
+    mode start pump
+    mode run lamp right left free
+    mode stop down horn
+    change start run
+    trip stop
+    """
+
+  with_description(text, () => {
+    expect run_command("in") == CommandResult {
+      exit_code: 1,
+      stdout: """
+        change                verdict  bound  simulated  release delays
+        start -> run          safe        10         10  right +0, left +0, free +0, lamp +0
+        start -> stop         safe        10         10  horn +0, down +0
+        run -> stop           safe         8          8  horn +0, down +0
+        start -> run -> stop  UNSAFE       -     missed  -
+
+        start -> run -> stop: pump may miss its deadline of 10 with the longest delays allowed (horn +0, right +2, left +1, down +3)
+
+        """,
+    }
+  })
+}
+
+test "a mode that's declared below the trip line has its change to the trip's mode" with scenarios {
+  text = """
+    task brake priority 2 period 10 cost 5
+    task guard priority 1 period 10 cost 6
+    mode stop guard brake
+    mode run guard
+    trip stop
+    mode off
+    change off run
+    """
+
+  with_description(text, () => {
+    expect run_command("in") == CommandResult {
+      exit_code: 1,
+      stdout: """
+        change              verdict  bound  simulated  release delays
+        off -> run          safe         6          6  guard +0
+        run -> stop         UNSAFE       -     missed  -
+        off -> stop         UNSAFE       -     missed  -
+        off -> run -> stop  UNSAFE       -     missed  -
+
+        run -> stop: guard may miss its deadline of 10 in stop, even with no change
+        off -> stop: guard may miss its deadline of 10 in stop, even with no change
+        off -> run -> stop: guard may miss its deadline of 10 in stop, even with no change
+
+        """,
+    }
+  })
+}
+
+test "a timer and --max-delay limit every change, if none is listed" with scenarios {
+  text = """
+    task pump priority 3 period 10 cost 4
+    task brake priority 2 period 10 cost 4
+    task guard priority 1 period 10 cost 6
+    mode run pump guard
+    mode stop brake guard
+    timer 4
+    """
+
+  with_description(text, () => {
+    expect run_command("in --max-delay 11") == CommandResult {
+      exit_code: 1,
+      stdout: """
+        change       verdict  bound  simulated  release delays
+        run -> stop  UNSAFE       -     missed  -
+        stop -> run  UNSAFE       -     missed  -
+
+        run -> stop: guard may miss its deadline of 10 with the longest delays allowed (brake +8)
+        stop -> run: guard may miss its deadline of 10 with the longest delays allowed (pump +8)
+
+        """,
+    }
+  })
+}
+
+test "the columns line up if a name has accents" with scenarios {
+  text = """
+    task válvula priority 1 period 4 cost 2
+    task registro priority 1 period 20 cost 3
+    mode parada
+    mode generación válvula registro
+    change parada generación
+    """
+
+  with_description(text, () => {
+    expect run_command("in") == CommandResult {
+      exit_code: 1,
+      stdout: """
+        change                verdict  bound  simulated  release delays
+        parada -> generación  UNSAFE       -    no miss  -
+
+        parada -> generación: válvula may miss its deadline of 4 in generación, even with no change
+
+        """,
+    }
+  })
+}
+
+test "a single mode is refused before a task that's in no mode is" with scenarios {
+  text = """
+    task pump priority 1 period 10 cost 6
+    task lamp priority 2 period 10 cost 1
+    mode run pump
+    """
+
+  with_description(text, () => {
+    expect run_command("in")
+      == CommandResult { exit_code: 2, stderr: "modeplan: a controller needs at least two modes\n" }
+  })
+}
