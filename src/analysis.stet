@@ -5,7 +5,12 @@
 // every question here is about how long one can last. Times count from the start of the busy
 // period, and `request` and `trip` are when those events come on that clock. A change that has no
 // trip is analysed as one whose tasks take no notice of it.
-part analysis_cycles, analysis_ranges, analysis_repeats, analysis_search, analysis_skips
+part analysis_cycles
+part analysis_demand
+part analysis_ranges
+part analysis_repeats
+part analysis_search
+part analysis_skips
 
 import ./controller { PositiveTicks, Task, Ticks, max_ticks }
 import ./transition { Event, Member, Role }
@@ -26,12 +31,14 @@ pub const whole_processor = Int.min_value()
 // A range of times for an event, including both ends.
 data Range { first: Int, last: Int }
 
-// Each request in one range, with each trip in another that's at least `least_gap` after it.
-data Cases { requests: Range, trips: Range, least_gap: Ticks = 0 }
+// Each request in one range, with each trip in another.
+data Cases { requests: Range, trips: Range }
 
 fn Range.width(self) -> Int { @last - @first }
 
 fn Cases.first(self) -> Times { Times { request: @requests.first, trip: @trips.first } }
+
+fn Cases.last(self) -> Times { Times { request: @requests.last, trip: @trips.last } }
 
 // An event this far ahead leaves only the mode before it running, and one this far back only the
 // mode after it.
@@ -161,7 +168,6 @@ pub fn response_time(members: [Member], task: Task, side: Side) -> Int? {
 
 // Returns how long a busy period can last for just these times, or none if that's over the limit.
 fn length_at(members: [Member], level: Int, times: Times, limit: Int) -> Int? {
-  require times.request <= times.trip
   claim (result is not none) == ends_within(members, level, times.request, times.trip, limit)
   claim if result is some(ticks) {
     ticks <= limit
@@ -169,13 +175,13 @@ fn length_at(members: [Member], level: Int, times: Times, limit: Int) -> Int? {
       and not ends_within(members, level, times.request, times.trip, ticks - 1)
   }
 
-  cases = Cases { requests: only(times.request), trips: only(times.trip) }
+  exact = Cases { requests: only(times.request), trips: only(times.trip) }.heaviest()
   prove every length in 1..=limit {
-    range_demand(members, level, cases, length)
+    range_demand(members, level, exact, length)
       == demand(members, level, times.request, times.trip, length)
   }
 
-  busy_period(members, level, cases, limit)
+  busy_period(members, level, exact, limit)
 }
 
 fn only(time: Int) -> Range { Range { first: time, last: time } }
@@ -336,94 +342,4 @@ fn next_stopped_release(
   }
 
   next
-}
-
-// Returns a length that no busy period at this level exceeds, for any of the cases, or none if
-// that's over the limit. This is the usual iteration to the least fixed point, if it starts
-// `from` 1.
-fn busy_period(members: [Member], level: Int, cases: Cases, limit: Int, from: Int = 1) -> Int? {
-  require from >= 1
-  claim if result is some(length) {
-    from <= length <= limit and range_demand(members, level, cases, length) <= length
-  }
-
-  claim if result is some(length) {
-    every shorter in from..length { range_demand(members, level, cases, shorter) > shorter }
-  }
-
-  claim if result is none {
-    every length in from..=limit { range_demand(members, level, cases, length) > length }
-  }
-
-  var length = from, steps = 0, mark = from
-  while length <= limit {
-    invariant from <= mark <= length
-
-    // Demand only grows with length, so jumping ahead to it skips no stretch that has room.
-    invariant every shorter in from..length {
-      range_demand(members, level, cases, shorter) > shorter
-    }
-
-    work = most_demand(members, level, cases, length)
-    if work <= length { return length }
-    prove every longer in length..work { range_demand(members, level, cases, longer) >= work } by {
-      demand_grows(members, level, cases, length, longer)
-    }
-
-    // The mark moves up ever more rarely, so that a cycle of any number of steps is found.
-    steps += 1
-    if steps.is_power_of_two() { mark = length }
-    length = work
-    if steps > usual_steps {
-      stretch = Stretch { start: mark, ticks: length - mark }
-      end = steady_until(cases, length, limit)
-      if steady_work(members, level, cases, stretch, end) >= stretch.ticks {
-        prove every longer in mark..=end {
-          range_demand(members, level, cases, longer) > longer
-        } by {
-          full_stretch_repeats(members, level, cases, stretch, end, longer)
-        }
-
-        length = max(length, end + 1)
-        mark = length
-        steps = 0
-      }
-    }
-  }
-
-  none
-}
-
-// Returns the most work that can be released at this level in the first `length` ticks.
-fn most_demand(members: [Member], level: Int, cases: Cases, length: Int) -> Int {
-  require length >= 0
-  claim result == range_demand(members, level, cases, length)
-
-  var total = 0
-  for member in members {
-    if member.task.priority < level { continue }
-    ticks = active_ticks(member, cases, length)
-    total += ticks.ceil_div(member.task.period) * member.task.cost
-  }
-
-  total
-}
-
-// An event's last time leaves the most jobs of the tasks that it stops, and its first lets in the
-// most of those that it starts.
-fn active_ticks(member: Member, cases: Cases, length: Int) -> Size {
-  Cases { requests, trips, least_gap } = cases
-  ticks = match member.role {
-    :outgoing => min(length, requests.last + 1)
-    :shared => length
-    :incoming => length - max(requests.first + member.delay, 0)
-    :trip_outgoing => min(length, trips.last + 1)
-    :passing => {
-      last_trip = max(trips.last, requests.first + least_gap)
-      min(length, last_trip + 1) - max(requests.first + member.delay, 0)
-    }
-    :trip_incoming => length - max(trips.first + member.delay, 0)
-  }
-
-  max(ticks, 0)
 }

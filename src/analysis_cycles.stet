@@ -10,9 +10,9 @@ const usual_steps = 32
 data Stretch { start: Int, ticks: Int }
 
 // Returns how far the tasks that are running at `length` carry on, up to `limit`.
-fn steady_until(cases: Cases, length: Int, limit: Int) -> Int {
+fn steady_until(extreme: Extreme, length: Int, limit: Int) -> Int {
   var end = limit
-  for stop in [cases.requests.last + 1, cases.trips.last + 1] {
+  for stop in [extreme.stops.request + 1, extreme.stops.trip + 1] {
     if stop >= length { end = min(end, stop) }
   }
 
@@ -21,22 +21,28 @@ fn steady_until(cases: Cases, length: Int, limit: Int) -> Int {
 
 // Returns work that's sure to be released in this stretch, and in any later one that's as long and
 // ends by `limit`.
-fn steady_work(members: [Member], level: Int, cases: Cases, stretch: Stretch, limit: Int) -> Int {
+fn steady_work(
+  members: [Member],
+  level: Int,
+  extreme: Extreme,
+  stretch: Stretch,
+  limit: Int,
+) -> Int {
   require stretch.start >= 0, stretch.ticks >= 0
-  claim always_adds(members, level, cases, stretch, limit, result)
+  claim always_adds(members, level, extreme, stretch, limit, result)
 
-  Cases { requests, trips, .. } = cases
+  Extreme { starts, stops, passing_stop } = extreme
   var total = 0
   for at, member in members {
-    invariant always_adds(members[..at], level, cases, stretch, limit, total)
+    invariant always_adds(members[..at], level, extreme, stretch, limit, total)
 
     is_steady = match member.role {
-      :outgoing => limit <= requests.last + 1
+      :outgoing => limit <= stops.request + 1
       :shared => true
-      :incoming => requests.first + member.delay <= stretch.start
-      :trip_outgoing => limit <= trips.last + 1
-      :passing => requests.first + member.delay <= stretch.start and limit <= trips.last + 1
-      :trip_incoming => trips.first + member.delay <= stretch.start
+      :incoming => starts.request + member.delay <= stretch.start
+      :trip_outgoing => limit <= stops.trip + 1
+      :passing => starts.request + member.delay <= stretch.start and limit <= passing_stop + 1
+      :trip_incoming => starts.trip + member.delay <= stretch.start
     }
 
     if is_steady and member.task.priority >= level {
@@ -50,34 +56,34 @@ fn steady_work(members: [Member], level: Int, cases: Cases, stretch: Stretch, li
 spec fn always_adds(
   members: [Member],
   level: Int,
-  cases: Cases,
+  extreme: Extreme,
   stretch: Stretch,
   limit: Int,
   work: Int,
 ) -> Bool {
   every end in stretch.start + stretch.ticks..=limit {
-    range_demand(members, level, cases, end)
-      >= range_demand(members, level, cases, end - stretch.ticks) + work
+    range_demand(members, level, extreme, end)
+      >= range_demand(members, level, extreme, end - stretch.ticks) + work
   }
 }
 
 proof fn full_stretch_repeats(
   members: [Member],
   level: Int,
-  cases: Cases,
+  extreme: Extreme,
   stretch: Stretch,
   limit: Int,
   length: Int,
 ) {
   require stretch.ticks > 0, 0 <= stretch.start <= length <= limit
-  require always_adds(members, level, cases, stretch, limit, stretch.ticks)
+  require always_adds(members, level, extreme, stretch, limit, stretch.ticks)
   require every inside in stretch.start..stretch.start + stretch.ticks {
-    range_demand(members, level, cases, inside) > inside
+    range_demand(members, level, extreme, inside) > inside
   }
 
-  claim range_demand(members, level, cases, length) > length
+  claim range_demand(members, level, extreme, length) > length
 
   if length >= stretch.start + stretch.ticks {
-    full_stretch_repeats(members, level, cases, stretch, limit, length - stretch.ticks)
+    full_stretch_repeats(members, level, extreme, stretch, limit, length - stretch.ticks)
   }
 }

@@ -1,20 +1,15 @@
 // Why the analysis may test a whole range of times at once. Nothing here is built.
 part of analysis
 
-spec fn member_range_demand(member: Member, level: Int, cases: Cases, length: Int) -> Int {
-  Cases { requests, trips, least_gap } = cases
-  last_trip = if member.role is :passing {
-    max(trips.last, requests.first + least_gap)
-  } else {
-    trips.last
-  }
-
-  end = end_of(member, requests.last, last_trip, length)
-  work_in(member, level, end - start_of(member, requests.first, trips.first))
+spec fn member_range_demand(member: Member, level: Int, extreme: Extreme, length: Int) -> Int {
+  Extreme { starts, stops, passing_stop } = extreme
+  trip = if member.role is :passing { passing_stop } else { stops.trip }
+  end = end_of(member, stops.request, trip, length)
+  work_in(member, level, end - start_of(member, starts.request, starts.trip))
 }
 
-spec fn range_demand(members: [Member], level: Int, cases: Cases, length: Int) -> Int {
-  members.sum(member => member_range_demand(member, level, cases, length))
+spec fn range_demand(members: [Member], level: Int, extreme: Extreme, length: Int) -> Int {
+  members.sum(member => member_range_demand(member, level, extreme, length))
 }
 
 // A range covers each time in it, and each later one if the range reaches the end of the stretch.
@@ -31,12 +26,14 @@ proof fn range_covers(
   length: Int,
 ) {
   require length >= 0, covers(cases.requests, request, length), covers(cases.trips, trip, length)
-  claim demand(members, level, request, trip, length) <= range_demand(members, level, cases, length)
+  claim demand(members, level, request, trip, length)
+    <= range_demand(members, level, cases.heaviest(), length)
 }
 
-proof fn demand_grows(members: [Member], level: Int, cases: Cases, length: Int, longer: Int) {
+proof fn demand_grows(members: [Member], level: Int, extreme: Extreme, length: Int, longer: Int) {
   require 0 <= length <= longer
-  claim range_demand(members, level, cases, length) <= range_demand(members, level, cases, longer)
+  claim range_demand(members, level, extreme, length)
+    <= range_demand(members, level, extreme, longer)
 }
 
 // No task at this level that the event stops releases a job after the range's first time and up to

@@ -24,7 +24,7 @@ fn Search.only_repeats(self, members: [Member], cases: Cases, longest: Int) -> B
   proved require @covers(cases), cases.requests.first <= cases.requests.last
   claim if result { @has_no_earliest(members, cases) }
 
-  Cases { requests, trips, .. } = cases
+  Cases { requests, trips } = cases
   width = max(requests.width(), trips.width())
   request_room = min(width, requests.first - @start.request)
   trip_room = min(width, trips.first - @start.trip)
@@ -78,8 +78,8 @@ fn Search.is_no_worse(self, members: [Member], cases: Cases, shift: Shift, longe
 
   if @added_work(members, cases, shift, longest) > 0 { return false }
 
-  least = cases.least_before(shift, @due.least_gap)
-  shortest = busy_period(members, @level, least, longest) else longest
+  lightest = cases.earlier_by(shift).lightest(@due.least_gap)
+  shortest = busy_period(members, @level, lightest, longest) else longest
   prove every request in cases.requests.first..=cases.requests.last {
     every trip in max(cases.trips.first, request + @due.least_gap)..=cases.trips.last {
       is_busy_until(members, @level, request - shift.request, trip - shift.trip, shortest)
@@ -89,17 +89,12 @@ fn Search.is_no_worse(self, members: [Member], cases: Cases, shift: Shift, longe
   @added_work(members, cases, shift, shortest) <= 0
 }
 
-// Returns the cases that are `shift` earlier, with each range's ends swapped. That makes their most
-// demand into their least.
-fn Cases.least_before(self, shift: Shift, least_gap: Ticks) -> Cases {
-  Cases {
-    requests: Range {
-      first: @requests.last - shift.request,
-      last: @requests.first - shift.request,
-    },
-    trips: Range { first: @trips.last - shift.trip, last: @trips.first - shift.trip },
-    least_gap,
-  }
+fn Cases.earlier_by(self, shift: Shift) -> Cases {
+  Cases { requests: @requests.earlier_by(shift.request), trips: @trips.earlier_by(shift.trip) }
+}
+
+fn Range.earlier_by(self, ticks: Int) -> Range {
+  Range { first: @first - ticks, last: @last - ticks }
 }
 
 // Returns the most that any of the cases has more demand than the one that's `shift` earlier, in a
@@ -134,9 +129,9 @@ fn added_jobs(member: Member, cases: Cases, shift: Shift, least_gap: Ticks, leng
 
   period = member.task.period
   growth = shift.growth(member.role)
-  least = active_ticks(member, cases.least_before(shift, least_gap), length)
+  least = active_ticks(member, cases.earlier_by(shift).lightest(least_gap), length)
   end = max(cases.requests.last, cases.trips.last) + 1
-  most = active_ticks(member, cases, end)
+  most = active_ticks(member, cases.heaviest(), end)
   added = if growth <= 0 {
     -(min(-growth, least) / period)
   } else {

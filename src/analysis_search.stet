@@ -79,7 +79,7 @@ fn Search.overrun_in(self, members: [Member], given: Cases, edit hints: Hints) -
   }
 
   cases = try in_order(given, @due.least_gap)
-  Cases { requests, trips, .. } = cases
+  Cases { requests, trips } = cases
   limit = @due.limit(requests.first, trips.first)
   is_wide = requests.width() > @wide_requests or trips.width() > @wide_trips
   if is_wide {
@@ -100,12 +100,12 @@ fn Search.overrun_in(self, members: [Member], given: Cases, edit hints: Hints) -
   if request_cut is none and trip_cut is none {
     // These cases have no more demand than their first, so nothing is lost by testing them whole.
     prove every length in 1..=limit {
-      range_demand(members, @level, cases, length)
+      range_demand(members, @level, cases.heaviest(), length)
         <= demand(members, @level, requests.first, trips.first, length)
     }
 
     // Failing from a guess proves nothing, so they get the whole iteration.
-    hints.guess = busy_period(members, @level, cases, limit) else return cases.first()
+    hints.guess = busy_period(members, @level, cases.heaviest(), limit) else return cases.first()
     proof length_clears_cases(self, members, cases, hints.guess)
     return none
   }
@@ -168,11 +168,11 @@ fn in_order(cases: Cases, least_gap: Int) -> Cases? {
 // Iterates from the guess, and keeps the length that it finds, if there's one within the limit.
 fn Hints.find_length(edit self, members: [Member], level: Int, cases: Cases, limit: Int) -> Bool {
   claim if result {
-    @guess <= limit and range_demand(members, level, cases, @guess) <= @guess
+    @guess <= limit and range_demand(members, level, cases.heaviest(), @guess) <= @guess
   }
 
   from = max(min(@guess, limit), 1)
-  @guess = busy_period(members, level, cases, limit, from) else return false
+  @guess = busy_period(members, level, cases.heaviest(), limit, from) else return false
   true
 }
 
@@ -198,8 +198,10 @@ fn cut(members: [Member], level: Int, event: Event, request: Int, range: Range) 
 
 // Whether the range of trips adds more work to the first `length` ticks than that of requests does.
 fn trips_add_more(members: [Member], level: Int, cases: Cases, length: Int) -> Bool {
-  most_demand(members, level, Cases { ..cases, requests: only(cases.requests.first) }, length)
-    > most_demand(members, level, Cases { ..cases, trips: only(cases.trips.first) }, length)
+  first_request = Cases { ..cases, requests: only(cases.requests.first) }
+  first_trip = Cases { ..cases, trips: only(cases.trips.first) }
+  work_released(members, level, first_request.heaviest(), length)
+    > work_released(members, level, first_trip.heaviest(), length)
 }
 
 fn shortest_stopped_period(members: [Member], level: Int, event: Event) -> Int {

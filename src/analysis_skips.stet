@@ -60,7 +60,7 @@ proof fn some_overrun_is_earliest(
 
 proof fn length_clears_cases(search: Search, members: [Member], cases: Cases, length: Int) {
   require 1 <= length <= limit_of(search.due, cases.requests.first, cases.trips.first)
-  require range_demand(members, search.level, cases, length) <= length
+  require range_demand(members, search.level, cases.heaviest(), length) <= length
   claim search.has_no_earliest(members, cases)
 
   prove every request in cases.requests.first..=cases.requests.last {
@@ -78,7 +78,7 @@ proof fn length_clears_later_trips(search: Search, members: [Member], cases: Cas
   require range_demand(
     members,
     search.level,
-    Cases { ..cases, trips: only(cases.trips.last) },
+    Cases { ..cases, trips: only(cases.trips.last) }.heaviest(),
     length,
   ) <= length
   claim every request in cases.requests.first..=cases.requests.last {
