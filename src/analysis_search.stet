@@ -18,7 +18,7 @@ const ranges_per_doubtful_look = 16
 // What one search is for. It covers no request or trip before those of `start`.
 data Search { level: Int, due: Due, start: Times, wide_requests: Int, wide_trips: Int }
 
-// What a search has learned so far. It saves time, and no answer depends on it.
+// What a search has learned so far. It only saves time, and the proofs hold whatever it says.
 data Hints {
   // The length that cleared the last range. It's usually close to one that clears the next, which
   // saves hundreds of steps of the iteration.
@@ -32,6 +32,9 @@ fn Hints.expect_repeat(self) -> Bool {
   since = @wide_ranges - @last_repeat
   since < ranges_before_doubt or since % ranges_per_doubtful_look == 0
 }
+
+// Where each event's range can be halved, if that would gain anything.
+data Cuts { request: Int?, trip: Int? }
 
 // Returns one of the cases that makes a busy period overrun, or none if none does. If there's just
 // one request, it's the earliest.
@@ -79,78 +82,24 @@ fn Search.overrun_in(self, members: [Member], given: Cases, edit hints: Hints) -
   }
 
   cases = try in_order(given, @due.least_gap)
-  Cases { requests, trips } = cases
-  limit = @due.limit(requests.first, trips.first)
-  is_wide = requests.width() > @wide_requests or trips.width() > @wide_trips
-  if is_wide {
-    if hints.wide_ranges % ranges_per_guess == 0 {
-      hints.guess = length_at(members, @level, cases.first(), limit) else return cases.first()
-    }
+  is_wide = cases.requests.width() > @wide_requests or cases.trips.width() > @wide_trips
+  if is_wide and @renew_guess(members, cases, edit hints) is some(times) { return times }
+  if @clears(members, cases, edit hints) { return none }
 
-    hints.wide_ranges += 1
+  cuts = Cuts {
+    request: cut(members, @level, :request, cases.requests.first, cases.requests),
+    trip: cut(members, @level, :trip, cases.requests.first, cases.trips),
   }
 
-  if hints.find_length(members, @level, cases, limit) {
-    proof length_clears_cases(self, members, cases, hints.guess)
-    return none
+  if cuts is Cuts { request: none, trip: none } { return @test_whole(members, cases, edit hints) }
+  if cuts.trip is not none and @without_late_trips(members, cases, edit hints) is some(rest) {
+    return @overrun_in(members, rest, edit hints)
   }
 
-  request_cut = cut(members, @level, :request, requests.first, requests)
-  trip_cut = cut(members, @level, :trip, requests.first, trips)
-  if request_cut is none and trip_cut is none {
-    // These cases have no more demand than their first, so nothing is lost by testing them whole.
-    prove every length in 1..=limit {
-      range_demand(members, @level, cases.heaviest(), length)
-        <= demand(members, @level, requests.first, trips.first, length)
-    }
+  if is_wide and @can_skip(members, cases, cuts, edit hints) { return none }
 
-    // Failing from a guess proves nothing, so they get the whole iteration.
-    hints.guess = busy_period(members, @level, cases.heaviest(), limit) else return cases.first()
-    proof length_clears_cases(self, members, cases, hints.guess)
-    return none
-  }
-
-  // Any trip that comes after the busy period is cleared.
-  latest = Cases { requests, trips: only(trips.last) }
-  if trip_cut is not none
-      and hints.guess < trips.last
-      and hints.find_length(members, @level, latest, min(limit, trips.last - 1)) {
-    proof length_clears_later_trips(self, members, cases, hints.guess)
-    sooner = Cases { requests, trips: Range { ..trips, last: hints.guess } }
-    return @overrun_in(members, sooner, edit hints)
-  }
-
-  if is_wide and hints.expect_repeat() {
-    // With no release among the trips, only each request's first ones matter.
-    last = if trip_cut is none {
-      min(trips.last, trips.first + requests.width())
-    } else {
-      trips.last
-    }
-
-    distinct = Cases { requests, trips: Range { ..trips, last } }
-    if @only_repeats(members, distinct, hints.guess) {
-      proof later_trips_repeat(self, members, cases, last)
-      hints.last_repeat = hints.wide_ranges
-      return none
-    }
-  }
-
-  (earlier, later) = if trip_cut is some(time)
-      and (request_cut is none or trips_add_more(members, @level, cases, hints.guess)) {
-    (
-      Cases { requests, trips: Range { ..trips, last: time - 1 } },
-      Cases { requests, trips: Range { ..trips, first: time } },
-    )
-  } else {
-    time = request_cut else panic("one range can be halved")
-    (
-      Cases { requests: Range { ..requests, last: time - 1 }, trips },
-      Cases { requests: Range { ..requests, first: time }, trips },
-    )
-  }
-
-  @overrun_in(members, earlier, edit hints) else @overrun_in(members, later, edit hints)
+  (first_half, second_half) = @halves(members, cases, cuts, hints.guess)
+  @overrun_in(members, first_half, edit hints) else @overrun_in(members, second_half, edit hints)
 }
 
 // Leaves out the times that can only be paired with a trip that's too soon after the request.
@@ -165,15 +114,139 @@ fn in_order(cases: Cases, least_gap: Int) -> Cases? {
   Cases { requests, trips }
 }
 
-// Iterates from the guess, and keeps the length that it finds, if there's one within the limit.
-fn Hints.find_length(edit self, members: [Member], level: Int, cases: Cases, limit: Int) -> Bool {
-  claim if result {
-    @guess <= limit and range_demand(members, level, cases.heaviest(), @guess) <= @guess
+// The first of the cases has the shortest limit.
+fn Search.limit(self, cases: Cases) -> Int { @due.limit(cases.requests.first, cases.trips.first) }
+
+// Counts a wide range, and now and then takes a new guess from its first case. Returns that case if
+// it turns out to overrun.
+fn Search.renew_guess(self, members: [Member], cases: Cases, edit hints: Hints) -> Times? {
+  claim if result is some(times) {
+    times == cases.first()
+      and not ends_within(members, @level, times.request, times.trip, @limit(cases))
   }
 
-  from = max(min(@guess, limit), 1)
-  @guess = busy_period(members, level, cases.heaviest(), limit, from) else return false
+  if hints.wide_ranges % ranges_per_guess == 0 {
+    hints.guess = length_at(members, @level, cases.first(), @limit(cases)) else return cases.first()
+  }
+
+  hints.wide_ranges += 1
+  none
+}
+
+// Whether one length has room for the work of all of the cases at once. If not, they may still pass
+// one by one.
+fn Search.clears(self, members: [Member], cases: Cases, edit hints: Hints) -> Bool {
+  claim if result { @has_no_earliest(members, cases) }
+
+  length = @length_from(hints.guess, members, cases, @limit(cases)) else return false
+  proof length_clears_cases(self, members, cases, length)
+  hints.guess = length
   true
+}
+
+// Settles cases that have no cuts, and returns their first if it overruns. They have no more demand
+// than that one, so nothing is lost by testing them whole.
+fn Search.test_whole(self, members: [Member], cases: Cases, edit hints: Hints) -> Times? {
+  proved require @covers(cases), is_in_order(cases, @due.least_gap)
+  proved require has_no_stopped_release(
+    members, @level, :request, cases.requests.first, cases.requests,
+  )
+  proved require has_no_stopped_release(members, @level, :trip, cases.requests.first, cases.trips)
+  claim if result is some(times) {
+    times == cases.first() and overruns(members, @level, @due, times.request, times.trip)
+  } else {
+    @has_no_earliest(members, cases)
+  }
+
+  limit = @limit(cases)
+  prove every length in 1..=limit {
+    range_demand(members, @level, cases.heaviest(), length)
+      <= demand(members, @level, cases.requests.first, cases.trips.first, length)
+  }
+
+  // Failing from a guess proves nothing, so they get the whole iteration.
+  length = busy_period(members, @level, cases.heaviest(), limit) else return cases.first()
+  proof length_clears_cases(self, members, cases, length)
+  hints.guess = length
+  none
+}
+
+// A trip that comes after the busy period can't make it overrun. Returns the other cases, or none
+// if it finds no such trips.
+fn Search.without_late_trips(self, members: [Member], cases: Cases, edit hints: Hints) -> Cases? {
+  claim if result is some(rest) {
+    rest.requests == cases.requests
+      and rest.trips.first == cases.trips.first
+      and rest.trips.last < cases.trips.last
+      and every request in cases.requests.first..=cases.requests.last {
+        every trip in max(rest.trips.last, cases.trips.first)..=cases.trips.last {
+          not overruns(members, @level, @due, request, trip)
+        }
+      }
+  }
+
+  Cases { requests, trips } = cases
+  if hints.guess >= trips.last { return none }
+
+  last_trip = Cases { requests, trips: only(trips.last) }
+  length = try @length_from(hints.guess, members, last_trip, min(@limit(cases), trips.last - 1))
+  proof length_clears_later_trips(self, members, cases, length)
+  hints.guess = length
+  Cases { requests, trips: Range { ..trips, last: length } }
+}
+
+// Whether the cases were found to only repeat earlier ones. It doesn't look if that seems unlikely.
+fn Search.can_skip(self, members: [Member], cases: Cases, cuts: Cuts, edit hints: Hints) -> Bool {
+  proved require @covers(cases), is_in_order(cases, @due.least_gap)
+  proved require cuts.trip is not none
+    or has_no_stopped_release(members, @level, :trip, cases.requests.first, cases.trips)
+  claim if result { @has_no_earliest(members, cases) }
+
+  if not hints.expect_repeat() { return false }
+
+  // With no release among the trips, only each request's first ones matter.
+  Cases { requests, trips } = cases
+  last = if cuts.trip is none {
+    min(trips.last, trips.first + requests.width())
+  } else {
+    trips.last
+  }
+
+  distinct = Cases { requests, trips: Range { ..trips, last } }
+  if not @only_repeats(members, distinct, hints.guess) { return false }
+
+  proof later_trips_repeat(self, members, cases, last)
+  hints.last_repeat = hints.wide_ranges
+  true
+}
+
+// Cuts the cases in two, the earlier times first. If both ranges have a cut, it takes the one that
+// adds more work to the first `length` ticks.
+fn Search.halves(self, members: [Member], cases: Cases, cuts: Cuts, length: Int) -> (Cases, Cases) {
+  Cases { requests, trips } = cases
+  if cuts.trip is some(time)
+      and (cuts.request is none or trips_add_more(members, @level, cases, length)) {
+    return (
+      Cases { requests, trips: Range { ..trips, last: time - 1 } },
+      Cases { requests, trips: Range { ..trips, first: time } },
+    )
+  }
+
+  time = cuts.request else panic("one range can be halved")
+  (
+    Cases { requests: Range { ..requests, last: time - 1 }, trips },
+    Cases { requests: Range { ..requests, first: time }, trips },
+  )
+}
+
+// Iterates from a guess, and returns a length that has room for the work of each of the cases, if
+// it finds one within the limit. It may pass over a shorter one.
+fn Search.length_from(self, guess: Int, members: [Member], cases: Cases, limit: Int) -> Int? {
+  claim if result is some(length) {
+    1 <= length <= limit and range_demand(members, @level, cases.heaviest(), length) <= length
+  }
+
+  busy_period(members, @level, cases.heaviest(), limit, from: max(min(guess, limit), 1))
 }
 
 // Returns where to halve an event's range, which is at a release of a task that it stops. If

@@ -11,6 +11,12 @@ spec fn is_regular(cases: Cases) -> Bool {
     and (cases.requests.first >= 0 or cases.requests.last <= cases.requests.first)
 }
 
+// Neither range is empty, and the first trip comes long enough after the first request to matter.
+spec fn is_in_order(cases: Cases, least_gap: Int) -> Bool {
+  cases.requests.first <= cases.requests.last
+    and cases.requests.first + least_gap <= cases.trips.first <= cases.trips.last
+}
+
 spec fn Search.covers(self, cases: Cases) -> Bool {
   @start.request <= cases.requests.first
     and 0 <= @start.trip <= cases.trips.first
