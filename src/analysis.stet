@@ -18,12 +18,31 @@ import ./transition { Event, Member, Role }
 // A change that has no trip ends in its new mode, so for it the last two are the same.
 pub type Side = old_mode | new_mode | trip_mode
 
-// A request that's `long_ago` stands for any that came before the busy period started.
+// There are two kinds of busy period. The first starts by the tick of the request, with the old
+// mode's tasks. The second starts after it, and is judged as if the request were `long_ago`, with
+// the new mode's tasks in any phase.
+pub type Onset = before_request | after_request
+
 pub data Times { request: Int, trip: Int }
+
+// Returns the kind of busy period that has these times on its clock.
+pub fn Times.onset(self) -> Onset {
+  if @request >= 0 { :before_request } else { :after_request }
+}
 
 // A busy period has to be over `ticks` after an event, or if there's none, after its own start. It
 // doesn't matter if the trip comes less than `least_gap` after the request.
 pub data Due { after: Event?, ticks: Int, least_gap: Ticks = 0 }
+
+// When each kind of busy period at one level has to be over. The second kind may not matter.
+pub data Goal { level: Int, before_request: Due, after_request: Due? }
+
+pub fn Goal.due(self, onset: Onset) -> Due? {
+  match onset {
+    :before_request => @before_request
+    :after_request => @after_request
+  }
+}
 
 // A busy period at this level lasts until the processor has nothing left to do.
 pub const whole_processor = Int.min_value()
@@ -108,19 +127,28 @@ pub spec fn overruns(members: [Member], level: Int, due: Due, request: Int, trip
     and not ends_within(members, level, request, trip, limit_of(due, request, trip))
 }
 
-// The test passes for a request at any time from the start of the busy period on, and any trip.
-pub spec fn never_overruns(members: [Member], level: Int, due: Due) -> Bool {
+// The analysis tries this request for this kind of busy period.
+pub spec fn Onset.has(self, request: Int) -> Bool {
+  if self is :before_request { request >= 0 } else { request == long_ago }
+}
+
+// The test passes for this kind of busy period, with any request and any trip.
+pub spec fn never_overruns(members: [Member], level: Int, due: Due, onset: Onset) -> Bool {
   every request: Int {
     every trip: Int {
-      request < 0 or not overruns(members, level, due, request, trip)
+      not onset.has(request) or not overruns(members, level, due, request, trip)
     }
   }
 }
 
-// A busy period that starts after the request passes the test for a trip at any time from its start
-// on. It's judged as if the request were long ago, with the new mode's tasks in any phase.
-pub spec fn never_overruns_later(members: [Member], level: Int, due: Due) -> Bool {
-  every trip: Int { not overruns(members, level, due, long_ago, trip) }
+pub spec fn Goal.is_met(self, members: [Member], onset: Onset) -> Bool {
+  due = @due(onset) else return true
+  never_overruns(members, @level, due, onset)
+}
+
+pub spec fn Goal.is_missed_at(self, members: [Member], times: Times) -> Bool {
+  due = @due(times.onset()) else return false
+  overruns(members, @level, due, times.request, times.trip)
 }
 
 // The member passes the test in a busy period that starts before the request, between the request
@@ -128,8 +156,9 @@ pub spec fn never_overruns_later(members: [Member], level: Int, due: Due) -> Boo
 // undisturbed, so that's covered too.
 pub spec fn is_on_time(members: [Member], member: Member) -> Bool {
   level = member.task.priority
-  never_overruns(members, level, job_due(member))
-    and (member.role is :outgoing or never_overruns_later(members, level, later_job_due(member)))
+  never_overruns(members, level, job_due(member, :before_request), :before_request)
+    and (member.role is :outgoing
+      or never_overruns(members, level, job_due(member, :after_request), :after_request))
     and (member.role.stops_at is not none or fits_mode(members, member.task, :trip_mode))
 }
 
@@ -186,24 +215,37 @@ fn length_at(members: [Member], level: Int, times: Times, limit: Int) -> Int? {
 
 fn only(time: Int) -> Range { Range { first: time, last: time } }
 
-// Returns when the busy period around the request has to be over, if the member's job in it is to
-// be on time. An old task's job may be as old as the busy period, but one that an event starts has
-// no job until its delay has passed, and none at all if the trip stops it first.
-pub fn job_due(member: Member) -> Due {
-  Member { task, role, delay } = member
-  Due {
-    after: role.starts_at,
-    ticks: if role.starts_at is none { task.deadline } else { delay + task.deadline },
-    least_gap: if role is :passing { delay } else { 0 },
+// The goal that keeps the member's jobs on time. An outgoing task has none after the request.
+pub fn job_goal(member: Member) -> Goal {
+  Goal {
+    level: member.task.priority,
+    before_request: job_due(member, :before_request),
+    after_request: if member.role is :outgoing { none } else { job_due(member, :after_request) },
   }
 }
 
-// The same for a busy period that starts after the request.
-pub fn later_job_due(member: Member) -> Due {
-  if member.role is :trip_incoming {
-    job_due(member)
-  } else {
-    Due { after: none, ticks: member.task.deadline }
+// The goal of catching up within `ticks` of the last event. Only a trip can come in a busy period
+// that starts after the request.
+pub fn catch_up_goal(last_event: Event, ticks: Int) -> Goal {
+  due = Due { after: last_event, ticks }
+  Goal {
+    level: whole_processor,
+    before_request: due,
+    after_request: if last_event is :trip { due } else { none },
+  }
+}
+
+// Returns when a busy period has to be over, if the member's job in it is to be on time. A task
+// that's already running may have a job as old as the busy period. One that an event starts has no
+// job until its delay has passed, and none at all if the trip stops it first.
+pub fn job_due(member: Member, onset: Onset) -> Due {
+  Member { task, role, delay } = member
+  is_running = role.starts_at is none or (role.starts_at == :request and onset is :after_request)
+  if is_running { return Due { after: none, ticks: task.deadline } }
+  Due {
+    after: role.starts_at,
+    ticks: delay + task.deadline,
+    least_gap: if role is :passing { delay } else { 0 },
   }
 }
 
@@ -215,65 +257,75 @@ pub fn Due.limit(self, request: Int, trip: Int) -> Int {
   }
 }
 
-// Returns a request and a trip that make a busy period at this level overrun, or none if there's no
-// such pair. The old mode has to fit the processor, and if `due` counts from the trip, the change
-// has to be safe without one.
-pub fn any_overrun(members: [Member], level: Int, due: Due) -> Times? {
-  require due.ticks >= 0
-  claim if result is none { never_overruns(members, level, due) }
-  claim if result is some(Times { request, trip }) {
-    request >= 0 and overruns(members, level, due, request, trip)
+// Returns some times at which a busy period misses the goal, or none if there are none. It looks at
+// these kinds, in this order. The modes have to fit the processor, and if the goal counts from the
+// trip, the change has to be safe without one.
+pub fn any_overrun(members: [Member], goal: Goal, onsets: [Onset] = Onset.all) -> Times? {
+  claim if result is some(times) {
+    times.onset().has(times.request) and goal.is_missed_at(members, times)
+  } else {
+    every onset in onsets { goal.is_met(members, onset) }
   }
 
-  // Any later request comes after the busy period.
-  longest = if due.after is none { min(due.ticks, max_ticks) } else { max_ticks }
-  old_length =
-    length_at(members, level, Side.old_mode.times(), longest) else panic("the old mode fits")
-  overrun_with_any_trip(members, level, due, Range { first: 0, last: old_length - 1 })
+  for onset in onsets {
+    due = goal.due(onset) else continue
+    requests = requests_to_try(members, goal.level, due, onset)
+    if any_overrun_for(members, goal.level, due, requests) is some(times) { return times }
+  }
+
+  none
 }
 
-// The same, but it returns the earliest such request, with its earliest such trip.
-pub fn overrun(members: [Member], level: Int, due: Due) -> Times? {
-  claim if result is none { never_overruns(members, level, due) }
-  claim if result is some(Times { request, trip }) {
-    request >= 0 and overruns(members, level, due, request, trip)
+// The same, but for the first kind that has any, it returns the earliest request, with that
+// request's earliest trip.
+pub fn earliest_overrun(members: [Member], goal: Goal, onsets: [Onset] = Onset.all) -> Times? {
+  claim if result is some(times) {
+    times.onset().has(times.request) and goal.is_missed_at(members, times)
+  } else {
+    every onset in onsets { goal.is_met(members, onset) }
   }
 
-  var first = 0, last = (try any_overrun(members, level, due)).request
+  // The second kind has just one request, so it already has its earliest trip.
+  found = try any_overrun(members, goal, onsets)
+  if found.onset() is :after_request { return found }
+
+  Goal { level, before_request: due, .. } = goal
+  var first = 0, last = found.request
   while first < last {
     middle = first + (last - first) / 2
-    match overrun_with_any_trip(members, level, due, Range { first, last: middle }) {
+    match any_overrun_for(members, level, due, Range { first, last: middle }) {
       some(times) => last = times.request
       none => first = middle + 1
     }
   }
 
-  overrun_with_any_trip(members, level, due, only(last)) else panic("this request overruns")
+  any_overrun_for(members, level, due, only(last)) else panic("this request overruns")
 }
 
 // Whether the test passes for just these times.
-pub fn passes_at(members: [Member], level: Int, due: Due, times: Times) -> Bool {
-  claim result == not overruns(members, level, due, times.request, times.trip)
+pub fn passes_at(members: [Member], goal: Goal, times: Times) -> Bool {
+  claim result == not goal.is_missed_at(members, times)
 
+  due = goal.due(times.onset()) else return true
   Times { request, trip } = times
   if trip < max(request + due.least_gap, 0) { return true }
-  length_at(members, level, times, due.limit(request, trip)) is not none
+  length_at(members, goal.level, times, due.limit(request, trip)) is not none
 }
 
-// Returns the earliest trip that makes a busy period overrun if it starts after the request, or
-// none if no trip does. The new mode has to fit the processor.
-pub fn later_overrun(members: [Member], level: Int, due: Due) -> Times? {
-  claim if result is none { never_overruns_later(members, level, due) }
-  claim if result is some(Times { request, trip }) {
-    request == long_ago and overruns(members, level, due, request, trip)
-  }
+// Returns the requests that can make this kind of busy period overrun.
+fn requests_to_try(members: [Member], level: Int, due: Due, onset: Onset) -> Range {
+  if onset is :after_request { return only(long_ago) }
 
-  overrun_with_any_trip(members, level, due, only(long_ago))
+  // Any later request comes after the busy period.
+  longest = if due.after is none { min(due.ticks, max_ticks) } else { max_ticks }
+  old_length =
+    length_at(members, level, Side.old_mode.times(), longest) else panic("the old mode fits")
+  Range { first: 0, last: old_length - 1 }
 }
 
 // Returns one of these requests and a trip that make a busy period overrun, or none if there's no
 // such pair. If there's just one request, it's the earliest such trip.
-fn overrun_with_any_trip(members: [Member], level: Int, due: Due, requests: Range) -> Times? {
+fn any_overrun_for(members: [Member], level: Int, due: Due, requests: Range) -> Times? {
   require due.ticks >= 0
   proved require requests.first >= 0 or requests.first == requests.last
   claim if result is none {
@@ -294,7 +346,7 @@ fn overrun_with_any_trip(members: [Member], level: Int, due: Due, requests: Rang
   }
 
   trips = Range { first: 0, last: max(last_trip, max(requests.last + due.least_gap, 0)) }
-  overrun_among(members, level, due, Cases { requests, trips })
+  any_overrun_among(members, level, due, Cases { requests, trips })
 }
 
 // Returns a time by which the busy period is over for each of these requests, if no trip comes.
@@ -311,7 +363,10 @@ fn end_with_no_trip(members: [Member], level: Int, requests: Range) -> Int {
     // In a safe change, the least urgent task's delay and deadline set a limit.
     if end > far_off { panic("the change is safe with no trip") }
     cases = Cases { requests, trips: only(end) }
-    if overrun_among(members, level, Due { after: none, ticks: end }, cases) is none { return end }
+    if any_overrun_among(members, level, Due { after: none, ticks: end }, cases) is none {
+      return end
+    }
+
     end *= 2
   }
 }

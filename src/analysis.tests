@@ -32,7 +32,7 @@ test "each mode counts only its own tasks, however long the delay" {
 }
 
 fn overrun_for(members: [Member], index: Int) -> Int? {
-  overrun(members, members[index].task.priority, job_due(members[index]))?.request
+  earliest_overrun(members, job_goal(members[index]), [:before_request])?.request
 }
 
 test "two modes that fit alone can overload the change, until the new task is delayed" {
@@ -71,9 +71,10 @@ test "a task that a trip stops before it starts has no deadline to miss" {
     member(:passing, 1, 4, 1, delay: 5),
   ]
 
-  due = job_due(members[2])
-  expect overrun(members, 1, due) is none
-  expect overrun(members, 1, Due { ..due, least_gap: 0 }) == Times { request: 0, trip: 0 }
+  var goal = job_goal(members[2])
+  expect earliest_overrun(members, goal, [:before_request]) is none
+  goal.before_request.least_gap = 0
+  expect earliest_overrun(members, goal, [:before_request]) == Times { request: 0, trip: 0 }
 }
 
 test "it finds a request and a trip that make a task miss, just if the model does" (seed: u64) {
@@ -81,23 +82,18 @@ test "it finds a request and a trip that make a task miss, just if the model doe
   members = model.with_random_delays(edit rng, model.random_trip_members(edit rng, has_ties: false))
   schedules = model.times_from_common_start(members)
     .map(((request, trip)) => model.trip_from_common_start(members, request, trip))
-  later = List.filled_by(model.max_period, trip => model.trip_from_new_mode(members, trip))
+  from_new_mode = List.filled_by(model.max_period, trip => model.trip_from_new_mode(members, trip))
 
   for index, each_member in members {
-    level = each_member.task.priority
-    if overrun(members, level, job_due(each_member)) is some(Times { request, trip }) {
+    goal = job_goal(each_member)
+    if earliest_overrun(members, goal, [:before_request]) is some(Times { request, trip }) {
       expect model.trip_from_common_start(members, request, trip).misses(index)
       return  // The search for a less urgent task takes for granted that the change is safe.
     }
 
-    first_later = if each_member.role is :outgoing {
-      none
-    } else {
-      later_overrun(members, level, later_job_due(each_member))?.trip
-    }
-
-    expect first_later == later.find_where(schedule => schedule.misses(index))
-    if first_later is none { expect not schedules.any(schedule => schedule.misses(index)) }
+    first_trip = earliest_overrun(members, goal, [:after_request])?.trip
+    expect first_trip == from_new_mode.find_where(schedule => schedule.misses(index))
+    if first_trip is none { expect not schedules.any(schedule => schedule.misses(index)) }
   }
 }
 
@@ -129,10 +125,10 @@ fn members_with_long_busy_periods(edit rng: random.Rng) -> List<Member> {
 }
 
 // Tries every request and every trip in turn, up to `end`.
-fn first_overrun_by_hand(members: [Member], due: Due, end: Int) -> Times? {
+fn first_overrun_by_hand(members: [Member], goal: Goal, end: Int) -> Times? {
   for request in 0..end {
     for trip in request..=end {
-      if not passes_at(members, 1, due, Times { request, trip }) { return Times { request, trip } }
+      if not passes_at(members, goal, Times { request, trip }) { return Times { request, trip } }
     }
   }
 
@@ -144,6 +140,7 @@ test "it finds the first times that overrun, however long the busy period" (seed
   var rng = random.new(seed)
   members = members_with_long_busy_periods(edit rng)
   slow = members[members.size - 1]
-  due = job_due(slow)
-  expect overrun(members, 1, due) == first_overrun_by_hand(members, due, slow.task.period)
+  goal = job_goal(slow)
+  expect earliest_overrun(members, goal, [:before_request])
+    == first_overrun_by_hand(members, goal, slow.task.period)
 }

@@ -38,7 +38,7 @@ data Cuts { request: Int?, trip: Int? }
 
 // Returns one of the cases that makes a busy period overrun, or none if none does. If there's just
 // one request, it's the earliest.
-fn overrun_among(members: [Member], level: Int, due: Due, cases: Cases) -> Times? {
+fn any_overrun_among(members: [Member], level: Int, due: Due, cases: Cases) -> Times? {
   proved require is_regular(cases)
   claim if result is some(Times { request, trip }) {
     cases.has(request, trip) and overruns(members, level, due, request, trip)
@@ -59,7 +59,7 @@ fn overrun_among(members: [Member], level: Int, due: Due, cases: Cases) -> Times
   }
 
   var hints = Hints {}
-  if search.overrun_in(members, cases, edit hints) is some(times) { return times }
+  if search.any_overrun_in(members, cases, edit hints) is some(times) { return times }
   prove every request in cases.requests.first..=cases.requests.last {
     every trip in cases.trips.first..=cases.trips.last {
       not overruns(members, level, due, request, trip)
@@ -73,7 +73,7 @@ fn overrun_among(members: [Member], level: Int, due: Due, cases: Cases) -> Times
 
 // Returns one of the given cases that overruns. It may pass over any that only does if an earlier
 // one does too.
-fn Search.overrun_in(self, members: [Member], given: Cases, edit hints: Hints) -> Times? {
+fn Search.any_overrun_in(self, members: [Member], given: Cases, edit hints: Hints) -> Times? {
   proved require @covers(given)
   claim if result is some(Times { request, trip }) {
     given.has(request, trip) and overruns(members, @level, @due, request, trip)
@@ -93,13 +93,14 @@ fn Search.overrun_in(self, members: [Member], given: Cases, edit hints: Hints) -
 
   if cuts is Cuts { request: none, trip: none } { return @test_whole(members, cases, edit hints) }
   if cuts.trip is not none and @without_late_trips(members, cases, edit hints) is some(rest) {
-    return @overrun_in(members, rest, edit hints)
+    return @any_overrun_in(members, rest, edit hints)
   }
 
   if is_wide and @can_skip(members, cases, cuts, edit hints) { return none }
 
   (first_half, second_half) = @halves(members, cases, cuts, hints.guess)
-  @overrun_in(members, first_half, edit hints) else @overrun_in(members, second_half, edit hints)
+  @any_overrun_in(members, first_half, edit hints)
+    else @any_overrun_in(members, second_half, edit hints)
 }
 
 // Leaves out the times that can only be paired with a trip that's too soon after the request.

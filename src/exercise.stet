@@ -2,7 +2,7 @@
 part exercise_trips
 
 import random
-import ./analysis { Times, long_ago }
+import ./analysis { Times }
 import ./controller { PositiveTicks }
 import ./kernel { Kernel }
 import ./planner { Hazard, Plan }
@@ -87,13 +87,10 @@ pub fn replay(hazard: Hazard, max_jobs: Size = max_replay_jobs) -> Replay {
   (members, times, due) = match hazard.cause {
     :overloaded(side) =>
       (mode_alone(hazard.members, side), Times { request: 0, trip: 0 }, offender.task.deadline)
-    :overrun(Times { request, trip }) if request == long_ago => (
-      without_old_mode(hazard.members),
-      Times { request: 0, trip },
-      analysis.later_job_due(offender).limit(0, trip),
-    )
-    :overrun(times) =>
-      (copy hazard.members, times, analysis.job_due(offender).limit(times.request, times.trip))
+    :overrun(found) => {
+      (members, times) = from_start_of_busy_period(hazard.members, found)
+      (members, times, analysis.job_due(offender, found.onset()).limit(times.request, times.trip))
+    }
   }
 
   // If the change has no trip, none of its tasks takes notice of this one.
@@ -234,6 +231,15 @@ fn mode_alone(members: [Member], side: analysis.Side) -> List<Member> {
   members
     .filter(member => side.has(member.role))
     .map(member => Member { task: member.task, role: :shared })
+}
+
+// Returns the members and the times for a run that begins with the busy period that has these
+// times.
+fn from_start_of_busy_period(members: [Member], times: Times) -> (List<Member>, Times) {
+  match times.onset() {
+    :before_request => (members, times)
+    :after_request => (without_old_mode(members), Times { ..times, request: 0 })
+  }
 }
 
 // Returns a trip's members as they are once the change is long over.

@@ -279,7 +279,7 @@ test "a trip's first run is the one that the analysis found slowest" (seed: u64)
   var rng = random.new(seed)
   plan = safe_trip(model.random_trip_members(edit rng, has_ties: rng.chance(0.5)))
   Times { request, trip } = plan.slowest
-  if request == long_ago { return }
+  if plan.slowest.onset() is :after_request { return }
   ticks =
     model.trip_from_common_start(plan.members, request, trip).trip_duration(plan.members, trip)
   expect ticks is some(expected) and longest_duration(plan, 1) == :complete(expected)

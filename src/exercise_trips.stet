@@ -10,7 +10,10 @@ fn with_trip(edit rng: random.Rng, plan: Plan, change: Scenario, span: Int, run:
   started = plan.members.filter(member => member.role.starts_at == :request)
   longest_delay = started.map(member => member.delay).max() else 0
   if run == 0 {
-    if plan.slowest.request != long_ago { return Scenario { ..change, trip: plan.slowest.trip } }
+    if plan.slowest.onset() is :before_request {
+      return Scenario { ..change, trip: plan.slowest.trip }
+    }
+
     time = meeting_time(plan.members, started, longest_delay)
     return lined_up(plan.members, time, trip: time + plan.slowest.trip)
   }

@@ -7,8 +7,8 @@
 part guarantees_series
 
 import ./analysis {
-  demand, ends_within, is_on_time, jobs_in, job_due, later_job_due, limit_of, long_ago,
-  member_demand, never_overruns, whole_processor,
+  demand, ends_within, is_on_time, jobs_in, job_due, limit_of, long_ago, member_demand,
+  never_overruns, whole_processor,
 }
 import ./controller { Change }
 import ./planner { are_all_on_time, have_same_tasks, is_over_within }
@@ -161,12 +161,12 @@ proof fn job_is_on_time(members: [Member], run: Run, member: Member, work: [Int]
     busy_period_ends(members, run, level, work, release, member.task.deadline)
   } else if request < 0 {
     // It began between them, and the analysis has tried every time for the trip.
-    limit = limit_of(later_job_due(member), long_ago, trip)
+    limit = limit_of(job_due(member, :after_request), long_ago, trip)
     past_is_like_long_ago(members, level, request, trip, trip, limit)
     busy_period_ends(members, run, level, work, release, limit)
   } else {
     // Both come in the busy period or after it, and the analysis has tried every such pair.
-    limit = limit_of(job_due(member), request, trip)
+    limit = limit_of(job_due(member, :before_request), request, trip)
     busy_period_ends(members, run, level, work, release, limit)
   }
 }

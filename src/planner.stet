@@ -3,8 +3,8 @@
 part planner_delays
 
 import ./analysis {
-  Due, Side, Times, demand, ends_within, fits_mode, is_on_time, job_due, later_job_due, long_ago,
-  never_overruns, never_overruns_later, overruns, whole_processor,
+  Due, Onset, Side, Times, catch_up_goal, demand, ends_within, fits_mode, is_on_time, job_due,
+  job_goal, long_ago, never_overruns, overruns, whole_processor,
 }
 import ./controller { PositiveTicks, Ticks, max_ticks }
 import ./transition { Event, Member }
@@ -91,13 +91,10 @@ pub spec fn fits_its_modes(members: [Member], member: Member) -> Bool {
 
 pub spec fn is_late_at(members: [Member], member: Member, times: Times) -> Bool {
   Times { request, trip } = times
-  if request >= 0 {
-    return overruns(members, member.task.priority, job_due(member), request, trip)
-  }
-
-  request == long_ago
-    and member.role is not :outgoing
-    and overruns(members, member.task.priority, later_job_due(member), request, trip)
+  onset = times.onset()
+  onset.has(request)
+    and (onset is :before_request or member.role is not :outgoing)
+    and overruns(members, member.task.priority, job_due(member, onset), request, trip)
 }
 
 // The cause is true of the offender, and no earlier member could have been named. A mode that
@@ -126,8 +123,8 @@ pub spec fn is_over_within(members: [Member], last_event: Event, bound: Int) -> 
 // A trip may come in a busy period that starts after the request.
 pub spec fn catches_up_within(members: [Member], last_event: Event, ticks: Int) -> Bool {
   due = Due { after: last_event, ticks }
-  never_overruns(members, whole_processor, due)
-    and (last_event is :request or never_overruns_later(members, whole_processor, due))
+  never_overruns(members, whole_processor, due, :before_request)
+    and (last_event is :request or never_overruns(members, whole_processor, due, :after_request))
 }
 
 // A task that a trip keeps has its whole delay still to go, if the trip comes with the request.
@@ -249,7 +246,7 @@ pub fn find_offender(members: [Member]) -> (Size, Cause)? {
   }
 
   for index, member in members {
-    if (late_times(members, member) else later_late_times(members, member)) is some(times) {
+    if analysis.earliest_overrun(members, job_goal(member)) is some(times) {
       return (index, :overrun(times))
     }
   }
@@ -273,31 +270,18 @@ fn overloaded_side(members: [Member], member: Member) -> Side? {
   none
 }
 
-fn late_times(members: [Member], member: Member) -> Times? {
-  analysis.overrun(members, member.task.priority, job_due(member))
-}
-
-fn later_late_times(members: [Member], member: Member) -> Times? {
-  if member.role is :outgoing { return none }
-  analysis.later_overrun(members, member.task.priority, later_job_due(member))
-}
-
 // Returns times at which the delays let the member miss a deadline. The modes have to fit, so a
 // busy period that starts after the request only needs a look if a trip starts a task in it.
 fn objection(members: [Member], member: Member) -> Times? {
   claim if result is some(times) { is_late_at(members, member, times) }
 
-  if members.any(other => other.role is :trip_incoming)
-      and later_late_times(members, member) is some(times) {
-    return times
+  goal = job_goal(member)
+  if members.any(other => other.role is :trip_incoming) {
+    // That kind has only one request to try, so it's the quicker one to find fault with.
+    analysis.any_overrun(members, goal, [:after_request, :before_request])
+  } else {
+    analysis.any_overrun(members, goal, [:before_request])
   }
-
-  analysis.any_overrun(members, member.task.priority, job_due(member))
-}
-
-fn still_stands(members: [Member], member: Member, times: Times) -> Bool {
-  due = if times.request < 0 { later_job_due(member) } else { job_due(member) }
-  not analysis.passes_at(members, member.task.priority, due, times)
 }
 
 spec fn is_only_shortened(after: [Member], before: [Member]) -> Bool {
@@ -405,7 +389,7 @@ fn shorten_delay(edit members: [Member], index: Size, step: PositiveTicks, watch
 
         members[index].delay = delay
         proof late_task_needs_longer_delay(members, old members, index, other)
-        not still_stands(members, members[other], times)
+        analysis.passes_at(members, job_goal(members[other]), times)
           and (answered <= single_objections or objection(members, members[other]) is none)
       })
 
@@ -423,35 +407,20 @@ fn longest_catch_up(members: [Member], last_event: Event) -> (Int, Times) {
   claim result.0 >= 1 and not catches_up_within(members, last_event, result.0 - 1)
 
   var ticks = 1, answered = 0
-  while slow_times(members, last_event, ticks) is some(times) {
+  while analysis.any_overrun(members, catch_up_goal(last_event, ticks)) is some(times) {
     answered += 1
     ticks += 1
 
     // In a safe change, the least urgent task's delay and deadline already set a limit.
     raise_until_it_passes(edit ticks, 2 * max_ticks, limit => {
-      analysis.passes_at(members, whole_processor, Due { after: last_event, ticks: limit }, times)
-        and (answered <= single_objections or slow_times(members, last_event, limit) is none)
+      goal = catch_up_goal(last_event, limit)
+      analysis.passes_at(members, goal, times)
+        and (answered <= single_objections or analysis.any_overrun(members, goal) is none)
     })
   }
 
-  shorter = Due { after: last_event, ticks: ticks - 1 }
-  slowest = analysis.overrun(members, whole_processor, shorter)
-    else if last_event is :trip {
-      analysis.later_overrun(members, whole_processor, shorter)
-    } else {
-      none
-    }
-
+  slowest = analysis.earliest_overrun(members, catch_up_goal(last_event, ticks - 1))
   (ticks, slowest else panic("a shorter bound holds too"))
-}
-
-// Returns times for which the processor can stay busy for more than `ticks` after the last event.
-fn slow_times(members: [Member], last_event: Event, ticks: Int) -> Times? {
-  claim (result is none) == catches_up_within(members, last_event, ticks)
-
-  due = Due { after: last_event, ticks }
-  if analysis.any_overrun(members, whole_processor, due) is some(times) { return times }
-  if last_event is :trip { analysis.later_overrun(members, whole_processor, due) } else { none }
 }
 
 // Returns how long after the last event the first jobs of the tasks that start and stay are done,

@@ -22,8 +22,8 @@ proof fn longer_delays_never_hurt(shorter: [Member], longer: [Member], index: In
 
   prove every request: Int {
     every trip: Int {
-      if overruns(longer, level, job_due(longer[index]), request, trip) {
-        overruns(shorter, level, job_due(shorter[index]), request, trip)
+      if overruns(longer, level, job_due(longer[index], :before_request), request, trip) {
+        overruns(shorter, level, job_due(shorter[index], :before_request), request, trip)
       }
     }
   }

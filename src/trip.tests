@@ -1,5 +1,5 @@
 import random
-import ./analysis { Times, long_ago }
+import ./analysis
 import ./controller { Task, max_ticks }
 import ./description
 import ./model
@@ -126,7 +126,7 @@ test "a safe trip is over within its bound, which the slowest times reach" (seed
     member => member.role is :incoming | :trip_incoming
       and analysis.response_time(members, member.task, :trip_mode) == bound - member.delay
   )
-  if members.is_empty() or is_set_by_first_job or slowest.request == long_ago { return }
+  if members.is_empty() or is_set_by_first_job or slowest.onset() is :after_request { return }
   schedule = model.trip_from_common_start(members, slowest.request, slowest.trip)
   expect schedule.trip_duration(members, slowest.trip) == bound
 }
@@ -164,11 +164,10 @@ test "a trip is refused, or a delay is kept, only if the model would miss otherw
 
       // The task that's blamed misses even though every task waits as long as it may.
       expect hazard.members == with_longest_delays(hazard.members, from: 0, step)
-      :overrun(Times { request, trip }) = hazard.cause else panic("each mode fits")
-      schedule = if request == long_ago {
-        model.trip_from_new_mode(hazard.members, trip)
-      } else {
-        model.trip_from_common_start(hazard.members, request, trip)
+      :overrun(times) = hazard.cause else panic("each mode fits")
+      schedule = match times.onset() {
+        :before_request => model.trip_from_common_start(hazard.members, times.request, times.trip)
+        :after_request => model.trip_from_new_mode(hazard.members, times.trip)
       }
 
       expect schedule.misses(hazard.offender)
