@@ -3,7 +3,7 @@
 part planner_bound, planner_delays, planner_lemmas, planner_rules, planner_search
 
 import ./analysis {
-  Due, Onset, Side, Times, catch_up_goal, demand, ends_within, fits_mode, is_on_time, job_due,
+  Due, Goal, Onset, Side, Times, catch_up_goal, demand, ends_within, fits_mode, is_on_time, job_due,
   job_goal, long_ago, never_overruns, overruns, whole_processor,
 }
 import ./controller { PositiveTicks, Ticks, max_ticks }

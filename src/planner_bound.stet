@@ -6,18 +6,11 @@ fn longest_catch_up(members: [Member], last_event: Event) -> (Int, Times) {
   claim catches_up_within(members, last_event, result.0)
   claim result.0 >= 1 and not catches_up_within(members, last_event, result.0 - 1)
 
-  var ticks = 1, answered = 0
-  while analysis.any_overrun(members, catch_up_goal(last_event, ticks)) is some(times) {
-    answered += 1
-    ticks += 1
-
-    // In a safe change, the least urgent task's delay and deadline already set a limit.
-    raise_until_it_passes(edit ticks, 2 * max_ticks, limit => {
-      goal = catch_up_goal(last_event, limit)
-      analysis.passes_at(members, goal, times)
-        and (answered <= single_objections or analysis.any_overrun(members, goal) is none)
-    })
-  }
+  // In a safe change, the least urgent task's delay and deadline already set a limit.
+  var ticks = 1
+  raise_past_objections(edit ticks, 2 * max_ticks, (tried, only) => {
+    objection(members, catch_up_goal(last_event, tried), Onset.all, only)
+  })
 
   slowest = analysis.earliest_overrun(members, catch_up_goal(last_event, ticks - 1))
   (ticks, slowest else panic("a shorter bound holds too"))

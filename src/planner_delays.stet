@@ -18,14 +18,26 @@ fn worth_watching(members: [Member]) -> List<Size> {
   watched
 }
 
+// Returns the kinds of busy period in which the delays may make a task late. The modes have to fit,
+// so one that starts after the request only needs a look if a trip starts a task in it. It then
+// goes first, since it has only one request to try.
+fn onsets_at_risk(members: [Member]) -> List<Onset> {
+  if members.any(member => member.role is :trip_incoming) {
+    [:after_request, :before_request]
+  } else {
+    [:before_request]
+  }
+}
+
 // Returns those of the watched members that the delays may make late. One that the trip starts can
 // only be analysed while the change is safe, so after any objection it's kept without a look.
 fn at_risk(members: [Member], watched: [Size]) -> List<Size> {
+  onsets = onsets_at_risk(members)
   var found = List<Size>()
   for index in watched {
     member = members[index]
     if (member.role is :trip_incoming and not found.is_empty())
-        or objection(members, member) is not none {
+        or objection(members, job_goal(member), onsets) is not none {
       found.push(index)
     }
   }
@@ -81,49 +93,25 @@ fn shorten_delay(edit members: [Member], index: Size, step: PositiveTicks, watch
   claim is_needed(old members, index, members[index].delay - step + 1)
 
   safe_delay = members[index].delay
-  members[index].delay = 0
+  onsets = onsets_at_risk(members)
+  var delay = 0
   for other in watched {
     invariant differs_only_in_delay(members, old members, index)
-    invariant members[index].delay <= safe_delay
+    invariant 0 <= delay <= safe_delay
 
     // The delay only ever rises as far as some task needs it to.
-    invariant is_needed(old members, index, members[index].delay)
+    invariant is_needed(old members, index, delay)
 
     if members[other].task.priority > members[index].task.priority { continue }
+    raise_past_objections(edit delay, safe_delay, (tried, only) => {
+      invariant is_needed(old members, index, delay)
 
-    var answered = 0
-    while objection(members, members[other]) is some(times) {
+      members[index].delay = tried
       proof late_task_needs_longer_delay(members, old members, index, other)
-      answered += 1
-
-      var shortest = members[index].delay + 1
-      raise_until_it_passes(edit shortest, safe_delay, delay => {
-        invariant is_needed(old members, index, shortest)
-
-        members[index].delay = delay
-        proof late_task_needs_longer_delay(members, old members, index, other)
-        analysis.passes_at(members, job_goal(members[other]), times)
-          and (answered <= single_objections or objection(members, members[other]) is none)
-      })
-
-      members[index].delay = shortest
-    }
+      objection(members, job_goal(members[other]), onsets, only)
+    })
   }
 
   // The searches for later members see the rounded delay, which may leave them more room.
-  members[index].delay = members[index].delay.round_up(step)
-}
-
-// Returns times at which the delays let the member miss a deadline. The modes have to fit, so a
-// busy period that starts after the request only needs a look if a trip starts a task in it.
-fn objection(members: [Member], member: Member) -> Times? {
-  claim if result is some(times) { is_late_at(members, member, times) }
-
-  goal = job_goal(member)
-  if members.any(other => other.role is :trip_incoming) {
-    // That kind has only one request to try, so it's the quicker one to find fault with.
-    analysis.any_overrun(members, goal, [:after_request, :before_request])
-  } else {
-    analysis.any_overrun(members, goal, [:before_request])
-  }
+  members[index].delay = delay.round_up(step)
 }

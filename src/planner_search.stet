@@ -5,6 +5,28 @@ part of planner
 // usually settle a delay or a bound. A search answers this many one at a time, before it bisects.
 const single_objections = 16
 
+// Raises `number` to the least one up to `high` that meets no objection. `high` has to meet none.
+// `objection_to` returns times for which a number is too small. If it's given times, it tries only
+// those.
+fn raise_past_objections(edit number: Int, high: Int, objection_to: fn(Int, Times?) -> Times?) {
+  var answered = 0
+  while objection_to(number, none) is some(times) {
+    answered += 1
+    number += 1
+    raise_until_it_passes(edit number, high, tried => {
+      objection_to(tried, times) is none
+        and (answered <= single_objections or objection_to(tried, none) is none)
+    })
+  }
+}
+
+// Returns times that miss the goal. It tries `only` those if they're given, or else all of them in
+// these kinds of busy period.
+fn objection(members: [Member], goal: Goal, onsets: [Onset], only: Times? = none) -> Times? {
+  times = only else return analysis.any_overrun(members, goal, onsets)
+  if analysis.passes_at(members, goal, times) { none } else { times }
+}
+
 // Raises `first` to the least number up to `high` that passes. `high` has to pass, and so does
 // every number above one that passes. `first` only moves past numbers that have been ruled out.
 //
