@@ -44,7 +44,7 @@ fn stopped_release(edit rng: random.Rng, members: [Member], request: Int, time: 
 // Returns a run that holds up the first job that can end last, or none if the trip waits for none.
 fn slowest_first_job(members: [Member]) -> Scenario? {
   last = try members
-    .filter(member => member.role is :incoming | :trip_incoming)
+    .filter(member => member.role.starts_and_stays())
     .max_by(
       member => member.delay
         + (analysis.response_time(members, member.task, :trip_mode)

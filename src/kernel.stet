@@ -202,7 +202,7 @@ pub fn Kernel.has_missed(self, owner: Size) -> Bool {
 pub fn Kernel.change_duration(self) -> Int? {
   var over_at = try @caught_up_at
   for slot in @slots {
-    if slot.role is :incoming | :trip_incoming { over_at = max(over_at, try slot.first_finish) }
+    if slot.role.starts_and_stays() { over_at = max(over_at, try slot.first_finish) }
   }
 
   over_at - (@events.trip else try @events.request)

@@ -26,7 +26,7 @@ fn first_jobs_done(members: [Member]) -> Int {
 
   var latest = 0
   for member in members {
-    if member.role is not :incoming | :trip_incoming { continue }
+    if not member.role.starts_and_stays() { continue }
     response = analysis.response_time(members, member.task, :trip_mode)
       else panic("the last mode doesn't fit")
     latest = max(latest, member.delay + response)

@@ -17,6 +17,15 @@ pub table Role  | starts_at: Event? | stops_at: Event? {
   trip_incoming | :trip             | none
 }
 
+// Whether an event starts the task and none stops it. The bound waits for such a task's first job.
+pub fn Role.starts_and_stays(self) -> Bool {
+  // The planner's claims and the guarantees spell these roles out, so that they check this
+  // function.
+  claim result == (self is :incoming | :trip_incoming)
+
+  @starts_at is not none and @stops_at is none
+}
+
 pub data Member { task: Task, role: Role, delay: Ticks = 0 }
 
 // The more urgent task goes first, and equals go in the order that they're listed.
