@@ -44,6 +44,8 @@ type Declared {
   tasks: Map<Text, Task> = Map(),
   modes: Map<Text, Mode> = Map(),
   changes: Map<(Text, Text), Change> = Map(),
+  trip: Mode? = none,
+  timer: PositiveTicks? = none,
 }
 
 // The changes to plan are those that are listed, or if none is, one from each mode to each of the
@@ -85,22 +87,15 @@ pub fn parse(text: Str) -> Description {
   }
 
   lines = split(text)
-  var declared = Declared {}, trip: Mode? = none, timer: PositiveTicks? = none
+  var declared = Declared {}
   for index, words in lines {
     invariant declared.is_from(lines)
     invariant declared.covers(lines[..index])
     invariant declared.changes.is_empty() == lists_no_change(lines[..index])
-    invariant trip is none or (trip is some(stop) and is_mode_in(lines, stop))
-    invariant is_trip_of(lines[..index], trip)
-    invariant is_timer_of(lines[..index], timer)
+    invariant is_trip_of(lines[..index], declared.trip)
+    invariant is_timer_of(lines[..index], declared.timer)
 
-    if words is ["trip", name] {
-      trip = declared.trip_mode(name, earlier: trip) catch bad { fail bad.on_line(index) }
-    } else if words is ["timer", ..] {
-      timer = timer_step(words, earlier: timer) catch bad { fail bad.on_line(index) }
-    } else {
-      declared.add_line(words) catch bad { fail bad.on_line(index) }
-    }
+    declared.add_line(words) catch bad { fail bad.on_line(index) }
   }
 
   // A description with nothing to check is refused, so that it can't pass for a safe one.
@@ -121,6 +116,7 @@ pub fn parse(text: Str) -> Description {
 
   prove has_listed_changes(planned, lines)
   prove if lists_no_change(lines) { has_every_change(planned, lines) }
+  Declared { trip, timer, .. } = declared
   stop = trip else return Description { changes: planned, trip, timer }
   Description { changes: declared.with_changes_to(stop, planned), trip, timer }
 }
@@ -183,13 +179,30 @@ fn split(text: Str) -> List<List<Str>> {
 }
 
 fn Declared.add_line(edit self, words: [Str]) {
-  claim if succeeds { not is_trip_line(words) and @has_line(words) }
+  claim if succeeds { @has_line(words) }
   claim every earlier: List<Str> {
     if succeeds and (old self).has_line(earlier) { @has_line(earlier) }
   }
 
   claim if succeeds {
     @changes.is_empty() == ((old @changes).is_empty() and not is_change_line(words))
+  }
+
+  // Only its own line sets the trip or the timer, and only the first such line is accepted.
+  claim if succeeds {
+    if is_trip_line(words) {
+      old @trip is none and words.size == 2 and @trip is some(stop) and @modes.get(words[1]) == stop
+    } else {
+      @trip == old @trip
+    }
+  }
+
+  claim if succeeds {
+    if is_timer_line(words) {
+      old @timer is none and gives_timer(words, @timer)
+    } else {
+      @timer == old @timer
+    }
   }
 
   claim every lines: List<List<Str>> {
@@ -203,6 +216,8 @@ fn Declared.add_line(edit self, words: [Str]) {
     ["task", name, ..] => @add_task(name, words[2..])
     ["mode", name, ..] => @add_mode(name, words[2..])
     ["change", from, to] => @add_change(from, to)
+    ["trip", name] => @set_trip(name)
+    ["timer", ..] => @set_timer(words[1..])
     else => fail BadLine {
       message: "expected task NAME ..., mode NAME ..., change FROM TO, trip MODE or timer STEP",
     }
@@ -210,7 +225,7 @@ fn Declared.add_line(edit self, words: [Str]) {
 }
 
 fn Declared.add_task(edit self, name: Str, words: [Str]) {
-  claim identical(@modes, old @modes) and identical(@changes, old @changes)
+  claim identical(self, Declared { ..old self, tasks: @tasks })
   claim if succeeds {
     @tasks.get(name) is some(task) and task.name == name and has_numbers(task, words)
   }
@@ -242,7 +257,7 @@ fn Declared.add_task(edit self, name: Str, words: [Str]) {
 }
 
 fn Declared.add_mode(edit self, name: Str, task_names: [Str]) {
-  claim identical(@tasks, old @tasks) and identical(@changes, old @changes)
+  claim identical(self, Declared { ..old self, modes: @modes })
   claim if succeeds {
     @modes.get(name) is some(mode)
       and mode.name == name
@@ -284,18 +299,18 @@ fn Declared.add_change(edit self, from_name: Str, to_name: Str) {
   @changes[key] = change
 }
 
-// Returns the mode that a trip line names. `earlier` is what any line above it has named.
-fn Declared.trip_mode(self, name: Str, earlier: Mode?) -> Mode {
-  if earlier is not none { fail BadLine { message: "there's already a trip line" } }
-  @modes.get(name) else fail undeclared("mode", name)
+fn Declared.set_trip(edit self, name: Str) {
+  if @trip is not none { fail BadLine { message: "there's already a trip line" } }
+  mode = @modes.get(name) else fail undeclared("mode", name)
+  @trip = mode
 }
 
-// Returns the step that a timer line gives. `earlier` is what any line above it has given.
-fn timer_step(words: [Str], earlier: PositiveTicks?) -> PositiveTicks {
-  if earlier is not none { fail BadLine { message: "there's already a timer line" } }
-  [_, digits] = words else fail BadLine { message: "expected timer STEP" }
+fn Declared.set_timer(edit self, words: [Str]) {
+  if @timer is not none { fail BadLine { message: "there's already a timer line" } }
+  [digits] = words else fail BadLine { message: "expected timer STEP" }
   number = digits.to_int() else fail bad_number("timer", 1)
-  PositiveTicks.of(number) else fail bad_number("timer", 1)
+  step = PositiveTicks.of(number) else fail bad_number("timer", 1)
+  @timer = step
 }
 
 // Adds a change to `stop` from each other mode that has none yet.

@@ -114,16 +114,19 @@ spec fn is_trip_of(lines: [List<Str>], trip: Mode?) -> Bool {
 // The same goes for the timer's step.
 spec fn is_timer_of(lines: [List<Str>], timer: PositiveTicks?) -> Bool {
   lines.count(words => is_timer_line(words)) == Int(timer is not none) and every words in lines {
-    if is_timer_line(words) {
-      timer is some(step) and words.size == 2 and parsed_int(words[1]) == step
-    }
+    if is_timer_line(words) { gives_timer(words, timer) }
   }
+}
+
+spec fn gives_timer(words: [Str], timer: PositiveTicks?) -> Bool {
+  timer is some(step) and words.size == 2 and parsed_int(words[1]) == step
 }
 
 // All that has been declared is written in these lines.
 spec fn Declared.is_from(self, lines: [List<Str>]) -> Bool {
   (every name, task in @tasks { task.name == name and is_task_in(lines, task) })
     and (every name, mode in @modes { mode.name == name and is_mode_in(lines, mode) })
+    and (if @trip is some(stop) { is_mode_in(lines, stop) })
     and every names, change in @changes {
       names.0 == change.from.name
         and names.1 == change.to.name
