@@ -10,7 +10,7 @@ import ./controller { Change, Mode, PositiveTicks, Ticks, max_ticks }
 import ./description
 import ./exercise
 import ./planner
-import ./report { Outcome, Row }
+import ./report { Outcome, Row, is_trip_row }
 import ./trip
 
 // Finds the release delays that make a controller's mode changes safe. Exits with 0 if every change
@@ -50,21 +50,33 @@ fn examine(
   step: PositiveTicks,
   asked_runs: Runs?,
 ) -> Examined {
-  claim result.own.change == change and result.own.trip is none
+  claim result.own.change == change
+    and result.own.last_mode == change.to.name
+    and not is_trip_row(result.own)
   claim has_verdict(result.own.outcome, trip.plan(change, stop, max_delay, step).change)
   claim if trip.plan(change, stop, max_delay, step).trip is some(verdict) {
     result.trip is some(row)
       and row.change == change
-      and row.trip == stop
+      and is_trip_row(row)
+      and stop is some(mode)
+      and row.last_mode == mode.name
       and has_verdict(row.outcome, verdict)
   } else {
     result.trip is none
   }
 
   verdicts = trip.plan(change, stop, max_delay, step)
-  own = Row { change, outcome: try_out(change, verdicts.change, asked_runs) }
-  verdict = verdicts.trip else return Examined { own, trip: none }
-  Examined { own, trip: Row { change, trip: stop, outcome: try_out(change, verdict, asked_runs) } }
+  own = Row {
+    change,
+    last_mode: change.to.name,
+    outcome: try_out(change, verdicts.change, asked_runs),
+  }
+
+  (some(verdict), some(mode)) = (verdicts.trip, stop) else return Examined { own, trip: none }
+  Examined {
+    own,
+    trip: Row { change, last_mode: mode.name, outcome: try_out(change, verdict, asked_runs) },
+  }
 }
 
 fn try_out(change: Change, verdict: planner.Verdict, asked_runs: Runs?) -> Outcome {

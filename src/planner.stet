@@ -26,8 +26,9 @@ pub data Plan {
 }
 
 pub data Hazard {
-  members: List<Member>,  // with the longest delays that are allowed
-  offender: Size,         // the index of a member that can miss its deadline
+  members: List<Member>,         // with the longest delays that are allowed
+  last_event: Event = :request,  // It's the trip, if it's a trip that's unsafe.
+  offender: Size,                // the index of a member that can miss its deadline
   cause: Cause,
   max_delay: Ticks = max_ticks,  // the limit that was set for all tasks, before any rounding
 }
@@ -88,6 +89,7 @@ pub fn plan(
   // and it names the first task that fails the analysis.
   claim if result is :unsafe(hazard) {
     is_allowed(hazard.members, old members, max_delay, step)
+      and hazard.last_event == last_event
       and is_first_offender(hazard.members, hazard.offender, hazard.cause)
       and every i in 0..hazard.members.size {
         hazard.members[i].delay + step > delay_limit((old members)[i], max_delay)
@@ -115,7 +117,7 @@ pub fn plan(
       longer_delays_never_hurt(other, members, offender)
     }
 
-    return :unsafe(Hazard { members, offender, cause, max_delay })
+    return :unsafe(Hazard { members, last_event, offender, cause, max_delay })
   }
 
   shorten_delays(edit members, 0, members.size, step, worth_watching(members))

@@ -2,36 +2,46 @@
 // simulations were cut off.
 import unicode
 import ./analysis { Side }
-import ./controller { Change, Mode }
+import ./controller { Change }
 import ./exercise { Replay, Timing }
 import ./planner { Hazard, Plan }
 import ./transition { Event, Member }
 
-// A trip row has the mode that the trip goes to.
-pub data Row { change: Change, trip: Mode? = none, outcome: Outcome }
+// `last_mode` names the mode that the row ends in, which for a trip row is the trip's.
+pub data Row { change: Change, last_mode: Text, outcome: Outcome }
 
-fn Row.name(self) -> Text {
-  if @trip is some(stop) { "{@change} -> {stop.name}" } else { "{@change}" }
+// The verdict says whether this is a trip row.
+fn Row.last_event(self) -> Event {
+  match @outcome {
+    :safe(plan, _) => plan.last_event
+    :unsafe(hazard, _) => hazard.last_event
+  }
 }
 
-// A row only lists the delays that count from this event.
-fn Row.last_event(self) -> Event {
-  if @trip is none { :request } else { :trip }
+fn Row.name(self) -> Text {
+  if @last_event() is :trip { "{@change} -> {@last_mode}" } else { "{@change}" }
 }
 
 // The planner's verdict, with what the simulated kernel made of it.
 pub type Outcome = safe(plan: Plan, timing: Timing) | unsafe(hazard: Hazard, replay: Replay)
 
+pub spec fn is_trip_row(row: Row) -> Bool {
+  row.outcome is :safe(Plan { last_event: :trip, .. }, _)
+    | :unsafe(Hazard { last_event: :trip, .. }, _)
+}
+
 // The cells show the row's own change and verdict, and a safe plan's bound and delays.
 pub spec fn shows(line: [Text], row: Row) -> Bool {
   if line.size != 5 or not names(line[0], row) { return false }
-  event: Event = if row.trip is none { :request } else { :trip }
   match row.outcome {
     :safe(plan, timing) => {
       line[1] == "safe"
         and parsed_int(line[2]) == plan.bound
         and shows_timing(line[3], timing)
-        and lists_delays(line[4], plan.members.filter(member => member.role.starts_at == event))
+        and lists_delays(
+          line[4],
+          plan.members.filter(member => member.role.starts_at == plan.last_event),
+        )
     }
     :unsafe(_, replay) => {
       line[1] == "UNSAFE"
@@ -45,7 +55,7 @@ pub spec fn shows(line: [Text], row: Row) -> Bool {
 
 pub spec fn names(cell: [u8], row: Row) -> Bool {
   change = row.change.from.name.bytes + " -> " + row.change.to.name.bytes
-  cell == if row.trip is some(stop) { change + " -> " + stop.name.bytes } else { change }
+  cell == if is_trip_row(row) { change + " -> " + row.last_mode.bytes } else { change }
 }
 
 pub spec fn shows_timing(cell: Str, timing: Timing) -> Bool {
@@ -106,13 +116,7 @@ fn cells(row: Row) -> List<Text> {
   claim shows(result, row)
 
   match row.outcome {
-    :safe(plan, timing) => [
-      row.name(),
-      "safe",
-      "{plan.bound}",
-      longest_run(timing),
-      delays(plan, row.last_event()),
-    ]
+    :safe(plan, timing) => [row.name(), "safe", "{plan.bound}", longest_run(timing), delays(plan)]
     :unsafe(_, replay) => [row.name(), "UNSAFE", "-", describe(replay), "-"]
   }
 }
@@ -130,10 +134,14 @@ table describe(replay: Replay) -> Str {
   :cut_off => "cut off"
 }
 
-fn delays(plan: Plan, event: Event) -> Text {
-  claim lists_delays(result, plan.members.filter(member => member.role.starts_at == event))
+// Lists only the delays that count from the plan's last event.
+fn delays(plan: Plan) -> Text {
+  claim lists_delays(
+    result,
+    plan.members.filter(member => member.role.starts_at == plan.last_event),
+  )
 
-  incoming = plan.members.filter(member => member.role.starts_at == event)
+  incoming = plan.members.filter(member => member.role.starts_at == plan.last_event)
   if incoming.is_empty() { return "none" }
   incoming.map(with_delay).join(", ")
 }
@@ -157,7 +165,7 @@ fn Row.mode_name(self, side: Side) -> Str {
   match side {
     :old_mode => @change.from.name
     :new_mode => @change.to.name
-    :trip_mode => if @trip is some(stop) { stop.name } else { @change.to.name }
+    :trip_mode => @last_mode
   }
 }
 

@@ -28,6 +28,7 @@ pub fn plan(change: Change, stop: Mode?, max_delay: Ticks, step: PositiveTicks =
   // That plan is for the delays that the change's row prints, and those are safe with no trip too.
   claim if result.trip is some(:safe(both)) {
     result.change is :safe(own)
+      and own.last_event is :request
       and have_same_tasks(own.members, transition.members(change))
       and own.members.size <= both.members.size
       and (every i, member in own.members { member.delay == both.members[i].delay })
