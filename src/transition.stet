@@ -87,8 +87,9 @@ pub fn members(change: Change) -> List<Member> {
   all
 }
 
-// Returns the change's members, and then those that a trip to `stop` starts, the most urgent first.
-// A task that the change stops and the trip starts again is there twice.
+// Returns the members of a change and its trip to `stop`, in the order in which they get their
+// delays. That's all of the change's, as `members` has them, and then those that the trip starts,
+// however urgent they are. A task that the change stops and the trip starts again is there twice.
 pub fn trip_members(change: Change, stop: Mode) -> List<Member> {
   // The trip stops just those of the new mode's tasks that `stop` lacks, and leaves the rest alone.
   claim members(change).size <= result.size and every i, member in members(change) {

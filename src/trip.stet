@@ -2,7 +2,7 @@
 import ./analysis { is_on_time }
 import ./controller { Change, Mode, PositiveTicks, Ticks }
 import ./planner {
-  Verdict, are_all_on_time, are_countable, have_same_tasks, is_allowed, is_over_within,
+  Hazard, Verdict, are_all_on_time, are_countable, have_same_tasks, is_allowed, is_over_within,
 }
 import ./transition { Member }
 
@@ -66,13 +66,19 @@ pub fn plan(change: Change, stop: Mode?, max_delay: Ticks, step: PositiveTicks =
       members = with_delays(usual.members, both.members[..usual.members.size])
       Verdicts { change: :safe(planner.checked_plan(members, :request)), trip: :safe(both) }
     }
-    :unsafe(_) => {
-      // The planner blames the first member that fails, and that should be the most urgent.
-      :unsafe(hazard) = planner.plan(most_urgent_first(with_trip), max_delay, :trip, step)
-        else panic("the members' order makes no trip safe")
-      Verdicts { change: alone, trip: :unsafe(hazard) }
+    :unsafe(_) => Verdicts {
+      change: alone,
+      trip: :unsafe(most_urgent_hazard(with_trip, max_delay, step)),
     }
   }
+}
+
+// Returns why a trip is unsafe. The planner blames the first member that fails. That should be the
+// most urgent, so here they aren't in the order in which they get their delays.
+fn most_urgent_hazard(members: List<Member>, max_delay: Ticks, step: PositiveTicks) -> Hazard {
+  :unsafe(hazard) = planner.plan(most_urgent_first(members), max_delay, :trip, step)
+    else panic("the members' order makes no trip safe")
+  hazard
 }
 
 // Gives the first members the delays that were planned for them.
