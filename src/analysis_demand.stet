@@ -88,14 +88,18 @@ fn work_released(members: [Member], level: Int, extreme: Extreme, length: Int) -
   for member in members {
     if member.task.priority < level { continue }
     ticks = active_ticks(member, extreme, length)
-    total += ticks.ceil_div(member.task.period) * member.task.cost
+
+    // Most of the planner's time goes here, and this is quicker than `ceil_div`.
+    if ticks > 0 {
+      total += ((ticks - 1) / member.task.period + 1) * member.task.cost
+    }
   }
 
   total
 }
 
 // Returns how many of the first `length` ticks come between the member's start and its stop.
-fn active_ticks(member: Member, extreme: Extreme, length: Int) -> Size {
+fn active_ticks(member: Member, extreme: Extreme, length: Int) -> Int {
   Extreme { starts, stops, passing_stop } = extreme
   ticks = match member.role {
     :outgoing => min(length, stops.request + 1)
