@@ -79,7 +79,8 @@ test "a task that a trip stops before it starts has no deadline to miss" {
 
 test "it finds a request and a trip that make a task miss, just if the model does" (seed: u64) {
   var rng = random.new(seed)
-  members = model.with_random_delays(edit rng, model.random_trip_members(edit rng, has_ties: false))
+  members =
+    model.with_random_delays(edit rng, model.random_members(edit rng, has_ties: false, :trip))
   schedules = model.times_from_common_start(members)
     .map(((request, trip)) => model.trip_from_common_start(members, request, trip))
   from_new_mode = List.filled_by(model.max_period, trip => model.trip_from_new_mode(members, trip))

@@ -67,7 +67,7 @@ test "the kernel agrees with every verdict" (seed: u64, has_ties: Bool) {
   if rng.chance(0.3) {
     members.push(Member {
       task: model.random_task(edit rng, "extra", 0),
-      role: Role.all[rng.below(3)],
+      role: model.random_role(edit rng),
     })
   }
 
@@ -82,9 +82,9 @@ test "a safe change is simulated promptly, however far apart the periods are" (s
   var rng = random.new(seed)
   period = max_ticks / rng.between(1, 10)
   members = [
-    member(Role.all[rng.below(3)], 3, rng.between(8, 50), 1),
+    member(model.random_role(edit rng), 3, rng.between(8, 50), 1),
     member(:shared, 2, rng.between(4, 50), 1),
-    member(Role.all[rng.below(3)], 1, period, period / rng.between(2, 10)),
+    member(model.random_role(edit rng), 1, period, period / rng.between(2, 10)),
   ]
 
   :safe(plan) = planner.plan(members, max_ticks) else panic("there's time to spare")
@@ -112,7 +112,7 @@ test "a run finishes just if its jobs fit in what the runs before it have left" 
 test "the jobs of a trip's runs are counted in the same way" (seed: u64) {
   var rng = random.new(seed)
   expect_jobs_to_be_counted(
-    safe_trip(model.random_trip_members(edit rng, has_ties: rng.chance(0.5)))
+    safe_trip(model.random_members(edit rng, has_ties: rng.chance(0.5), :trip))
   )
 }
 
@@ -145,11 +145,9 @@ test "a run that's cut off just at its bound is held to it" {
 // These plans are made up, so many of them are wrong.
 test "a run that's cut off finds just what the model finds with those jobs" (seed: u64) {
   var rng = random.new(seed)
-  members = model.with_random_delays(edit rng, List.filled_by(rng.between(1, 5), index => Member {
-    task: model.random_task(edit rng, "task{index}", priority: rng.below(4)),
-    role: if index == 0 { :shared } else { Role.all[rng.below(3)] },
-  }))
-
+  var drawn = model.unfitted_members(edit rng, count: rng.between(1, 5), priorities: 4)
+  drawn[0].role = :shared
+  members = model.with_random_delays(edit rng, drawn)
   if not model.fit_alone(members.filter(one => one.role != :incoming).map(one => one.task)) {
     return
   }
@@ -190,11 +188,7 @@ fn model_has_miss(hazard: Hazard) -> Bool {
 
 test "a replay hides no miss, whichever task and job it falls on" (seed: u64) {
   var rng = random.new(seed)
-  members = List.filled_by(rng.between(2, 5), index => Member {
-    task: model.random_task(edit rng, "task{index}", priority: rng.below(2)),
-    role: Role.all[rng.below(3)],
-  })
-
+  members = model.unfitted_members(edit rng, count: rng.between(2, 5), priorities: 2)
   :unsafe(hazard) = planner.plan(members, rng.below(4)) else return
   if model_has_miss(hazard) { expect replay(hazard) == :missed }
 }
@@ -221,7 +215,7 @@ fn full_load(edit rng: random.Rng, roles: [Role]) -> List<Member> {
 
 test "the slightest overload is reported promptly, however far apart the periods are" (seed: u64) {
   var rng = random.new(seed)
-  roles = [Role.shared, Role.all[rng.below(3)]]
+  roles = [Role.shared, model.random_role(edit rng)]
   var members = full_load(edit rng, roles)
   for _ in 0..rng.between(1, 3) {
     period = max_ticks / rng.between(1, 10)
@@ -259,7 +253,7 @@ fn safe_trip(members: [Member]) -> Plan {
 
 test "the kernel agrees with every verdict on a trip" (seed: u64, has_ties: Bool) {
   var rng = random.new(seed)
-  var members = model.random_trip_members(edit rng, has_ties)
+  var members = model.random_members(edit rng, has_ties, :trip)
   for edit one in members {
     if one.role is :trip_incoming and rng.chance(0.5) { one.task.max_delay = rng.below(4) }
   }
@@ -277,11 +271,11 @@ test "the kernel agrees with every verdict on a trip" (seed: u64, has_ties: Bool
 
 test "a trip's first run is the one that the analysis found slowest" (seed: u64) {
   var rng = random.new(seed)
-  plan = safe_trip(model.random_trip_members(edit rng, has_ties: rng.chance(0.5)))
+  plan = safe_trip(model.random_members(edit rng, has_ties: rng.chance(0.5), :trip))
   Times { request, trip } = plan.slowest
   if plan.slowest.onset() is :after_request { return }
   ticks =
-    model.trip_from_common_start(plan.members, request, trip).trip_duration(plan.members, trip)
+    model.trip_from_common_start(plan.members, request, trip).duration(plan.members, trip, :trip)
   expect ticks is some(expected) and longest_duration(plan, 1) == :complete(expected)
 }
 

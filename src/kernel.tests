@@ -64,56 +64,43 @@ test "a job that ends on its deadline is on time, and one tick later it's late" 
   }
 }
 
-// These tasks aren't made to fit, so that late jobs pile up too.
 test "after any number of ticks, the kernel is where the model is" (seed: u64) {
   var rng = random.new(seed)
-  members = model.with_random_delays(edit rng, List.filled_by(rng.between(1, 6), index => Member {
-    task: model.random_task(edit rng, "task{index}", priority: rng.below(4)),
-    role: Role.all[rng.below(3)],
-  }))
-
-  phases = members.map(each_member => rng.below(each_member.task.period))
   request = rng.below(40)
-  end = request + rng.below(60)
-
-  var kernel = Kernel(members, phases)
-  kernel.run_until(request, (owner, release) => varied_cost(members[owner], release))
-  kernel.signal(:request)
-  kernel.run_until(end, (owner, release) => varied_cost(members[owner], release))
-
-  var jobs = model.jobs_of_change(members, phases, request, end + 1)
-  for edit job in jobs { job.work_left = varied_cost(members[job.owner], job.release) }
-  schedule = model.run(jobs, end)
-
-  expect kernel.change_duration() == schedule.duration(members, request)
-  expect_same_jobs(kernel, schedule)
+  expect_same_as_model(edit rng, request, trip: none)
 }
 
 test "after a trip and any number of ticks, the kernel is where the model is" (seed: u64) {
   var rng = random.new(seed)
-  members = model.with_random_delays(edit rng, List.filled_by(rng.between(1, 6), index => Member {
-    task: model.random_task(edit rng, "task{index}", priority: rng.below(4)),
-    role: Role.all[rng.below(6)],
-  }))
-
-  phases = members.map(each_member => rng.below(each_member.task.period))
   request = rng.below(30)
   trip = request + rng.below(rng.between(1, 30))
-  end = trip + rng.below(60)
+  expect_same_as_model(edit rng, request, trip)
+}
+
+// Runs random tasks through these events, and on for a while. The tasks aren't made to fit, so that
+// late jobs pile up too.
+fn expect_same_as_model(edit rng: random.Rng, request: Int, trip: Int?) {
+  last_event: Event = if trip is none { :request } else { :trip }
+  tasks = model.unfitted_members(edit rng, count: rng.between(1, 6), priorities: 4, last_event)
+  members = model.with_random_delays(edit rng, tasks)
+  phases = members.map(each_member => rng.below(each_member.task.period))
+  end = (trip else request) + rng.below(60)
 
   var kernel = Kernel(members, phases)
-  for (time, event) in [(request, Event.request), (trip, Event.trip)] {
-    kernel.run_until(time, (owner, release) => varied_cost(members[owner], release))
-    kernel.signal(event)
+  kernel.run_at_varied_cost(members, request)
+  kernel.signal(:request)
+  if trip is some(time) {
+    kernel.run_at_varied_cost(members, time)
+    kernel.signal(:trip)
   }
 
-  kernel.run_until(end, (owner, release) => varied_cost(members[owner], release))
+  kernel.run_at_varied_cost(members, end)
 
-  var jobs = model.jobs_of_trip(members, phases, request, trip, end + 1)
+  var jobs = model.jobs_of_trip(members, phases, request, trip else end, end + 1)
   for edit job in jobs { job.work_left = varied_cost(members[job.owner], job.release) }
   schedule = model.run(jobs, end)
 
-  expect kernel.change_duration() == schedule.trip_duration(members, trip)
+  expect kernel.change_duration() == schedule.duration(members, trip else request, last_event)
   expect_same_jobs(kernel, schedule)
 }
 
@@ -126,6 +113,10 @@ fn expect_same_jobs(kernel: Kernel, schedule: model.Schedule) {
     expect slot.work_left == (own_jobs.first_where(job => job.work_left > 0)?.work_left else 0)
     expect kernel.has_missed(owner) == schedule.misses(owner)
   }
+}
+
+fn Kernel.run_at_varied_cost(edit self, members: [Member], end: Int) {
+  @run_until(end, (owner, release) => varied_cost(members[owner], release))
 }
 
 fn varied_cost(owner: Member, release: Int) -> PositiveTicks { 1 + release % owner.task.cost }

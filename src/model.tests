@@ -2,7 +2,7 @@
 // then runs the processor one tick at a time. It calls none of the program's functions.
 import random
 import ./controller { Mode, Task }
-import ./transition { Member, Role }
+import ./transition { Event, Member, Role }
 
 // The longest period in a random change.
 pub const max_period = 24
@@ -95,39 +95,16 @@ pub fn Schedule.misses(self, owner: Int) -> Bool {
 
 pub fn Schedule.has_miss(self) -> Bool { @jobs.any(job => @is_late(job)) }
 
-// Returns how long the change took, or none if it wasn't over when the schedule ended.
-pub fn Schedule.duration(self, members: [Member], request: Int) -> Int? {
-  var over = request
-  while @jobs.any(job => is_backlog(job, members[job.owner].role, request, over)) {
-    over += 1
-    if over > @end { return none }
-  }
-
-  for owner, each_member in members {
-    if each_member.role is not :incoming { continue }
-    first_job = try @jobs.filter(job => job.owner == owner).min_by(job => job.release)
-    over = max(over, try first_job.finish)
-  }
-
-  over - request
-}
-
-// Whether the job keeps the processor from having caught up at `now`. The old tasks' jobs that are
-// released in the very tick of the request count as coming before it.
-fn is_backlog(job: Job, role: Role, request: Int, now: Int) -> Bool {
-  is_released = job.release < now or (job.release == request and role is not :incoming)
-  is_released and (job.finish is none or (job.finish is some(finish) and finish > now))
-}
-
-// Returns how long after the trip it was over, or none if it wasn't when the schedule ended. Jobs
-// that are released in the very tick of the trip come before it, unless it's the trip that starts
-// their task.
-pub fn Schedule.trip_duration(self, members: [Member], trip: Int) -> Int? {
-  var over = trip
+// Returns how long after the last event, which came at `time`, the change was over. It's none if
+// the change wasn't over when the schedule ended.
+pub fn Schedule.duration(self, members: [Member], time: Int, last_event: Event = :request) -> Int? {
+  started: Role = if last_event is :request { :incoming } else { :trip_incoming }
+  var over = time
   while @jobs.any(job => {
-    is_released =
-      job.release < over or (job.release == trip and members[job.owner].role != :trip_incoming)
-    is_released and (job.finish else @end + 1) > over
+    // A job that's released in the very tick of the event comes before it, unless it starts the
+    // task.
+    is_released = job.release < over or (job.release == time and members[job.owner].role != started)
+    is_released and (job.finish is none or (job.finish is some(finish) and finish > over))
   }) {
     over += 1
     if over > @end { return none }
@@ -139,7 +116,7 @@ pub fn Schedule.trip_duration(self, members: [Member], trip: Int) -> Int? {
     over = max(over, try first_job.finish)
   }
 
-  over - trip
+  over - time
 }
 
 // Starts the old tasks together, and returns a schedule for a request at each tick from then on,
@@ -227,28 +204,42 @@ pub fn fit_alone(tasks: [Task]) -> Bool {
   true
 }
 
-// Returns a change between two modes that each fit alone, though often only just.
-pub fn random_members(edit rng: random.Rng, has_ties: Bool) -> List<Member> {
-  var members = List<Member>(), priority = 100
-  for index in 0..rng.between(2, 14) {
-    if not has_ties or rng.chance(0.6) { priority -= 1 }
-    role = Role.all[rng.below(3)]
-    members.push(Member { task: random_task(edit rng, "task{index}", priority), role })
-    if not (fit_alone(tasks_without(members, :incoming))
-        and fit_alone(tasks_without(members, :outgoing))) {
-      _ = members.pop()
-    }
+// A change that has no trip has only three of the roles.
+pub fn random_role(edit rng: random.Rng, last_event: Event = :request) -> Role {
+  roles: List<Role> = if last_event is :request {
+    [:outgoing, :shared, :incoming]
+  } else {
+    Role.all
   }
 
-  members
+  roles[rng.below(roles.size)]
 }
 
-// Returns a change and its trip, whose three modes each fit alone. No task is there twice.
-pub fn random_trip_members(edit rng: random.Rng, has_ties: Bool) -> List<Member> {
+// Returns tasks that aren't made to fit, and that often tie, with priorities below `priorities`.
+pub fn unfitted_members(
+  edit rng: random.Rng,
+  count: Int,
+  priorities: Int,
+  last_event: Event = :request,
+) -> List<Member> {
+  List.filled_by(count, index => Member {
+    task: random_task(edit rng, "task{index}", priority: rng.below(priorities)),
+    role: random_role(edit rng, last_event),
+  })
+}
+
+// Returns a change, or a change and its trip, whose modes each fit alone, though often only just.
+// No task is there twice.
+pub fn random_members(
+  edit rng: random.Rng,
+  has_ties: Bool,
+  last_event: Event = :request,
+) -> List<Member> {
+  mode_count = if last_event is :request { 2 } else { 3 }
   var members = List<Member>(), priority = 100
-  for index in 0..rng.between(3, 14) {
+  for index in 0..rng.between(mode_count, 14) {
     if not has_ties or rng.chance(0.6) { priority -= 1 }
-    role = Role.all[rng.below(6)]
+    role = random_role(edit rng, last_event)
     members.push(Member { task: random_task(edit rng, "task{index}", priority), role })
     modes = [
       members.filter(one => one.role is :outgoing | :shared | :trip_outgoing),
@@ -256,7 +247,9 @@ pub fn random_trip_members(edit rng: random.Rng, has_ties: Bool) -> List<Member>
       members.filter(one => one.role is :shared | :incoming | :trip_incoming),
     ]
 
-    if not modes.all(mode => fit_alone(mode.map(one => one.task))) { _ = members.pop() }
+    if not modes[..mode_count].all(mode => fit_alone(mode.map(one => one.task))) {
+      _ = members.pop()
+    }
   }
 
   members
@@ -327,8 +320,4 @@ pub fn reverse_change(members: [Member]) -> List<Member> {
       else => each_member.role
     },
   })
-}
-
-fn tasks_without(members: [Member], role: Role) -> List<Task> {
-  members.filter(each_member => each_member.role != role).map(each_member => each_member.task)
 }

@@ -119,7 +119,7 @@ test "a safe trip is over within its bound, which the slowest times reach" (seed
     plan(change, stop, max_ticks, step).trip else return
   for (request, trip) in model.times_from_common_start(members) {
     schedule = model.trip_from_common_start(members, request, trip)
-    expect schedule.trip_duration(members, trip) is some(ticks) and ticks <= bound
+    expect schedule.duration(members, trip, :trip) is some(ticks) and ticks <= bound
   }
 
   is_set_by_first_job = members.any(
@@ -128,7 +128,7 @@ test "a safe trip is over within its bound, which the slowest times reach" (seed
   )
   if members.is_empty() or is_set_by_first_job or slowest.onset() is :after_request { return }
   schedule = model.trip_from_common_start(members, slowest.request, slowest.trip)
-  expect schedule.trip_duration(members, slowest.trip) == bound
+  expect schedule.duration(members, slowest.trip, :trip) == bound
 }
 
 fn model_has_miss(members: [Member]) -> Bool {
