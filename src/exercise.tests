@@ -1,26 +1,20 @@
 import ./analysis { Times }
 import ./controller { max_ticks }
-import ./model { member }
-import ./planner
+import ./model { crowded_change, member }
+import ./planner { safe_plan }
 import ./transition { Role }
 
 fn request_at(request: Int) -> Times { Times { request, trip: request } }
 
-fn crowded_plan() -> Plan {
-  members = [member(:outgoing, 3, 10, 4), member(:incoming, 2, 10, 4), member(:shared, 1, 10, 6)]
-  :safe(plan) = planner.plan(members, max_ticks) else panic("the change should be safe")
-  plan
-}
-
 test "a delay that's one tick too short is caught" {
-  var plan = crowded_plan()
+  var plan = safe_plan(crowded_change())
   expect longest_duration(plan, 20) == :complete(14)
   plan.members[1].delay -= 1
   expect longest_duration(plan, 20) fails :missed_deadline("shared1")
 }
 
 test "a bound that's too short is caught" {
-  plan = Plan { ..crowded_plan(), bound: each(1, 13) }
+  plan = Plan { ..safe_plan(crowded_change()), bound: each(1, 13) }
   expect longest_duration(plan, 20) fails :bound_exceeded
 }
 
@@ -42,9 +36,9 @@ test "a miss that comes after the change is over is caught" {
 }
 
 test "the longest run is reported, and not the last" {
-  expect longest_duration(crowded_plan(), each(1..=10)) == :complete(14)
+  expect longest_duration(safe_plan(crowded_change()), each(1..=10)) == :complete(14)
 
-  :safe(plan) = planner.plan([member(:outgoing, 1, 10, 6)], 0) else panic("the task fits")
+  plan = safe_plan([member(:outgoing, 1, 10, 6)], 0)
   expect longest_duration(plan, each(1..=10)) == :complete(6)
 }
 
@@ -87,8 +81,7 @@ test "a safe change is simulated promptly, however far apart the periods are" (s
     member(model.random_role(edit rng), 1, period, period / rng.between(2, 10)),
   ]
 
-  :safe(plan) = planner.plan(members, max_ticks) else panic("there's time to spare")
-  _ = longest_duration(plan, 100, max_jobs: 1000)
+  _ = longest_duration(safe_plan(members), 100, max_jobs: 1000)
 }
 
 // Lists the jobs that the model releases up to and including `end`.
@@ -105,8 +98,7 @@ fn model_jobs(plan: Plan, scenario: Scenario, end: Int) -> List<model.Job> {
 test "a run finishes just if its jobs fit in what the runs before it have left" (seed: u64) {
   var rng = random.new(seed)
   members = model.random_members(edit rng, has_ties: rng.chance(0.5))
-  :safe(plan) = planner.plan(members, max_ticks) else panic("each mode fits")
-  expect_jobs_to_be_counted(plan)
+  expect_jobs_to_be_counted(safe_plan(members))
 }
 
 test "the jobs of a trip's runs are counted in the same way" (seed: u64) {
@@ -172,7 +164,7 @@ test "a run that's cut off finds just what the model finds with those jobs" (see
 }
 
 // Carries out the case in the tick-by-tick model, for several of the longest periods.
-fn model_has_miss(hazard: Hazard) -> Bool {
+fn hazard_misses_in_model(hazard: Hazard) -> Bool {
   end = 6 * model.max_period
   jobs = match hazard.cause {
     :overrun(Times { request, .. }) => {
@@ -190,7 +182,7 @@ test "a replay hides no miss, whichever task and job it falls on" (seed: u64) {
   var rng = random.new(seed)
   members = model.unfitted_members(edit rng, count: rng.between(2, 5), priorities: 2)
   :unsafe(hazard) = planner.plan(members, rng.below(4)) else return
-  if model_has_miss(hazard) { expect replay(hazard) == :missed }
+  if hazard_misses_in_model(hazard) { expect replay(hazard) == :missed }
 }
 
 test "a task that wins its ties in the kernel isn't seen to miss" {

@@ -356,11 +356,7 @@ fn task_words(edit rng: random.Rng, task: Task) -> Text {
 
 // Writes a description with uneven spaces, comments that look like content, and either line ending.
 fn describe(edit rng: random.Rng, modes: [Mode], listed: [Change]) -> Text {
-  var tasks = List<Task>()
-  for mode in modes {
-    for task in mode.tasks { _ = tasks.push_unique(task) }
-  }
-
+  var tasks = model.tasks_of(modes)
   rng.shuffle(edit tasks)
   lines = tasks.map(task => task_words(edit rng, task))
     + modes.map(mode => "mode {mode.name} {mode.tasks.map(task => task.name).join(" ")}")

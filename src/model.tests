@@ -24,6 +24,11 @@ pub fn member(role: Role, priority: Int, period: Int, cost: Int, delay: Int = 0)
   Member { task, role, delay }
 }
 
+// The shared job has 4 ticks to spare, and both of the others want 4.
+pub fn crowded_change() -> List<Member> {
+  [member(:outgoing, 3, 10, 4), member(:incoming, 2, 10, 4), member(:shared, 1, 10, 6)]
+}
+
 // Returns a task's jobs at the given times, each taking its whole cost.
 pub fn jobs_at(owner: Int, task: Task, releases: [Int]) -> List<Job> {
   releases.map(release => Job {
@@ -129,6 +134,11 @@ pub fn schedules_from_common_start(members: [Member]) -> List<Schedule> {
   })
 }
 
+// Whether a deadline is missed for any request, if the old tasks start together.
+pub fn some_request_misses(members: [Member]) -> Bool {
+  schedules_from_common_start(members).any(schedule => schedule.has_miss())
+}
+
 // Returns a schedule with random phases in which some jobs finish early, and its request.
 pub fn random_schedule(edit rng: random.Rng, members: [Member]) -> (Schedule, Int) {
   phases = members.map(each_member => rng.below(each_member.task.period))
@@ -171,6 +181,13 @@ pub fn trip_from_new_mode(members: [Member], trip: Int) -> Schedule {
   phases = members.map(each_member => Int(each_member.role is :outgoing))
   end = end_after(at_once, trip)
   run(jobs_of_trip(at_once, phases, 0, trip, end), end)
+}
+
+// Whether a deadline is missed for any trip, if the old tasks start together or the new ones do.
+pub fn some_trip_misses(members: [Member]) -> Bool {
+  (any trip in 0..max_period { trip_from_new_mode(members, trip).has_miss() })
+    or times_from_common_start(members)
+      .any(((request, trip)) => trip_from_common_start(members, request, trip).has_miss())
 }
 
 // Returns a time by which every incoming task has been running for a while.
@@ -273,6 +290,16 @@ pub fn random_modes(edit rng: random.Rng, has_ties: Bool) -> List<Mode> {
 
     Mode { name: "mode{index}", tasks: chosen }
   })
+}
+
+// Returns each task that's in any of the modes, once.
+pub fn tasks_of(modes: [Mode]) -> List<Task> {
+  var tasks = List<Task>()
+  for mode in modes {
+    for task in mode.tasks { _ = tasks.push_unique(task) }
+  }
+
+  tasks
 }
 
 // A request for another mode, and the delay of each task that it brings in.

@@ -1,23 +1,18 @@
 import random
 import ./controller { Change, Mode, Task, max_ticks }
-import ./model { member }
+import ./model { crowded_change, member }
 import ./transition
 
-fn safe_plan(members: List<Member>, max_delay: Ticks = max_ticks, step: PositiveTicks = 1) -> Plan {
+pub fn safe_plan(
+  members: List<Member>,
+  max_delay: Ticks = max_ticks,
+  step: PositiveTicks = 1,
+) -> Plan {
   :safe(found) = plan(members, max_delay, :request, step) else panic("the change should be safe")
   found
 }
 
 fn delays(found: Plan) -> List<Int> { found.members.map(each_member => each_member.delay) }
-
-// The shared job has 4 ticks to spare, and both of the others want 4.
-fn crowded_change() -> List<Member> {
-  [member(:outgoing, 3, 10, 4), member(:incoming, 2, 10, 4), member(:shared, 1, 10, 6)]
-}
-
-fn model_has_miss(members: [Member]) -> Bool {
-  model.schedules_from_common_start(members).any(schedule => schedule.has_miss())
-}
 
 test "an incoming task waits until the shared job is out of its way" {
   expect delays(safe_plan(crowded_change())) == [0, 10, 0]
@@ -79,7 +74,7 @@ test "the most urgent task that could miss is named, unless a mode doesn't fit" 
 test "a safe plan misses no deadline in the model, whatever the phases and costs" (seed: u64) {
   var rng = random.new(seed)
   found = safe_plan(model.random_members(edit rng, has_ties: rng.chance(0.5)))
-  expect not model_has_miss(found.members)
+  expect not model.some_request_misses(found.members)
   for _ in 0..20 {
     expect not model.random_schedule(edit rng, found.members).0.has_miss()
   }
@@ -92,7 +87,7 @@ test "one tick off any delay makes the model miss a deadline" (seed: u64) {
     if each_member.delay == 0 { continue }
     var hurried = copy found.members
     hurried[index].delay -= 1
-    expect model_has_miss(hurried)
+    expect model.some_request_misses(hurried)
   }
 }
 
@@ -104,7 +99,7 @@ test "limits on delays are kept, and a change is refused only if they force a mi
   match plan(members, 8) {
     :safe(found) => {
       expect found.members.all(planned => planned.delay <= min(planned.task.max_delay, 8))
-      expect not model_has_miss(found.members)
+      expect not model.some_request_misses(found.members)
     }
     :unsafe(hazard) => {
       :overrun(Times { request, .. }) = hazard.cause else panic("both modes fit")
@@ -132,7 +127,7 @@ test "a new mode that fills the processor exactly is planned" {
 
   members[0].task.deadline = 8
   found = safe_plan(members)
-  expect not model_has_miss(found.members)
+  expect not model.some_request_misses(found.members)
 
   // The 7-tick job has room for four incoming jobs, at 9, 11, 13 and 15, and then ends at 17.
   expect delays(found) == [0, 9, 0, 17] and found.bound == 19
@@ -222,13 +217,8 @@ fn tour(modes: [Mode], phases: Map<Text, Int>, first_request: Int, slack: Int) -
     request += found.bound + slack
   }
 
-  var tasks = List<Task>()
-  for mode in modes {
-    for task in mode.tasks { _ = tasks.push_unique(task) }
-  }
-
   end = request + 2 * model.max_period
-  model.run(model.jobs_of_tour(tasks, phases, steps, end), end + model.max_period)
+  model.run(model.jobs_of_tour(model.tasks_of(modes), phases, steps, end), end + model.max_period)
 }
 
 test "going on to other modes, each time as soon as the bound allows, misses nothing" (seed: u64) {
@@ -311,10 +301,10 @@ fn model_delays(take members: List<Member>, step: Int) -> List<Int>? {
     while one.role is :incoming and one.delay + step <= one.task.max_delay { one.delay += step }
   }
 
-  if model_has_miss(members) { return none }
+  if model.some_request_misses(members) { return none }
   for index in 0..members.size {
     members[index].delay = 0
-    while model_has_miss(members) { members[index].delay += step }
+    while model.some_request_misses(members) { members[index].delay += step }
   }
 
   members.map(one => Int(one.delay))

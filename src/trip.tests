@@ -1,6 +1,6 @@
 import random
 import ./analysis
-import ./controller { Task, max_ticks }
+import ./controller { max_ticks }
 import ./description
 import ./model
 import ./planner { Plan }
@@ -69,15 +69,6 @@ fn random_trip(edit rng: random.Rng, has_ties: Bool) -> (Change, Mode) {
   (Change { from: modes[0], to: modes[1] }, modes[if rng.chance(0.2) { 0 } else { 2 }])
 }
 
-fn tasks_of(modes: [Mode]) -> List<Task> {
-  var tasks = List<Task>()
-  for mode in modes {
-    for task in mode.tasks { _ = tasks.push_unique(task) }
-  }
-
-  tasks
-}
-
 // The model is only given the modes and the printed delays, so this tests the roles too.
 test "a safe trip misses nothing, and nor does a change that's requested at its bound" (seed: u64) {
   var rng = random.new(seed)
@@ -106,7 +97,7 @@ test "a safe trip misses nothing, and nor does a change that's requested at its 
     }
 
     end = trip + both.bound + 2 * model.max_period
-    jobs = model.jobs_of_tour(tasks_of([change.from, change.to, stop]), phases, steps, end)
+    jobs = model.jobs_of_tour(model.tasks_of([change.from, change.to, stop]), phases, steps, end)
     expect not model.run(jobs, end + model.max_period).has_miss()
   }
 }
@@ -131,12 +122,6 @@ test "a safe trip is over within its bound, which the slowest times reach" (seed
   expect schedule.duration(members, slowest.trip, :trip) == bound
 }
 
-fn model_has_miss(members: [Member]) -> Bool {
-  (any trip in 0..model.max_period { model.trip_from_new_mode(members, trip).has_miss() })
-    or model.times_from_common_start(members)
-      .any(((request, trip)) => model.trip_from_common_start(members, request, trip).has_miss())
-}
-
 // The analysis asks for more where tasks tie, so here the trip starts no task of the first mode.
 test "a trip is refused, or a delay is kept, only if the model would miss otherwise" (seed: u64) {
   var rng = random.new(seed)
@@ -157,7 +142,7 @@ test "a trip is refused, or a delay is kept, only if the model would miss otherw
       // It wouldn't help if all of the tasks after this one waited as long as they may.
       var hurried = with_longest_delays(both.members, from: index + 1, step)
       hurried[index].delay -= step
-      expect model_has_miss(hurried)
+      expect model.some_trip_misses(hurried)
     }
     :unsafe(hazard) => {
       expect verdicts.change == planner.plan(transition.members(change), max_ticks, :request, step)
@@ -199,5 +184,5 @@ test "a trip out of a mode that fills the processor exactly is planned" {
     """)
 
   some(:safe(both)) = verdicts.trip else panic("the trip should be safe")
-  expect not model_has_miss(both.members)
+  expect not model.some_trip_misses(both.members)
 }
