@@ -1,8 +1,8 @@
 // These tests run the real main on a simulated machine.
 import random
 import server/scenarios { CommandResult, run_command }
-import ./controller { Mode, Task }
-import ./model
+import ./controller { Task }
+import ./random_descriptions { changes_between, describe, scaled_modes }
 
 // Runs a test's commands on a machine where the file "in" holds this description.
 fn with_description(text: Str, scene: fn()) {
@@ -326,54 +326,6 @@ test "a task counts as listed even if no change mentions its mode" with scenario
   })
 }
 
-// Returns modes whose numbers have up to twelve digits, and whose tasks may limit their delays.
-fn scaled_modes(edit rng: random.Rng, scale: Int) -> List<Mode> {
-  var modes = model.random_modes(edit rng, has_ties: rng.chance(0.5)), scaled = Map<Text, Task>()
-  for edit mode in modes {
-    for edit task in mode.tasks {
-      task = copy scaled.get_or_insert(task.name, Task {
-        name: "{task.name}{["", "_válvula", "_水門"][task.period % 3]}",
-        priority: task.priority * scale / 100,
-        period: task.period * scale,
-        cost: task.cost * scale - rng.below(scale),
-        deadline: task.deadline * scale,
-        max_delay: if rng.chance(0.6) { max_ticks } else { rng.below(12 * scale) },
-      })
-    }
-  }
-
-  modes
-}
-
-// Writes the fields in any order, and may leave out those that have their default values.
-fn task_words(edit rng: random.Rng, task: Task) -> Text {
-  var fields: List<Text> = ["priority {task.priority}", "period {task.period}", "cost {task.cost}"]
-  if task.deadline != task.period or rng.chance(0.3) { fields.push("deadline {task.deadline}") }
-  if task.max_delay != max_ticks or rng.chance(0.3) { fields.push("max_delay {task.max_delay}") }
-  rng.shuffle(edit fields)
-  "task {task.name} {fields.join(" ")}"
-}
-
-// Writes a description with uneven spaces, comments that look like content, and either line ending.
-fn describe(edit rng: random.Rng, modes: [Mode], listed: [Change]) -> Text {
-  var tasks = model.tasks_of(modes)
-  rng.shuffle(edit tasks)
-  lines = tasks.map(task => task_words(edit rng, task))
-    + modes.map(mode => "mode {mode.name} {mode.tasks.map(task => task.name).join(" ")}")
-    + listed.map(change => "change {change.from.name} {change.to.name}")
-  lines
-    .map(line => {
-      space = [" ", "\t", "   "][rng.below(3)]
-      ending = ["\n", "\r\n", "\n\n", " # cost 1\n", " #\n# change mode0 mode1\n"][rng.below(5)]
-      "{line.replace(" ", space)}{ending}"
-    })
-    .join("")
-}
-
-fn changes_between(modes: [Mode]) -> List<Change> {
-  modes.flat_map(from => modes.filter(to => to != from).map(to => Change { from, to }))
-}
-
 // Returns the row for this outcome, with single spaces between its words.
 fn expected_row(change: Change, outcome: Outcome) -> Text {
   rest = match outcome {
@@ -499,17 +451,7 @@ test "a change's delays leave room for its trip" with scenarios {
 }
 
 test "a trip's bound waits for a task that the change planned" with scenarios {
-  text = """
-    task valve priority 2 period 10 cost 4
-    task pump priority 1 period 10 cost 6 deadline 8
-    mode start pump
-    mode run valve
-    mode stop valve
-    change start run
-    trip stop
-    """
-
-  with_description(text, () => {
+  with_description("{short_wait}\nmode stop valve\ntrip stop", () => {
     expect run_command("in") == CommandResult {
       stdout: """
         change                verdict  bound  simulated  release delays
@@ -636,18 +578,7 @@ test "a trip's reason names and lists the most urgent first, and then the change
 }
 
 test "a second trip line is refused" with scenarios {
-  text = """
-    task valve priority 2 period 10 cost 4
-    task pump priority 1 period 10 cost 6 deadline 8
-    mode start pump
-    mode run valve
-    mode stop valve
-    change start run
-    trip stop
-    trip run
-    """
-
-  with_description(text, () => {
+  with_description("{short_wait}\nmode stop valve\ntrip stop\ntrip run", () => {
     expect run_command("in")
       == CommandResult { exit_code: 2, stderr: "modeplan: line 8: there's already a trip line\n" }
   })
