@@ -1,5 +1,6 @@
 #!/bin/sh
-# Runs the built program, $PROGRAM, on the README's example and on inputs at the limits.
+# Runs the built program, $PROGRAM, on the README's examples and on inputs at the limits.
+# Controllers that are hard to plan are in speed.sh.
 set -eu
 project=$(dirname "$0")/..
 
@@ -16,6 +17,8 @@ expect_exit() {
   fi
 }
 
+# --- The README's turbine ---
+
 expect_exit 0 "$project/examples/turbine.txt"
 diff - out <<'END'
 change                       verdict  bound  simulated  release delays
@@ -29,10 +32,49 @@ END
 expect_exit 1 "$project/examples/turbine.txt" --max-delay 0
 [ "$(grep -c 'UNSAFE .* missed' out)" = 4 ]
 
+# With a trip.
+(cat "$project/examples/turbine.txt"; echo trip shutting_down) > tripped
+expect_exit 0 tripped
+diff - out <<'END'
+change                                      verdict  bound  simulated  release delays
+starting -> generating                      safe     94650      94650  excitation +0, governor +17000, metering +12250
+starting -> shutting_down                   safe     74850      74850  gate_closure +0, brakes +16800
+generating -> shutting_down                 safe     99000      99000  gate_closure +0, brakes +0, lift_pump +40000
+shutting_down -> starting                   safe     89000      89000  run_up +0, synchronizer +18500
+starting -> generating -> shutting_down     safe     96600      96600  gate_closure +0, brakes +17600, lift_pump +37600
+shutting_down -> starting -> shutting_down  safe     93150      93150  gate_closure +0, brakes +19500
+END
+
+# With a timer, and then with a trip too.
+(cat "$project/examples/turbine.txt"; echo timer 1000) > timed
+expect_exit 0 timed
+diff - out <<'END'
+change                       verdict  bound  simulated  release delays
+starting -> generating       safe     98800      98800  excitation +0, governor +10000, metering +10000
+starting -> shutting_down    safe     74850      74850  gate_closure +0, brakes +17000
+generating -> shutting_down  safe     99000      99000  gate_closure +0, brakes +0, lift_pump +40000
+shutting_down -> starting    safe     89000      89000  run_up +0, synchronizer +19000
+END
+(cat timed; echo trip shutting_down) > timed_trip
+expect_exit 0 timed_trip
+diff - out <<'END'
+change                                      verdict  bound  simulated  release delays
+starting -> generating                      safe     94650      94650  excitation +0, governor +17000, metering +13000
+starting -> shutting_down                   safe     74850      74850  gate_closure +0, brakes +17000
+generating -> shutting_down                 safe     99000      99000  gate_closure +0, brakes +0, lift_pump +40000
+shutting_down -> starting                   safe     89000      89000  run_up +0, synchronizer +19000
+starting -> generating -> shutting_down     safe     96600      96600  gate_closure +0, brakes +18000, lift_pump +38000
+shutting_down -> starting -> shutting_down  safe     93150      93150  gate_closure +0, brakes +20000
+END
+
+# --- A file that isn't there ---
+
 expect_exit 2 missing
 grep -q 'no such file or folder' err
 
-# The largest times, in modes that leave the processor no time to spare.
+# --- The largest times ---
+
+# These modes leave the processor no time to spare.
 cat > largest <<'END'
 task old  priority 1000000000000 period 1000000000000 cost 400000000000
 task new  priority 2             period 1000000000000 cost 400000000000
@@ -44,24 +86,18 @@ END
 expect_exit 0 largest
 grep -q 'safe  *1400000000000  *1400000000000  new +1000000000000$' out
 
-# Three modes of 300 tasks each, with periods from 1 ms to 1 s, in nanoseconds. In the first mode,
-# the tasks that aren't shared are all slow, so they leave a lot of work behind.
-awk 'function group(prefix, count, load, shortest,    i, period, names) {
-  for (i = 0; i < count; i++) {
-    period = int(shortest * exp(log(1e9 / shortest) * (i + 0.5) / count))
-    printf "task %s%d priority %d period %d cost %d\n", prefix, i, 1e9 - period, period, period * load / count
-    names = names " " prefix i
-  }
-  return names
-}
-BEGIN {
-  both = group("s", 100, 0.15, 1e6)
-  a = group("a", 200, 0.6, 1e8); b = group("b", 200, 0.6, 1e6); c = group("c", 200, 0.6, 1e7)
-  print "mode a" both a; print "mode b" both b; print "mode c" both c
-}' > many
-expect_exit 0 many
-[ "$(grep -c ' safe ' out)" = 6 ]
-grep -q '+[1-9]' out
+# With a trip.
+(cat largest; echo task end priority 1 period 1000000000000 cost 400000000000
+  echo mode c end both; echo trip c) > largest_trip
+expect_exit 0 largest_trip
+grep -q '^a -> b -> c  *safe  *1400000000000  *1400000000000  end +1000000000000$' out
+
+# With the largest step too.
+(cat largest_trip; echo timer 1000000000000) > largest_timer
+expect_exit 0 largest_timer
+grep -q '^a -> b -> c  *safe  *1400000000000  *1400000000000  end +1000000000000$' out
+
+# --- Simulations that are cut off ---
 
 # One run of this safe change would have nearly a trillion jobs.
 cat > endless <<'END'
@@ -78,6 +114,12 @@ a -> b  safe     800000000000    cut off  none
 
 a -> b: the simulation was cut off; --runs 100 runs it in full
 END
+
+# A trip's runs are cut off as a change's are.
+(cat endless; echo mode c fast; echo trip c) > endless_trip
+expect_exit 0 endless_trip
+grep -q '^a -> b -> c  *safe  *800000000000  *cut off  none$' out
+[ "$(tail -n 1 out)" = 'a -> b -> c: the simulation was cut off; --runs 100 runs it in full' ]
 
 # Each run of this one has millions, so only the first few finish, unless they're asked for.
 cat > long <<'END'
@@ -153,73 +195,3 @@ END
 expect_exit 1 replays
 grep -q '^a -> off  *UNSAFE  *-  *missed ' out
 grep -q '^b -> off  *UNSAFE  *-  *cut off ' out
-
-# The README's turbine with a trip.
-(cat "$project/examples/turbine.txt"; echo trip shutting_down) > tripped
-expect_exit 0 tripped
-diff - out <<'END'
-change                                      verdict  bound  simulated  release delays
-starting -> generating                      safe     94650      94650  excitation +0, governor +17000, metering +12250
-starting -> shutting_down                   safe     74850      74850  gate_closure +0, brakes +16800
-generating -> shutting_down                 safe     99000      99000  gate_closure +0, brakes +0, lift_pump +40000
-shutting_down -> starting                   safe     89000      89000  run_up +0, synchronizer +18500
-starting -> generating -> shutting_down     safe     96600      96600  gate_closure +0, brakes +17600, lift_pump +37600
-shutting_down -> starting -> shutting_down  safe     93150      93150  gate_closure +0, brakes +19500
-END
-
-# The largest times, with a trip.
-(cat largest; echo task end priority 1 period 1000000000000 cost 400000000000
-  echo mode c end both; echo trip c) > largest_trip
-expect_exit 0 largest_trip
-grep -q '^a -> b -> c  *safe  *1400000000000  *1400000000000  end +1000000000000$' out
-
-# Three modes of 30 tasks with a trip. Their fast tasks load the processor equally, and the slow one
-# has little to spare, so thousands of request and trip times come close to making it late.
-awk 'BEGIN {
-  print "task log priority 0 period 200000000 deadline 81000000 cost 30000000"
-  for (mode = 0; mode < 3; mode++) {
-    names = ""
-    for (i = 0; i < 29; i++) {
-      period = 1000000 + (3 * i + mode) * 103457
-      printf "task m%d_%d priority %d period %d cost %d\n", mode, i, 1e8 - period, period, period * 0.6 / 29
-      names = names " m" mode "_" i
-    }
-    print "mode m" mode " log" names
-  }
-  print "trip m2"
-}' > close
-expect_exit 0 close
-[ "$(grep -c -e '-> m. -> m2  *safe .*+[1-9]' out)" = 4 ]
-
-# A trip's runs are cut off as a change's are.
-(cat endless; echo mode c fast; echo trip c) > endless_trip
-expect_exit 0 endless_trip
-grep -q '^a -> b -> c  *safe  *800000000000  *cut off  none$' out
-[ "$(tail -n 1 out)" = 'a -> b -> c: the simulation was cut off; --runs 100 runs it in full' ]
-
-# The README's turbine with a timer, and then with a trip too.
-(cat "$project/examples/turbine.txt"; echo timer 1000) > timed
-expect_exit 0 timed
-diff - out <<'END'
-change                       verdict  bound  simulated  release delays
-starting -> generating       safe     98800      98800  excitation +0, governor +10000, metering +10000
-starting -> shutting_down    safe     74850      74850  gate_closure +0, brakes +17000
-generating -> shutting_down  safe     99000      99000  gate_closure +0, brakes +0, lift_pump +40000
-shutting_down -> starting    safe     89000      89000  run_up +0, synchronizer +19000
-END
-(cat timed; echo trip shutting_down) > timed_trip
-expect_exit 0 timed_trip
-diff - out <<'END'
-change                                      verdict  bound  simulated  release delays
-starting -> generating                      safe     94650      94650  excitation +0, governor +17000, metering +13000
-starting -> shutting_down                   safe     74850      74850  gate_closure +0, brakes +17000
-generating -> shutting_down                 safe     99000      99000  gate_closure +0, brakes +0, lift_pump +40000
-shutting_down -> starting                   safe     89000      89000  run_up +0, synchronizer +19000
-starting -> generating -> shutting_down     safe     96600      96600  gate_closure +0, brakes +18000, lift_pump +38000
-shutting_down -> starting -> shutting_down  safe     93150      93150  gate_closure +0, brakes +20000
-END
-
-# The largest step, with the largest times.
-(cat largest_trip; echo timer 1000000000000) > largest_timer
-expect_exit 0 largest_timer
-grep -q '^a -> b -> c  *safe  *1400000000000  *1400000000000  end +1000000000000$' out

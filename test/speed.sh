@@ -2,16 +2,36 @@
 # Runs the built program, $PROGRAM, on controllers that are hard to plan. Each has to take seconds.
 set -eu
 
-# Plans a controller whose rows are all safe, and saves its table in the file out.
+# plan_within SECONDS FILE [OPTION...] plans a controller whose rows are all safe, and saves its
+# table in FILE.out.
 plan_within() {
+  seconds=$1
+  shift
   code=0
-  timeout "$1" "$PROGRAM" "$2" --runs 1 > out || code=$?
+  timeout "$seconds" "$PROGRAM" "$@" > "$1.out" || code=$?
   if [ "$code" != 0 ]; then
-    echo "$2: got exit code $code, which is 124 if it took over $1 s. It begins:"
-    head -n 20 "$2"
+    echo "$1: got exit code $code, which is 124 if it took over $seconds s. It begins:"
+    head -n 20 "$1"
     exit 1
   fi
 }
+
+# This awk function returns a number below n. Each awk has its own rand, and this gives the same
+# draws on all of them.
+below='function below(n) { seed = (seed * 75 + 74) % 65537; return seed % n }'
+
+# This one declares `count` fast loops that share a load in fiftieths, and returns their names.
+fast_tasks='
+function fast_tasks(mode, count, load,    share, period, name, names) {
+  for (; count > 0; count--) {
+    share = count == 1 ? load : 1 + below(load - count + 1); load -= share
+    period = 250 * 2 ^ below(4); name = "fast" mode "_" count; names = names " " name
+    print "task", name, "priority", 10000 - period, "period", period, "cost", period / 50 * share
+  }
+  return names
+}'
+
+# --- Fast loops above slow tasks that have nothing to spare ---
 
 # One fast loop replaces another, above an hourly task that has nothing to spare.
 cat > replaced <<'END'
@@ -22,8 +42,8 @@ mode a gov log
 mode b start log
 change a b
 END
-plan_within 10 replaced
-diff - out <<'END'
+plan_within 10 replaced --runs 1
+diff - replaced.out <<'END'
 change  verdict       bound   simulated  release delays
 a -> b  safe     3600000000  3600000000  start +500
 END
@@ -38,8 +58,8 @@ mode stop brake log
 mode run  gov log report
 trip stop
 END
-plan_within 10 restarted
-diff - out <<'END'
+plan_within 10 restarted --runs 1
+diff - restarted.out <<'END'
 change               verdict       bound   simulated  release delays
 stop -> run          safe     2000001200  2000001200  gov +0, report +0
 run -> stop          safe     3599999800  3599999800  brake +1028571800
@@ -62,8 +82,8 @@ mode b t1 t2 t3 t6
 mode c t1 t4 t7 t5
 trip c
 END
-plan_within 10 nine
-diff - out <<'END'
+plan_within 10 nine --runs 1
+diff - nine.out <<'END'
 change       verdict       bound   simulated  release delays
 a -> b       safe     1848426800  1848426800  t6 +0, t2 +0
 a -> c       safe     2604964204  2604964204  t5 +0, t4 +0
@@ -77,6 +97,53 @@ c -> a -> c  safe     2604968961  2604968961  t5 +0, t4 +0
 c -> b -> c  safe     3599999985  3599999985  t5 +0, t7 +0, t4 +473109985
 END
 
+# Draws more of these. Each mode has a few fast loops, and often they load the processor just as
+# another mode's do. Hourly tasks take all of the time that's left.
+for seed in $(seq 30); do
+  awk -v seed="$seed" "$below$fast_tasks"'
+  BEGIN {
+    hour = 3600000000; most = 25 + below(21)  # Loads are in fiftieths.
+    printf "task log priority %d period %.0f cost %.0f\n", below(3), hour, hour / 50 * (50 - most)
+    for (mode = 0; mode < 3; mode++) {
+      load = below(3) ? most : 3 + below(most - 3); names = ""
+      if (load < most) {
+        printf "task slow%d priority 1 period %.0f cost %.0f\n", mode, hour, hour / 50 * (most - load)
+        names = " slow" mode
+      }
+      names = names fast_tasks(mode, 1 + below(3), load)
+      print "mode m" mode " log" names
+    }
+    print "change m0 m1"
+    if (below(4)) print "trip m" 2 * below(2)
+    if (!below(4)) print "timer 1000"
+  }' > "drawn$seed"
+done
+
+# Their one run takes seconds on one core, so they go two at a time.
+(for seed in $(seq 1 2 30); do plan_within 30 "drawn$seed" --runs 1; done) & odd=$!
+(for seed in $(seq 2 2 30); do plan_within 30 "drawn$seed" --runs 1; done) || { wait; exit 1; }
+wait "$odd"
+
+# Three modes of 30 tasks with a trip. Their fast tasks load the processor equally, and the slow one
+# has little to spare, so thousands of request and trip times come close to making it late.
+awk 'BEGIN {
+  print "task log priority 0 period 200000000 deadline 81000000 cost 30000000"
+  for (mode = 0; mode < 3; mode++) {
+    names = ""
+    for (i = 0; i < 29; i++) {
+      period = 1000000 + (3 * i + mode) * 103457
+      printf "task m%d_%d priority %d period %d cost %d\n", mode, i, 1e8 - period, period, period * 0.6 / 29
+      names = names " m" mode "_" i
+    }
+    print "mode m" mode " log" names
+  }
+  print "trip m2"
+}' > close
+plan_within 30 close
+[ "$(grep -c -e '-> m. -> m2  *safe .*+[1-9]' close.out)" = 4 ]
+
+# --- A trip out of a mode that fast loops fill ---
+
 # Fast tasks fill mode b exactly, so a leftover job of the hourly task waits there until the trip.
 cat > starved <<'END'
 task gov   priority 6 period 500        cost 300
@@ -89,57 +156,44 @@ mode b valve gov guard
 mode c valve gov log
 trip c
 END
-plan_within 10 starved
+plan_within 10 starved --runs 1
 
-# Returns a number below n. Each awk has its own rand, and this gives the same draws on all of them.
-below='function below(n) { seed = (seed * 75 + 74) % 65537; return seed % n }'
-
-# Draws controllers of that kind. Each mode has a few fast loops, and often they load the processor
-# just as another mode's do. Hourly tasks take all of the time that's left.
-for seed in $(seq 30); do
-  awk -v seed="$seed" "$below"'
-  BEGIN {
-    hour = 3600000000; most = 25 + below(21)  # Loads are in fiftieths.
-    printf "task log priority %d period %.0f cost %.0f\n", below(3), hour, hour / 50 * (50 - most)
-    for (mode = 0; mode < 3; mode++) {
-      load = below(3) ? most : 3 + below(most - 3); names = ""
-      if (load < most) {
-        printf "task slow%d priority 1 period %.0f cost %.0f\n", mode, hour, hour / 50 * (most - load)
-        names = " slow" mode
-      }
-      for (count = 1 + below(3); count > 0; count--) {
-        share = count == 1 ? load : 1 + below(load - count + 1); load -= share
-        period = 250 * 2 ^ below(4); name = "fast" mode "_" count; names = names " " name
-        print "task", name, "priority", 10000 - period, "period", period, "cost", period / 50 * share
-      }
-      print "mode m" mode " log" names
-    }
-    print "change m0 m1"
-    if (below(4)) print "trip m" 2 * below(2)
-    if (!below(4)) print "timer 1000"
-  }' > "drawn$seed"
-  plan_within 30 "drawn$seed"
-done
-
-# Draws controllers in which fast loops fill one mode exactly, and the others have hourly tasks whose
-# jobs are short.
+# Draws more of these. Fast loops fill one mode exactly, and the others have hourly tasks whose jobs
+# are short.
 for seed in $(seq 20); do
-  awk -v seed="$seed" "$below"'
+  awk -v seed="$seed" "$below$fast_tasks"'
   BEGIN {
     print "task log priority 0 period 3600000000 cost", 1 + below(100) * 10 ^ below(5)
     for (mode = 0; mode < 3; mode++) {
       load = mode == 1 ? 50 : 3 + below(43); names = mode == 1 || (mode && below(2)) ? "" : " log"
-      for (count = 2 + below(2); count > 0; count--) {
-        share = count == 1 ? load : 1 + below(load - count + 1); load -= share
-        period = 250 * 2 ^ below(4); name = "fast" mode "_" count; names = names " " name
-        print "task", name, "priority", 10000 - period, "period", period, "cost", period / 50 * share
-      }
+      names = names fast_tasks(mode, 2 + below(2), load)
       print "mode m" mode names
     }
     print "change m0 m1"; print "trip m" 2 * below(2)
   }' > "starved$seed"
-  plan_within 10 "starved$seed"
+  plan_within 10 "starved$seed" --runs 1
 done
+
+# --- Modes of 300 tasks ---
+
+# Three modes of 300 tasks each, with periods from 1 ms to 1 s, in nanoseconds. In the first mode,
+# the tasks that aren't shared are all slow, so they leave a lot of work behind.
+awk 'function group(prefix, count, load, shortest,    i, period, names) {
+  for (i = 0; i < count; i++) {
+    period = int(shortest * exp(log(1e9 / shortest) * (i + 0.5) / count))
+    printf "task %s%d priority %d period %d cost %d\n", prefix, i, 1e9 - period, period, period * load / count
+    names = names " " prefix i
+  }
+  return names
+}
+BEGIN {
+  both = group("s", 100, 0.15, 1e6)
+  a = group("a", 200, 0.6, 1e8); b = group("b", 200, 0.6, 1e6); c = group("c", 200, 0.6, 1e7)
+  print "mode a" both a; print "mode b" both b; print "mode c" both c
+}' > many
+plan_within 30 many
+[ "$(grep -c ' safe ' many.out)" = 6 ]
+grep -q '+[1-9]' many.out
 
 # Three modes of 300 tasks that are just under 100% load, with periods from 1 ms to 1 s.
 awk 'BEGIN {
@@ -154,16 +208,16 @@ awk 'BEGIN {
   }
   print "change a b"
 }' > full
-plan_within 10 full
+plan_within 10 full --runs 1
 
 # The eight most urgent incoming tasks start at once, and each other waits for nearly its period.
 awk '$1 == "task" && $2 ~ /^b/ { print $6, $2 }' full | sort -s -n -k 1,1 | awk '
   BEGIN { print "change  verdict       bound   simulated  release delays" }
   { delays = delays (NR > 1 ? ", " : "") $2 " +" (NR > 8 ? $1 - 2944 : 0) }
-  END { print "a -> b  safe     1999967448  1973678184  " delays }' | diff - out
+  END { print "a -> b  safe     1999967448  1973678184  " delays }' | diff - full.out
 
-# Draws changes of that kind, with any costs that fill the processor. Tasks that have the same period
-# may tie, or each have a priority of its own.
+# Draws more changes between full modes, with any costs. Tasks that have the same period may tie, or
+# each have a priority of its own.
 for seed in $(seq 4); do
   awk -v seed="$seed" "$below"'
   function group(prefix, count, load,    i, weight, total, period, priority, names) {
@@ -180,5 +234,5 @@ for seed in $(seq 4); do
     a = group("a", 300 - shared, 1 - shared / 300); b = group("b", 300 - shared, 1 - shared / 300)
     print "mode a" both a; print "mode b" both b; print "change a b"
   }' > "full$seed"
-  plan_within 6 "full$seed"
+  plan_within 6 "full$seed" --runs 1
 done
