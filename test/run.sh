@@ -17,6 +17,21 @@ expect_exit() {
   fi
 }
 
+# --- The README's first example ---
+
+expect_exit 0 "$project/examples/pump.txt"
+diff - out <<'END'
+change       verdict  bound  simulated  release delays
+run -> stop  safe        14         14  brake +10
+END
+expect_exit 1 "$project/examples/pump.txt" --max-delay 9
+diff - out <<'END'
+change       verdict  bound  simulated  release delays
+run -> stop  UNSAFE       -     missed  -
+
+run -> stop: guard may miss its deadline of 10 with the longest delays allowed (brake +9)
+END
+
 # --- The README's turbine ---
 
 expect_exit 0 "$project/examples/turbine.txt"
