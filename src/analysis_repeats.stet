@@ -80,6 +80,8 @@ fn Search.is_no_worse(self, members: [Member], cases: Cases, shift: Shift, longe
 
   lightest = cases.earlier_by(shift).lightest(@due.least_gap)
   shortest = busy_period(members, @level, lightest, longest) else longest
+
+  // Each earlier case has at least the lightest's work, so its busy period lasts as long.
   prove every request in cases.requests.first..=cases.requests.last {
     every trip in max(cases.trips.first, request + @due.least_gap)..=cases.trips.last {
       is_busy_until(members, @level, request - shift.request, trip - shift.trip, shortest)

@@ -160,6 +160,8 @@ fn Search.test_whole(self, members: [Member], cases: Cases, edit hints: Hints) -
   }
 
   limit = @limit(cases)
+
+  // No task that an event stops has a release in its range, so stopping it last adds no job.
   prove every length in 1..=limit {
     range_demand(members, @level, cases.heaviest(), length)
       <= demand(members, @level, cases.requests.first, cases.trips.first, length)
